@@ -3,7 +3,9 @@ import server/scenarios { anonymous }
 import server/two_worlds
 import ./account { joined, signed_in }
 import ./main { play }
+import ./office { hire }
 import ./people { invited }
+import ./colleagues
 
 // This fails if a user can see or change what's another's, or use what's only for staff. It finds
 // each export by itself. What the whole office is meant to share is listed here.
@@ -13,6 +15,7 @@ test "each route keeps users apart" with scenarios {
     :shared("/_calls/account/join"),
     :shared("/_calls/reset/*"),
     :shared_reply("/_calls/colleagues/list"),
+    :shared_input("/_calls/colleagues/set_known", "colleague_id"),
   ])
 }
 
@@ -27,6 +30,18 @@ test "only staff can tell what a member's email address is" with scenarios {
       outsiders: [bo, anonymous()],
       () => admin.post_call(Server.people.invite("Ann", "ann@example.com", :employee)),
       () => admin.post_call(Server.people.invite("Ann", "amy@example.com", :employee)),
+    )
+  })
+}
+
+test "nobody else can tell that a tick hasn't been returned" with scenarios {
+  set_time_limit(5m)
+  two_worlds.run(play, worlds => {
+    (ann, bo, cy, olga) = (hire("ann"), hire("bo"), hire("cy"), hire("olga", :organizer))
+    _ = worlds.secretly(
+      owner: ann.client,
+      outsiders: [cy.client, olga.client, anonymous()],
+      () => ann.client.post_call(Server.colleagues.set_known(bo.id, true)),
     )
   })
 }

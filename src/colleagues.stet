@@ -1,13 +1,35 @@
-// The office's directory.
+// The office's directory, in which each person ticks those that they know.
+import calls
 import server/backend { User }
+import server/private_rows { Private }
 import ./access
-import ./state { State }
+import ./state { State, Tick }
 
-pub data Colleague { key id: Text, name: Text, team: Text }
+pub data Colleague { key id: Text, name: Text, team: Text, is_ticked: Bool, has_ticked_me: Bool }
 
 // Everyone in the office but the user.
 export query list(user: User, db: State) -> List<Colleague> {
-  access.office(db)
-    .filter(((id, _)) => id != user.id)
-    .map(((id, profile)) => Colleague { id, name: profile.name, team: profile.team })
+  ticks = access.own_ticks(db, user)
+  others = access.office(db).filter(((id, _)) => id != user.id)
+  others.map(((id, profile)) => Colleague {
+    id,
+    name: profile.name,
+    team: profile.team,
+    is_ticked: ticks.has(id),
+    has_ticked_me: access.is_ticked_by(db, user, id),
+  })
+}
+
+export mutation set_known(user: User, edit db: State, colleague_id: Text, is_known: Bool) {
+  if colleague_id == user.id { fail calls.invalid("You can't tick yourself.") }
+  if not db.is_here(colleague_id) { fail calls.not_found("That person isn't in the office now.") }
+
+  var ticks = access.own_ticks(db, user)
+  if is_known {
+    _ = ticks.get_or_insert(colleague_id, Tick {})
+  } else {
+    _ = ticks.swap_remove(colleague_id)
+  }
+
+  db.ticks.put(user.id, Private(user.id, ticks))
 }

@@ -1,6 +1,7 @@
 // What the server saves, and the rules that it follows. Rows are held in memory, and each change is
 // synced to a log on disk before the reply is sent.
 import server/members
+import server/private_rows { Private }
 import server/saved_state
 import server/store
 import ./roles { Role }
@@ -17,13 +18,20 @@ pub data Profile { name: UserName, team: Team = "", topics: Topics = "" }
 
 pub data Employee { profile: Profile, is_invited: Bool = false, has_left: Bool = false }
 
-pub fn Employee.is_here(self) -> Bool { not @is_invited and not @has_left }
+// One person's word that they know another.
+pub data Tick {}
+pub type Ticks = Map<Text, Tick>  // by the other's id
 
 pub type State {
-  pub employees: store.Table<Text, Employee> = store.Table(),  // by user id
+  pub employees: store.Table<Text, Employee> = store.Table(),    // by user id
+  pub ticks: store.Table<Text, Private<Ticks>> = store.Table(),  // by the id of whoever made them
 }
 
 pub State is store.Tables
+
+pub fn State.is_here(self, id: Str) -> Bool {
+  @employees.get(id) is some(employee) and not employee.is_invited and not employee.has_left
+}
 
 pub const database = saved_state.Database<State>.new()
 
@@ -45,7 +53,7 @@ pub State is saved_state.Stored {
   // This runs after every change, whichever mutation, job or sign-up made it. If a rule is broken,
   // nothing is saved.
   fn rules(before: State, after: State, edit tx: saved_state.Tx) {
-    State { employees } = after
+    State { employees, ticks } = after
     is_organizer = tx.role >= Role.organizer.rank()
 
     only_own_record = employees.all_changes(before.employees, (id, _, _) => id == tx.user_id)
@@ -53,5 +61,9 @@ pub State is saved_state.Stored {
       "only an organizer can change someone else's record",
       only_own_record or is_organizer,
     )
+
+    only_own_ticks = ticks.all_changes(before.ticks, (id, _, _) => id == tx.user_id)
+    kept_own_ticks = tx.keeps_rule("nobody ticks in someone else's name", only_own_ticks)
+    proved require kept_own_ticks
   }
 }

@@ -16,3 +16,10 @@ test "only an organizer can change someone else's record" {
   expect broken_rule(State {}, "bo", db => db.employees.put("ann", ann))
     == "only an organizer can change someone else's record"
 }
+
+test "nobody ticks in someone else's name" {
+  anns = Private("ann", Ticks())
+  expect broken_rule(State {}, "ann", db => db.ticks.put("ann", anns)) is none
+  expect broken_rule(State {}, each("bo", "olga"), db => db.ticks.put("ann", anns))
+    == "nobody ticks in someone else's name"
+}
