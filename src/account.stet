@@ -1,9 +1,9 @@
 // Joining, signing in, and a user's own account.
-import calls
+import calls { Edit }
 import server/backend { Password, Session, User }
-import ../share/joining { anyone_may_join }
 import ./access
 import ./account_mail
+import ./joining
 import ./roles { Role }
 import ./state { database, Employee, State }
 
@@ -21,10 +21,14 @@ export query me(user: User, db: State) -> Me {
   }
 }
 
+export mutation update_profile(user: User, edit db: State, change: Edit<Profile>) -> Profile {
+  profile = change.over(access.profile(db, user.id))
+  _ = db.employees.update(user.id, employee => { employee.profile = profile })
+  profile
+}
+
 // The page calls this twice: the first call mails a code, and the second brings it. Without that, a
-// stranger could take someone's address, and be given their records by staff who go by it. The
-// function that's passed last runs in the transaction that adds the user. It can refuse them or
-// save rows.
+// stranger could pose as a colleague.
 export mutation join(
   edit session: Session,
   name: UserName,
@@ -34,8 +38,8 @@ export mutation join(
 ) by anyone {
   safe to repeat
 
-  if not anyone_may_join { fail calls.forbidden("You need an invitation to join.") }
   account_mail.check_can_send()
+  joining.check_address(email)
   backend.sign_up_with_code(edit session, email, password, code, database, (draft, user) => {
     draft.state.employees.insert(user.id, Employee { profile: Profile { name } })
   })

@@ -1,12 +1,56 @@
-// A user's own account.
-import ../../src/account
+// The user's own profile and password.
+import editing { Draft }
+import widgets/toasts
+import ../../src/account { Profile }
+import ../../src/colleagues
 import ./layout { Field, Shell }
 
 view AccountScreen() at "/account" in Shell {
+  live me = await Server.account.me()
+  live others = await Server.colleagues.list()
+  live teams =
+    Map.of(@others, other => (other.team, true)).keys().filter(team => not team.is_blank())
+
+  <title>"Your profile"</title>
+  <header>
+    <hgroup><h1>"Your profile"</h1><p>"Everyone in the office can see this."</p></hgroup>
+  </header>
+  <div class="columns panels">
+    <ProfileForm profile={@me.profile} teams={@teams}/>
+    <PasswordForm/>
+  </div>
+}
+
+view ProfileForm(profile: Profile, teams: List<Text>) {
+  var draft = Draft.of(profile)
+
+  <form
+    class="card wide"
+    edits={edit @draft}
+    key={1}
+    on.submit={
+      await Server.account.update_profile(form)
+      toasts.show("Your profile has been saved.", kind: :success)
+    }
+  >
+    <h2>"About you"</h2>
+    <Field label="Name" value={edit @draft.name} required autocomplete="name"/>
+    <Field label="Team" value={edit @draft.team} list="teams" placeholder="Finance"/>
+    <datalist id="teams">
+      for team in teams { <option value={team}></option> }
+    </datalist>
+    <Field
+      label="Ask me about"
+      value={edit @draft.topics}
+      placeholder="Sourdough, or sea swimming"
+    />
+    <footer><button class="primary">"Save"</button></footer>
+  </form>
+}
+
+view PasswordForm() {
   var is_changed = false
 
-  <title>"Your account"</title>
-  <h1>"Your account"</h1>
   <form
     class="card"
     on.submit={
@@ -16,6 +60,7 @@ view AccountScreen() at "/account" in Shell {
       @is_changed = true
     }
   >
+    <h2>"Password"</h2>
     <Field
       label="Current password"
       name="old_password"
@@ -30,7 +75,7 @@ view AccountScreen() at "/account" in Shell {
       required
       autocomplete="new-password"
     />
-    <button class="primary">"Change password"</button>
+    <footer><button>"Change password"</button></footer>
     <p role="status">
       if @is_changed { "Your password has been changed." }
     </p>
