@@ -1,14 +1,22 @@
 // Who may see and do what. Queries and mutations get their rows from these functions.
-import server/backend { User }
+import calls
+import server/backend { Staff, User }
 import server/private_rows
-import ./state { Profile, State, Tick, Ticks }
+import ./state { Guest, Profile, Round, State, Tick, Ticks }
 
 // ## People
 // Any employee may see every profile.
 
-// Everyone who works here now, with their id.
-pub fn office(db: State) -> List<(Text, Profile)> {
-  db.employees.all().keys().filter(id => db.is_here(id)).map(id => (id, profile(db, id)))
+pub data Contact { key id: Text, name: Text, team: Text, topics: Text }
+
+// Everyone who works here now.
+pub fn office(db: State) -> List<Contact> {
+  db.employees.all().keys().filter(id => db.is_here(id)).map(id => contact(db, id))
+}
+
+pub fn contact(db: State, id: Str) -> Contact {
+  Profile { name, team, topics } = profile(db, id)
+  Contact { id, name, team, topics }
 }
 
 // This also finds someone who has left, since they may be in an old round.
@@ -53,4 +61,29 @@ spec fn has_ticked(db: State, id: Str, colleague_id: Str) -> Bool {
   db.ticks.row(id) is some(stored)
     and stored.read(private_rows.read_as(id)) is some(ticks)
     and ticks.has(colleague_id)
+}
+
+// ## Rounds
+
+pub fn open_round(db: State, id: Str) -> Round {
+  round = db.rounds.get(id) else fail calls.not_found("That round has been canceled.")
+  if not round.is_open() {
+    fail calls.invalid("It's too late: this round's pairs have been published.")
+  }
+
+  round
+}
+
+// An open round whose day isn't over.
+pub fn upcoming_round(db: State, id: Str, now: Moment) -> Round {
+  round = open_round(db, id)
+  if now >= round.day_ends { fail calls.invalid("This round's day has passed.") }
+  round
+}
+
+// Only organizers see who has signed up. The earliest come first.
+pub fn signed_up(db: State, _: Staff, round_id: Str) -> List<Guest> {
+  guests =
+    db.sign_ups.all().under(round_id).map(row => Guest { id: row.key().1, ticket: row.value() })
+  guests.sorted_by(guest => guest.ticket)
 }

@@ -16,6 +16,7 @@ test "each route keeps users apart" with scenarios {
     :shared("/_calls/reset/*"),
     :shared_reply("/_calls/colleagues/list"),
     :shared_input("/_calls/colleagues/set_known", "colleague_id"),
+    :shared("/_calls/sign_ups/*"),
   ])
 }
 
@@ -62,7 +63,7 @@ fn set_up_users(name: Str) -> Customer {
   Customer {
     people: [user],
     staff: [copy admin, copy clerk],  // They may see every user's data.
-    staff_only: ["/_calls/people/*"],
+    staff_only: ["/_calls/people/*", "/_calls/planning/*"],
     refused: [(signed_out, "/_calls/account/me"), (clerk, only_for_admins)],
     leavers: [(leaver, admin.new_call(Server.people.set_disabled(leaver_id, true)))],
   }

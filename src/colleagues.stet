@@ -10,13 +10,13 @@ pub data Colleague { key id: Text, name: Text, team: Text, is_ticked: Bool, has_
 // Everyone in the office but the user.
 export query list(user: User, db: State) -> List<Colleague> {
   ticks = access.own_ticks(db, user)
-  others = access.office(db).filter(((id, _)) => id != user.id)
-  others.map(((id, profile)) => Colleague {
-    id,
-    name: profile.name,
-    team: profile.team,
-    is_ticked: ticks.has(id),
-    has_ticked_me: access.is_ticked_by(db, user, id),
+  others = access.office(db).filter(contact => contact.id != user.id)
+  others.map(other => Colleague {
+    id: other.id,
+    name: other.name,
+    team: other.team,
+    is_ticked: ticks.has(other.id),
+    has_ticked_me: access.is_ticked_by(db, user, other.id),
   })
 }
 

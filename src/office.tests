@@ -1,8 +1,12 @@
 // Helpers with which a scene sets up an office.
+import calls { Seen }
+import time
 import server/scenarios { TestClient }
 import ./colleagues
 import ./people { invited }
+import ./planning { Plan }
 import ./roles { Role }
+import ./sign_ups { NextRound }
 
 pub data Worker { id: Text, client: TestClient }
 
@@ -18,4 +22,24 @@ pub fn Worker.tick(self, other: Worker, is_known: Bool = true) {
 pub fn acquaint(a: Worker, b: Worker) {
   a.tick(b)
   b.tick(a)
+}
+
+// A day in March 2027. Scenes start on Monday the 1st, at 09:00 UTC.
+pub fn lunch_on(day: time.Day) -> Plan {
+  Plan { day: time.Date { year: 2027, month: 3, day }, meeting_point: "12:30 in the lobby" }
+}
+
+// Opens a round, has `guests` sign up, and returns its id.
+pub fn open_round(organizer: Worker, guests: [Worker], day: time.Day = 1) -> Text {
+  organizer.client.send(Server.planning.open("UTC", lunch_on(day)))
+  for guest in guests { guest.sign_up() }
+  organizer.next_round().notice.id
+}
+
+pub fn Worker.next_round(self) -> NextRound {
+  @client.send(Server.sign_ups.next_round()) else panic("no round is open")
+}
+
+pub fn Worker.sign_up(self) {
+  @client.send(Server.sign_ups.sign_up(Seen.of(@next_round().notice)))
 }

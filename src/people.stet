@@ -80,7 +80,7 @@ export mutation set_role(staff: Staff, edit _db: State, edit tx: Tx, id: Text, r
   members.set_role(edit tx, id, role.rank(), members.as_staff(staff), database)
 }
 
-// For someone who has left. They're signed out and can't sign in, and their rows stay.
+// For someone who has left. They can't sign in, and they leave the map and the open round.
 export mutation set_disabled(
   staff: Staff,
   edit db: State,
@@ -95,4 +95,5 @@ export mutation set_disabled(
   }
 
   _ = db.employees.update(id, employee => { employee.has_left = is_disabled })
+  if is_disabled and db.open_round() is some((round_id, _)) { db.sign_ups.remove((round_id, id)) }
 }

@@ -5,10 +5,11 @@ import ./account
 import ./account_mail
 import ./colleagues
 import ./people
+import ./planning
 import ./reset
+import ./sign_ups
 import ./state { database }
 
-// To keep one user from filling the server, add `calls_per_tenant` (`stet doc OVERLOAD`).
 pub fn config() -> http.Config {
   http.Config {
     logged_params: ["id"],  // The log shows each mutation's id, so it mustn't be a secret.
@@ -20,7 +21,9 @@ pub fn add(edit router: backend.Router) {
   account.add_routes(edit router)
   colleagues.add_routes(edit router)
   people.add_routes(edit router)
+  planning.add_routes(edit router)
   reset.add_routes(edit router)
+  sign_ups.add_routes(edit router)
   backend.add_sign_out(edit router, database)
   router.background(() => account_mail.send_codes(database))
   router.background(() => account_mail.send_links(database))

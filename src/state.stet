@@ -1,10 +1,11 @@
-// What the server saves, and the rules that it follows. Rows are held in memory, and each change is
-// synced to a log on disk before the reply is sent.
+// What the server saves. rules.stet says how it may change, and access.stet who may see it.
+import time
 import server/members
 import server/private_rows { Private }
 import server/saved_state
 import server/store
 import ./roles { Role }
+import ./rules
 
 // A form shows the message that follows each `where`.
 pub type UserName = Text
@@ -22,9 +23,38 @@ pub data Employee { profile: Profile, is_invited: Bool = false, has_left: Bool =
 pub data Tick {}
 pub type Ticks = Map<Text, Tick>  // by the other's id
 
+pub type MeetingPoint = Text
+  where not it.is_blank() and it.char_count() <= 100, "Say when and where, in up to 100 characters."
+
+pub data Plan { day: time.Date, meeting_point: MeetingPoint }
+
+// Each sign-up gets a new ticket, so one that was withdrawn can't be mistaken for a later one.
+pub type Ticket = Text
+pub data Guest { id: Text, ticket: Ticket }
+
+// The first two guests are the pair, and `steps` is how far apart they were. A third is the round's
+// odd one out.
+pub data Lunch { guests: List<Guest>, steps: Int? } where 2 <= guests.size <= 3
+
+// A round is open until it's published, which gives it its lunches.
+pub data Round { plan: Plan, day_begins: Moment, day_ends: Moment, lunches: List<Lunch> = [] }
+
+pub fn Round.is_open(self) -> Bool { @lunches.is_empty() }
+
+pub data RoundIndexes { open: store.Index<Text> }
+
+pub RoundIndexes is store.Indexes<Text, Round> {
+  // The key is unique, so only one round can be open.
+  fn add_keys(edit self, _id: Text, round: Round) {
+    if round.is_open() { @open.add_unique("open") }
+  }
+}
+
 pub type State {
   pub employees: store.Table<Text, Employee> = store.Table(),    // by user id
   pub ticks: store.Table<Text, Private<Ticks>> = store.Table(),  // by the id of whoever made them
+  pub rounds: store.Table<Text, Round, store.InMemory, RoundIndexes> = store.Table(),
+  pub sign_ups: store.Table<(Text, Text), Ticket> = store.Table(),  // by round and person
 }
 
 pub State is store.Tables
@@ -32,6 +62,8 @@ pub State is store.Tables
 pub fn State.is_here(self, id: Str) -> Bool {
   @employees.get(id) is some(employee) and not employee.is_invited and not employee.has_left
 }
+
+pub fn State.open_round(self) -> (Text, Round)? { @rounds.find(it => it.open, "open") }
 
 pub const database = saved_state.Database<State>.new()
 
@@ -50,20 +82,34 @@ pub State is saved_state.Stored {
   keeps_jobs = true
   staff_role = Role.organizer.rank()  // The lowest rank for an export that takes `Staff`.
 
-  // This runs after every change, whichever mutation, job or sign-up made it. If a rule is broken,
-  // nothing is saved.
+  // This runs after every change, and nothing is saved if a rule is broken. Each `proved require`
+  // shows that no mutation could break that rule.
   fn rules(before: State, after: State, edit tx: saved_state.Tx) {
-    State { employees, ticks } = after
-    is_organizer = tx.role >= Role.organizer.rank()
-
-    only_own_record = employees.all_changes(before.employees, (id, _, _) => id == tx.user_id)
     tx.guard_rule(
       "only an organizer can change someone else's record",
-      only_own_record or is_organizer,
+      rules.own_record(before, after, tx),
     )
 
-    only_own_ticks = ticks.all_changes(before.ticks, (id, _, _) => id == tx.user_id)
-    kept_own_ticks = tx.keeps_rule("nobody ticks in someone else's name", only_own_ticks)
-    proved require kept_own_ticks
+    own_ticks =
+      tx.keeps_rule("nobody ticks in someone else's name", rules.own_ticks(before, after, tx))
+    proved require own_ticks
+
+    own_sign_up =
+      tx.keeps_rule("people sign up for themselves", rules.own_sign_up(before, after, tx))
+    proved require own_sign_up
+
+    in_time = tx.keeps_rule(
+      "sign-ups end when a round is published or its day is over",
+      rules.signs_up_in_time(before, after, tx),
+    )
+    proved require in_time
+
+    by_organizers =
+      tx.keeps_rule("only organizers run rounds", rules.run_by_organizers(before, after, tx))
+    proved require by_organizers
+
+    is_final =
+      tx.keeps_rule("a published round never changes", rules.published_is_final(before, after))
+    proved require is_final
   }
 }

@@ -1,0 +1,62 @@
+import tasks
+import server/scenarios { kill, start, wait }
+import ./main { play }
+import ./office { hire, lunch_on, open_round }
+import ./people
+import ./sign_ups
+
+with scenarios
+
+test "a round needs a day in the coming year, by the organizer's own calendar" {
+  play(() => {
+    olga = hire("olga", :organizer).client
+    sunday = Plan { day: time.Date { year: 2027, month: 2, day: 28 }, meeting_point: "Noon" }
+    slip = Plan { ..sunday, day: time.Date { year: 9999, month: 12, day: 31 } }
+    expect olga.send(Server.planning.open("UTC", sunday)) fails e
+      and e.message == "That day has already passed."
+    expect olga.send(Server.planning.open("UTC", slip)) fails e
+      and e.message == "Choose a day in the coming year."
+    expect olga.send(Server.planning.open("Mars/Olympus", lunch_on(5))) fails e
+      and e.message.contains("time zone")
+    expect olga.send(Server.planning.open("Pacific/Honolulu", sunday)) succeeds
+  })
+}
+
+test "of two organizers who open a round at once, one succeeds" {
+  play(() => {
+    organizers = [hire("olga", :organizer).client, hire("otto", :organizer).client]
+    replies =
+      tasks.map_index(2, i => organizers[i].post_call(Server.planning.open("UTC", lunch_on(5))))
+    expect replies.count(reply => reply.status() == 200) == 1
+    expect replies.count(reply => reply.contains("Another round is already open.")) == 1
+  })
+}
+
+test "a sign-up counts once, lasts through a restart, and ends when its owner leaves" {
+  play(() => {
+    (olga, ann) = (hire("olga", :organizer), hire("ann"))
+    _ = open_round(olga, [ann, ann])
+    kill()
+    start([])
+    expect olga.next_round().headcount == 1 and ann.next_round().is_signed_up
+
+    olga.client.send(Server.people.set_disabled(ann.id, true))
+    expect olga.next_round().headcount == 0
+  })
+}
+
+test "nobody signs up for a round that has moved, passed or been canceled" {
+  play(() => {
+    (olga, ann) = (hire("olga", :organizer), hire("ann"))
+    id = open_round(olga, [], day: 5)
+    for_friday = Server.sign_ups.sign_up(Seen.of(ann.next_round().notice))
+    _ = olga.client.send(Server.planning.change(id, "UTC", Edit.of(lunch_on(5), lunch_on(1))))
+    expect ann.client.send(for_friday) fails e and e.code == "changed_elsewhere"
+
+    wait(15h)
+    expect ann.sign_up() fails e and e.message == "This round's day has passed."
+
+    olga.client.send(Server.planning.cancel(Seen.of(olga.next_round().notice)))
+    expect ann.client.send(for_friday) fails e and e.message == "That round has been canceled."
+  })
+}

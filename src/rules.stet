@@ -1,0 +1,43 @@
+// What each of the rules in `State.rules` means. Each says whether a change may be saved.
+import server/saved_state { Tx }
+import ./roles { Role }
+import ./state { State }
+
+fn is_organizer(tx: Tx) -> Bool { tx.role >= Role.organizer.rank() }
+
+// ## People
+
+pub fn own_record(before: State, after: State, tx: Tx) -> Bool {
+  is_organizer(tx) or after.employees.all_changes(before.employees, (id, _, _) => id == tx.user_id)
+}
+
+pub fn own_ticks(before: State, after: State, tx: Tx) -> Bool {
+  after.ticks.all_changes(before.ticks, (id, _, _) => id == tx.user_id)
+}
+
+// ## Sign-ups
+
+// An organizer may take someone off a round, but can't put them on it.
+pub fn own_sign_up(before: State, after: State, tx: Tx) -> Bool {
+  after.sign_ups.all_changes(before.sign_ups, ((_, person_id), _, ticket) => {
+    person_id == tx.user_id or (ticket is none and is_organizer(tx))
+  })
+}
+
+pub fn signs_up_in_time(before: State, after: State, tx: Tx) -> Bool {
+  after.sign_ups.all_changes(before.sign_ups, ((round_id, _), _, ticket) => {
+    before.rounds.get(round_id) is some(round)
+      and round.is_open()
+      and (ticket is none or tx.now < round.day_ends)
+  })
+}
+
+// ## Rounds
+
+pub fn run_by_organizers(before: State, after: State, tx: Tx) -> Bool {
+  is_organizer(tx) or after.rounds.all_changes(before.rounds, (_, _, _) => false)
+}
+
+pub fn published_is_final(before: State, after: State) -> Bool {
+  after.rounds.all_old_rows(before.rounds, round => round.is_open())
+}

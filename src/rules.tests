@@ -1,0 +1,85 @@
+// These tests break each rule on purpose. The mutations never do, so nothing else
+// would notice if a rule were weakened or removed.
+import server/private_rows { Private }
+import ./office { lunch_on }
+import ./state { Employee, Guest, Lunch, Profile, Round, Ticks }
+
+const midnight = lunch_on(5).day.start_of_day()
+const noon = midnight + 12h
+
+// Olga is an organizer, and everyone else is an employee.
+fn broken_rule(
+  before: State,
+  user_id: Str,
+  now: Moment = noon,
+  make_edit: fn(edit State),
+) -> Text? {
+  role = if user_id == "olga" { Role.organizer } else { Role.employee }
+  var after = copy before, tx = saved_state.fake_tx(user_id, now, role.rank())
+  make_edit(edit after)
+  saved_state.run_rules(before, after, edit tx)
+  tx.broken_rule.map(rule => "{rule.text()}")
+}
+
+test "only an organizer can change someone else's record" {
+  ann = Employee { profile: Profile { name: "Ann" } }
+  expect broken_rule(State {}, each("ann", "olga"), db => db.employees.put("ann", ann)) is none
+  expect broken_rule(State {}, "bo", db => db.employees.put("ann", ann))
+    == "only an organizer can change someone else's record"
+}
+
+test "nobody ticks in someone else's name" {
+  anns = Private("ann", Ticks())
+  expect broken_rule(State {}, "ann", db => db.ticks.put("ann", anns)) is none
+  expect broken_rule(State {}, each("bo", "olga"), db => db.ticks.put("ann", anns))
+    == "nobody ticks in someone else's name"
+}
+
+fn round_with(lunches: List<Lunch>) -> Round {
+  Round { plan: lunch_on(5), day_begins: midnight, day_ends: midnight + 24h, lunches }
+}
+
+fn lunch_for(ids: [Str], steps: Int? = none) -> Lunch {
+  Lunch { guests: ids.map(id => Guest { id, ticket: "first" }), steps }
+}
+
+// Ann and Bo have signed up for round "r".
+fn signing_up() -> State {
+  var db = State {}
+  db.rounds.put("r", round_with([]))
+  for id in ["ann", "bo"] { db.sign_ups.put(("r", id), "first") }
+  db
+}
+
+fn published() -> State {
+  var db = signing_up()
+  db.rounds.put("r", round_with([lunch_for(["ann", "bo"])]))
+  db
+}
+
+test "only organizers run rounds" {
+  expect broken_rule(State {}, "olga", db => db.rounds.put("r", round_with([]))) is none
+  expect broken_rule(State {}, "ann", db => db.rounds.put("r", round_with([])))
+    == "only organizers run rounds"
+}
+
+test "a published round never changes" {
+  expect broken_rule(published(), "olga", db => db.rounds.remove("r"))
+    == "a published round never changes"
+}
+
+test "people sign up for themselves" {
+  rule = "people sign up for themselves"
+  expect broken_rule(signing_up(), "cy", db => db.sign_ups.put(("r", "cy"), "new")) is none
+  expect broken_rule(signing_up(), "olga", db => db.sign_ups.put(("r", "cy"), "new")) == rule
+  expect broken_rule(signing_up(), "olga", db => db.sign_ups.remove(("r", "ann"))) is none
+  expect broken_rule(signing_up(), "bo", db => db.sign_ups.remove(("r", "ann"))) == rule
+}
+
+test "sign-ups end when a round is published or its day is over" {
+  rule = "sign-ups end when a round is published or its day is over"
+  expect broken_rule(published(), "cy", db => db.sign_ups.put(("r", "cy"), "new")) == rule
+  expect broken_rule(published(), "ann", db => db.sign_ups.remove(("r", "ann"))) == rule
+  expect broken_rule(signing_up(), "cy", noon + 12h, db => db.sign_ups.put(("r", "cy"), "new"))
+    == rule
+}
