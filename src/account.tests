@@ -95,7 +95,7 @@ test "a profile puts someone under their team, where a search finds them"
       own.click("Save")
     }
 
-    tab = joined("cy").open_tab("/")
+    tab = joined("cy").open_tab("/colleagues")
     expect tab.texts(css("main h2")) == ["Sales", "No team yet"]
     tab.type("Search", "SAL")
     expect tab.texts(css(".colleague strong")) == ["ann", "bo"]

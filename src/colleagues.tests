@@ -11,7 +11,7 @@ test "the directory has those who have joined and haven't left" with scenarios, 
     admin.send(Server.people.invite("di", "di@example.com", :employee))
     admin.send(Server.people.set_disabled(leaver_id, true))
 
-    tab = open_tab("/")
+    tab = open_tab("/colleagues")
     join_by_form(tab, "ann")
     expect tab.texts(css(".colleague strong")) == ["Admin", "bo"]
     expect anonymous().send(Server.colleagues.list()) fails e and e.kind is :signed_out
@@ -21,7 +21,8 @@ test "the directory has those who have joined and haven't left" with scenarios, 
 test "a tick waits for the other person's, and either can take theirs back"
     with scenarios, test_tabs {
   play(() => {
-    (ann, bo) = (hire("ann").client.open_tab("/"), hire("bo").client.open_tab("/"))
+    (ann, bo) =
+      (hire("ann").client.open_tab("/colleagues"), hire("bo").client.open_tab("/colleagues"))
     bo.click("I know ann")
     expect bo.texts(css(".colleague small")) == ["Not ticked", "Waiting for their tick"]
     expect bo.texts(css(".tally span"))
@@ -42,7 +43,7 @@ test "a tick waits for the other person's, and either can take theirs back"
 
 test "a tick shows at once, and goes back if it can't be saved" with scenarios, test_tabs {
   play(() => {
-    tab = hire("ann").client.open_tab("/")
+    tab = hire("ann").client.open_tab("/colleagues")
     tab.set_network(:offline)
     tab.click("I know Admin")
     expect tab.is_checked("I know Admin")

@@ -5,8 +5,10 @@ import site
 import ./layout { Lobby }
 import ./account_screen
 import ./colleagues_screen
+import ./home_screen
 import ./people_screen
 import ./reset_screens
+import ./rounds_screen
 import ./sign_in { SignInForm }
 
 // The page's settings, which an ordinary app leaves as they are.

@@ -7,7 +7,7 @@ import ./layout { Shell }
 
 data Team { key name: Text, members: List<Colleague> = [] }
 
-view ColleaguesScreen(edit search: Text = "") at "/" in Shell {
+view ColleaguesScreen(edit search: Text = "") at "/colleagues" in Shell {
   live everyone = await Server.colleagues.list()
   live found = @everyone.filter(it => text_search.contains("{it.name} {it.team}", @search.trim()))
   live confirmed = @everyone.count(it => it.is_ticked and it.has_ticked_me)

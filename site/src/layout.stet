@@ -36,8 +36,14 @@ pub view Shell(children: view()) in Layout {
     <header>
       <a class="brand" href="/"><Icon name={icons.sandwich}/>"Lunch Across the Office"</a>
       <nav>
-        <a href="/" aria-current={current_if("")}><Icon name={icons.users}/>"Colleagues"</a>
+        <a href="/" aria-current={current_if("")}><Icon name={icons.utensils}/>"Lunch"</a>
+        <a href="/colleagues" aria-current={current_if("colleagues")}>
+          <Icon name={icons.users}/>"Colleagues"
+        </a>
         if @me.is_organizer {
+          <a href="/rounds" aria-current={current_if("rounds")}>
+            <Icon name={icons.calendar}/>"Rounds"
+          </a>
           <a href="/people" aria-current={current_if("people")}>
             <Icon name={icons.key_round}/>"Accounts"
           </a>

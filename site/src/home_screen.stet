@@ -1,0 +1,65 @@
+// The first screen has the user's lunches, and the next round to sign up for.
+import icons { Icon }
+import ../../src/account
+import ../../src/colleagues { Colleague }
+import ../../src/sign_ups
+import ./layout { Shell }
+import ./next_round_card { NextRoundCard }
+import ./wording { first_name }
+
+view HomeScreen() at "/" in Shell {
+  live me = await Server.account.me()
+  live next = await Server.sign_ups.next_round()
+  live everyone = await Server.colleagues.list()
+
+  <header>
+    <hgroup>
+      <h1>"Hello, {first_name(@me.profile.name)}"</h1>
+      <p>"There's someone across the office you haven't met yet."</p>
+    </hgroup>
+  </header>
+  <div class="columns panels">
+    <div class="stack wide">
+      if @next is some(round) {
+        <NextRoundCard round={round} key={round.notice.id}/>
+      } else {
+        <p class="empty">"The next round isn't open yet. You'll be able to sign up here."</p>
+      }
+    </div>
+    <div class="stack">
+      <Checklist has_team={not @me.profile.team.is_blank()} everyone={@everyone}/>
+    </div>
+  </div>
+}
+
+view Checklist(has_team: Bool, everyone: List<Colleague>) {
+  live ticked = everyone.count(it => it.is_ticked)
+  live asking = everyone.count(it => it.has_ticked_me and not it.is_ticked)
+
+  <div class="card stack">
+    <h2>"For a better match"</h2>
+    <ul class="checklist">
+      <Step is_done={has_team}>
+        <a href="/account">"Say which team you're in"</a>
+        <small>"It helps people to find you."</small>
+      </Step>
+      <Step is_done={@ticked > 0}>
+        <a href="/colleagues">"Tick the people you know"</a>
+        <small>"You've ticked {@ticked} of {everyone.size}."</small>
+      </Step>
+      if @asking > 0 {
+        <Step is_done={false}>
+          <a href="/colleagues">"See who has ticked you"</a>
+          <small>"{@asking.with_noun("colleague says", "colleagues say")} they know you."</small>
+        </Step>
+      }
+    </ul>
+  </div>
+}
+
+view Step(is_done: Bool, children: view()) {
+  <li class.done={is_done}>
+    <Icon name={if is_done { icons.circle_check } else { icons.circle }}/>
+    <div>children()</div>
+  </li>
+}

@@ -1,0 +1,24 @@
+.plan { display: flex; align-items: center; gap: 1rem; min-width: 0; overflow-wrap: anywhere }
+.plan h2 { font-size: 1.35rem }
+
+.leaf {
+  display: grid;
+  flex: none;
+  width: 4rem;
+  overflow: hidden;
+  border: 1px solid var(--border);
+  border-radius: 0.6rem;
+  background: var(--card);
+  text-align: center;
+}
+
+.leaf span {
+  padding: 0.1rem;
+  background: var(--primary);
+  color: var(--primary-foreground);
+  font-size: 0.75rem;
+  font-weight: 700;
+  text-transform: uppercase;
+}
+
+.leaf b { font: 700 1.75rem/1.6 var(--font-heading) }

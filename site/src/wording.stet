@@ -1,0 +1,10 @@
+// Words that several screens use.
+import locale
+import time
+
+pub fn first_name(name: Str) -> Text { name.trim().cut(' ').0 }
+
+// As in "Friday, Mar 5".
+pub fn day_name(day: time.Date) -> Text {
+  "{locale.date(day, :weekday)}, {locale.date(day, :month_and_day)}"
+}
