@@ -2,7 +2,7 @@
 import calls
 import server/backend { Staff, User }
 import server/private_rows
-import ./state { Guest, Profile, Round, State, Tick, Ticks }
+import ./state { Guest, Preview, Profile, Round, State, Tick, Ticks }
 
 // ## People
 // Any employee may see every profile.
@@ -87,3 +87,5 @@ pub fn signed_up(db: State, _: Staff, round_id: Str) -> List<Guest> {
     db.sign_ups.all().under(round_id).map(row => Guest { id: row.key().1, ticket: row.value() })
   guests.sorted_by(guest => guest.ticket)
 }
+
+pub fn preview(db: State, _: Staff, round_id: Str) -> Preview? { db.previews.get(round_id) }

@@ -1,10 +1,11 @@
 // Helpers with which a scene sets up an office.
-import calls { Seen }
+import calls { ExportCall, Seen }
 import time
 import server/scenarios { TestClient }
 import ./colleagues
 import ./people { invited }
 import ./planning { Plan }
+import ./previews { Preview }
 import ./roles { Role }
 import ./sign_ups { NextRound }
 
@@ -42,4 +43,14 @@ pub fn Worker.next_round(self) -> NextRound {
 
 pub fn Worker.sign_up(self) {
   @client.send(Server.sign_ups.sign_up(Seen.of(@next_round().notice)))
+}
+
+pub fn Worker.current_preview(self) -> Preview {
+  @client.send(Server.previews.current()) else panic("there's no preview")
+}
+
+// Makes a preview, and returns the call that would publish it.
+pub fn Worker.preview(self, round_id: Str) -> ExportCall<()> {
+  @client.send(Server.previews.make(round_id))
+  Server.previews.publish(Seen.of(@current_preview().proposal))
 }

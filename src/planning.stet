@@ -48,6 +48,7 @@ export mutation cancel(_: Staff, edit db: State, seen: Seen<Notice>) {
   id = seen.value.id
   seen.check_unchanged(Notice { id, plan: access.open_round(db, id).plan })
   db.rounds.remove(id)
+  db.previews.remove(id)
   _ = db.sign_ups.remove_range(:under(id))
 }
 

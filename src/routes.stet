@@ -6,6 +6,7 @@ import ./account_mail
 import ./colleagues
 import ./people
 import ./planning
+import ./previews
 import ./reset
 import ./sign_ups
 import ./state { database }
@@ -22,6 +23,7 @@ pub fn add(edit router: backend.Router) {
   colleagues.add_routes(edit router)
   people.add_routes(edit router)
   planning.add_routes(edit router)
+  previews.add_routes(edit router)
   reset.add_routes(edit router)
   sign_ups.add_routes(edit router)
   backend.add_sign_out(edit router, database)

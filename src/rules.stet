@@ -1,7 +1,8 @@
 // What each of the rules in `State.rules` means. Each says whether a change may be saved.
 import server/saved_state { Tx }
+import ./matching
 import ./roles { Role }
-import ./state { State }
+import ./state { Round, State }
 
 fn is_organizer(tx: Tx) -> Bool { tx.role >= Role.organizer.rank() }
 
@@ -40,4 +41,41 @@ pub fn run_by_organizers(before: State, after: State, tx: Tx) -> Bool {
 
 pub fn published_is_final(before: State, after: State) -> Bool {
   after.rounds.all_old_rows(before.rounds, round => round.is_open())
+}
+
+// ## Publishing
+
+pub fn publishes_preview(before: State, after: State, tx: Tx) -> Bool {
+  all_published(before, after, (id, round) => {
+    before.previews.get(id) is some(preview)
+      and preview.lunches == round.lunches
+      and tx.now < round.day_ends
+  })
+}
+
+pub fn nobody_withdrew(before: State, after: State) -> Bool {
+  all_published(before, after, (id, round) => {
+    round.lunches.all(
+      lunch => lunch.guests.all(guest => after.sign_ups.get((id, guest.id)) == guest.ticket)
+    )
+  })
+}
+
+pub fn seats_everyone(before: State, after: State) -> Bool {
+  all_published(before, after, (id, round) => {
+    seated = round.lunches.flat_map(lunch => lunch.guests).map(guest => guest.id)
+    seated.sorted() == after.sign_ups.all().under(id).map(row => row.key().1).sorted()
+  })
+}
+
+pub fn furthest_first(before: State, after: State) -> Bool {
+  all_published(before, after, (_, round) => matching.is_furthest_first(after, round.lunches))
+}
+
+// Tests each round that this change publishes.
+fn all_published(before: State, after: State, rule: fn(Text, Round) -> Bool) -> Bool {
+  after.rounds.all_changes(before.rounds, (id, _, changed) => {
+    round = changed else return true
+    round.is_open() or rule(id, round)
+  })
 }

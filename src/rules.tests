@@ -2,7 +2,7 @@
 // would notice if a rule were weakened or removed.
 import server/private_rows { Private }
 import ./office { lunch_on }
-import ./state { Employee, Guest, Lunch, Profile, Round, Ticks }
+import ./state { Employee, Guest, Lunch, Preview, Profile, Tick, Ticks }
 
 const midnight = lunch_on(5).day.start_of_day()
 const noon = midnight + 12h
@@ -82,4 +82,58 @@ test "sign-ups end when a round is published or its day is over" {
   expect broken_rule(published(), "ann", db => db.sign_ups.remove(("r", "ann"))) == rule
   expect broken_rule(signing_up(), "cy", noon + 12h, db => db.sign_ups.put(("r", "cy"), "new"))
     == rule
+}
+
+// Ann, Bo, Cy and Di have signed up, and only Ann and Bo know each other.
+fn previewing(lunches: List<Lunch>) -> State {
+  var db = signing_up()
+  for id in ["ann", "bo", "cy", "di"] {
+    db.employees.put(id, Employee { profile: Profile { name: "Someone" } })
+    db.sign_ups.put(("r", id), "first")
+  }
+
+  for (id, other) in [("ann", "bo"), ("bo", "ann")] {
+    var ticks = Ticks()
+    ticks[other] = Tick {}
+    db.ticks.put(id, Private(id, ticks))
+  }
+
+  db.previews.put("r", Preview { id: "p", lunches })
+  db
+}
+
+fn broken_by_publishing(before: State, lunches: List<Lunch>, now: Moment = noon) -> Text? {
+  broken_rule(before, "olga", now, db => db.rounds.put("r", round_with(lunches)))
+}
+
+const strangers: List<Lunch> = [lunch_for(["ann", "cy"]), lunch_for(["bo", "di"])]
+
+test "only a preview is published, before its day is over" {
+  rule = "only a preview is published, before its day is over"
+  expect broken_by_publishing(previewing(strangers), strangers) is none
+  expect broken_by_publishing(previewing(strangers), strangers.reversed()) == rule
+  expect broken_by_publishing(previewing(strangers), strangers, noon + 12h) == rule
+}
+
+test "nobody who has withdrawn is given a lunch" {
+  var db = previewing(strangers)
+  if each(true, false) {
+    db.sign_ups.remove(("r", "di"))
+  } else {
+    db.sign_ups.put(("r", "di"), "second")
+  }
+
+  expect broken_by_publishing(db, strangers) == "nobody who has withdrawn is given a lunch"
+}
+
+test "everyone who signed up gets one lunch" {
+  var lunches = strangers
+  if each(true, false) { _ = lunches.pop() } else { lunches.push(lunch_for(["ann", "di"])) }
+  expect broken_by_publishing(previewing(lunches), lunches)
+    == "everyone who signed up gets one lunch"
+}
+
+test "the furthest apart are paired first" {
+  lunches: List<Lunch> = [lunch_for(["ann", "bo"], each(some(1), none)), lunch_for(["cy", "di"])]
+  expect broken_by_publishing(previewing(lunches), lunches) == "the furthest apart are paired first"
 }

@@ -36,6 +36,10 @@ pub data Guest { id: Text, ticket: Ticket }
 // odd one out.
 pub data Lunch { guests: List<Guest>, steps: Int? } where 2 <= guests.size <= 3
 
+pub fn Lunch.has(self, id: Str) -> Bool { @guests.any(guest => guest.id == id) }
+
+pub data Preview { id: Text, lunches: List<Lunch> }
+
 // A round is open until it's published, which gives it its lunches.
 pub data Round { plan: Plan, day_begins: Moment, day_ends: Moment, lunches: List<Lunch> = [] }
 
@@ -55,6 +59,7 @@ pub type State {
   pub ticks: store.Table<Text, Private<Ticks>> = store.Table(),  // by the id of whoever made them
   pub rounds: store.Table<Text, Round, store.InMemory, RoundIndexes> = store.Table(),
   pub sign_ups: store.Table<(Text, Text), Ticket> = store.Table(),  // by round and person
+  pub previews: store.Table<Text, Preview> = store.Table(),         // by round
 }
 
 pub State is store.Tables
@@ -111,5 +116,20 @@ pub State is saved_state.Stored {
     is_final =
       tx.keeps_rule("a published round never changes", rules.published_is_final(before, after))
     proved require is_final
+
+    as_previewed = tx.keeps_rule(
+      "only a preview is published, before its day is over",
+      rules.publishes_preview(before, after, tx),
+    )
+    proved require as_previewed
+
+    all_still_in = tx.keeps_rule(
+      "nobody who has withdrawn is given a lunch",
+      rules.nobody_withdrew(before, after),
+    )
+    proved require all_still_in
+
+    tx.guard_rule("everyone who signed up gets one lunch", rules.seats_everyone(before, after))
+    tx.guard_rule("the furthest apart are paired first", rules.furthest_first(before, after))
   }
 }

@@ -1,0 +1,81 @@
+// An organizer previews a round's pairs, and then publishes them.
+import calls { Seen }
+import server/backend { Staff, Tx }
+import ./access
+import ./access { Contact }
+import ./matching
+import ./planning { Notice }
+import ./state { Guest, Lunch, State }
+
+// What an organizer agrees to by publishing.
+pub data Proposal { notice: Notice, preview_id: Text }
+pub data ProposedLunch { guests: List<Contact>, steps: Int? }
+
+pub data Preview {
+  proposal: Proposal,
+  lunches: List<ProposedLunch>,
+  withdrawn_ids: List<Text>,
+  objection: Text?,  // why it can't be published
+}
+
+export query current(staff: Staff, db: State) -> Preview? {
+  (id, round) = try db.open_round()
+  saved = try access.preview(db, staff, id)
+  Preview {
+    proposal: Proposal { notice: Notice { id, plan: round.plan }, preview_id: saved.id },
+    lunches: saved.lunches.map(lunch => ProposedLunch {
+      guests: lunch.guests.map(guest => access.contact(db, guest.id)),
+      steps: lunch.steps,
+    }),
+    withdrawn_ids: withdrawn(db, id, saved.lunches).map(guest => guest.id),
+    objection: objection(db, staff, id, saved.lunches),
+  }
+}
+
+export mutation make(staff: Staff, edit db: State, edit tx: Tx, id: Text) {
+  _ = access.upcoming_round(db, id, tx.now)
+  guests = access.signed_up(db, staff, id)
+  if guests.size < 2 {
+    fail calls.invalid("At least two people have to sign up first.")
+  }
+
+  db.previews.put(id, state.Preview { id: tx.new_id(), lunches: matching.lunches_for(db, guests) })
+}
+
+export mutation publish(staff: Staff, edit db: State, edit tx: Tx, seen: Seen<Proposal>) {
+  id = seen.value.notice.id
+  var round = access.upcoming_round(db, id, tx.now)
+  saved = access.preview(db, staff, id) else fail calls.invalid("Preview the pairs first.")
+  seen.check_unchanged(Proposal { notice: Notice { id, plan: round.plan }, preview_id: saved.id })
+  if objection(db, staff, id, saved.lunches) is some(reason) {
+    fail calls.invalid("{reason} Preview the pairs again.")
+  }
+
+  round.lunches = saved.lunches
+  db.rounds.put(id, round)
+  db.previews.remove(id)
+}
+
+fn objection(db: State, staff: Staff, round_id: Str, lunches: [Lunch]) -> Text? {
+  gone = withdrawn(db, round_id, lunches)
+  if not gone.is_empty() { return "{who_has(db, gone)} withdrawn since this preview." }
+
+  late = access.signed_up(db, staff, round_id)
+    .filter(guest => not lunches.any(lunch => lunch.has(guest.id)))
+  if not late.is_empty() { return "{who_has(db, late)} signed up since this preview." }
+
+  if matching.is_furthest_first(db, lunches) { return none }
+  "The map has changed since this preview, and these pairs no longer fit it."
+}
+
+fn withdrawn(db: State, round_id: Str, lunches: [Lunch]) -> List<Guest> {
+  lunches
+    .flat_map(lunch => lunch.guests)
+    .filter(guest => db.sign_ups.get((round_id, guest.id)) != guest.ticket)
+}
+
+// As in "Ann has", or "Ann and 2 others have".
+fn who_has(db: State, guests: [Guest]) -> Text {
+  (name, others) = (access.profile(db, guests[0].id).name, guests.size - 1)
+  if others == 0 { "{name} has" } else { "{name} and {others.with_noun("other", "others")} have" }
+}

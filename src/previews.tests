@@ -1,0 +1,116 @@
+import tasks
+import server/scenarios { kill, start, wait }
+import ./main { play }
+import ./office { Worker, acquaint, hire, open_round }
+import ./people
+import ./sign_ups
+
+with scenarios
+
+fn pairs_seen_by(organizer: Worker) -> List<(Text, Int?)> {
+  organizer.current_preview().lunches
+    .map(lunch => (lunch.guests.map(guest => guest.name).join("+"), lunch.steps))
+}
+
+test "a chain needs both ticks at every step, and can't pass through someone who has left" {
+  play(() => {
+    (olga, ann, bo, cy) = (hire("olga", :organizer), hire("ann"), hire("bo"), hire("cy"))
+    id = open_round(olga, [ann, cy])
+    acquaint(ann, bo)
+    bo.tick(cy)
+    _ = olga.preview(id)
+    expect pairs_seen_by(olga) == [("ann+cy", none)]
+
+    cy.tick(bo)
+    _ = olga.preview(id)
+    expect pairs_seen_by(olga) == [("ann+cy", 2)]
+
+    olga.client.send(Server.people.set_disabled(bo.id, true))
+    _ = olga.preview(id)
+    expect pairs_seen_by(olga) == [("ann+cy", none)]
+  })
+}
+
+test "a withdrawal stops a preview for good, even after a restart and a new sign-up" {
+  play(() => {
+    (olga, ann, bo) = (hire("olga", :organizer), hire("ann"), hire("bo"))
+    id = open_round(olga, [olga, ann, bo])
+    publishing = olga.preview(id)
+    bo.client.send(Server.sign_ups.withdraw(id))
+    refusal = "bo has withdrawn since this preview. Preview the pairs again."
+    expect olga.client.send(publishing) fails e and e.message == refusal
+
+    kill()
+    start([])
+    bo.sign_up()
+    expect olga.client.send(publishing) fails e and e.message == refusal
+    expect olga.client.send(olga.preview(id)) succeeds
+  })
+}
+
+test "when a withdrawal races the publishing, exactly one of them succeeds" {
+  play(() => {
+    (olga, ann) = (hire("olga", :organizer), hire("ann"))
+    id = open_round(olga, [olga, ann])
+    racers = [(olga.client, olga.preview(id)), (ann.client, Server.sign_ups.withdraw(id))]
+    simulate(only: [], () => {
+      replies = tasks.map_index(2, i => racers[i].0.post_call(racers[i].1))
+      expect replies.count(reply => reply.status() == 200) == 1
+      expect replies[0].contains("ann has withdrawn") or replies[1].contains("too late")
+    })
+  })
+}
+
+test "a late sign-up stops a preview, and so does a change to the map that matters" {
+  play(() => {
+    (olga, ann, bo, cy, di) =
+      (hire("olga", :organizer), hire("ann"), hire("bo"), hire("cy"), hire("di"))
+    id = open_round(olga, [ann, bo])
+    for_two = olga.preview(id)
+    for late in [cy, di] { late.sign_up() }
+    expect olga.client.send(for_two) fails e
+      and e.message.starts_with("cy and 1 other have signed up")
+
+    for_four = olga.preview(id)
+    expect olga.client.send(for_two) fails e and e.code == "changed_elsewhere"
+    acquaint(ann, olga)
+    expect olga.current_preview().objection is none
+    acquaint(olga, bo)
+    expect olga.client.send(for_four) fails e and e.message.starts_with("The map has changed")
+  })
+}
+
+test "a round needs two people, and can't be published once its day is over" {
+  play(() => {
+    (olga, ann) = (hire("olga", :organizer), hire("ann"))
+    id = open_round(olga, [ann])
+    expect olga.preview(id) fails e and e.message == "At least two people have to sign up first."
+    olga.sign_up()
+    publishing = olga.preview(id)
+    wait(15h)
+    expect olga.client.send(publishing) fails e and e.message == "This round's day has passed."
+  })
+}
+
+test "a published round is final, and the next one avoids its pairs" {
+  play(() => {
+    olga = hire("olga", :organizer)
+    guests = ["ann", "bo", "cy", "di"].map(name => hire(name))
+    id = open_round(olga, guests)
+    (notice, publishing) = (Seen.of(olga.next_round().notice), olga.preview(id))
+    expect pairs_seen_by(olga) == [("ann+bo", none), ("cy+di", none)]
+    olga.client.send(publishing)
+    for call in [
+      publishing,
+      Server.previews.make(id),
+      Server.planning.cancel(notice),
+      Server.planning.take_off(id, guests[0].id),
+      Server.sign_ups.sign_up(notice),
+    ] {
+      expect olga.client.send(call) fails e and e.message.starts_with("It's too late")
+    }
+
+    _ = olga.preview(open_round(olga, guests))
+    expect pairs_seen_by(olga) == [("ann+cy", none), ("bo+di", none)]
+  })
+}
