@@ -1,5 +1,6 @@
 import tasks
-import server/scenarios { kill, start, wait }
+import test_tabs { css }
+import server/scenarios { becomes_true, kill, start, wait }
 import ./main { play }
 import ./office { Worker, acquaint, hire, open_round }
 import ./people
@@ -112,5 +113,50 @@ test "a published round is final, and the next one avoids its pairs" {
 
     _ = olga.preview(open_round(olga, guests))
     expect pairs_seen_by(olga) == [("ann+cy", none), ("bo+di", none)]
+  })
+}
+
+// ## Through the page
+
+test "the preview lists the pairs in order, and marks whoever withdraws" with test_tabs {
+  play(() => {
+    olga = hire("olga", :organizer)
+    line = ["ann", "bo", "cy", "di", "ed"].map(name => hire(name))
+    for i in 1..line.size { acquaint(line[i - 1], line[i]) }
+    id = open_round(olga, line)
+    olga.sign_up()
+    tab = olga.client.open_tab("/rounds")
+    tab.click("Preview pairs")
+    expect tab.texts(css("td strong")) == ["ann", "olga", "bo", "ed", "cy", "di"]
+    expect tab.texts(css(".distance")) == ["No chain", "3 steps apart", "Already acquainted"]
+    expect tab.is_visible("3 lunches, 1 between people with no chain")
+
+    line[2].client.send(Server.sign_ups.withdraw(id))
+    expect becomes_true(15s, () => tab.is_disabled("Publish round"))
+    expect tab.texts(css(".withdrawn strong")) == ["cy"]
+    tab.click("Preview again")
+    expect tab.texts(css("td strong")) == ["ann", "olga", "di", "bo", "ed"]
+
+    tab.click("Publish round")
+    tab.set_network(:lost_reply(1))
+    tab.click("Publish")
+    expect becomes_true(45s, () => tab.is_visible("The round has been published."))
+    expect tab.is_visible("Open sign-ups")
+  })
+}
+
+test "an organizer whose Publish is overtaken by a withdrawal is told why" with test_tabs {
+  play(() => {
+    (olga, ann) = (hire("olga", :organizer), hire("ann"))
+    id = open_round(olga, [olga, ann])
+    tab = olga.client.open_tab("/rounds")
+    tab.click("Preview pairs")
+    tab.click("Publish round")
+    tab.set_network(:late_request(2s))
+    tab.click("Publish")
+    ann.client.send(Server.sign_ups.withdraw(id))
+    refusal = "ann has withdrawn since this preview. Preview the pairs again."
+    expect becomes_true(15s, () => tab.has_text(css("body"), refusal))
+    expect ann.next_round().notice.id == id
   })
 }

@@ -1,7 +1,9 @@
 // Small views that several screens draw.
+import avatar { Avatar }
 import locale
+import ../../src/access { Contact }
 import ../../src/planning { Plan }
-import ./wording { day_name }
+import ./wording { day_name, distance }
 
 // A calendar's leaf, and beside it when and where to meet.
 pub view PlanHeading(label: Str, plan: Plan) {
@@ -16,4 +18,29 @@ pub view PlanHeading(label: Str, plan: Plan) {
       <p class="muted">{plan.meeting_point}</p>
     </div>
   </div>
+}
+
+pub view PersonTag(person: Contact, has_withdrawn: Bool = false) {
+  <span class="person" class.withdrawn={has_withdrawn}>
+    <Avatar name={person.name}/>
+    <span>
+      <strong>{person.name}</strong>
+      <small>
+        if has_withdrawn { "Withdrew" } else { {person.team} }
+      </small>
+    </span>
+  </span>
+}
+
+// The people at one lunch, side by side.
+pub view Party(guests: List<Contact>, withdrawn_ids: List<Text> = []) {
+  <span class="party">
+    for guest in guests {
+      <PersonTag person={guest} has_withdrawn={withdrawn_ids.has(guest.id)}/>
+    }
+  </span>
+}
+
+pub view DistanceBadge(steps: Int?) {
+  <span class="badge distance" class.primary={steps is none}>{distance(steps)}</span>
 }

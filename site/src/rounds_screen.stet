@@ -3,12 +3,15 @@ import calls
 import icons { Icon }
 import widgets/dialog
 import ../../src/planning { OpenRound }
+import ../../src/previews
 import ./layout { Shell }
 import ./parts { PlanHeading }
 import ./plan_forms { NewRoundForm, PlanEditor }
+import ./preview_panel { PreviewPanel }
 
 view RoundsScreen() at "/rounds" in Shell {
   live current = await Server.planning.current()
+  live preview = await Server.previews.current()
 
   <title>"Rounds"</title>
   <header>
@@ -16,6 +19,7 @@ view RoundsScreen() at "/rounds" in Shell {
   </header>
   if @current is some(round) {
     <OpenRoundCard round={round} key={round.notice.id}/>
+    <PreviewPanel round={round} preview={@preview}/>
   } else {
     <NewRoundForm/>
   }

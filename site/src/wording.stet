@@ -8,3 +8,8 @@ pub fn first_name(name: Str) -> Text { name.trim().cut(' ').0 }
 pub fn day_name(day: time.Date) -> Text {
   "{locale.date(day, :weekday)}, {locale.date(day, :month_and_day)}"
 }
+
+pub fn distance(steps: Int?) -> Text {
+  count = steps else return "No chain"
+  if count == 1 { "Already acquainted" } else { "{count} steps apart" }
+}
