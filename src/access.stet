@@ -2,7 +2,7 @@
 import calls
 import server/backend { Staff, User }
 import server/private_rows
-import ./state { Guest, Preview, Profile, Round, State, Tick, Ticks }
+import ./state { Answer, Guest, Preview, Profile, Round, State, Tick, Ticks }
 
 // ## People
 // Any employee may see every profile.
@@ -89,3 +89,23 @@ pub fn signed_up(db: State, _: Staff, round_id: Str) -> List<Guest> {
 }
 
 pub fn preview(db: State, _: Staff, round_id: Str) -> Preview? { db.previews.get(round_id) }
+
+// ## Lunches
+
+pub fn round_shared_with(db: State, user: User, round_id: Str, partner_id: Str) -> Round {
+  if db.rounds.get(round_id) is some(round) and round.partners_of(user.id).has(partner_id) {
+    return round
+  }
+
+  fail calls.not_found("That isn't one of your lunches.")
+}
+
+// What the user has said about a lunch with their partner, and what the partner has.
+pub fn answers_with(db: State, user: User, round_id: Str, partner_id: Str) -> (Answer?, Answer?) {
+  (answer_of(db, round_id, user.id, partner_id), answer_of(db, round_id, partner_id, user.id))
+}
+
+fn answer_of(db: State, round_id: Str, id: Str, partner_id: Str) -> Answer? {
+  stored = try db.answers.get((round_id, id, partner_id))
+  stored.read(private_rows.read_as(id))
+}

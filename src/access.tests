@@ -3,9 +3,11 @@ import server/scenarios { anonymous }
 import server/two_worlds
 import ./account { joined, signed_in }
 import ./main { play }
-import ./office { hire }
+import ./office { hire, publish_round }
 import ./people { invited }
 import ./colleagues
+import ./previews
+import ./lunches
 
 // This fails if a user can see or change what's another's, or use what's only for staff. It finds
 // each export by itself. What the whole office is meant to share is listed here.
@@ -47,24 +49,51 @@ test "nobody else can tell that a tick hasn't been returned" with scenarios {
   })
 }
 
+test "employees can't tell that a preview has been made" with scenarios {
+  set_time_limit(5m)
+  two_worlds.run(play, worlds => {
+    (ann, olga) = (hire("ann"), hire("olga", :organizer))
+    id = office.open_round(olga, [ann, olga])
+    _ = worlds.secretly(
+      owner: olga.client,
+      outsiders: [ann.client],
+      () => olga.client.post_call(Server.previews.make(id)),
+    )
+  })
+}
+
+test "other employees can't tell what one partner has said about a lunch" with scenarios {
+  set_time_limit(5m)
+  two_worlds.run(play, worlds => {
+    (ann, cy, olga) = (hire("ann"), hire("cy"), hire("olga", :organizer))
+    id = publish_round(olga, [ann, olga])
+    _ = worlds.secretly_either(
+      owner: ann.client,
+      outsiders: [cy.client],
+      () => ann.client.post_call(Server.lunches.mark(id, olga.id, :met)),
+      () => ann.client.post_call(Server.lunches.mark(id, olga.id, :missed)),
+    )
+  })
+}
+
 // List what a lower role may use after `except`, so that a route that's added later is refused too.
 const only_for_admins = """
   /_calls/people/* except /_calls/people/list /_calls/people/invite /_calls/people/withdraw
   /_calls/people/set_disabled
   """
 
-// This is called for each of two users, on one server. If the test can't make an export work, it
-// prints a line to add here, and a release waits for that.
+// This is called for each of two users, on one server. Each has a lunch with someone who will
+// leave.
 fn set_up_users(name: Str) -> Customer {
-  (user, signed_out, admin) = (joined(name), joined("old-{name}"), signed_in("admin"))
+  (user, signed_out, admin) = (hire(name), joined("old-{name}"), signed_in("admin"))
   expect signed_out.post("/_calls/sign_out", "").status() == 204
-  ((clerk, _), (leaver, leaver_id)) =
-    (invited("clerk-{name}", :organizer), invited("left-{name}", :organizer))
+  (clerk, leaver) = (hire("clerk-{name}", :organizer), hire("left-{name}", :organizer))
+  user.mark(publish_round(clerk, [user, leaver]), leaver, :met)
   Customer {
-    people: [user],
-    staff: [copy admin, copy clerk],  // They may see every user's data.
+    people: [user.client],
+    staff: [copy admin, clerk.client],  // They may see every user's data.
     staff_only: ["/_calls/people/*", "/_calls/planning/*", "/_calls/previews/*"],
-    refused: [(signed_out, "/_calls/account/me"), (clerk, only_for_admins)],
-    leavers: [(leaver, admin.new_call(Server.people.set_disabled(leaver_id, true)))],
+    refused: [(signed_out, "/_calls/account/me"), (clerk.client, only_for_admins)],
+    leavers: [(leaver.client, admin.new_call(Server.people.set_disabled(leaver.id, true)))],
   }
 }

@@ -22,6 +22,7 @@ claim never uses private_rows.read_as except [
   access.own_ticks,
   access.is_ticked_by,
   access.acquaintances,
+  access.answers_with,
 ]
 
 fn main() {

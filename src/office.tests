@@ -3,6 +3,7 @@ import calls { ExportCall, Seen }
 import time
 import server/scenarios { TestClient }
 import ./colleagues
+import ./lunches { Answer }
 import ./people { invited }
 import ./planning { Plan }
 import ./previews { Preview }
@@ -53,4 +54,19 @@ pub fn Worker.current_preview(self) -> Preview {
 pub fn Worker.preview(self, round_id: Str) -> ExportCall<()> {
   @client.send(Server.previews.make(round_id))
   Server.previews.publish(Seen.of(@current_preview().proposal))
+}
+
+pub fn publish_round(organizer: Worker, guests: [Worker], day: time.Day = 1) -> Text {
+  id = open_round(organizer, guests, day)
+  organizer.client.send(organizer.preview(id))
+  id
+}
+
+pub fn Worker.mark(self, round_id: Str, partner: Worker, answer: Answer) {
+  @client.send(Server.lunches.mark(round_id, partner.id, answer))
+}
+
+pub fn Worker.knows(self, other: Worker) -> Bool {
+  @client.send(Server.colleagues.list())
+    .any(it => it.id == other.id and it.is_ticked and it.has_ticked_me)
 }

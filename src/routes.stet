@@ -4,6 +4,7 @@ import server/http
 import ./account
 import ./account_mail
 import ./colleagues
+import ./lunches
 import ./people
 import ./planning
 import ./previews
@@ -21,6 +22,7 @@ pub fn config() -> http.Config {
 pub fn add(edit router: backend.Router) {
   account.add_routes(edit router)
   colleagues.add_routes(edit router)
+  lunches.add_routes(edit router)
   people.add_routes(edit router)
   planning.add_routes(edit router)
   previews.add_routes(edit router)

@@ -79,3 +79,15 @@ fn all_published(before: State, after: State, rule: fn(Text, Round) -> Bool) -> 
     round.is_open() or rule(id, round)
   })
 }
+
+// ## Answers
+
+pub fn own_answers(before: State, after: State, tx: Tx) -> Bool {
+  after.answers.all_changes(before.answers, ((round_id, id, partner_id), _, _) => {
+    round = before.rounds.get(round_id) else return false
+    id == tx.user_id
+      and id != partner_id
+      and tx.now >= round.day_begins
+      and round.lunches.any(lunch => lunch.has(id) and lunch.has(partner_id))
+  })
+}

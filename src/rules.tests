@@ -2,7 +2,7 @@
 // would notice if a rule were weakened or removed.
 import server/private_rows { Private }
 import ./office { lunch_on }
-import ./state { Employee, Guest, Lunch, Preview, Profile, Tick, Ticks }
+import ./state { Answer, Employee, Guest, Lunch, Preview, Profile, Tick, Ticks }
 
 const midnight = lunch_on(5).day.start_of_day()
 const noon = midnight + 12h
@@ -136,4 +136,21 @@ test "everyone who signed up gets one lunch" {
 test "the furthest apart are paired first" {
   lunches: List<Lunch> = [lunch_for(["ann", "bo"], each(some(1), none)), lunch_for(["cy", "di"])]
   expect broken_by_publishing(previewing(lunches), lunches) == "the furthest apart are paired first"
+}
+
+fn broken_by_answering(user_id: Str, id: Str, partner_id: Str, now: Moment = noon) -> Text? {
+  broken_rule(
+    published(),
+    user_id,
+    now,
+    db => db.answers.put(("r", id, partner_id), Private(id, Answer.met)),
+  )
+}
+
+test "people answer for their own lunches, from the day" {
+  rule = "people answer for their own lunches, from the day"
+  expect broken_by_answering("ann", "ann", "bo", midnight) is none
+  expect broken_by_answering("ann", "ann", "bo", midnight - 1s) == rule
+  expect broken_by_answering(each("bo", "olga"), "ann", "bo") == rule
+  expect broken_by_answering("ann", "ann", each("ann", "cy")) == rule
 }

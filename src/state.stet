@@ -19,8 +19,8 @@ pub data Profile { name: UserName, team: Team = "", topics: Topics = "" }
 
 pub data Employee { profile: Profile, is_invited: Bool = false, has_left: Bool = false }
 
-// One person's word that they know another.
-pub data Tick {}
+// One person's word that they know another. It has a round if it came from a lunch.
+pub data Tick { round_id: Text? = none }
 pub type Ticks = Map<Text, Tick>  // by the other's id
 
 pub type MeetingPoint = Text
@@ -45,6 +45,13 @@ pub data Round { plan: Plan, day_begins: Moment, day_ends: Moment, lunches: List
 
 pub fn Round.is_open(self) -> Bool { @lunches.is_empty() }
 
+pub fn Round.partners_of(self, id: Str) -> List<Text> {
+  lunch = @lunches.first_where(it => it.has(id)) else return []
+  lunch.guests.map(guest => guest.id).filter(other => other != id)
+}
+
+pub type Answer = met | missed
+
 pub data RoundIndexes { open: store.Index<Text> }
 
 pub RoundIndexes is store.Indexes<Text, Round> {
@@ -60,6 +67,9 @@ pub type State {
   pub rounds: store.Table<Text, Round, store.InMemory, RoundIndexes> = store.Table(),
   pub sign_ups: store.Table<(Text, Text), Ticket> = store.Table(),  // by round and person
   pub previews: store.Table<Text, Preview> = store.Table(),         // by round
+
+  // By round, whose answer it is, and their partner.
+  pub answers: store.Table<(Text, Text, Text), Private<Answer>> = store.Table(),
 }
 
 pub State is store.Tables
@@ -69,6 +79,14 @@ pub fn State.is_here(self, id: Str) -> Bool {
 }
 
 pub fn State.open_round(self) -> (Text, Round)? { @rounds.find(it => it.open, "open") }
+
+// In the order of their days, each with its id.
+pub fn State.published_rounds(self) -> List<(Text, Round)> {
+  @rounds.all()
+    .to_list()
+    .filter(((_, round)) => not round.is_open())
+    .sorted_by(((_, round)) => round.plan.day)
+}
 
 pub const database = saved_state.Database<State>.new()
 
@@ -128,6 +146,12 @@ pub State is saved_state.Stored {
       rules.nobody_withdrew(before, after),
     )
     proved require all_still_in
+
+    own_answers = tx.keeps_rule(
+      "people answer for their own lunches, from the day",
+      rules.own_answers(before, after, tx),
+    )
+    proved require own_answers
 
     tx.guard_rule("everyone who signed up gets one lunch", rules.seats_everyone(before, after))
     tx.guard_rule("the furthest apart are paired first", rules.furthest_first(before, after))

@@ -2,8 +2,10 @@
 import icons { Icon }
 import ../../src/account
 import ../../src/colleagues { Colleague }
+import ../../src/lunches
 import ../../src/sign_ups
 import ./layout { Shell }
+import ./lunch_cards { LunchCard, PastLunches }
 import ./next_round_card { NextRoundCard }
 import ./wording { first_name }
 
@@ -11,6 +13,12 @@ view HomeScreen() at "/" in Shell {
   live me = await Server.account.me()
   live next = await Server.sign_ups.next_round()
   live everyone = await Server.colleagues.list()
+  live mine = await Server.lunches.mine()
+
+  // The latest lunch gets a card, and so does any that still needs an answer.
+  live current =
+    @mine.filter(lunch => lunch == @mine.first() or lunch.partners.any(it => it.my_answer is none))
+  live earlier = @mine.filter(lunch => not @current.has(lunch))
 
   <header>
     <hgroup>
@@ -20,11 +28,13 @@ view HomeScreen() at "/" in Shell {
   </header>
   <div class="columns panels">
     <div class="stack wide">
+      for lunch in @current { <LunchCard lunch={lunch}/> }
       if @next is some(round) {
         <NextRoundCard round={round} key={round.notice.id}/>
       } else {
         <p class="empty">"The next round isn't open yet. You'll be able to sign up here."</p>
       }
+      if not @earlier.is_empty() { <PastLunches lunches={@earlier}/> }
     </div>
     <div class="stack">
       <Checklist has_team={not @me.profile.team.is_blank()} everyone={@everyone}/>

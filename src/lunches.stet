@@ -1,0 +1,56 @@
+// An employee's own lunches, and their word on whether each one happened.
+import calls
+import server/backend { Now, Tx, User }
+import server/private_rows { Private }
+import ./access
+import ./access { Contact }
+import ./planning { Plan }
+import ./state { State, Tick }
+
+pub type Answer = state.Answer
+
+pub data Partner { contact: Contact, has_left: Bool, my_answer: Answer?, their_answer: Answer? }
+pub data MyLunch { key round_id: Text, plan: Plan, is_due: Bool, partners: List<Partner> }
+
+// The latest come first.
+export query mine(user: User, db: State, now: Now) -> List<MyLunch> {
+  var lunches = List<MyLunch>()
+  for (round_id, round) in db.published_rounds().reversed() {
+    partners = round.partners_of(user.id).map(id => describe_partner(db, user, round_id, id))
+    if partners.is_empty() { continue }
+    lunches.push(MyLunch { round_id, plan: round.plan, is_due: now >= round.day_begins, partners })
+  }
+
+  lunches
+}
+
+fn describe_partner(db: State, user: User, round_id: Str, id: Str) -> Partner {
+  (my_answer, their_answer) = access.answers_with(db, user, round_id, id)
+  Partner { contact: access.contact(db, id), has_left: not db.is_here(id), my_answer, their_answer }
+}
+
+// Saying that you met someone ticks them, so the lunch is an acquaintance once you both have.
+export mutation mark(
+  user: User,
+  edit db: State,
+  edit tx: Tx,
+  round_id: Text,
+  partner_id: Text,
+  answer: Answer,
+) {
+  round = access.round_shared_with(db, user, round_id, partner_id)
+  if tx.now < round.day_begins {
+    fail calls.invalid("You can say whether you met from the day of the lunch.")
+  }
+
+  db.answers.put((round_id, user.id, partner_id), Private(user.id, answer))
+
+  var ticks = access.own_ticks(db, user)
+  from_this_lunch = Tick { round_id }
+  match answer {
+    :met => _ = ticks.get_or_insert(partner_id, from_this_lunch)
+    :missed => ticks.retain((id, tick) => id != partner_id or tick != from_this_lunch)
+  }
+
+  db.ticks.put(user.id, Private(user.id, ticks))
+}
