@@ -30,10 +30,11 @@ pub fn profile(db: State, id: Str) -> Profile {
 pub fn own_ticks(db: State, user: User) -> Ticks { ticks_of(db, user.id) }
 
 pub fn is_ticked_by(db: State, user: User, colleague_id: Str) -> Bool {
-  ticks_of(db, colleague_id).has(user.id)
+  tick_of(db, colleague_id, user.id) is not none
 }
 
-pub data Acquaintance { first: Text, second: Text }
+// `round_ids` has the rounds that its two ticks came from, if any.
+pub data Acquaintance { first: Text, second: Text, round_ids: List<Text> }
 
 // Any employee may see these.
 pub fn acquaintances(db: State) -> List<Acquaintance> {
@@ -43,9 +44,11 @@ pub fn acquaintances(db: State) -> List<Acquaintance> {
 
   var confirmed = List<Acquaintance>()
   for first in db.ticks.all().keys() {
-    for second, _ in ticks_of(db, first) {
+    for second, tick in ticks_of(db, first) {
       if first >= second or not db.is_here(first) or not db.is_here(second) { continue }
-      if ticks_of(db, second).has(first) { confirmed.push(Acquaintance { first, second }) }
+      returned = tick_of(db, second, first) else continue
+      round_ids = [tick, returned].filter_map(it => it.round_id)
+      confirmed.push(Acquaintance { first, second, round_ids })
     }
   }
 
@@ -55,6 +58,13 @@ pub fn acquaintances(db: State) -> List<Acquaintance> {
 fn ticks_of(db: State, id: Str) -> Ticks {
   stored = db.ticks.get(id) else return Ticks()
   stored.read(private_rows.read_as(id)) else Ticks()
+}
+
+fn tick_of(db: State, id: Str, colleague_id: Str) -> Tick? {
+  try db.ticks.read(
+    id,
+    stored => copy (try stored.read(private_rows.read_as(id))).get(colleague_id),
+  )
 }
 
 spec fn has_ticked(db: State, id: Str, colleague_id: Str) -> Bool {

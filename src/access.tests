@@ -17,6 +17,7 @@ test "each route keeps users apart" with scenarios {
     :shared("/_calls/account/join"),
     :shared("/_calls/reset/*"),
     :shared_reply("/_calls/colleagues/list"),
+    :shared_reply("/_calls/office_map/whole"),
     :shared_input("/_calls/colleagues/set_known", "colleague_id"),
     :shared("/_calls/sign_ups/*"),
   ])

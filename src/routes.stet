@@ -5,6 +5,7 @@ import ./account
 import ./account_mail
 import ./colleagues
 import ./lunches
+import ./office_map
 import ./people
 import ./planning
 import ./previews
@@ -23,6 +24,7 @@ pub fn add(edit router: backend.Router) {
   account.add_routes(edit router)
   colleagues.add_routes(edit router)
   lunches.add_routes(edit router)
+  office_map.add_routes(edit router)
   people.add_routes(edit router)
   planning.add_routes(edit router)
   previews.add_routes(edit router)

@@ -1,0 +1,121 @@
+// Decides where each person is drawn. Each cluster is an island, on which people are about as far
+// apart as they are in steps.
+import ../../share/network { Network }
+
+pub data Point { x: F64, y: F64 }
+
+pub fn Point.distance(self, other: Point) -> F64 {
+  ((@x - other.x) * (@x - other.x) + (@y - other.y) * (@y - other.y)).sqrt()
+}
+
+// The room that one person's dot and name take up.
+pub const spacing = 62.0
+
+const origin = Point { x: 0.0, y: 0.0 }
+const golden_angle = 2.399963
+const passes = 40
+
+data Island { middle: Point, radius: F64 }
+
+pub fn place(network: Network) -> List<Point> {
+  var points = List.filled(network.size, origin), islands = List<Island>()
+  for cluster in network.clusters() {
+    shape = centered(separated(relaxed(network, cluster)))
+    reach = shape.map(point => point.distance(origin)).max() else 0.0
+    island = free_spot(islands, reach + spacing * 0.85)
+    for i, person in cluster {
+      points[person] = Point { x: island.middle.x + shape[i].x, y: island.middle.y + shape[i].y }
+    }
+
+    islands.push(island)
+  }
+
+  points
+}
+
+// The nth seed of a sunflower, whose seeds are evenly spread however many it has.
+fn seed(n: Int, scale: F64) -> Point {
+  (radius, angle) = (scale * F64(n).sqrt(), golden_angle * F64(n))
+  Point { x: radius * angle.cos(), y: radius * angle.sin() }
+}
+
+// Nudges every two people toward their proper distance, more gently with each pass.
+fn relaxed(network: Network, cluster: [Int]) -> List<Point> {
+  steps = cluster.map(person => {
+    all = network.steps_from(person)
+    cluster.map(other => F64(all[other] else panic("they're in one cluster")))
+  })
+
+  // In a close-knit cluster a step has to be longer, for everyone to fit.
+  count = F64(cluster.size)
+  mean_steps = max(1.0, steps.sum(row => row.sum()) / (count * count))
+  step_length = spacing * max(1.1, 0.6 * count.sqrt() / mean_steps)
+
+  var points = List.filled_by(cluster.size, n => seed(n, spacing)), strength = 16.0
+  for _ in 0..passes {
+    for a in 0..points.size {
+      for b in 0..a {
+        apart = steps[a][b]
+        nudge(edit points, a, b, apart * step_length, min(1.0, strength / (apart * apart)))
+      }
+    }
+
+    strength *= 0.82
+  }
+
+  points
+}
+
+fn separated(take points: List<Point>) -> List<Point> {
+  for _ in 0..passes {
+    for a in 0..points.size {
+      for b in 0..a {
+        if points[a].distance(points[b]) < spacing { nudge(edit points, a, b, spacing * 1.02, 1.0) }
+      }
+    }
+  }
+
+  points
+}
+
+// Moves two points along the line between them, `share` of the way to being `wanted` apart.
+fn nudge(edit points: List<Point>, a: Int, b: Int, wanted: F64, share: F64) {
+  actual = max(points[a].distance(points[b]), 0.01)
+  pull = share * (actual - wanted) / actual / 2.0
+  (dx, dy) = ((points[b].x - points[a].x) * pull, (points[b].y - points[a].y) * pull)
+  points[a] = Point { x: points[a].x + dx, y: points[a].y + dy }
+  points[b] = Point { x: points[b].x - dx, y: points[b].y - dy }
+}
+
+fn centered(points: [Point]) -> List<Point> {
+  middle = frame(points).middle
+  points.map(point => Point { x: point.x - middle.x, y: point.y - middle.y })
+}
+
+// The first place with room, along a spiral that's stretched to suit a wide screen.
+fn free_spot(taken: [Island], radius: F64) -> Island {
+  var tries = 0
+  loop {
+    spot = seed(tries, 8.0)
+    middle = Point { x: spot.x * 1.4, y: spot.y }
+    if taken.all(other => middle.distance(other.middle) >= radius + other.radius) {
+      return Island { middle, radius }
+    }
+
+    tries += 1
+  }
+}
+
+pub data Frame { middle: Point, width: F64, height: F64 }
+
+// The smallest rectangle that has all the points in it.
+pub fn frame(points: [Point]) -> Frame {
+  (xs, ys) = (points.map(point => point.x), points.map(point => point.y))
+  (left, right, top, bottom) =
+    (xs.min() else 0.0, xs.max() else 0.0, ys.min() else 0.0, ys.max() else 0.0)
+  Frame {
+    middle: Point { x: (left + right) / 2.0, y: (top + bottom) / 2.0 },
+    width: right - left,
+    height: bottom - top,
+  }
+}

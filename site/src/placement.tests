@@ -1,0 +1,25 @@
+import ../../share/network { Person, network_of }
+
+fn is_roomy(points: [Point]) -> Bool {
+  points.all(point => points.count(other => point.distance(other) < spacing * 0.9) == 1)
+}
+
+test "nobody is drawn on top of anyone else" (links: List<(Person, Person)>) {
+  expect is_roomy(place(network_of(links)))
+}
+
+test "there's room for a crowd, whether they all know each other or just one person" {
+  var crowd = Network(40)
+  for a in 0..each(1, 40) {
+    for b in a + 1..40 { crowd.link(a, b) }
+  }
+
+  expect is_roomy(place(crowd))
+}
+
+test "more steps are drawn as a longer way" {
+  points = place(network_of([(0, 3), (3, 1), (1, 2)]))
+  expect points[0].distance(points[3])
+    < points[0].distance(points[1])
+    < points[0].distance(points[2])
+}

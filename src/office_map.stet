@@ -1,0 +1,37 @@
+// The map of who knows whom, with the round that made each acquaintance.
+import time
+import server/backend { Now, User }
+import ./access
+import ./access { Contact }
+import ./matching { numbered }
+import ./state { State }
+
+// `first` and `second` are positions in the map's `people`. `round` counts from 1, and is 0 for an
+// acquaintance that didn't come from a lunch.
+pub data Link { first: Int, second: Int, round: Int }
+
+pub data OfficeMap {
+  people: List<Contact>,
+  me: Int,
+  links: List<Link>,
+  round_days: List<time.Date>,
+}
+
+export query whole(user: User, db: State, now: Now) -> OfficeMap {
+  people = access.office(db)
+  rounds = db.published_rounds().filter(((_, round)) => now >= round.day_begins)
+  (positions, round_positions) =
+    (numbered(people.map(it => it.id)), numbered(rounds.map(it => it.0)))
+  links = access.acquaintances(db).map(found => Link {
+    first: positions[found.first],
+    second: positions[found.second],
+    round: found.round_ids.filter_map(id => round_positions.get(id)).map(at => at + 1).max() else 0,
+  })
+
+  OfficeMap {
+    people,
+    me: positions[user.id],
+    links,
+    round_days: rounds.map(((_, round)) => round.plan.day),
+  }
+}
