@@ -1,4 +1,6 @@
-import server/scenarios
+import test_tabs { BrowserTab, css }
+import server/scenarios { wait }
+import ./account { signed_in }
 import ./main { play }
 import ./office { Worker, acquaint, hire, publish_round }
 import ./people
@@ -29,5 +31,64 @@ test "the map has a link just while both have confirmed it, and both work here" 
     expect links_seen_by(olga) == ["ann+bo 1"]
     olga.client.send(Server.people.set_disabled(bo.id, true))
     expect links_seen_by(olga).is_empty()
+  })
+}
+
+// ## Through the page
+
+// Ann, Bo and Cy are in a line, Di knows Ed, and Olga and the admin know nobody. In round 1 Cy
+// meets Di, in round 2 Ed meets Olga, and round 3 is next week. Returns Ann.
+fn office_with_history() -> Worker {
+  olga = hire("olga", :organizer)
+  (ann, bo, cy, di, ed) = (hire("ann"), hire("bo"), hire("cy"), hire("di"), hire("ed"))
+  for (a, b) in [(ann, bo), (bo, cy), (di, ed)] { acquaint(a, b) }
+  ann.tick(ed)
+  for (a, b) in [(cy, di), (ed, olga)] {
+    id = publish_round(olga, [a, b])
+    a.mark(id, b, :met)
+    b.mark(id, a, :met)
+  }
+
+  _ = publish_round(olga, [ann, olga], day: 8)
+  ann
+}
+
+fn spot(tab: BrowserTab, name: Str) -> Text {
+  transform = tab.attribute(css(".dot", text: name), "transform") else ""
+  transform.replace("translate(", "").replace(")", "")
+}
+
+test "the map replays the clusters joining up, round by round" with test_tabs {
+  play(() => {
+    tab = office_with_history().client.open_tab("/map")
+    expect tab.is_visible("After round 2, Mar 1")
+      and tab.texts(css(".stats dd")) == ["2", "4", "5", "2"]
+    expect (tab.count(css(".tie")), tab.count(css(".bridge")), tab.count(css(".bridge.fresh")))
+      == (3, 2, 1)
+
+    tab.click("Replay")
+    expect tab.is_visible("Before any lunch")
+      and tab.texts(css(".stats dd")) == ["4", "4", "3", "0"]
+    expect tab.texts(css("summary")) == ["3 people, including you", "2 people", "2 on their own"]
+    expect tab.texts(css(".dot.color-1")).sorted() == ["You", "bo", "cy"]
+    expect tab.texts(css(".dot.color-2")).sorted() == ["di", "ed"]
+    expect tab.count(css(".bridge")) == 0
+
+    wait(2s)
+    expect tab.texts(css(".stats dd")) == ["3", "4", "4", "1"]
+    expect tab.texts(css(".dot.color-1")).sorted() == ["You", "bo", "cy", "di", "ed"]
+    bridge = tab.attribute(css(".bridge"), "d") else ""
+    expect bridge.contains(spot(tab, "cy")) and bridge.contains(spot(tab, "di"))
+
+    tab.type("Round", "0")
+    wait(5s)
+    expect tab.is_visible("Before any lunch")
+  })
+}
+
+test "the map of an office of one has one dot" with test_tabs {
+  play(() => {
+    tab = signed_in("admin").open_tab("/map")
+    expect tab.texts(css(".dot")) == ["You"] and tab.texts(css(".stats dd")) == ["1", "1", "0", "0"]
   })
 }

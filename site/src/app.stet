@@ -6,6 +6,7 @@ import ./layout { Lobby }
 import ./account_screen
 import ./colleagues_screen
 import ./home_screen
+import ./map_screen
 import ./people_screen
 import ./reset_screens
 import ./rounds_screen

@@ -40,6 +40,7 @@ pub view Shell(children: view()) in Layout {
         <a href="/colleagues" aria-current={current_if("colleagues")}>
           <Icon name={icons.users}/>"Colleagues"
         </a>
+        <a href="/map" aria-current={current_if("map")}><Icon name={icons.waypoints}/>"Map"</a>
         if @me.is_organizer {
           <a href="/rounds" aria-current={current_if("rounds")}>
             <Icon name={icons.calendar}/>"Rounds"

@@ -1,0 +1,96 @@
+// The diagram. Those who knew each other without any lunch share an island, and each lunch is a
+// bridge. People stay where they are from round to round, and clusters that join take one color.
+import extra/zoomable { Zoomable }
+import ../../share/network { Network }
+import ../../src/office_map { OfficeMap }
+import ./placement { Point }
+import ./wording { first_name }
+
+// The office with just the acquaintances that it had after `round` rounds.
+pub fn network_after(office: OfficeMap, round: Int) -> Network {
+  var then = Network(office.people.size)
+  for link in office.links {
+    if link.round <= round { then.link(link.first, link.second) }
+  }
+
+  then
+}
+
+const color_count = 8
+
+// Each person gets the color of the largest island in their cluster. Someone alone gets 0, or gray.
+fn colors(size: Size, islands: [List<Int>], clusters: [List<Int>]) -> List<Int> {
+  var chosen = List.filled(size, 0)
+  for cluster in clusters {
+    if cluster.size == 1 { continue }
+    largest = islands.find_where(island => cluster.has(island[0]))
+      else panic("a cluster is made of islands")
+    for person in cluster { chosen[person] = largest % color_count + 1 }
+  }
+
+  chosen
+}
+
+pub view MapDrawing(office: OfficeMap, round: Int, clusters: List<List<Int>>) {
+  live before_lunches = network_after(office, 0)
+  live islands = @before_lunches.clusters()
+  live points = placement.place(@before_lunches)
+  live color_of = colors(office.people.size, @islands, clusters)
+  live frame = placement.frame(@points)
+  live width = max(@frame.width + 110.0, 520.0)
+  live height = max(@frame.height + 110.0, 320.0)
+
+  <Zoomable label="Map of the office" class="sea">
+    <svg
+      class="map"
+      viewBox="{@frame.middle.x - @width / 2.0} {@frame.middle.y - @height / 2.0} {@width} {@height}"
+      role="img"
+      aria-label="{office.people.size.with_noun("person", "people")} in {clusters.size.with_noun("cluster", "clusters")}"
+    >
+      for i, island in @islands key i {
+        <path class="island color-{@color_of[island[0]]}" d={outline(office, @points, island)}/>
+      }
+      for link in office.links key (link.first, link.second) {
+        (from, to) = (@points[link.first], @points[link.second])
+        if link.round == 0 {
+          <path class="tie color-{@color_of[link.first]}" d={line(from, to)}/>
+        } else if link.round <= round {
+          <path class="bridge" class.fresh={link.round == round} d={arc(from, to)} pathLength="1"/>
+        }
+      }
+      for i, person in office.people {
+        <g
+          class="dot color-{@color_of[i]}"
+          class.me={i == office.me}
+          transform="translate({at(@points[i])})"
+        >
+          <circle r="10"/>
+          <text y="25">
+            {if i == office.me { "You" } else { first_name(person.name) }}
+          </text>
+        </g>
+      }
+    </svg>
+  </Zoomable>
+}
+
+// A very wide stroke along an island's links makes its shore.
+fn outline(office: OfficeMap, points: [Point], island: [Int]) -> Text {
+  members = Set.of(island)
+  inner = office.links.filter(link => link.round == 0 and members.has(link.first))
+  if inner.is_empty() { return line(points[island[0]], points[island[0]]) }
+  inner.map(link => line(points[link.first], points[link.second])).join(" ")
+}
+
+fn line(from: Point, to: Point) -> Text { "M{at(from)} L{at(to)}" }
+
+fn arc(from: Point, to: Point) -> Text {
+  bend = Point {
+    x: (from.x + to.x) / 2.0 + (to.y - from.y) / 7.0,
+    y: (from.y + to.y) / 2.0 - (to.x - from.x) / 7.0,
+  }
+
+  "M{at(from)} Q{at(bend)} {at(to)}"
+}
+
+fn at(point: Point) -> Text { "{point.x.to_fixed(0)},{point.y.to_fixed(0)}" }
