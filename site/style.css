@@ -3,7 +3,8 @@
 @palette { color: #c2410c; gray: warm }
 
 :root {
-  --radius: 0.75rem;
+  --radius: 0.625rem;
+  --font-size: 0.9375rem;
   --font-heading: "Iowan Old Style", Charter, "Bitstream Charter", Georgia, serif;
 }
 
@@ -15,6 +16,7 @@
 .sign-in-again::backdrop { background: var(--background) }
 fieldset[name=code] { display: contents }
 
+.alert { max-width: none }
 .panels { --gap: 1.25rem; align-items: start }
 
 .eyebrow {

@@ -12,6 +12,7 @@
   border-top: 1px dashed color-mix(in oklab, var(--primary) 35%, var(--border));
 }
 
-.large { width: 4rem; height: 4rem; font-size: 1.4rem }
+.large { margin: 0; width: 4rem; height: 4rem; font-size: 1.4rem }
 .about { flex: 1 1 10rem; overflow-wrap: anywhere }
-.about h3 { font-size: 1.7rem }
+.about > * { margin: 0 }
+.about h3 { font: 700 1.9rem/1.25 var(--font-heading) }

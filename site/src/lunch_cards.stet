@@ -58,11 +58,16 @@ pub view PastLunches(lunches: List<MyLunch>) {
 }
 
 view AnswerButtons(round_id: Text, partner: Partner) {
-  <span class="segmented" role="group" aria-label="Did you meet?">
+  <span
+    class={if partner.my_answer is none { "row" } else { "segmented" }}
+    role="group"
+    aria-label="Did you meet?"
+  >
     for answer in Answer.all {
       label = if answer is :met { "We met" } else { "We didn't" }
       <button
         aria-label="{label}: {partner.contact.name}"
+        class.primary={partner.my_answer is none and answer is :met}
         aria-pressed={partner.my_answer == answer}
         on.click={await Server.lunches.mark(round_id, partner.contact.id, answer)}
       >

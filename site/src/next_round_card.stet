@@ -17,10 +17,8 @@ pub view NextRoundCard(round: NextRound) {
         "You're in! Your partner will appear here when the pairs are published."
       </p>
     }
-    <div class="row">
-      if round.is_signed_up {
-        <button on.click={await Server.sign_ups.withdraw(round.notice.id)}>"Withdraw"</button>
-      } else if not round.is_over {
+    <div class="row" style.gap="1rem">
+      if not round.is_signed_up and not round.is_over {
         <button class="primary" on.click={await Server.sign_ups.sign_up(@decision.seen)}>
           "Count me in"
         </button>
@@ -28,6 +26,13 @@ pub view NextRoundCard(round: NextRound) {
       <span class="muted">
         "{round.headcount.with_noun("person has", "people have")} signed up"
       </span>
+
+      // This is at the other end, so that a double click doesn't undo itself.
+      if round.is_signed_up {
+        <button class="end" on.click={await Server.sign_ups.withdraw(round.notice.id)}>
+          "Withdraw"
+        </button>
+      }
     </div>
   </div>
 }

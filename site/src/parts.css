@@ -1,5 +1,6 @@
 .plan { display: flex; align-items: center; gap: 1rem; min-width: 0; overflow-wrap: anywhere }
-.plan h2 { font-size: 1.35rem }
+.plan h2, .plan p { margin: 0 }
+.plan h2 { font: 700 1.45rem/1.25 var(--font-heading) }
 
 .leaf {
   display: grid;

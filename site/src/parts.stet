@@ -42,5 +42,7 @@ pub view Party(guests: List<Contact>, withdrawn_ids: List<Text> = []) {
 }
 
 pub view DistanceBadge(steps: Int?) {
-  <span class="badge distance" class.primary={steps is none}>{distance(steps)}</span>
+  <span class="badge distance" class.success={steps is none} class.warning={steps == 1}>
+    {distance(steps)}
+  </span>
 }
