@@ -92,3 +92,21 @@ test "the map of an office of one has one dot" with test_tabs {
     expect tab.texts(css(".dot")) == ["You"] and tab.texts(css(".stats dd")) == ["1", "1", "0", "0"]
   })
 }
+
+test "picking someone shows the chain to them, as it was in that round" with test_tabs {
+  play(() => {
+    tab = office_with_history().client.open_tab("/")
+    expect tab.texts(css(".reach dd")) == ["1", "1", "3", "1"]
+    tab.click("Find olga on the map")
+    expect tab.texts(css(".chain strong")) == ["ann", "bo", "cy", "di", "ed", "olga"]
+    expect tab.is_visible("5 steps apart") and tab.count(css(".route")) == 5
+    tab.type("Round", "1")
+    expect tab.is_visible("No chain") and tab.count(css(".route")) == 0
+
+    tab.click(css(".dot", text: "bo"))
+    expect tab.is_visible("Already acquainted")
+    tab.type("Find a colleague", "CY")
+    tab.press("enter")
+    expect tab.is_visible("2 steps apart")
+  })
+}

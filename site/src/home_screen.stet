@@ -3,10 +3,12 @@ import icons { Icon }
 import ../../src/account
 import ../../src/colleagues { Colleague }
 import ../../src/lunches
+import ../../src/office_map
 import ../../src/sign_ups
 import ./layout { Shell }
 import ./lunch_cards { LunchCard, PastLunches }
 import ./next_round_card { NextRoundCard }
+import ./reach_card { ReachCard }
 import ./wording { first_name }
 
 view HomeScreen() at "/" in Shell {
@@ -14,6 +16,7 @@ view HomeScreen() at "/" in Shell {
   live next = await Server.sign_ups.next_round()
   live everyone = await Server.colleagues.list()
   live mine = await Server.lunches.mine()
+  live office = await Server.office_map.whole()
 
   // The latest lunch gets a card, and so does any that still needs an answer.
   live current =
@@ -23,7 +26,7 @@ view HomeScreen() at "/" in Shell {
   <header>
     <hgroup>
       <h1>"Hello, {first_name(@me.profile.name)}"</h1>
-      <p>"There's someone across the office you haven't met yet."</p>
+      <p>"Have lunch with someone from the far side of the office."</p>
     </hgroup>
   </header>
   <div class="columns panels">
@@ -38,6 +41,7 @@ view HomeScreen() at "/" in Shell {
     </div>
     <div class="stack">
       <Checklist has_team={not @me.profile.team.is_blank()} everyone={@everyone}/>
+      <ReachCard office={@office}/>
     </div>
   </div>
 }

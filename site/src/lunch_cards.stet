@@ -23,6 +23,11 @@ pub view LunchCard(lunch: MyLunch) {
             <p><span class="muted">"Ask about: "</span>{partner.contact.topics}</p>
           }
         </div>
+        if not partner.has_left {
+          <a href="/map?person={partner.contact.id}">
+            "Find {first_name(partner.contact.name)} on the map"
+          </a>
+        }
       </div>
       if lunch.is_due {
         <div class="row">

@@ -16,9 +16,11 @@ path { fill: none; stroke: currentColor; stroke-linecap: round; stroke-linejoin:
 .tie { stroke-width: 1.6; opacity: 0.55 }
 .bridge { stroke: var(--primary-text); stroke-width: 1.4; opacity: 0.35 }
 .bridge.fresh { stroke-width: 2.4; opacity: 0.9 }
+.route { stroke: var(--foreground); stroke-width: 3.5 }
+.dot { cursor: pointer }
 .dot circle { fill: currentColor; stroke: var(--card); stroke-width: 2.5 }
-.dot.me circle { stroke: var(--foreground) }
-.dot.me text { font-weight: 700 }
+.dot:is(.me, .picked, :hover) circle { stroke: var(--foreground) }
+.dot:is(.me, .picked) text { font-weight: 700 }
 
 .dot text {
   fill: var(--foreground);

@@ -1,8 +1,9 @@
 // The diagram. Those who knew each other without any lunch share an island, and each lunch is a
 // bridge. People stay where they are from round to round, and clusters that join take one color.
 import extra/zoomable { Zoomable }
+import widgets/tooltips
 import ../../share/network { Network }
-import ../../src/office_map { OfficeMap }
+import ../../src/office_map { Link, OfficeMap }
 import ./placement { Point }
 import ./wording { first_name }
 
@@ -31,7 +32,14 @@ fn colors(size: Size, islands: [List<Int>], clusters: [List<Int>]) -> List<Int> 
   chosen
 }
 
-pub view MapDrawing(office: OfficeMap, round: Int, clusters: List<List<Int>>) {
+pub view MapDrawing(
+  office: OfficeMap,
+  round: Int,
+  clusters: List<List<Int>>,
+  picked: Int?,
+  chain: List<Int>,
+  on.pick: Text,
+) {
   live before_lunches = network_after(office, 0)
   live islands = @before_lunches.clusters()
   live points = placement.place(@before_lunches)
@@ -51,17 +59,31 @@ pub view MapDrawing(office: OfficeMap, round: Int, clusters: List<List<Int>>) {
         <path class="island color-{@color_of[island[0]]}" d={outline(office, @points, island)}/>
       }
       for link in office.links key (link.first, link.second) {
-        (from, to) = (@points[link.first], @points[link.second])
         if link.round == 0 {
-          <path class="tie color-{@color_of[link.first]}" d={line(from, to)}/>
+          <path class="tie color-{@color_of[link.first]}" d={course(@points, link)}/>
         } else if link.round <= round {
-          <path class="bridge" class.fresh={link.round == round} d={arc(from, to)} pathLength="1"/>
+          <path
+            class="bridge"
+            class.fresh={link.round == round}
+            d={course(@points, link)}
+            pathLength="1"
+          />
         }
+      }
+      // A shortest chain has no shortcuts, so every link between its people is part of it.
+      for link in office.links.filter(
+        it => it.round <= round and chain.has(it.first) and chain.has(it.second)
+      )
+          key (link.first, link.second) {
+        <path class="route" d={course(@points, link)}/>
       }
       for i, person in office.people {
         <g
           class="dot color-{@color_of[i]}"
           class.me={i == office.me}
+          data-tip={person.name}
+          class.picked={picked == i}
+          on.click={on.pick(person.id)}
           transform="translate({at(@points[i])})"
         >
           <circle r="10"/>
@@ -72,6 +94,7 @@ pub view MapDrawing(office: OfficeMap, round: Int, clusters: List<List<Int>>) {
       }
     </svg>
   </Zoomable>
+  <tooltips.Tooltips/>
 }
 
 // A very wide stroke along an island's links makes its shore.
@@ -79,7 +102,12 @@ fn outline(office: OfficeMap, points: [Point], island: [Int]) -> Text {
   members = Set.of(island)
   inner = office.links.filter(link => link.round == 0 and members.has(link.first))
   if inner.is_empty() { return line(points[island[0]], points[island[0]]) }
-  inner.map(link => line(points[link.first], points[link.second])).join(" ")
+  inner.map(link => course(points, link)).join(" ")
+}
+
+fn course(points: [Point], link: Link) -> Text {
+  (from, to) = (points[link.first], points[link.second])
+  if link.round == 0 { line(from, to) } else { arc(from, to) }
 }
 
 fn line(from: Point, to: Point) -> Text { "M{at(from)} L{at(to)}" }

@@ -2,10 +2,11 @@
 import icons { Icon }
 import locale
 import ../../src/office_map { OfficeMap }
+import ./chain_finder { ChainFinder }
 import ./layout { Shell }
 import ./map_drawing { MapDrawing, network_after }
 
-view MapScreen() at "/map" in Shell {
+view MapScreen(edit person: Text = "") at "/map" in Shell {
   live office = await Server.office_map.whole()
 
   // Until someone winds it back, the map follows the latest round.
@@ -13,6 +14,9 @@ view MapScreen() at "/map" in Shell {
   live round = @chosen_round else @office.round_days.size
   live network = network_after(@office, @round)
   live clusters = @network.clusters()
+  live others_id = if @person == @office.people[@office.me].id { "" } else { @person }
+  live picked = @office.people.find_where(it => it.id == @others_id)
+  live chain = if @picked is some(goal) { @network.chain(@office.me, goal) } else { [] }
 
   <title>"Office map"</title>
   <header>
@@ -25,7 +29,14 @@ view MapScreen() at "/map" in Shell {
   <div class="atlas">
     <div class="card stack">
       <Timeline office={@office} round={@round} on.move={@chosen_round = value}/>
-      <MapDrawing office={@office} round={@round} clusters={@clusters}/>
+      <MapDrawing
+        office={@office}
+        round={@round}
+        clusters={@clusters}
+        picked={@picked}
+        chain={@chain}
+        on.pick={@person = value}
+      />
       <p class="row legend">
         <span class="known">"Know each other"</span>
         <span class="fresh">"Met in this round"</span>
@@ -33,6 +44,7 @@ view MapScreen() at "/map" in Shell {
       </p>
     </div>
     <div class="stack">
+      <ChainFinder office={@office} picked={@picked} chain={@chain} on.pick={@person = value}/>
       <ClusterList office={@office} clusters={@clusters}/>
     </div>
   </div>

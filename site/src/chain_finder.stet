@@ -1,0 +1,53 @@
+// Beside the map: the chain of acquaintances from the user to someone that they pick.
+import text_search
+import widgets/combobox
+import ../../src/access { Contact }
+import ../../src/office_map { OfficeMap }
+import ./parts { DistanceBadge, PersonTag }
+
+const most_suggestions = 8
+
+// `on.pick` is given someone's id, or "" for nobody.
+pub view ChainFinder(office: OfficeMap, picked: Int?, chain: List<Int>, on.pick: Text) {
+  var typed = ""
+  live others = office.people.filter(it => it.id != office.people[office.me].id)
+  live matches = @others.filter(it => text_search.contains(it.name, @typed.trim()))
+
+  <div class="card stack">
+    <h2>"How far apart are you?"</h2>
+    <combobox.Combobox
+      aria-label="Find a colleague"
+      placeholder="Find a colleague"
+      mode={:auto_highlight}
+      text={@typed}
+      options={@matches[..min(@matches.size, most_suggestions)]}
+      on.input={@typed = value}
+      on.pick={
+        @typed = ""
+        on.pick(value.id)
+      }
+    >
+      view row(person) { <PersonTag person={person}/> }
+    </combobox.Combobox>
+    if picked is some(position) {
+      <div class="row">
+        <DistanceBadge steps={if chain.is_empty() { none } else { chain.size - 1 }}/>
+        <button class="ghost small end" on.click={on.pick("")}>"Clear"</button>
+      </div>
+      <Chain goal={office.people[position]} people={chain.map(at => office.people[at])}/>
+    } else {
+      <p class="muted">"Or pick someone on the map, to see who links you."</p>
+    }
+  </div>
+}
+
+view Chain(goal: Contact, people: List<Contact>) {
+  if people.is_empty() {
+    <PersonTag person={goal}/>
+    <p class="muted">"Nobody links the two of you. A lunch would join your clusters."</p>
+  } else {
+    <ol class="chain">
+      for person in people { <li><PersonTag person={person}/></li> }
+    </ol>
+  }
+}

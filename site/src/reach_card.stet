@@ -1,0 +1,38 @@
+// How many colleagues are at each distance from the user.
+import ../../src/office_map { OfficeMap }
+import ./map_drawing { network_after }
+
+table Ring | label: Str {
+  known    | "You know"
+  near     | "2 steps away"
+  far      | "Further"
+  unlinked | "No chain yet"
+}
+
+table ring_of(steps: Int?) -> Ring? {
+  some(0) => none
+  some(1) => :known
+  some(2) => :near
+  some(_) => :far
+  none    => :unlinked
+}
+
+pub view ReachCard(office: OfficeMap) {
+  live network = network_after(office, office.round_days.size)
+  live rings = @network.steps_from(office.me).filter_map(ring_of)
+
+  <div class="card stack">
+    <h2>"The office, from your desk"</h2>
+    <dl class="reach">
+      for ring in Ring.all {
+        count = @rings.count(it => it == ring)
+        <dt>{ring.label}</dt>
+        <dd>
+          <span class="bar {ring.name}" style.width="{count * 85 / max(1, @rings.size)}%"></span>
+          "{count}"
+        </dd>
+      }
+    </dl>
+    <a href="/map">"Open the map"</a>
+  </div>
+}
