@@ -2,7 +2,7 @@
 import calls
 import server/backend { Staff, User }
 import server/private_rows
-import ./state { Answer, Guest, Preview, Profile, Round, State, Tick, Ticks }
+import ./state { Answer, Guest, Lunch, Preview, Profile, Round, State, Tick, Ticks }
 
 // ## People
 // Any employee may see every profile.
@@ -118,4 +118,27 @@ pub fn answers_with(db: State, user: User, round_id: Str, partner_id: Str) -> (A
 fn answer_of(db: State, round_id: Str, id: Str, partner_id: Str) -> Answer? {
   stored = try db.answers.get((round_id, id, partner_id))
   stored.read(private_rows.read_as(id))
+}
+
+pub type Outcome = met | missed | waiting
+
+// Organizers see how a lunch went, but not who said what. A table of three has met if any two have.
+pub fn outcome(db: State, _: Staff, round_id: Str, lunch: Lunch) -> Outcome {
+  var outcomes = List<Outcome>()
+  for i, a in lunch.guests {
+    for b in lunch.guests[..i] {
+      outcomes.push(
+        agreed(answer_of(db, round_id, a.id, b.id), answer_of(db, round_id, b.id, a.id))
+      )
+    }
+  }
+
+  if outcomes.has(:met) { :met } else if outcomes.has(:waiting) { :waiting } else { :missed }
+}
+
+table agreed(one: Answer?, other: Answer?) -> Outcome {
+  some(:met)    | some(:met)    => :met
+  some(:missed) | _             => :missed
+  _             | some(:missed) => :missed
+  _             | _             => :waiting
 }

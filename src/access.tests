@@ -93,7 +93,9 @@ fn set_up_users(name: Str) -> Customer {
   Customer {
     people: [user.client],
     staff: [copy admin, clerk.client],  // They may see every user's data.
-    staff_only: ["/_calls/people/*", "/_calls/planning/*", "/_calls/previews/*"],
+    staff_only: [
+      "/_calls/people/*", "/_calls/planning/*", "/_calls/previews/*", "/_calls/results/*",
+    ],
     refused: [(signed_out, "/_calls/account/me"), (clerk.client, only_for_admins)],
     leavers: [(leaver.client, admin.new_call(Server.people.set_disabled(leaver.id, true)))],
   }

@@ -23,6 +23,7 @@ claim never uses private_rows.read_as except [
   access.is_ticked_by,
   access.acquaintances,
   access.answers_with,
+  access.outcome,
 ]
 
 fn main() {

@@ -10,6 +10,7 @@ import ./people
 import ./planning
 import ./previews
 import ./reset
+import ./results
 import ./sign_ups
 import ./state { database }
 
@@ -29,6 +30,7 @@ pub fn add(edit router: backend.Router) {
   planning.add_routes(edit router)
   previews.add_routes(edit router)
   reset.add_routes(edit router)
+  results.add_routes(edit router)
   sign_ups.add_routes(edit router)
   backend.add_sign_out(edit router, database)
   router.background(() => account_mail.send_codes(database))

@@ -9,6 +9,7 @@ import ./home_screen
 import ./map_screen
 import ./people_screen
 import ./reset_screens
+import ./results_screen
 import ./rounds_screen
 import ./sign_in { SignInForm }
 

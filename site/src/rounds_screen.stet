@@ -4,14 +4,17 @@ import icons { Icon }
 import widgets/dialog
 import ../../src/planning { OpenRound }
 import ../../src/previews
+import ../../src/results
 import ./layout { Shell }
 import ./parts { PlanHeading }
 import ./plan_forms { NewRoundForm, PlanEditor }
 import ./preview_panel { PreviewPanel }
+import ./results_screen { History }
 
 view RoundsScreen() at "/rounds" in Shell {
   live current = await Server.planning.current()
   live preview = await Server.previews.current()
+  live history = await Server.results.history()
 
   <title>"Rounds"</title>
   <header>
@@ -23,6 +26,7 @@ view RoundsScreen() at "/rounds" in Shell {
   } else {
     <NewRoundForm/>
   }
+  <History rounds={@history}/>
 }
 
 view OpenRoundCard(round: OpenRound) {
