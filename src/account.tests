@@ -20,10 +20,14 @@ fn post_join(name: Str, code: Text?) -> Reply {
 // Returns the code in the newest mail to them, which starts with that or with a link that ends in
 // it.
 pub fn mailed_code(name: Str, since: Checkpoint) -> Text {
+  line = first_mailed_line(name, since)
+  Text(line.cut('#').1 else line)
+}
+
+pub fn first_mailed_line(name: Str, since: Checkpoint) -> Text {
   to_them: Text = "MAIL {name.lower_ascii()}@example.com"
   expect becomes_true(20s, () => not since.outgoing_calls(to_them).is_empty())
-  line = copy last_as_reply(since.outgoing_calls(to_them)).body.lines()[0]
-  Text(line.cut('#').1 else line)
+  last_as_reply(since.outgoing_calls(to_them)).body.lines()[0]
 }
 
 // The settings in `play` add an admin, who is `signed_in("admin")`.

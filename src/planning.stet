@@ -5,6 +5,7 @@ import tzdata
 import server/backend { Now, Staff, Tx }
 import ./access
 import ./access { Contact }
+import ./lunch_mail
 import ./state { Round, State }
 
 pub type Plan = state.Plan
@@ -32,21 +33,28 @@ export mutation open(_: Staff, edit db: State, edit tx: Tx, zone_name: Text, pla
 }
 
 export mutation change(
-  _: Staff,
+  staff: Staff,
   edit db: State,
   edit tx: Tx,
   id: Text,
   zone_name: Text,
   edited: Edit<Plan>,
 ) -> Plan {
-  plan = edited.over(access.open_round(db, id).plan)
+  old_plan = access.open_round(db, id).plan
+  plan = edited.over(old_plan)
   db.rounds.put(id, new_round(plan, zone_name, tx.now))
+  if plan != old_plan {
+    lunch_mail.tell_of_change(edit tx, access.signed_up(db, staff, id), plan)
+  }
+
   plan
 }
 
-export mutation cancel(_: Staff, edit db: State, seen: Seen<Notice>) {
+export mutation cancel(staff: Staff, edit db: State, edit tx: Tx, seen: Seen<Notice>) {
   id = seen.value.id
-  seen.check_unchanged(Notice { id, plan: access.open_round(db, id).plan })
+  plan = access.open_round(db, id).plan
+  seen.check_unchanged(Notice { id, plan })
+  lunch_mail.tell_of_cancellation(edit tx, access.signed_up(db, staff, id), plan)
   db.rounds.remove(id)
   db.previews.remove(id)
   _ = db.sign_ups.remove_range(:under(id))

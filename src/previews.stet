@@ -3,6 +3,7 @@ import calls { Seen }
 import server/backend { Staff, Tx }
 import ./access
 import ./access { Contact }
+import ./lunch_mail
 import ./matching
 import ./planning { Notice }
 import ./state { Guest, Lunch, State }
@@ -54,6 +55,7 @@ export mutation publish(staff: Staff, edit db: State, edit tx: Tx, seen: Seen<Pr
   round.lunches = saved.lunches
   db.rounds.put(id, round)
   db.previews.remove(id)
+  lunch_mail.tell_partners(db, edit tx, round)
 }
 
 fn objection(db: State, staff: Staff, round_id: Str, lunches: [Lunch]) -> Text? {

@@ -4,6 +4,7 @@ import server/http
 import ./account
 import ./account_mail
 import ./colleagues
+import ./lunch_mail
 import ./lunches
 import ./office_map
 import ./people
@@ -35,6 +36,7 @@ pub fn add(edit router: backend.Router) {
   backend.add_sign_out(edit router, database)
   router.background(() => account_mail.send_codes(database))
   router.background(() => account_mail.send_links(database))
+  router.background(() => lunch_mail.send_letters())
 }
 
 // Says who sent each request.

@@ -14,7 +14,7 @@ pub view NextRoundCard(round: NextRound) {
       </p>
     } else if round.is_signed_up {
       <p class="alert success">
-        "You're in! Your partner will appear here when the pairs are published."
+        "You're in! We'll email you your partner when the pairs are published."
       </p>
     }
     <div class="row" style.gap="1rem">

@@ -33,7 +33,7 @@ pub view PlanEditor(notice: Notice, on.close) {
       }
     >
       <h2>"Change this round"</h2>
-      <p class="muted">"Those who have signed up stay in, so tell them if the day moves."</p>
+      <p class="muted">"Those who have signed up stay in, and are told by email."</p>
       <PlanFields plan={edit @draft}/>
       <footer>
         <button type="button" on.click={on.close()}>"Cancel"</button>

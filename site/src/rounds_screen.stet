@@ -34,7 +34,7 @@ view OpenRoundCard(round: OpenRound) {
   var is_editing = false
 
   fn cancel() {
-    detail = "Everyone's sign-up will be removed."
+    detail = "Those who have signed up will be told by email."
     if await dialog.confirm(
       "Cancel this round?",
       detail: detail,

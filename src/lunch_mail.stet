@@ -1,0 +1,78 @@
+// Mail to those who have signed up: who their partner is, or that the round has moved or is off.
+// Each is queued in the change that it tells of, so a crash can't lose it.
+import error
+import json { Json }
+import smtp
+import time
+import server/jobs
+import server/mail
+import server/saved_state { Tx }
+import ./access
+import ./mail_settings { Mailer }
+import ./state { database, Guest, Plan, Round, State }
+
+data Letter { person_id: Text, subject: Text, text: Text }
+Letter is Json { is_saved = true }
+
+data Letters {}
+
+Letters is jobs.Queue {
+  name = "lunch_letters"
+  Value = Letter
+}
+
+pub fn tell_partners(db: State, edit tx: Tx, round: Round) {
+  for guest in round.lunches.flat_map(lunch => lunch.guests) {
+    names = round.partners_of(guest.id).map(id => access.profile(db, id).name).join(" and ")
+    queue(
+      edit tx,
+      [guest],
+      "Your lunch partner",
+      "You're having lunch with {names} on {describe(round.plan)}",
+    )
+  }
+}
+
+pub fn tell_of_change(edit tx: Tx, guests: [Guest], plan: Plan) {
+  text = "The lunch that you signed up for is now on {describe(plan)}\n\nIf you can't come, please withdraw."
+  queue(edit tx, guests, "Lunch has moved", text)
+}
+
+pub fn tell_of_cancellation(edit tx: Tx, guests: [Guest], plan: Plan) {
+  queue(
+    edit tx,
+    guests,
+    "Lunch is canceled",
+    "The lunch on {day_name(plan.day)} has been canceled.",
+  )
+}
+
+fn describe(plan: Plan) -> Text { "{day_name(plan.day)}: {plan.meeting_point}" }
+fn day_name(day: time.Date) -> Text { "{time.month_names[day.month - 1]} {day.day}" }
+
+fn queue(edit tx: Tx, guests: [Guest], subject: Str, text: Str) {
+  for guest in guests {
+    Letters {}.add(edit tx, "office", Letter { person_id: guest.id, subject, text })
+  }
+}
+
+// Runs until the server stops. account_mail.stet logs what's wrong with the settings, if anything.
+pub fn send_letters() {
+  (mailer, site_url) = (mail_settings.mailer(), mail_settings.site_url()) catch _ { return }
+  Letters {}.run_calls(database, :one_peer, job => send(mailer, site_url, job))
+}
+
+fn send(mailer: Mailer, site_url: Href, job: jobs.Job<Letter>) {
+  member = database.members().get(job.value.person_id) else return
+  if member.disabled { return }
+  address =
+    smtp.Address.parse_international(member.name) else fail jobs.give_up(error.other("bad address"))
+  message = smtp.Mail {
+    sender: smtp.Mailbox { name: "Lunch Across the Office", address: mailer.sender },
+    to: [smtp.Mailbox { name: "", address }],
+    subject: job.value.subject,
+    text: "{job.value.text}\n\n{site_url}\n",
+  }
+
+  jobs.require_sent(mail.try_send_smtp(mailer.relay, job.idempotency_key, message))
+}
