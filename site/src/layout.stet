@@ -23,7 +23,7 @@ pub view Layout(children: view()) {
 
 // Goes around the screens that a visitor can open.
 pub view Lobby(children: view()) in Layout {
-  <main class="flow narrow lobby">children()</main>
+  <main class="flow narrow">children()</main>
 }
 
 // Goes around the screens that need an account.
