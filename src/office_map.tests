@@ -67,7 +67,7 @@ test "the map replays the clusters joining up, round by round" with test_tabs {
       == (3, 2, 1)
 
     tab.click("Replay")
-    expect tab.is_visible("Before any lunch")
+    expect tab.has_text(css(".timeline"), "Before any lunch")
       and tab.texts(css(".stats dd")) == ["4", "4", "3", "0"]
     expect tab.texts(css("summary")) == ["3 people, including you", "2 people", "2 on their own"]
     expect tab.texts(css(".dot.color-1")).sorted() == ["You", "bo", "cy"]
@@ -82,7 +82,7 @@ test "the map replays the clusters joining up, round by round" with test_tabs {
 
     tab.type("Round", "0")
     wait(5s)
-    expect tab.is_visible("Before any lunch")
+    expect tab.has_text(css(".timeline"), "Before any lunch")
   })
 }
 

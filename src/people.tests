@@ -38,8 +38,8 @@ test "an admin invites someone as an organizer, demotes them, and disables them"
     expect ann.send(Server.people.list()) fails e and e.kind is :forbidden
     office.click("Change ann@example.com")
     office.click("Disable")
-    expect office.texts(css("tr:last-child td"))[..4]
-      == ["ann", "ann@example.com", "Employee", "Disabled"]
+    expect office.texts(css("tr:last-child td"))[..3]
+      == ["ann ann@example.com", "Employee", "Disabled"]
     expect ann.send(Server.people.list()) fails e and e.kind is :signed_out
   })
 }

@@ -13,7 +13,10 @@ view AccountScreen() at "/account" in Shell {
 
   <title>"Your profile"</title>
   <header>
-    <hgroup><h1>"Your profile"</h1><p>"Everyone in the office can see this."</p></hgroup>
+    <hgroup>
+      <h1>"Your profile"</h1>
+      <p>"Your colleagues see your name, your team and what to ask you about."</p>
+    </hgroup>
   </header>
   <div class="columns panels">
     <ProfileForm profile={@me.profile} teams={@teams}/>

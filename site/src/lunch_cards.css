@@ -16,3 +16,6 @@
 .about { flex: 1 1 10rem; overflow-wrap: anywhere }
 .about > * { margin: 0 }
 .about h3 { font: 700 1.9rem/1.25 var(--font-heading) }
+.past li { flex-wrap: wrap }
+.past li > div { flex: 1 1 14rem }
+.past small { white-space: normal }

@@ -1,5 +1,5 @@
 .sea { overflow: hidden; border-radius: var(--radius) }
-.map { display: block; width: 100%; max-height: 72vh; background: var(--card) }
+.map { display: block; width: 100%; min-height: 20rem; max-height: 72vh; background: var(--card) }
 
 .color-0 { color: light-dark(#8a817a, #9c948d) }
 .color-1 { color: light-dark(#2f855a, #68c794) }
@@ -21,6 +21,8 @@ path { fill: none; stroke: currentColor; stroke-linecap: round; stroke-linejoin:
 .dot circle { fill: currentColor; stroke: var(--card); stroke-width: 2.5 }
 .dot:is(.me, .picked, :hover) circle { stroke: var(--foreground) }
 .dot:is(.me, .picked) text { font-weight: 700 }
+.tracing .dot:not(.me, .picked, :hover) { opacity: 0.4 }
+.map.tracing :is(.tie, .bridge) { opacity: 0.18 }
 
 .dot text {
   fill: var(--foreground);
@@ -31,6 +33,11 @@ path { fill: none; stroke: currentColor; stroke-linecap: round; stroke-linejoin:
   paint-order: stroke;
   font-size: 13px;
   text-anchor: middle;
+}
+
+@media (width < 40rem) {
+  .sea { margin-inline: -0.9rem }
+  .dot text { font-size: 17px }
 }
 
 @media (prefers-reduced-motion: no-preference) {

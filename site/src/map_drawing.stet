@@ -1,7 +1,6 @@
 // The diagram. Those who knew each other without any lunch share an island, and each lunch is a
 // bridge. People stay where they are from round to round, and clusters that join take one color.
 import extra/zoomable { Zoomable }
-import widgets/tooltips
 import ../../share/network { Network }
 import ../../src/office_map { Link, OfficeMap }
 import ./placement { Point }
@@ -51,6 +50,7 @@ pub view MapDrawing(
   <Zoomable label="Map of the office" class="sea">
     <svg
       class="map"
+      class.tracing={picked is not none}
       viewBox="{@frame.middle.x - @width / 2.0} {@frame.middle.y - @height / 2.0} {@width} {@height}"
       role="img"
       aria-label="{office.people.size.with_noun("person", "people")} in {clusters.size.with_noun("cluster", "clusters")}"
@@ -82,7 +82,7 @@ pub view MapDrawing(
           class="dot color-{@color_of[i]}"
           class.me={i == office.me}
           data-tip={person.name}
-          class.picked={picked == i}
+          class.picked={picked == i or chain.has(i)}
           on.click={on.pick(person.id)}
           transform="translate({at(@points[i])})"
         >
@@ -94,7 +94,6 @@ pub view MapDrawing(
       }
     </svg>
   </Zoomable>
-  <tooltips.Tooltips/>
 }
 
 // A very wide stroke along an island's links makes its shore.

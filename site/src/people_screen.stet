@@ -32,8 +32,7 @@ view PeopleScreen() at "/people" in Shell {
   live me = await Server.account.me()
   var is_inviting = false
   live columns = [
-    data_table.column("name", "Name"),
-    data_table.column("email", "Email"),
+    data_table.column("name", "Name", also_shows: ["email"]),
     data_table.column("role", "Role", filter: true),
     data_table.column("status", "Status", filter: true),
     data_table.actions_column("Actions"),
@@ -55,7 +54,10 @@ view PeopleScreen() at "/people" in Shell {
   </header>
   <data_table.DataTable table={@table} label="Everyone's account">
     view cell(row, field) {
-      if field != "actions" {
+      if field == "name" {
+        <div><strong>{row.name}</strong></div>
+        <small class="muted">{row.email}</small>
+      } else if field != "actions" {
         "{@table.cell_text(row, field)}"
       } else if @everyone.first_where(it => it.id == row.id and it.may_change) is some(person) {
         <AccountMenu person={person} is_admin={@me.is_admin}/>

@@ -20,15 +20,17 @@ table ring_of(steps: Int?) -> Ring? {
 pub view ReachCard(office: OfficeMap) {
   live network = network_after(office, office.round_days.size)
   live rings = @network.steps_from(office.me).filter_map(ring_of)
+  live counts = Ring.all.map(ring => @rings.count(it => it == ring))
+  live longest = max(1, @counts.max() else 0)
 
   <div class="card stack">
     <h2>"The office, from your desk"</h2>
     <dl class="reach">
       for ring in Ring.all {
-        count = @rings.count(it => it == ring)
+        count = @counts[Int(ring)]
         <dt>{ring.label}</dt>
         <dd>
-          <span class="bar {ring.name}" style.width="{count * 85 / max(1, @rings.size)}%"></span>
+          <span class="bar {ring.name}" style.width="{count * 75 / @longest}%"></span>
           "{count}"
         </dd>
       }
