@@ -77,10 +77,12 @@ pub view MapDrawing(
           key (link.first, link.second) {
         <path class="route" d={course(@points, link)}/>
       }
+      // With a keyboard, people are picked in the field beside the map.
       for i, person in office.people {
         <g
           class="dot color-{@color_of[i]}"
           class.me={i == office.me}
+          role="presentation"
           data-tip={person.name}
           class.picked={picked == i or chain.has(i)}
           on.click={on.pick(person.id)}

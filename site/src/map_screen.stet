@@ -56,7 +56,7 @@ view Figures(office: OfficeMap, round: Int, clusters: List<List<Int>>) {
 
   <dl class="stats">
     <div><dt>"Separate clusters"</dt><dd>"{clusters.size}"</dd></div>
-    <div><dt>"Before any lunch"</dt><dd>"{@islands.size}"</dd></div>
+    <div><dt>"Clusters at the start"</dt><dd>"{@islands.size}"</dd></div>
     <div><dt>"Acquaintances"</dt><dd>"{@links.size}"</dd></div>
     <div><dt>"Made over lunch"</dt><dd>"{@links.count(link => link.round > 0)}"</dd></div>
   </dl>
