@@ -46,10 +46,16 @@ export mutation mark(
   db.answers.put((round_id, user.id, partner_id), Private(user.id, answer))
 
   var ticks = access.own_ticks(db, user)
-  from_this_lunch = Tick { round_id }
-  match answer {
-    :met => _ = ticks.get_or_insert(partner_id, from_this_lunch)
-    :missed => ticks.retain((id, tick) => id != partner_id or tick != from_this_lunch)
+  if answer is :met {
+    _ = ticks.get_or_insert(partner_id, Tick { round_id })
+  } else if ticks.get(partner_id)?.round_id == round_id {
+    // The tick came from this lunch, so it stays only if they've met at another.
+    match db.rounds.all()
+        .keys()
+        .first_where(id => access.answers_with(db, user, id, partner_id).0 == :met) {
+      some(other_id) => ticks[partner_id] = Tick { round_id: other_id }
+      none => _ = ticks.swap_remove(partner_id)
+    }
   }
 
   db.ticks.put(user.id, Private(user.id, ticks))

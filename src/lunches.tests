@@ -72,6 +72,19 @@ test "a missed lunch doesn't undo an older acquaintance" {
   })
 }
 
+test "taking back one lunch leaves the acquaintance that another made" {
+  play(() => {
+    (olga, ann) = (hire("olga", :organizer), hire("ann"))
+    rounds = [publish_round(olga, [olga, ann]), publish_round(olga, [olga, ann])]
+    olga.tick(ann)
+    for id in rounds { ann.mark(id, olga, :met) }
+    ann.mark(rounds[0], olga, :missed)
+    expect ann.knows(olga)
+    ann.mark(rounds[1], olga, :missed)
+    expect not ann.knows(olga)
+  })
+}
+
 test "two partners who answer at once, while the server crashes, end up acquainted" {
   set_time_limit(2m)
   play(() => {
