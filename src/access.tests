@@ -1,13 +1,16 @@
+import calls { Edit, Seen }
 import server/access_test { Customer }
 import server/scenarios { anonymous }
 import server/two_worlds
 import ./account { joined, signed_in }
-import ./main { play }
-import ./office { hire, publish_round }
-import ./people { invited }
 import ./colleagues
-import ./previews
 import ./lunches
+import ./main { play }
+import ./office { hire, lunch_on, publish_round }
+import ./people { invited }
+import ./planning
+import ./previews
+import ./results
 
 // This fails if a user can see or change what's another's, or use what's only for staff. It finds
 // each export by itself. What the whole office is meant to share is listed here.
@@ -23,9 +26,38 @@ test "each route keeps users apart" with scenarios {
   ])
 }
 
-// The test above lets a `:shared` route send anything. This one plays a scene twice, changing only
-// a secret, and fails if any route then sends an outsider something different.
-test "only staff can tell what a member's email address is" with scenarios {
+test "an employee, a visitor and an organizer who has left can't run a round" with scenarios {
+  play(() => {
+    (olga, ann, leaver) = (hire("olga", :organizer), hire("ann"), hire("lee", :organizer))
+    signed_in("admin").send(Server.people.set_disabled(leaver.id, true))
+    (past_id, id) = (publish_round(olga, [olga, ann]), office.open_round(olga, [olga, ann]))
+    changes = [
+      olga.preview(id),
+      Server.previews.make(id),
+      Server.planning.open("UTC", lunch_on(5)),
+      Server.planning.cancel(Seen.of(olga.next_round().notice)),
+      Server.planning.take_off(id, olga.id),
+    ]
+
+    for i, caller in [ann.client, anonymous(), leaver.client] {
+      refused = if i == 0 { 403 } else { 401 }
+      for change in changes { expect caller.post_call(change).status() == refused }
+      for reply in [
+        caller.post_call(Server.planning.change(id, "UTC", Edit.of(lunch_on(1), lunch_on(5)))),
+        caller.post_call(Server.planning.current()),
+        caller.post_call(Server.previews.current()),
+        caller.post_call(Server.results.history()),
+        caller.post_call(Server.results.of_round(past_id)),
+      ] {
+        expect reply.status() == refused
+      }
+    }
+  })
+}
+
+// The first test lets a `:shared` route send anything. Each of these plays a scene twice, changing
+// only a secret, and fails if any route then sends an outsider something different.
+test "only organizers can tell what someone's email address is" with scenarios {
   set_time_limit(5m)
   two_worlds.run(play, worlds => {
     (admin, (bo, _)) = (signed_in("admin"), invited("bo"))
@@ -47,6 +79,8 @@ test "nobody else can tell that a tick hasn't been returned" with scenarios {
       outsiders: [cy.client, olga.client, anonymous()],
       () => ann.client.post_call(Server.colleagues.set_known(bo.id, true)),
     )
+
+    _ = publish_round(olga, [ann, bo, cy, olga])
   })
 }
 
