@@ -3,6 +3,7 @@ import test_tabs { css }
 import server/scenarios { becomes_true, wait }
 import ./main { play }
 import ./office { acquaint, hire, open_round, publish_round }
+import ./people
 
 with scenarios
 
@@ -45,6 +46,19 @@ test "a table of three answers for each partner, and then joins the earlier lunc
     expect tab.texts(css(".partner h3")) == ["cy"]
     expect tab.texts(css(".past small"))
       == ["Mar 1, 2027 · You've both confirmed it.", "Mar 1, 2027 · It didn't happen this time."]
+  })
+}
+
+test "lunches go by their days, and say if a partner has left" with test_tabs {
+  play(() => {
+    (olga, ann, bo) = (hire("olga", :organizer), hire("ann"), hire("bo"))
+    _ = publish_round(olga, [ann, bo], day: 9)
+    _ = publish_round(olga, [ann, olga], day: 4)
+    _ = open_round(olga, [olga], day: 16)
+    olga.client.send(Server.people.set_disabled(bo.id, true))
+    tab = ann.client.open_tab("/")
+    expect tab.texts(css(".about")) == ["bo Has left the office", "olga"]
+    expect tab.is_visible("1 person has signed up") and tab.is_visible("Count me in")
   })
 }
 

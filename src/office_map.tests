@@ -34,6 +34,15 @@ test "the map has a link just while both have confirmed it, and both work here" 
   })
 }
 
+test "a link belongs to the round in which the second person confirmed it" {
+  play(() => {
+    (olga, ann) = (hire("olga", :organizer), hire("ann"))
+    olga.mark(publish_round(olga, [olga, ann]), ann, :met)
+    ann.mark(publish_round(olga, [olga, ann]), olga, :met)
+    expect links_seen_by(olga) == ["ann+olga 2"]
+  })
+}
+
 // ## Through the page
 
 // Ann, Bo and Cy are in a line, Di knows Ed, and Olga and the admin know nobody. In round 1 Cy
@@ -77,7 +86,7 @@ test "the map replays the clusters joining up, round by round" with test_tabs {
     wait(2s)
     expect tab.texts(css(".stats dd")) == ["3", "4", "4", "1"]
     expect tab.texts(css(".dot.color-1")).sorted() == ["You", "bo", "cy", "di", "ed"]
-    bridge = tab.attribute(css(".bridge"), "d") else ""
+    bridge = tab.attribute(css(".bridge.fresh"), "d") else ""
     expect bridge.contains(spot(tab, "cy")) and bridge.contains(spot(tab, "di"))
 
     tab.type("Round", "0")

@@ -22,6 +22,17 @@ test "a round needs a day in the coming year, by the organizer's own calendar" {
   })
 }
 
+test "sign-ups close at the office's midnight" {
+  play(() => {
+    olga = hire("olga", :organizer)
+    olga.client.send(Server.planning.open("Asia/Tokyo", lunch_on(1)))  // It's 18:00 there.
+    wait(5h + 55m)
+    expect not olga.next_round().is_over
+    wait(5m)
+    expect olga.next_round().is_over
+  })
+}
+
 test "of two organizers who open a round at once, one succeeds" {
   play(() => {
     organizers = [hire("olga", :organizer).client, hire("otto", :organizer).client]

@@ -75,6 +75,7 @@ test "a late sign-up stops a preview, and so does a change to the map that matte
     for_four = olga.preview(id)
     expect olga.client.send(for_two) fails e and e.code == "changed_elsewhere"
     acquaint(ann, olga)
+    ann.sign_up()  // A second press changes nothing.
     expect olga.current_preview().objection is none
     acquaint(olga, bo)
     expect olga.client.send(for_four) fails e and e.message.starts_with("The map has changed")

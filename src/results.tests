@@ -25,5 +25,7 @@ test "a lunch has met once both say so, and is missed once either does" with sce
     // Ann missed Bo, but Ida is at their table and may have met either.
     expect tab.texts(css("td strong"))[..3] == ["ann", "bo", "ida"]
     expect tab.texts(css("td .status")) == ["Waiting", "Met", "Waiting", "Missed"]
+    tab.click("All rounds")
+    expect tab.texts(css(".history td")) == ["Mar 1, 2027", "4", "1", "1", "2"]
   })
 }
