@@ -7,7 +7,8 @@ The brief leaves these open. Each says what the app does today.
 - **Does anything but a withdrawal stop a preview from being published?** Yes, two things: a later sign-up, who would get no lunch, and a change to the map after which the pairs or their steps are no longer right. The organizer previews again.
 - **What if someone withdraws and then signs up again?** They have still withdrawn since the preview, so it can't be published.
 - **Who may see the map?** Everyone in the office, with names. So it also shows who knows nobody yet.
-- **Who counts as an employee?** Anyone who is invited, or who shows that they have an address at the office's domain.
+- **Who counts as an employee?** Anyone who is invited, or who shows that they have an address at the office's domain. With no domain set and mail only printed, as on a developer's machine, whoever can read the printed code.
+- **Should the last pair be allowed to know each other already?** Taking the furthest first can leave such a pair. They still get a lunch, and the preview points it out.
 
 ## Rules that always hold
 Who may see and do what:
@@ -34,3 +35,15 @@ Rounds:
 - Only one round is open at a time.
 - Nobody signs up for a round, or publishes it, once its day is over.
 - Only those who had a lunch together can say whether they met, and not before its day.
+- What someone says about a lunch is seen only by them and their partner. Organizers see whether it was met, missed or is still waiting.
+
+## Other rules
+- A chain may pass through people who haven't signed up.
+- Of equally distant pairs, the first choice is one with someone from the cluster that has the most people still unpaired, then two who haven't shared a table before, and then the earliest to sign up.
+- A round's day is from today to 366 days ahead, and runs from midnight to midnight in the time zone of the organizer who last set it.
+- Those who have signed up stay in when a round is changed. They're emailed when it's changed or canceled. Nobody is emailed when one opens.
+- Saying "We met" ticks that partner. Changing it to "We didn't" takes that tick back, but not one that was made by hand or that another lunch supports.
+- A lunch has met when two of its guests have each said so of the other. It's missed when, for every two of them, one has said that it didn't happen.
+- Either person can untick the other at any time, which ends the acquaintance.
+- The map's replay uses today's people and acquaintances. One belongs to a round if either tick came from "We met", and otherwise it's there from the start. A round appears on its day.
+- Someone who is invited appears once they've chosen a password. Someone who is disabled leaves the directory, the map and the open round, and no chain passes through them.
