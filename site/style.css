@@ -16,7 +16,7 @@
 .sign-in-again::backdrop { background: var(--background) }
 fieldset[name=code] { display: contents }
 
-.alert { max-width: none }
+.alert, .shell form.card { max-width: none }
 .panels { --gap: 1.25rem; align-items: start }
 
 .eyebrow {
