@@ -9,11 +9,33 @@ data Hop { from: Int, to: Int }
 
 pub type Network { pub readonly size: Size, hops: List<Hop> = [] }
   claim every hop in @hops { 0 <= hop.from < @size and 0 <= hop.to < @size }
+  claim every hop in @hops {
+    any back in @hops { back.from == hop.to and back.to == hop.from }
+  }
 
-pub fn Network.new(size: Size) -> Network { Network { size } }
+pub spec fn Network.knows(self, a: Int, b: Int) -> Bool {
+  any hop in @hops { hop.from == a and hop.to == b }
+}
+
+pub fn Network.new(size: Size) -> Network {
+  claim result.size == size
+  claim every a: Int {
+    every b: Int { not result.knows(a, b) }
+  }
+
+  Network { size }
+}
 
 pub fn Network.link(edit self, a: Int, b: Int) {
   require 0 <= a < @size and 0 <= b < @size
+  claim @size == old @size
+
+  // These two now know each other, and no other acquaintance begins or ends.
+  claim every x: Int {
+    every y: Int {
+      @knows(x, y) == ((old self).knows(x, y) or (x == a and y == b) or (x == b and y == a))
+    }
+  }
 
   @hops.push(Hop { from: a, to: b })
   @hops.push(Hop { from: b, to: a })
