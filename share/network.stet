@@ -1,4 +1,5 @@
 // Who knows whom, and how many steps apart that puts them. People are numbered from 0.
+part proofs/network
 
 // The length of the shortest chain of acquaintances between two people, or none if there's no
 // chain.
@@ -12,10 +13,6 @@ pub type Network { pub readonly size: Size, hops: List<Hop> = [] }
   claim every hop in @hops {
     any back in @hops { back.from == hop.to and back.to == hop.from }
   }
-
-pub spec fn Network.knows(self, a: Int, b: Int) -> Bool {
-  any hop in @hops { hop.from == a and hop.to == b }
-}
 
 pub fn Network.new(size: Size) -> Network {
   claim result.size == size
@@ -44,17 +41,14 @@ pub fn Network.link(edit self, a: Int, b: Int) {
 // How far everyone is from `start`. It spreads outward, one ring of acquaintances at a time.
 pub fn Network.steps_from(self, start: Int) -> List<Steps> {
   require 0 <= start < @size
-  claim result.size == @size and result[start] == 0
-
-  // No chain is overlooked, and none is shorter than the answer says.
-  claim every hop in @hops { is_within_a_step(result[hop.from], result[hop.to]) }
-
-  // No chain is made up, since whoever is reached knows someone who is one step nearer.
-  claim every person in 0..@size { person == start or @has_way_back(result, person) }
+  claim result.size == @size
+  claim every person, steps in result { @is_apart(start, person, steps) }
 
   var steps = List<Steps>.filled(@size, none), ring = 0
   steps[start] = 0
   loop {
+    invariant steps.size == @size and steps[start] == 0
+    invariant every person in 0..@size { person == start or @has_way_back(steps, person) }
     invariant every found in steps {
       if found is some(count) { count <= ring }
     }
@@ -81,30 +75,32 @@ pub fn Network.steps_from(self, start: Int) -> List<Steps> {
       }
     }
 
-    if not has_spread { return steps }
-    ring += 1
-  }
-}
-
-spec fn is_within_a_step(near: Steps, far: Steps) -> Bool {
-  if near is some(here) { far is some(there) and there <= here + 1 }
-}
-
-spec fn Network.has_way_back(self, steps: [Steps], person: Int) -> Bool {
-  if steps.get(person) is some(some(count)) {
-    count > 0 and any hop in @hops {
-      hop.to == person and steps.get(hop.from) == some(some(count - 1))
+    if not has_spread {
+      proof settled_is_shortest(self, start, steps)
+      return steps
     }
+
+    ring += 1
   }
 }
 
 // One of the shortest chains between two people, with both of them in it. It's empty if there's
 // none.
 pub fn Network.chain(self, from: Int, to: Int) -> List<Int> {
+  require 0 <= from < @size and 0 <= to < @size
+  claim @is_apart(from, to, if result.is_empty() { none } else { result.size - 1 })
+  claim result.is_empty() or (result.first() == from and result.last() == to)
+  claim every i in 1..result.size { @knows(result[i - 1], result[i]) }
+
   steps = @steps_from(to)
+  proof apart_both_ways(self, to, from, steps[from])
   length = steps[from] else return []
   var chain: List<Int> = [from], here = from
   for left in reverse 0..length {
+    invariant chain.size == length - left + 1 and chain[0] == from and chain[chain.size - 1] == here
+    invariant 0 <= here < @size and steps[here] == left
+    invariant every i in 1..chain.size { @knows(chain[i - 1], chain[i]) }
+
     next = @hops.first_where(hop => hop.from == here and steps[hop.to] == left)
     here = next?.to else panic("steps_from claims that there's a way back")
     chain.push(here)
@@ -129,4 +125,30 @@ pub fn Network.clusters(self) -> List<List<Int>> {
   }
 
   clusters.sorted_by(cluster => -cluster.size)
+}
+
+// ## What the claims mean
+
+pub spec fn Network.knows(self, a: Int, b: Int) -> Bool {
+  any hop in @hops { hop.from == a and hop.to == b }
+}
+
+// There's a chain of at most `count` steps.
+pub spec fn Network.is_within(self, from: Int, to: Int, count: Int) -> Bool {
+  if count <= 0 { return count == 0 and from == to }
+  from == to or any via in 0..@size { @is_within(from, via, count - 1) and @knows(via, to) }
+}
+
+// Unlike an Int, this has no upper limit.
+pub spec data Length { count: Int }
+
+pub spec fn Network.has_chain(self, from: Int, to: Int) -> Bool {
+  any length: Length { @is_within(from, to, length.count) }
+}
+
+pub spec fn Network.is_apart(self, from: Int, to: Int, steps: Steps) -> Bool {
+  match steps {
+    some(count) => @is_within(from, to, count) and not @is_within(from, to, count - 1)
+    none => not @has_chain(from, to)
+  }
 }
