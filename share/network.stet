@@ -111,20 +111,65 @@ pub fn Network.chain(self, from: Int, to: Int) -> List<Int> {
 
 // The groups of people who have chains to each other, largest first.
 pub fn Network.clusters(self) -> List<List<Int>> {
+  claim every a in 0..@size {
+    every b in 0..@size {
+      @has_chain(a, b) == any cluster in result { cluster.has(a) and cluster.has(b) }
+    }
+  }
+
+  // Everyone is listed once, so the clusters and their people can be counted.
+  claim every person in 0..@size { result.count(cluster => cluster.has(person)) == 1 }
+  claim every cluster in result { @is_cluster(cluster) }
+  claim every i in 1..result.size { result[i - 1].size >= result[i].size }
+
   var clusters = List<List<Int>>(), is_placed = List.filled(@size, false)
   for person in 0..@size {
+    invariant is_placed.size == @size and every done in 0..person { is_placed[done] }
+    invariant every cluster in clusters { @is_cluster(cluster) }
+    invariant every other in 0..@size {
+      clusters.count(cluster => cluster.has(other)) == if is_placed[other] { 1 } else { 0 }
+    }
+
     if is_placed[person] { continue }
-    var cluster = List<Int>()
-    for other, steps in @steps_from(person) {
-      if steps is none { continue }
+    cluster = @cluster_of(person)
+    prove every earlier in clusters { not earlier.has(person) }
+    prove every other in cluster {
+      every earlier in clusters { not earlier.has(other) }
+    }
+
+    prove every other in cluster { not is_placed[other] }
+    spec was_placed = is_placed
+    for at, other in cluster {
+      invariant is_placed.size == @size
+      invariant every one in 0..@size {
+        is_placed[one] == (was_placed[one] or cluster[..at].has(one))
+      }
+
       is_placed[other] = true
-      cluster.push(other)
     }
 
     clusters.push(cluster)
   }
 
   clusters.sorted_by(cluster => -cluster.size)
+}
+
+fn Network.cluster_of(self, person: Int) -> List<Int> {
+  require 0 <= person < @size
+  claim result.has(person) and @is_cluster(result)
+
+  var cluster = List<Int>()
+  for other, steps in @steps_from(person) {
+    invariant every one in cluster { 0 <= one < other }
+    invariant every i in 1..cluster.size { cluster[i - 1] < cluster[i] }
+    invariant every one in 0..other { cluster.has(one) == @has_chain(person, one) }
+
+    proof apart_has_chain(self, person, other, steps)
+    if steps is not none { cluster.push(other) }
+  }
+
+  proof reached_is_cluster(self, person, cluster)
+  cluster
 }
 
 // ## What the claims mean
@@ -151,4 +196,13 @@ pub spec fn Network.is_apart(self, from: Int, to: Int, steps: Steps) -> Bool {
     some(count) => @is_within(from, to, count) and not @is_within(from, to, count - 1)
     none => not @has_chain(from, to)
   }
+}
+
+// It has someone and all those that they have a chain to, in order, and nobody else.
+spec fn Network.is_cluster(self, people: [Int]) -> Bool {
+  people.size > 0
+    and (every i in 1..people.size { people[i - 1] < people[i] })
+    and every a in people {
+      0 <= a < @size and every b in 0..@size { people.has(b) == @has_chain(a, b) }
+    }
 }

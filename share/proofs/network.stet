@@ -116,3 +116,53 @@ pub proof fn apart_both_ways(network: Network, from: Int, to: Int, steps: Steps)
     }
   }
 }
+
+// ## Clusters
+
+proof fn within_has_chain(network: Network, from: Int, to: Int, length: Length) {
+  require network.is_within(from, to, length.count)
+  claim network.has_chain(from, to)
+}
+
+proof fn apart_has_chain(network: Network, from: Int, to: Int, steps: Steps) {
+  require network.is_apart(from, to, steps)
+  claim network.has_chain(from, to) == (steps is not none)
+
+  if steps is some(count) { within_has_chain(network, from, to, Length { count }) }
+}
+
+proof fn chains_meet(network: Network, middle: Int, a: Int, b: Int) {
+  require network.has_chain(middle, a) and network.has_chain(middle, b)
+  claim network.has_chain(a, b)
+
+  prove every first: Length {
+    every second: Length {
+      if network.is_within(middle, a, first.count) and network.is_within(middle, b, second.count) {
+        network.has_chain(a, b)
+      }
+    }
+  } by {
+    chain_reverses(network, middle, a, first.count)
+    chains_join(network, a, middle, b, first.count, second.count)
+    within_has_chain(network, a, b, Length { count: first.count + second.count })
+  }
+}
+
+proof fn reached_is_cluster(network: Network, start: Int, people: [Int]) {
+  require 0 <= start < network.size
+  require every a in people { 0 <= a < network.size }
+  require every a in 0..network.size { people.has(a) == network.has_chain(start, a) }
+  claim people.has(start)
+  claim every a in people {
+    every b in 0..network.size { people.has(b) == network.has_chain(a, b) }
+  } by {
+    chains_meet(network, start, a, start)
+    if people.has(b) {
+      chains_meet(network, start, a, b)
+    } else {
+      chains_meet(network, a, start, b)
+    }
+  }
+
+  within_has_chain(network, start, start, Length { count: 0 })
+}
