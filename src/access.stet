@@ -39,38 +39,74 @@ pub data Acquaintance { first: Text, second: Text, round_ids: List<Text> }
 // Any employee may see these.
 pub fn acquaintances(db: State) -> List<Acquaintance> {
   claim every found in result {
-    has_ticked(db, found.first, found.second) and has_ticked(db, found.second, found.first)
+    found.first < found.second and are_acquainted(db, found.first, found.second)
   }
 
+  claim every id: Text { has_all_of(db, result, id) }
+  claim has_no_repeats(result)
+
   var confirmed = List<Acquaintance>()
-  for first in db.ticks.all().keys() {
-    for second, tick in ticks_of(db, first) {
-      if first >= second or not db.is_here(first) or not db.is_here(second) { continue }
-      returned = tick_of(db, second, first) else continue
-      round_ids = [tick, returned].filter_map(it => it.round_id)
-      confirmed.push(Acquaintance { first, second, round_ids })
+  ids = db.ticks.all().keys()
+  for done, first in ids {
+    invariant every found in confirmed {
+      found.first < found.second and are_acquainted(db, found.first, found.second)
     }
+
+    invariant every a in ids[..done] { has_all_of(db, confirmed, a) }
+    invariant has_no_repeats(confirmed)
+      and every found in confirmed { ids[..done].has(found.first) }
+
+    confirmed.append(acquaintances_of(db, first))
+  }
+
+  confirmed
+}
+
+// Just those with a later id, so that each acquaintance is found once.
+fn acquaintances_of(db: State, first: Str) -> List<Acquaintance> {
+  claim every found in result {
+    found.first == first and first < found.second and are_acquainted(db, first, found.second)
+  }
+
+  claim has_all_of(db, result, first) and has_no_repeats(result)
+
+  var confirmed = List<Acquaintance>()
+  ticks = ticks_of(db, first)
+  for second, tick in ticks {
+    invariant every found in confirmed {
+      found.first == first and first < found.second and are_acquainted(db, first, found.second)
+    }
+
+    invariant has_no_repeats(confirmed) and every found in confirmed { not _rest.has(found.second) }
+    invariant every b: Text {
+      if first < b and are_acquainted(db, first, b) and not _rest.has(b) {
+        any found in confirmed { found.second == b }
+      }
+    }
+
+    if first >= second or not db.is_here(first) or not db.is_here(second) { continue }
+    returned = tick_of(db, second, first) else continue
+    round_ids = [tick, returned].filter_map(it => it.round_id)
+    confirmed.push(Acquaintance { first, second, round_ids })
   }
 
   confirmed
 }
 
 fn ticks_of(db: State, id: Str) -> Ticks {
+  claim every colleague_id: Text { result.has(colleague_id) == has_ticked(db, id, colleague_id) }
+
   stored = db.ticks.get(id) else return Ticks()
   stored.read(private_rows.read_as(id)) else Ticks()
 }
 
 fn tick_of(db: State, id: Str, colleague_id: Str) -> Tick? {
+  claim (result is not none) == has_ticked(db, id, colleague_id)
+
   try db.ticks.read(
     id,
     stored => copy (try stored.read(private_rows.read_as(id))).get(colleague_id),
   )
-}
-
-spec fn has_ticked(db: State, id: Str, colleague_id: Str) -> Bool {
-  db.ticks.row(id) is some(stored)
-    and stored.read(private_rows.read_as(id)) is some(ticks)
-    and ticks.has(colleague_id)
 }
 
 // ## Rounds
@@ -141,4 +177,40 @@ table agreed(one: Answer?, other: Answer?) -> Outcome {
   some(:missed) | _             => :missed
   _             | some(:missed) => :missed
   _             | _             => :waiting
+}
+
+// ## What the claims mean
+
+pub spec fn are_acquainted(db: State, a: Str, b: Str) -> Bool {
+  a != b
+    and works_here(db, a)
+    and works_here(db, b)
+    and has_ticked(db, a, b)
+    and has_ticked(db, b, a)
+}
+
+pub spec fn works_here(db: State, id: Str) -> Bool {
+  db.employees.row(id) is some(employee) and not employee.is_invited and not employee.has_left
+}
+
+spec fn has_all_of(db: State, listed: [Acquaintance], a: Str) -> Bool {
+  every b: Text {
+    if a < b and are_acquainted(db, a, b) {
+      any found in listed { found.first == a and found.second == b }
+    }
+  }
+}
+
+spec fn has_no_repeats(listed: [Acquaintance]) -> Bool {
+  every i, one in listed {
+    every j in 0..i {
+      one.first != listed[j].first or one.second != listed[j].second
+    }
+  }
+}
+
+pub spec fn has_ticked(db: State, id: Str, colleague_id: Str) -> Bool {
+  db.ticks.row(id) is some(stored)
+    and stored.read(private_rows.read_as(id)) is some(ticks)
+    and ticks.has(colleague_id)
 }
