@@ -1,6 +1,9 @@
 // Applies the pairing to the office as it's saved.
-import ../share/network { Network }
+part proofs/matching
+
+import ../share/network { Length, Network, Steps }
 import ./access
+import ./access { are_acquainted }
 import ./pairing { Distances, Pair }
 import ./state { Guest, Lunch, State }
 
@@ -42,10 +45,44 @@ pub fn is_furthest_first(db: State, lunches: [Lunch]) -> Bool {
 }
 
 fn distances_among(db: State, ids: [Text]) -> Distances {
-  numbers = numbered(db.employees.all().keys())
-  var office = Network(numbers.size)
-  for link in access.acquaintances(db) { office.link(numbers[link.first], numbers[link.second]) }
-  Distances(office, ids.map(id => numbers[id]))
+  claim measures(db, ids, result)
+
+  everyone = db.employees.all().keys()
+  (office, numbers) = (network_among(db, everyone), numbered(everyone))
+  people = ids.map(id => numbers[id])
+  distances = Distances(office, people)
+  prove every a, id in ids { everyone.get(people[a]) == id }
+  prove every a, from in ids {
+    every b, to in ids { is_apart(db, from, to, distances.between(a, b)) }
+  } by {
+    apart_alike(db, everyone, office, people[a], people[b], distances.between(a, b))
+  }
+
+  distances
+}
+
+fn network_among(db: State, everyone: [Text]) -> Network {
+  proved require is_roll(db, everyone)
+  claim depicts(db, everyone, result)
+
+  numbers = numbered(everyone)
+  var office = Network(everyone.size)
+  links = access.acquaintances(db)
+  for done, link in links {
+    invariant office.size == everyone.size
+    invariant every a, from in everyone {
+      every b, to in everyone {
+        office.knows(a, b) == any found in links[..done] {
+          (found.first == from and found.second == to)
+            or (found.first == to and found.second == from)
+        }
+      }
+    }
+
+    office.link(numbers[link.first], numbers[link.second])
+  }
+
+  office
 }
 
 // Those who have shared a table in an earlier round, whether or not they met.
@@ -63,7 +100,50 @@ fn repeats_among(db: State, ids: [Text]) -> Set<Pair> {
 }
 
 pub fn numbered(ids: [Text]) -> Map<Text, Int> {
+  claim every id in ids { result.has(id) }
+  claim every id, number in result { ids.get(number) == id }
+
   var numbers = Map<Text, Int>()
   for number, id in ids { numbers[id] = number }
   numbers
+}
+
+// ## What the claims mean
+
+// There's a chain of at most `count` acquaintances.
+spec fn is_within(db: State, from: Str, to: Str, count: Int) -> Bool {
+  if count <= 0 { return count == 0 and from == to }
+  from == to or any via: Text {
+    is_within(db, from, via, count - 1) and are_acquainted(db, via, to)
+  }
+}
+
+spec fn is_apart(db: State, from: Str, to: Str, steps: Steps) -> Bool {
+  match steps {
+    some(count) => is_within(db, from, to, count) and not is_within(db, from, to, count - 1)
+    none => every length: Length { not is_within(db, from, to, length.count) }
+  }
+}
+
+spec fn measures(db: State, ids: [Text], distances: Distances) -> Bool {
+  distances.size() == ids.size and every a, from in ids {
+    every b, to in ids { is_apart(db, from, to, distances.between(a, b)) }
+  }
+}
+
+// It has everyone who works here, and nobody twice.
+spec fn is_roll(db: State, ids: [Text]) -> Bool {
+  (every id: Text {
+    if access.works_here(db, id) { ids.has(id) }
+  })
+    and every i in 0..ids.size {
+      every j in 0..i { ids[i] != ids[j] }
+    }
+}
+
+// The network has just the office's acquaintances, with each person numbered as in `ids`.
+spec fn depicts(db: State, ids: [Text], office: Network) -> Bool {
+  office.size == ids.size and every a, from in ids {
+    every b, to in ids { office.knows(a, b) == are_acquainted(db, from, to) }
+  }
 }
