@@ -9,13 +9,48 @@ import ./state { Guest, Lunch, State }
 
 pub fn lunches_for(db: State, guests: [Guest]) -> List<Lunch> {
   require guests.size >= 2
+  claim result.size == guests.size / 2
+  claim fits_map(db, result)
+  claim every lunch in result {
+    every other in result { suits_third(db, lunch, other) }
+  }
+
+  // Every guest has a lunch, with the ticket that they came with, and nobody else has one.
+  claim every guest in guests {
+    any lunch in result { lunch.guests.has(guest) }
+  }
+
+  claim every lunch in result {
+    every guest in lunch.guests { guests.has(guest) }
+  }
+
+  claim if every i in 0..guests.size {
+    every j in 0..i { guests[i].id != guests[j].id }
+  } {
+    seats_nobody_twice(result)
+  }
 
   ids = guests.map(guest => guest.id)
   distances = distances_among(db, ids)
-  pairing.seat(distances, repeats_among(db, ids)).map(seats => Lunch {
+  tables = pairing.seat(distances, repeats_among(db, ids))
+  lunches = tables.map(seats => Lunch {
     guests: seats.map(seat => guests[seat]),
     steps: distances.between(seats[0], seats[1]),
   })
+
+  prove every at, seats in tables {
+    lunches[at].guests.size == seats.size
+      and every i, seat in seats { lunches[at].guests[i] == guests[seat] }
+  }
+
+  proof tables_fit_map(db, ids, distances, tables, lunches)
+  prove every t, lunch in lunches {
+    every u, other in lunches { suits_third(db, lunch, other) }
+  } by {
+    table_suits_third(db, ids, distances, tables, lunches, t, u)
+  }
+
+  lunches
 }
 
 // Whether, on the map as it is now, each pair's steps are right, and no two people who were still
@@ -109,6 +144,54 @@ pub fn numbered(ids: [Text]) -> Map<Text, Int> {
 }
 
 // ## What the claims mean
+
+// Each pair's steps are right, and no two people who were still unpaired at its turn are further
+// apart. So if a pair has a chain, every two who were left had one.
+spec fn fits_map(db: State, lunches: [Lunch]) -> Bool {
+  every turn, lunch in lunches {
+    is_apart(db, lunch.guests[0].id, lunch.guests[1].id, lunch.steps)
+      and if lunch.steps is some(count) { are_all_within(db, lunches, turn, count) }
+  }
+}
+
+spec fn are_all_within(db: State, lunches: [Lunch], turn: Int, count: Int) -> Bool {
+  every a: Text {
+    every b: Text {
+      if is_unpaired(lunches, turn, a) and is_unpaired(lunches, turn, b) {
+        is_within(db, a, b, count)
+      }
+    }
+  }
+}
+
+// They're in this pair or a later one, or they're the odd one out.
+spec fn is_unpaired(lunches: [Lunch], turn: Int, id: Str) -> Bool {
+  any at, lunch in lunches {
+    any seat, guest in lunch.guests { guest.id == id and (at >= turn or seat == 2) }
+  }
+}
+
+// However near a third guest is to either of their pair, someone in the other pair is as near.
+spec fn suits_third(db: State, lunch: Lunch, other: Lunch) -> Bool {
+  third = lunch.guests.get(2) else return true
+  every count: Int {
+    if is_near_pair(db, third.id, lunch, count) { is_near_pair(db, third.id, other, count) }
+  }
+}
+
+spec fn is_near_pair(db: State, id: Str, lunch: Lunch, count: Int) -> Bool {
+  is_within(db, id, lunch.guests[0].id, count) or is_within(db, id, lunch.guests[1].id, count)
+}
+
+spec fn seats_nobody_twice(lunches: [Lunch]) -> Bool {
+  every t, one in lunches {
+    every u, other in lunches {
+      every i, a in one.guests {
+        every j, b in other.guests { a.id != b.id or (t == u and i == j) }
+      }
+    }
+  }
+}
 
 // There's a chain of at most `count` acquaintances.
 spec fn is_within(db: State, from: Str, to: Str, count: Int) -> Bool {

@@ -134,16 +134,7 @@ pub fn seat(distances: Distances, repeats: Set<Pair>) -> List<List<Int>> {
 
   claim every turn in 0..result.size { is_furthest_at(distances, result, turn) }
   claim every guests in result {
-    if guests.size == 3 {
-      every other in result {
-        is_no_nearer(
-          distances,
-          guests[2],
-          Pair { first: guests[0], second: guests[1] },
-          Pair { first: other[0], second: other[1] },
-        )
-      }
-    }
+    every others in result { suits_third(distances, guests, others) }
   }
 
   pairs = pair_up(distances, repeats)
@@ -224,13 +215,24 @@ pub spec fn is_unpaired(tables: [List<Int>], turn: Int, person: Int) -> Bool {
   }
 }
 
-spec fn has_no_repeats(tables: [List<Int>]) -> Bool {
+pub spec fn has_no_repeats(tables: [List<Int>]) -> Bool {
   every t, guests in tables {
     every u, others in tables {
       every i, guest in guests {
         every j, other in others { guest != other or (t == u and i == j) }
       }
     }
+  }
+}
+
+pub spec fn suits_third(distances: Distances, guests: [Int], others: [Int]) -> Bool {
+  if guests.size == 3 {
+    is_no_nearer(
+      distances,
+      guests[2],
+      Pair { first: guests[0], second: guests[1] },
+      Pair { first: others[0], second: others[1] },
+    )
   }
 }
 
