@@ -56,15 +56,28 @@ pub fn lunches_for(db: State, guests: [Guest]) -> List<Lunch> {
 // Whether, on the map as it is now, each pair's steps are right, and no two people who were still
 // unpaired at its turn are further apart.
 pub fn is_furthest_first(db: State, lunches: [Lunch]) -> Bool {
-  // The guests go in the order that they were paired, so an odd one out is last.
-  guests =
-    lunches.flat_map(lunch => lunch.guests[..2]) + lunches.flat_map(lunch => lunch.guests[2..])
-  distances = distances_among(db, guests.map(guest => guest.id))
+  claim result == fits_map(db, lunches)
+
+  if lunches.count(lunch => lunch.guests.size == 3) > 1 { return false }
+  ids = in_pairing_order(lunches)
+  distances = distances_among(db, ids)
+  proof turns_fit_map(db, lunches, ids, distances)
+  has_furthest_turns(distances, lunches)
+}
+
+// A pair is only compared with the next pair, and with its own two's other choices, since the next
+// pair's turn covers the rest.
+fn has_furthest_turns(distances: Distances, lunches: [Lunch]) -> Bool {
+  proved require distances.size() >= 2 * lunches.size
+  claim result == every turn in 0..lunches.size { passes_turn(distances, lunches, turn) }
+
   for turn, lunch in lunches {
+    invariant every done in 0..turn { passes_turn(distances, lunches, done) }
+
     (first, second) = (2 * turn, 2 * turn + 1)
     if distances.between(first, second) != lunch.steps { return false }
     length = lunch.steps else continue
-    for later in second + 1..guests.size {
+    for later in second + 1..distances.size() {
       for paired in [first, second] {
         other_length = distances.between(paired, later) else return false
         if other_length > length { return false }
@@ -77,6 +90,17 @@ pub fn is_furthest_first(db: State, lunches: [Lunch]) -> Bool {
   }
 
   true
+}
+
+// The guests' ids in the order that they were paired, so an odd one out is last.
+fn in_pairing_order(lunches: [Lunch]) -> List<Text> {
+  claim is_pairing_order(lunches, result)
+  claim result.size == 2 * lunches.size + lunches.count(lunch => lunch.guests.size == 3)
+
+  paired = List.filled_by(2 * lunches.size, at => lunches[at / 2].guests[at % 2].id)
+  thirds = lunches.filter(lunch => lunch.guests.size == 3).map(lunch => lunch.guests[2].id)
+  proof thirds_come_last(lunches, paired, thirds)
+  paired + thirds
 }
 
 fn distances_among(db: State, ids: [Text]) -> Distances {
@@ -146,9 +170,10 @@ pub fn numbered(ids: [Text]) -> Map<Text, Int> {
 // ## What the claims mean
 
 // Each pair's steps are right, and no two people who were still unpaired at its turn are further
-// apart. So if a pair has a chain, every two who were left had one.
+// apart. So if a pair has a chain, every two who were left had one. At most one person is left
+// over.
 spec fn fits_map(db: State, lunches: [Lunch]) -> Bool {
-  every turn, lunch in lunches {
+  lunches.count(lunch => lunch.guests.size == 3) <= 1 and every turn, lunch in lunches {
     is_apart(db, lunch.guests[0].id, lunch.guests[1].id, lunch.steps)
       and if lunch.steps is some(count) { are_all_within(db, lunches, turn, count) }
   }

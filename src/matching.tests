@@ -48,3 +48,14 @@ test "pairs fit the map just if no two who were left are further apart" (
 
   expect is_furthest_first(office_with(links), lunches) == fits
 }
+
+test "two people can't both be the odd one out" {
+  // 4 and 5 are the only two who don't know each other, so they had to be the first pair.
+  var links = List<(Person, Person)>()
+  for a in 0..4 {
+    for b in a + 1..6 { links.push((a, b)) }
+  }
+
+  lunches = [[0, 1, 4], [2, 3, 5]].map(it => Lunch { guests: it.map(guest_numbered), steps: 1 })
+  expect not is_furthest_first(office_with(links), lunches)
+}

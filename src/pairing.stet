@@ -121,6 +121,7 @@ pub fn seat(distances: Distances, repeats: Set<Pair>) -> List<List<Int>> {
   require distances.size() >= 2
   claim result.size == distances.size() / 2
   claim every guests in result { 2 <= guests.size <= 3 }
+  claim result.count(guests => guests.size == 3) <= 1
 
   // Everyone has a seat, nobody has two, and nobody else has one.
   claim every person in 0..distances.size() {

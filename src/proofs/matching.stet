@@ -59,6 +59,39 @@ proof fn apart_is_within(db: State, from: Str, to: Str, steps: Steps, count: Int
   }
 }
 
+proof fn chain_extends(db: State, first: Str, from: Str, to: Str, count: Int) {
+  require are_acquainted(db, first, from) and is_within(db, from, to, count)
+  decreases count
+  claim is_within(db, first, to, count + 1)
+
+  prove is_within(db, first, first, count)
+
+  if count > 0 {
+    prove every via: Text {
+      if is_within(db, from, via, count - 1) { is_within(db, first, via, count) }
+    } by {
+      chain_extends(db, first, from, via, count - 1)
+    }
+  }
+}
+
+proof fn chain_reverses(db: State, from: Str, to: Str, count: Int) {
+  require is_within(db, from, to, count)
+  decreases count
+  claim is_within(db, to, from, count)
+
+  if count > 0 {
+    prove every via: Text {
+      if is_within(db, from, via, count - 1) and are_acquainted(db, via, to) {
+        is_within(db, to, from, count)
+      }
+    } by {
+      chain_reverses(db, from, via, count - 1)
+      chain_extends(db, to, via, from, count - 1)
+    }
+  }
+}
+
 // ## The lunches that are made
 
 spec fn are_seated_as(ids: [Text], tables: [List<Int>], lunches: [Lunch]) -> Bool {
@@ -77,7 +110,7 @@ proof fn tables_fit_map(
   lunches: [Lunch],
 ) {
   require measures(db, ids, distances) and are_seated_as(ids, tables, lunches)
-  require pairing.has_no_repeats(tables)
+  require pairing.has_no_repeats(tables) and lunches.count(lunch => lunch.guests.size == 3) <= 1
   require every turn, seats in tables {
     pairing.is_furthest_at(distances, tables, turn)
       and lunches[turn].steps == distances.between(seats[0], seats[1])
@@ -155,5 +188,178 @@ proof fn table_suits_third(
     } by {
       apart_is_within(db, ids[third], id, distances.between(third, person), count)
     }
+  }
+}
+
+// ## The check at publishing
+
+spec fn is_pairing_order(lunches: [Lunch], ids: [Text]) -> Bool {
+  ids.size >= 2 * lunches.size
+    and (every turn, lunch in lunches {
+      ids[2 * turn] == lunch.guests[0].id and ids[2 * turn + 1] == lunch.guests[1].id
+    })
+    and every turn in 0..lunches.size { lists_unpaired(lunches, ids, turn) }
+}
+
+spec fn lists_unpaired(lunches: [Lunch], ids: [Text], turn: Size) -> Bool {
+  every id: Text {
+    is_unpaired(lunches, turn, id) == any at in 2 * turn..ids.size { ids[at] == id }
+  }
+}
+
+proof fn thirds_come_last(lunches: [Lunch], paired: [Text], thirds: [Text]) {
+  require paired.size == 2 * lunches.size
+  require every at, id in paired { id == lunches[at / 2].guests[at % 2].id }
+  require every id in thirds {
+    any lunch in lunches { lunch.guests.size == 3 and lunch.guests[2].id == id }
+  }
+
+  require every lunch in lunches {
+    if lunch.guests.size == 3 { thirds.has(lunch.guests[2].id) }
+  }
+
+  claim is_pairing_order(lunches, paired + thirds)
+
+  ids = paired + thirds
+  prove every turn, lunch in lunches {
+    ids[2 * turn] == lunch.guests[0].id and ids[2 * turn + 1] == lunch.guests[1].id
+  }
+
+  prove every id in thirds {
+    any at in paired.size..ids.size { ids[at] == id }
+  }
+
+  prove every turn in 0..lunches.size {
+    every at in 2 * turn..ids.size { is_unpaired(lunches, turn, ids[at]) }
+  }
+}
+
+spec fn passes_turn(distances: Distances, lunches: [Lunch], turn: Int) -> Bool {
+  distances.between(2 * turn, 2 * turn + 1) == lunches[turn].steps
+    and if lunches[turn].steps is some(count) {
+      (turn + 1 == lunches.size or is_at_most(lunches[turn + 1].steps, count))
+        and every later in 2 * turn + 2..distances.size() {
+          is_at_most(distances.between(2 * turn, later), count)
+            and is_at_most(distances.between(2 * turn + 1, later), count)
+        }
+    }
+}
+
+spec fn is_at_most(steps: Steps, count: Int) -> Bool { steps is some(least) and least <= count }
+
+spec fn are_rest_within(db: State, ids: [Text], first: Size, count: Int) -> Bool {
+  every a in first..ids.size {
+    every b in first..ids.size { is_within(db, ids[a], ids[b], count) }
+  }
+}
+
+proof fn measured_within(db: State, ids: [Text], distances: Distances, count: Int) {
+  require measures(db, ids, distances)
+  claim every a, from in ids {
+    every b, to in ids {
+      is_within(db, from, to, count) == is_at_most(distances.between(a, b), count)
+    }
+  } by {
+    apart_is_within(db, from, to, distances.between(a, b), count)
+  }
+}
+
+proof fn apart_is_unique(db: State, from: Str, to: Str, steps: Steps, other: Steps) {
+  require is_apart(db, from, to, steps) and is_apart(db, from, to, other)
+  claim steps == other
+
+  if steps is some(count) { apart_is_within(db, from, to, other, count) }
+  if other is some(count) { apart_is_within(db, from, to, steps, count) }
+}
+
+proof fn turns_fit_map(db: State, lunches: [Lunch], ids: [Text], distances: Distances) {
+  require is_pairing_order(lunches, ids) and measures(db, ids, distances)
+  require ids.size <= 2 * lunches.size + 1 and lunches.count(lunch => lunch.guests.size == 3) <= 1
+  claim fits_map(db, lunches)
+    == every turn in 0..lunches.size { passes_turn(distances, lunches, turn) }
+
+  if fits_map(db, lunches) {
+    prove every turn in 0..lunches.size { passes_turn(distances, lunches, turn) } by {
+      fitting_turn_passes(db, lunches, ids, distances, turn)
+    }
+  }
+
+  if every turn in 0..lunches.size { passes_turn(distances, lunches, turn) } {
+    prove every turn, lunch in lunches {
+      is_apart(db, lunch.guests[0].id, lunch.guests[1].id, lunch.steps)
+    } by {
+      prove passes_turn(distances, lunches, turn)
+      prove is_apart(db, ids[2 * turn], ids[2 * turn + 1], lunch.steps)
+    }
+
+    prove every turn, lunch in lunches {
+      if lunch.steps is some(count) { are_all_within(db, lunches, turn, count) }
+    } by {
+      passing_turns_bound(db, lunches, ids, distances, turn, lunch.steps else 0)
+      prove lists_unpaired(lunches, ids, turn)
+    }
+  }
+}
+
+proof fn fitting_turn_passes(
+  db: State,
+  lunches: [Lunch],
+  ids: [Text],
+  distances: Distances,
+  turn: Size,
+) {
+  require is_pairing_order(lunches, ids) and measures(db, ids, distances)
+  require fits_map(db, lunches) and turn < lunches.size
+  claim passes_turn(distances, lunches, turn)
+
+  (first, second) = (2 * turn, 2 * turn + 1)
+  apart_is_unique(
+    db,
+    ids[first],
+    ids[second],
+    lunches[turn].steps,
+    distances.between(first, second),
+  )
+  if lunches[turn].steps is some(count) {
+    prove lists_unpaired(lunches, ids, turn) and are_all_within(db, lunches, turn, count)
+    prove are_rest_within(db, ids, first, count)
+    measured_within(db, ids, distances, count)
+    if lunches.get(turn + 1) is some(next) {
+      apart_is_within(db, ids[2 * (turn + 1)], ids[2 * (turn + 1) + 1], next.steps, count)
+    }
+  }
+}
+
+// By induction from the last turn back.
+proof fn passing_turns_bound(
+  db: State,
+  lunches: [Lunch],
+  ids: [Text],
+  distances: Distances,
+  turn: Size,
+  count: Int,
+) {
+  require ids.size / 2 == lunches.size and measures(db, ids, distances)
+  require every each in 0..lunches.size { passes_turn(distances, lunches, each) }
+  require turn < lunches.size and is_at_most(lunches[turn].steps, count)
+  decreases lunches.size - turn
+  claim are_rest_within(db, ids, 2 * turn, count)
+
+  prove passes_turn(distances, lunches, turn)
+
+  measured_within(db, ids, distances, count)
+  if turn + 1 < lunches.size {
+    passing_turns_bound(db, lunches, ids, distances, turn + 1, count)
+  }
+
+  prove are_rest_within(db, ids, 2 * turn + 2, count)
+  prove every a in 2 * turn..ids.size {
+    every b in a..ids.size { is_within(db, ids[a], ids[b], count) }
+  }
+
+  prove every a in 2 * turn..ids.size {
+    every b in a..ids.size { is_within(db, ids[b], ids[a], count) }
+  } by {
+    chain_reverses(db, ids[a], ids[b], count)
   }
 }
