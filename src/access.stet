@@ -214,3 +214,7 @@ pub spec fn has_ticked(db: State, id: Str, colleague_id: Str) -> Bool {
     and stored.read(private_rows.read_as(id)) is some(ticks)
     and ticks.has(colleague_id)
 }
+
+pub spec fn is_unpublished(db: State, round_id: Str) -> Bool {
+  db.rounds.row(round_id) is some(round) and round.lunches.is_empty()
+}

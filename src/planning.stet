@@ -62,6 +62,10 @@ export mutation cancel(staff: Staff, edit db: State, edit tx: Tx, seen: Seen<Not
 
 // For someone who can't withdraw by themselves, as when they're off sick.
 export mutation take_off(_: Staff, edit db: State, id: Text, person_id: Text) {
+  claim succeeds == access.is_unpublished(old db, id)
+  claim if succeeds { db.sign_ups.row((id, person_id)) is none }
+  claim db.sign_ups.differs_only_at(old db.sign_ups, (id, person_id))
+
   _ = access.open_round(db, id)
   db.sign_ups.remove((id, person_id))
 }

@@ -1,6 +1,7 @@
 import tasks
 import test_tabs { css }
 import server/scenarios { becomes_true, kill, start, wait }
+import ./account { signed_in }
 import ./main { play }
 import ./office { Worker, acquaint, hire, open_round }
 import ./people
@@ -46,6 +47,24 @@ test "a withdrawal stops a preview for good, even after a restart and a new sign
     bo.sign_up()
     expect olga.client.send(publishing) fails e and e.message == refusal
     expect olga.client.send(olga.preview(id)) succeeds
+  })
+}
+
+test "being taken off or disabled stops a preview for good too" {
+  play(() => {
+    (olga, ann) = (hire("olga", :organizer), hire("ann"))
+    id = open_round(olga, [olga, ann])
+    publishing = olga.preview(id)
+    if each(true, false) {
+      olga.client.send(Server.planning.take_off(id, ann.id))
+    } else {
+      for is_disabled in [true, false] {
+        olga.client.send(Server.people.set_disabled(ann.id, is_disabled))
+      }
+    }
+
+    Worker { id: ann.id, client: signed_in("ann") }.sign_up()
+    expect olga.client.send(publishing) fails e and e.message.starts_with("ann has withdrawn")
   })
 }
 

@@ -33,6 +33,26 @@ pub fn signs_up_in_time(before: State, after: State, tx: Tx) -> Bool {
   })
 }
 
+// Someone who withdraws and signs up again can't get back the ticket that they were previewed with.
+pub fn tickets_are_new(before: State, after: State) -> Bool {
+  after.sign_ups.all_changes(before.sign_ups, ((round_id, _), _, ticket) => {
+    preview = before.previews.get(round_id) else return true
+    preview.lunches.all(lunch => lunch.guests.all(guest => ticket != guest.ticket))
+  })
+}
+
+pub fn leavers_are_off(before: State, after: State) -> Bool {
+  (round_id, _) = after.open_round() else return true
+  after.sign_ups.all_changes(
+    before.sign_ups,
+    ((_, id), _, ticket) => ticket is none or after.is_here(id),
+  )
+    and after.employees.all_changes(before.employees, (id, was, now) => {
+      is_leaving = now?.has_left == true and was?.has_left != true
+      not (is_leaving and after.sign_ups.has((round_id, id)))
+    })
+}
+
 // ## Rounds
 
 pub fn run_by_organizers(before: State, after: State, tx: Tx) -> Bool {

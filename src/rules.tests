@@ -43,9 +43,13 @@ fn lunch_for(ids: [Str], steps: Int? = none) -> Lunch {
   Lunch { guests: ids.map(id => Guest { id, ticket: "first" }), steps }
 }
 
-// Ann and Bo have signed up for round "r".
+// Ann and Bo have signed up for round "r", and Cy and Di haven't.
 fn signing_up() -> State {
   var db = State {}
+  for id in ["ann", "bo", "cy", "di"] {
+    db.employees.put(id, Employee { profile: Profile { name: "Someone" } })
+  }
+
   db.rounds.put("r", round_with([]))
   for id in ["ann", "bo"] { db.sign_ups.put(("r", id), "first") }
   db
@@ -84,13 +88,25 @@ test "sign-ups end when a round is published or its day is over" {
     == rule
 }
 
+fn leave(edit db: State, id: Str) {
+  _ = db.employees.update(id, it => { it.has_left = true })
+}
+
+test "someone who has left isn't in the open round" {
+  rule = "someone who has left isn't in the open round"
+  expect broken_rule(signing_up(), "olga", db => leave(edit db, "ann")) == rule
+  expect broken_rule(signing_up(), "olga", db => leave(edit db, "cy")) is none
+  expect broken_rule(published(), "olga", db => leave(edit db, "ann")) is none
+
+  var without_cy = signing_up()
+  leave(edit without_cy, "cy")
+  expect broken_rule(without_cy, "cy", db => db.sign_ups.put(("r", "cy"), "new")) == rule
+}
+
 // Ann, Bo, Cy and Di have signed up, and only Ann and Bo know each other.
 fn previewing(lunches: List<Lunch>) -> State {
   var db = signing_up()
-  for id in ["ann", "bo", "cy", "di"] {
-    db.employees.put(id, Employee { profile: Profile { name: "Someone" } })
-    db.sign_ups.put(("r", id), "first")
-  }
+  for id in ["ann", "bo", "cy", "di"] { db.sign_ups.put(("r", id), "first") }
 
   for (id, other) in [("ann", "bo"), ("bo", "ann")] {
     var ticks = Ticks()
@@ -124,6 +140,14 @@ test "nobody who has withdrawn is given a lunch" {
   }
 
   expect broken_by_publishing(db, strangers) == "nobody who has withdrawn is given a lunch"
+}
+
+test "a new sign-up gets a new ticket" {
+  var without_di = previewing(strangers)
+  without_di.sign_ups.remove(("r", "di"))
+  expect broken_rule(without_di, "di", db => db.sign_ups.put(("r", "di"), "second")) is none
+  expect broken_rule(without_di, "di", db => db.sign_ups.put(("r", "di"), "first"))
+    == "a new sign-up gets a new ticket"
 }
 
 test "everyone who signed up gets one lunch" {

@@ -18,6 +18,13 @@ export query next_round(user: User, db: State, now: Now) -> NextRound? {
 }
 
 export mutation sign_up(user: User, edit db: State, edit tx: Tx, seen: Seen<Notice>) {
+  spec key = (seen.value.id, user.id)
+  claim if succeeds { db.sign_ups.row(key) is not none }
+  claim db.sign_ups.differs_only_at(old db.sign_ups, key)
+
+  // A second press isn't a withdrawal.
+  claim if (old db).sign_ups.row(key) is some(ticket) { db.sign_ups.row(key) == ticket }
+
   id = seen.value.id
   seen.check_unchanged(Notice { id, plan: access.upcoming_round(db, id, tx.now).plan })
   if not db.is_here(user.id) { fail calls.forbidden("Your account has been disabled.") }
@@ -25,6 +32,10 @@ export mutation sign_up(user: User, edit db: State, edit tx: Tx, seen: Seen<Noti
 }
 
 export mutation withdraw(user: User, edit db: State, id: Text) {
+  claim succeeds == access.is_unpublished(old db, id)
+  claim if succeeds { db.sign_ups.row((id, user.id)) is none }
+  claim db.sign_ups.differs_only_at(old db.sign_ups, (id, user.id))
+
   _ = access.open_round(db, id)
   db.sign_ups.remove((id, user.id))
 }

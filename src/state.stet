@@ -127,6 +127,14 @@ pub State is saved_state.Stored {
     )
     proved require in_time
 
+    tx.guard_rule("a new sign-up gets a new ticket", rules.tickets_are_new(before, after))
+
+    no_leavers = tx.keeps_rule(
+      "someone who has left isn't in the open round",
+      rules.leavers_are_off(before, after),
+    )
+    proved require no_leavers
+
     by_organizers =
       tx.keeps_rule("only organizers run rounds", rules.run_by_organizers(before, after, tx))
     proved require by_organizers
