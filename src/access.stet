@@ -129,8 +129,19 @@ pub fn upcoming_round(db: State, id: Str, now: Moment) -> Round {
 
 // Only organizers see who has signed up. The earliest come first.
 pub fn signed_up(db: State, _: Staff, round_id: Str) -> List<Guest> {
-  guests =
-    db.sign_ups.all().under(round_id).map(row => Guest { id: row.key().1, ticket: row.value() })
+  claim every guest in result { db.sign_ups.row((round_id, guest.id)) == guest.ticket }
+  claim every id: Text {
+    if db.sign_ups.row((round_id, id)) is not none {
+      any guest in result { guest.id == id }
+    }
+  }
+
+  claim every i in 0..result.size {
+    every j in 0..i { result[i].id != result[j].id }
+  }
+
+  rows = db.sign_ups.all().under(round_id).to_list()
+  guests = rows.map(((key, ticket)) => Guest { id: key.1, ticket })
   guests.sorted_by(guest => guest.ticket)
 }
 

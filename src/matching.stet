@@ -172,7 +172,7 @@ pub fn numbered(ids: [Text]) -> Map<Text, Int> {
 // Each pair's steps are right, and no two people who were still unpaired at its turn are further
 // apart. So if a pair has a chain, every two who were left had one. At most one person is left
 // over.
-spec fn fits_map(db: State, lunches: [Lunch]) -> Bool {
+pub spec fn fits_map(db: State, lunches: [Lunch]) -> Bool {
   lunches.count(lunch => lunch.guests.size == 3) <= 1 and every turn, lunch in lunches {
     is_apart(db, lunch.guests[0].id, lunch.guests[1].id, lunch.steps)
       and if lunch.steps is some(count) { are_all_within(db, lunches, turn, count) }
@@ -208,7 +208,7 @@ spec fn is_near_pair(db: State, id: Str, lunch: Lunch, count: Int) -> Bool {
   is_within(db, id, lunch.guests[0].id, count) or is_within(db, id, lunch.guests[1].id, count)
 }
 
-spec fn seats_nobody_twice(lunches: [Lunch]) -> Bool {
+pub spec fn seats_nobody_twice(lunches: [Lunch]) -> Bool {
   every t, one in lunches {
     every u, other in lunches {
       every i, a in one.guests {

@@ -34,6 +34,12 @@ export query current(staff: Staff, db: State) -> Preview? {
 }
 
 export mutation make(staff: Staff, edit db: State, edit tx: Tx, id: Text) {
+  claim if succeeds {
+    db.previews.row(id) is some(saved)
+      and is_publishable(old db, id, saved.lunches)
+      and matching.seats_nobody_twice(saved.lunches)
+  }
+
   _ = access.upcoming_round(db, id, tx.now)
   guests = access.signed_up(db, staff, id)
   if guests.size < 2 {
@@ -44,6 +50,8 @@ export mutation make(staff: Staff, edit db: State, edit tx: Tx, id: Text) {
 }
 
 export mutation publish(staff: Staff, edit db: State, edit tx: Tx, seen: Seen<Proposal>) {
+  claim if succeeds { publishes(old db, db, seen.value) }
+
   id = seen.value.notice.id
   var round = access.upcoming_round(db, id, tx.now)
   saved = access.preview(db, staff, id) else fail calls.invalid("Preview the pairs first.")
@@ -59,6 +67,8 @@ export mutation publish(staff: Staff, edit db: State, edit tx: Tx, seen: Seen<Pr
 }
 
 fn objection(db: State, staff: Staff, round_id: Str, lunches: [Lunch]) -> Text? {
+  claim (result is none) == is_publishable(db, round_id, lunches)
+
   gone = withdrawn(db, round_id, lunches)
   if not gone.is_empty() { return "{who_has(db, gone)} withdrawn since this preview." }
 
@@ -71,6 +81,8 @@ fn objection(db: State, staff: Staff, round_id: Str, lunches: [Lunch]) -> Text? 
 }
 
 fn withdrawn(db: State, round_id: Str, lunches: [Lunch]) -> List<Guest> {
+  claim result.is_empty() == are_all_still_in(db, round_id, lunches)
+
   lunches
     .flat_map(lunch => lunch.guests)
     .filter(guest => db.sign_ups.get((round_id, guest.id)) != guest.ticket)
@@ -80,4 +92,39 @@ fn withdrawn(db: State, round_id: Str, lunches: [Lunch]) -> List<Guest> {
 fn who_has(db: State, guests: [Guest]) -> Text {
   (name, others) = (access.profile(db, guests[0].id).name, guests.size - 1)
   if others == 0 { "{name} has" } else { "{name} and {others.with_noun("other", "others")} have" }
+}
+
+// ## What the claims mean
+
+// The round now has the plan and the lunches that the organizer was looking at.
+spec fn publishes(before: State, after: State, proposal: Proposal) -> Bool {
+  id = proposal.notice.id
+  before.previews.row(id) is some(saved)
+    and saved.id == proposal.preview_id
+    and is_publishable(before, id, saved.lunches)
+    and after.rounds.row(id) is some(round)
+    and round.plan == proposal.notice.plan
+    and round.lunches == saved.lunches
+}
+
+spec fn is_publishable(db: State, round_id: Text, lunches: [Lunch]) -> Bool {
+  are_all_still_in(db, round_id, lunches)
+    and leaves_nobody_out(db, round_id, lunches)
+    and matching.fits_map(db, lunches)
+}
+
+spec fn are_all_still_in(db: State, round_id: Text, lunches: [Lunch]) -> Bool {
+  every lunch in lunches {
+    every guest in lunch.guests { db.sign_ups.row((round_id, guest.id)) == guest.ticket }
+  }
+}
+
+spec fn leaves_nobody_out(db: State, round_id: Text, lunches: [Lunch]) -> Bool {
+  every id: Text {
+    if db.sign_ups.row((round_id, id)) is not none {
+      any lunch in lunches {
+        any guest in lunch.guests { guest.id == id }
+      }
+    }
+  }
 }
