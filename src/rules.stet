@@ -56,7 +56,9 @@ pub fn leavers_are_off(before: State, after: State) -> Bool {
 // ## Rounds
 
 pub fn run_by_organizers(before: State, after: State, tx: Tx) -> Bool {
-  is_organizer(tx) or after.rounds.all_changes(before.rounds, (_, _, _) => false)
+  if is_organizer(tx) { return true }
+  after.rounds.all_changes(before.rounds, (_, _, _) => false)
+    and after.previews.all_changes(before.previews, (_, _, _) => false)
 }
 
 pub fn published_is_final(before: State, after: State) -> Bool {
@@ -65,10 +67,17 @@ pub fn published_is_final(before: State, after: State) -> Bool {
 
 // ## Publishing
 
+// An organizer agrees to a preview by its id.
+pub fn previews_are_new(before: State, after: State) -> Bool {
+  after.previews.all_changes(before.previews, (_, was, now) => was?.id != now?.id)
+}
+
+// Publishing adds the lunches and nothing else, so it can't move the day to get in on time.
 pub fn publishes_preview(before: State, after: State, tx: Tx) -> Bool {
   all_published(before, after, (id, round) => {
     before.previews.get(id) is some(preview)
-      and preview.lunches == round.lunches
+      and before.rounds.get(id) is some(planned)
+      and round == Round { ..planned, lunches: preview.lunches }
       and tx.now < round.day_ends
   })
 }

@@ -65,6 +65,10 @@ test "only organizers run rounds" {
   expect broken_rule(State {}, "olga", db => db.rounds.put("r", round_with([]))) is none
   expect broken_rule(State {}, "ann", db => db.rounds.put("r", round_with([])))
     == "only organizers run rounds"
+  expect broken_rule(signing_up(), "ann", db => db.previews.put("r", Preview {
+    id: "p",
+    lunches: [],
+  })) == "only organizers run rounds"
 }
 
 test "a published round never changes" {
@@ -129,6 +133,17 @@ test "only a preview is published, before its day is over" {
   expect broken_by_publishing(previewing(strangers), strangers) is none
   expect broken_by_publishing(previewing(strangers), strangers.reversed()) == rule
   expect broken_by_publishing(previewing(strangers), strangers, noon + 12h) == rule
+
+  extended = Round { ..round_with(strangers), day_ends: noon + 24h }
+  expect broken_rule(previewing(strangers), "olga", noon + 12h, db => db.rounds.put("r", extended))
+    == rule
+}
+
+test "a new preview gets a new id" {
+  for (id, broken) in [("q", none), ("p", some("a new preview gets a new id"))] {
+    preview = Preview { id, lunches: strangers.reversed() }
+    expect broken_rule(previewing(strangers), "olga", db => db.previews.put("r", preview)) == broken
+  }
 }
 
 test "nobody who has withdrawn is given a lunch" {

@@ -143,6 +143,8 @@ pub State is saved_state.Stored {
       tx.keeps_rule("a published round never changes", rules.published_is_final(before, after))
     proved require is_final
 
+    tx.guard_rule("a new preview gets a new id", rules.previews_are_new(before, after))
+
     as_previewed = tx.keeps_rule(
       "only a preview is published, before its day is over",
       rules.publishes_preview(before, after, tx),
