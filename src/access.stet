@@ -171,6 +171,14 @@ pub type Outcome = met | missed | waiting
 
 // Organizers see how a lunch went, but not who said what. A table of three has met if any two have.
 pub fn outcome(db: State, _: Staff, round_id: Str, lunch: Lunch) -> Outcome {
+  claim (result is :met) == any i, a in lunch.guests {
+    any b in lunch.guests[..i] { have_met(db, round_id, a, b) }
+  }
+
+  claim (result is :missed) == every i, a in lunch.guests {
+    every b in lunch.guests[..i] { have_missed(db, round_id, a, b) }
+  }
+
   var outcomes = List<Outcome>()
   for i, a in lunch.guests {
     for b in lunch.guests[..i] {
@@ -224,6 +232,26 @@ pub spec fn has_ticked(db: State, id: Str, colleague_id: Str) -> Bool {
   db.ticks.row(id) is some(stored)
     and stored.read(private_rows.read_as(id)) is some(ticks)
     and ticks.has(colleague_id)
+}
+
+pub spec fn keeps_other_ticks(before: State, after: State, id: Str, colleague_id: Str) -> Bool {
+  every a: Text {
+    every b: Text {
+      (a == id and b == colleague_id) or has_ticked(after, a, b) == has_ticked(before, a, b)
+    }
+  }
+}
+
+pub spec fn said(db: State, round_id: Str, id: Str, partner_id: Str) -> Answer? {
+  (try db.answers.row((round_id, id, partner_id))).read(private_rows.read_as(id))
+}
+
+spec fn have_met(db: State, round_id: Str, a: Guest, b: Guest) -> Bool {
+  said(db, round_id, a.id, b.id) == :met and said(db, round_id, b.id, a.id) == :met
+}
+
+spec fn have_missed(db: State, round_id: Str, a: Guest, b: Guest) -> Bool {
+  said(db, round_id, a.id, b.id) == :missed or said(db, round_id, b.id, a.id) == :missed
 }
 
 pub spec fn is_unpublished(db: State, round_id: Str) -> Bool {

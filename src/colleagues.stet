@@ -21,6 +21,10 @@ export query list(user: User, db: State) -> List<Colleague> {
 }
 
 export mutation set_known(user: User, edit db: State, colleague_id: Text, is_known: Bool) {
+  claim succeeds == (colleague_id != user.id and access.works_here(old db, colleague_id))
+  claim if succeeds { access.has_ticked(db, user.id, colleague_id) == is_known }
+  claim access.keeps_other_ticks(old db, db, user.id, colleague_id)
+
   if colleague_id == user.id { fail calls.invalid("You can't tick yourself.") }
   if not db.is_here(colleague_id) { fail calls.not_found("That person isn't in the office now.") }
 

@@ -38,6 +38,15 @@ export mutation mark(
   partner_id: Text,
   answer: Answer,
 ) {
+  claim if succeeds { access.said(db, round_id, user.id, partner_id) == answer }
+  claim if succeeds and answer is :met { access.has_ticked(db, user.id, partner_id) }
+  claim access.keeps_other_ticks(old db, db, user.id, partner_id)
+
+  // "We didn't" never makes an acquaintance.
+  claim if answer is :missed and access.has_ticked(db, user.id, partner_id) {
+    access.has_ticked(old db, user.id, partner_id)
+  }
+
   round = access.round_shared_with(db, user, round_id, partner_id)
   if tx.now < round.day_begins {
     fail calls.invalid("You can say whether you met from the day of the lunch.")
