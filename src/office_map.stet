@@ -18,6 +18,17 @@ pub data OfficeMap {
 }
 
 export query whole(user: User, db: State, now: Now) -> OfficeMap {
+  claim succeeds and result.people.get(result.me)?.id == user.id
+  claim succeeds and every id: Text {
+    access.works_here(db, id) == any person in result.people { person.id == id }
+  }
+
+  claim succeeds and every a: Text {
+    every b: Text {
+      result.joins(a, b) == (a < b and access.are_acquainted(db, a, b))
+    }
+  }
+
   people = access.office(db)
   rounds = db.published_rounds().filter(((_, round)) => now >= round.day_begins)
   (positions, round_positions) =
@@ -33,5 +44,11 @@ export query whole(user: User, db: State, now: Now) -> OfficeMap {
     me: positions[user.id],
     links,
     round_days: rounds.map(((_, round)) => round.plan.day),
+  }
+}
+
+spec fn OfficeMap.joins(self, a: Str, b: Str) -> Bool {
+  any link in @links {
+    @people.get(link.first)?.id == a and @people.get(link.second)?.id == b
   }
 }

@@ -8,6 +8,16 @@ import ./wording { first_name }
 
 // The office with just the acquaintances that it had after `round` rounds.
 pub fn network_after(office: OfficeMap, round: Int) -> Network {
+  claim result.size == office.people.size
+  claim every a: Int {
+    every b: Int {
+      result.knows(a, b) == any link in office.links {
+        link.round <= round
+          and ((link.first, link.second) == (a, b) or (link.first, link.second) == (b, a))
+      }
+    }
+  }
+
   var then = Network(office.people.size)
   for link in office.links {
     if link.round <= round { then.link(link.first, link.second) }
