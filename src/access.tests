@@ -6,11 +6,13 @@ import ./account { joined, signed_in }
 import ./colleagues
 import ./lunches
 import ./main { play }
-import ./office { hire, lunch_on, publish_round }
+import ./office { Worker, acquaint, hire, lunch_on, publish_round }
+import ./office_map
 import ./people { invited }
 import ./planning
 import ./previews
 import ./results
+import ./sign_ups
 
 // This fails if a user can see or change what's another's, or use what's only for staff. It finds
 // each export by itself. What the whole office is meant to share is listed here.
@@ -55,6 +57,19 @@ test "an employee, a visitor and an organizer who has left can't run a round" wi
   })
 }
 
+// The first test doesn't look at what these send, since the whole office shares it.
+test "a visitor, or someone who has left, sees nothing of the office" with scenarios {
+  play(() => {
+    (olga, leaver) = (hire("olga", :organizer), hire("lee"))
+    olga.client.send(Server.people.set_disabled(leaver.id, true))
+    for caller in [anonymous(), leaver.client] {
+      expect caller.post_call(Server.colleagues.list()).status() == 401
+      expect caller.post_call(Server.office_map.whole()).status() == 401
+      expect caller.post_call(Server.sign_ups.next_round()).status() == 401
+    }
+  })
+}
+
 // The first test lets a `:shared` route send anything. Each of these plays a scene twice, changing
 // only a secret, and fails if any route then sends an outsider something different.
 test "only organizers can tell what someone's email address is" with scenarios {
@@ -67,6 +82,8 @@ test "only organizers can tell what someone's email address is" with scenarios {
       () => admin.post_call(Server.people.invite("Ann", "ann@example.com", :employee)),
       () => admin.post_call(Server.people.invite("Ann", "amy@example.com", :employee)),
     )
+
+    _ = bo.post_call(Server.planning.open("UTC", lunch_on(5)))
   })
 }
 
@@ -81,6 +98,7 @@ test "nobody else can tell that a tick hasn't been returned" with scenarios {
     )
 
     _ = publish_round(olga, [ann, bo, cy, olga])
+    pry(olga, office.open_round(olga, [ann, bo, cy, olga]), [ann, bo])
   })
 }
 
@@ -108,7 +126,91 @@ test "other employees can't tell what one partner has said about a lunch" with s
       () => ann.client.post_call(Server.lunches.mark(id, olga.id, :met)),
       () => ann.client.post_call(Server.lunches.mark(id, olga.id, :missed)),
     )
+
+    pry(cy, id, [ann, olga])
   })
+}
+
+test "employees can't tell who has signed up" with scenarios {
+  set_time_limit(5m)
+  two_worlds.run(play, worlds => {
+    (ann, bo, cy, olga) = (hire("ann"), hire("bo"), hire("cy"), hire("olga", :organizer))
+    id = office.open_round(olga, [cy])
+    signing_up = Server.sign_ups.sign_up(Seen.of(cy.next_round().notice))
+    _ = worlds.secretly_either(
+      owner: olga.client,
+      outsiders: [cy.client, anonymous()],
+      () => ann.client.post_call(signing_up),
+      () => bo.client.post_call(signing_up),
+    )
+
+    _ = olga.preview(id)
+    pry(cy, id, [ann, bo])
+  })
+}
+
+test "an organizer can't tell which partner said that they didn't meet" with scenarios {
+  set_time_limit(5m)
+  is_disputed = each(false, true)
+  two_worlds.run(play, worlds => {
+    (ann, bo, olga) = (hire("ann"), hire("bo"), hire("olga", :organizer))
+    id = publish_round(olga, [ann, bo])
+    _ = worlds.secretly_either(
+      owner: ann.client,
+      outsiders: [olga.client],
+      () => {
+        if is_disputed { bo.mark(id, ann, :met) }
+        ann.client.post_call(Server.lunches.mark(id, bo.id, :missed))
+      },
+      () => {
+        if is_disputed { ann.mark(id, bo, :met) }
+        bo.client.post_call(Server.lunches.mark(id, ann.id, :missed))
+      },
+    )
+
+    pry(olga, id, [ann, bo])
+    _ = olga.preview(office.open_round(olga, [ann, bo, olga]))
+  })
+}
+
+test "the third at a table can't tell what the other two said of each other" with scenarios {
+  set_time_limit(5m)
+  has_bo_answered = each(false, true)
+  two_worlds.run(play, worlds => {
+    (ann, bo, cy, olga) = (hire("ann"), hire("bo"), hire("cy"), hire("olga", :organizer))
+    id = publish_round(olga, [ann, bo, cy])
+    if has_bo_answered {
+      // Ann's answer now decides whether the lunch has met. A new acquaintance would be on the
+      // map, so theirs is an old one.
+      acquaint(ann, bo)
+      bo.mark(id, ann, :met)
+    }
+
+    _ = worlds.secretly_either(
+      owner: bo.client,
+      outsiders: [cy.client],
+      () => ann.client.post_call(Server.lunches.mark(id, bo.id, :met)),
+      () => ann.client.post_call(Server.lunches.mark(id, bo.id, :missed)),
+    )
+
+    pry(cy, id, [ann, bo])
+  })
+}
+
+// Makes the calls whose arguments have to agree with each other, which two_worlds can't guess.
+fn pry(outsider: Worker, round_id: Str, insiders: [Worker]) {
+  _ = outsider.client.post_call(
+    Server.planning.change(round_id, "UTC", Edit.of(lunch_on(1), lunch_on(5)))
+  )
+  for insider in insiders {
+    _ = outsider.client.post_call(Server.planning.take_off(round_id, insider.id))
+    _ = outsider.client.post_call(Server.people.withdraw(insider.id))
+    for answer in Answer.all {
+      _ = outsider.client.post_call(Server.lunches.mark(round_id, insider.id, answer))
+    }
+
+    outsider.tick(insider)
+  }
 }
 
 // List what a lower role may use after `except`, so that a route that's added later is refused too.
