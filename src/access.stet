@@ -36,14 +36,15 @@ pub fn is_ticked_by(db: State, user: User, colleague_id: Str) -> Bool {
 // `round_ids` has the rounds that its two ticks came from, if any.
 pub data Acquaintance { first: Text, second: Text, round_ids: List<Text> }
 
-// Any employee may see these.
+// Any employee may see these. They go by id, since the order of someone's ticks depends on those
+// that are private too.
 pub fn acquaintances(db: State) -> List<Acquaintance> {
   claim every found in result {
     found.first < found.second and are_acquainted(db, found.first, found.second)
   }
 
   claim every id: Text { has_all_of(db, result, id) }
-  claim has_no_repeats(result)
+  claim is_in_order(result)
 
   var confirmed = List<Acquaintance>()
   ids = db.ticks.all().keys()
@@ -53,8 +54,7 @@ pub fn acquaintances(db: State) -> List<Acquaintance> {
     }
 
     invariant every a in ids[..done] { has_all_of(db, confirmed, a) }
-    invariant has_no_repeats(confirmed)
-      and every found in confirmed { ids[..done].has(found.first) }
+    invariant is_in_order(confirmed) and every found in confirmed { ids[..done].has(found.first) }
 
     confirmed.append(acquaintances_of(db, first))
   }
@@ -68,7 +68,7 @@ fn acquaintances_of(db: State, first: Str) -> List<Acquaintance> {
     found.first == first and first < found.second and are_acquainted(db, first, found.second)
   }
 
-  claim has_all_of(db, result, first) and has_no_repeats(result)
+  claim has_all_of(db, result, first) and is_in_order(result)
 
   var confirmed = List<Acquaintance>()
   ticks = ticks_of(db, first)
@@ -77,7 +77,10 @@ fn acquaintances_of(db: State, first: Str) -> List<Acquaintance> {
       found.first == first and first < found.second and are_acquainted(db, first, found.second)
     }
 
-    invariant has_no_repeats(confirmed) and every found in confirmed { not _rest.has(found.second) }
+    invariant every i, found in confirmed {
+      not _rest.has(found.second) and every j in 0..i { confirmed[j].second != found.second }
+    }
+
     invariant every b: Text {
       if first < b and are_acquainted(db, first, b) and not _rest.has(b) {
         any found in confirmed { found.second == b }
@@ -90,7 +93,7 @@ fn acquaintances_of(db: State, first: Str) -> List<Acquaintance> {
     confirmed.push(Acquaintance { first, second, round_ids })
   }
 
-  confirmed
+  confirmed.sorted_by(found => found.second)
 }
 
 fn ticks_of(db: State, id: Str) -> Ticks {
@@ -220,10 +223,12 @@ spec fn has_all_of(db: State, listed: [Acquaintance], a: Str) -> Bool {
   }
 }
 
-spec fn has_no_repeats(listed: [Acquaintance]) -> Bool {
+// So none is listed twice.
+spec fn is_in_order(listed: [Acquaintance]) -> Bool {
   every i, one in listed {
     every j in 0..i {
-      one.first != listed[j].first or one.second != listed[j].second
+      listed[j].first < one.first
+        or (listed[j].first == one.first and listed[j].second < one.second)
     }
   }
 }

@@ -102,6 +102,18 @@ test "nobody else can tell that a tick hasn't been returned" with scenarios {
   })
 }
 
+test "the order of the map's links doesn't show that an unreturned tick was taken back"
+    with scenarios {
+  play(() => {
+    (ann, bo, cy, di) = (hire("ann"), hire("bo"), hire("cy"), hire("di"))
+    ann.tick(bo)
+    for other in [cy, di] { acquaint(ann, other) }
+    before = cy.client.send(Server.office_map.whole())
+    ann.tick(bo, false)
+    expect cy.client.send(Server.office_map.whole()).links == before.links
+  })
+}
+
 test "employees can't tell that a preview has been made" with scenarios {
   set_time_limit(5m)
   two_worlds.run(play, worlds => {
