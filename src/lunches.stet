@@ -1,4 +1,6 @@
 // An employee's own lunches, and their word on whether each one happened.
+part proofs/lunches
+
 import calls
 import server/backend { Now, Tx, User }
 import server/private_rows { Private }
@@ -14,14 +16,14 @@ pub data MyLunch { key round_id: Text, plan: Plan, is_due: Bool, partners: List<
 
 // The latest come first.
 export query mine(user: User, db: State, now: Now) -> List<MyLunch> {
-  var lunches = List<MyLunch>()
-  for (round_id, round) in db.published_rounds().reversed() {
-    partners = round.partners_of(user.id).map(id => describe_partner(db, user, round_id, id))
-    if partners.is_empty() { continue }
-    lunches.push(MyLunch { round_id, plan: round.plan, is_due: now >= round.day_begins, partners })
-  }
+  lunches = db.published_rounds().reversed().map(((round_id, round)) => MyLunch {
+    round_id,
+    plan: round.plan,
+    is_due: now >= round.day_begins,
+    partners: round.partners_of(user.id).map(id => describe_partner(db, user, round_id, id)),
+  })
 
-  lunches
+  lunches.filter(lunch => not lunch.partners.is_empty())
 }
 
 fn describe_partner(db: State, user: User, round_id: Str, id: Str) -> Partner {
