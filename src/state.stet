@@ -4,6 +4,7 @@ import server/members
 import server/private_rows { Private }
 import server/saved_state
 import server/store
+import ./matching
 import ./roles { Role }
 import ./rules
 
@@ -46,6 +47,13 @@ pub data Round { plan: Plan, day_begins: Moment, day_ends: Moment, lunches: List
 pub fn Round.is_open(self) -> Bool { @lunches.is_empty() }
 
 pub fn Round.partners_of(self, id: Str) -> List<Text> {
+  claim if matching.seats_nobody_twice(@lunches) {
+    every other: Text {
+      result.has(other)
+        == (other != id and any lunch in @lunches { lunch.has(id) and lunch.has(other) })
+    }
+  }
+
   lunch = @lunches.first_where(it => it.has(id)) else return []
   lunch.guests.map(guest => guest.id).filter(other => other != id)
 }
