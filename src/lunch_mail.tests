@@ -1,8 +1,9 @@
 import calls { Edit, Seen }
-import server/scenarios { checkpoint, wait }
+import server/scenarios { checkpoint, set_peer, wait }
 import ./account { first_mailed_line }
 import ./main { play }
 import ./office { hire, lunch_on, open_round, publish_round }
+import ./people
 import ./planning
 
 with scenarios
@@ -29,5 +30,20 @@ test "only those who signed up hear that a round has moved, or is off" {
     expect first_mailed_line("ann", moved) == "The lunch on March 9 has been canceled."
     wait(1m)
     expect opened.outgoing_calls("MAIL olga@example.com").is_empty()
+  })
+}
+
+test "mail that was held up goes out later, but not to someone who has left since" {
+  play(() => {
+    (olga, ann) = (hire("olga", :organizer), hire("ann"))
+    set_peer("smtp", :down)
+    _ = publish_round(olga, [ann, olga])
+    olga.client.send(Server.people.set_disabled(ann.id, true))
+    wait(1s)
+    since = checkpoint()
+    set_peer("smtp", :ok)
+    wait(10m)
+    expect first_mailed_line("olga", since).contains("with ann on")
+    expect since.outgoing_calls("MAIL ann@example.com").is_empty()
   })
 }

@@ -2,8 +2,9 @@ import tasks
 import test_tabs { css }
 import server/scenarios { becomes_true, wait }
 import ./main { play }
-import ./office { acquaint, hire, open_round, publish_round }
+import ./office { acquaint, hire, lunch_on, open_round, publish_round }
 import ./people
+import ./planning
 
 with scenarios
 
@@ -73,6 +74,22 @@ test "only a partner can answer, and not before the day" {
     }
 
     expect ann.mark(id, bo, :met) succeeds
+  })
+}
+
+test "answers open at the office's midnight" {
+  play(() => {
+    (olga, ann) = (hire("olga", :organizer), hire("ann"))
+
+    // It's 18:00 on the 1st there.
+    olga.client.send(Server.planning.open("Asia/Tokyo", lunch_on(2)))
+    for guest in [olga, ann] { guest.sign_up() }
+    id = olga.next_round().notice.id
+    olga.client.send(olga.preview(id))
+    wait(5h + 55m)
+    expect ann.mark(id, olga, :met) fails e and e.message.contains("from the day of the lunch")
+    wait(5m)
+    expect ann.mark(id, olga, :met) succeeds
   })
 }
 

@@ -43,6 +43,18 @@ test "a link belongs to the round in which the second person confirmed it" {
   })
 }
 
+test "a link belongs to a round if either tick came from it, even after a second press" {
+  play(() => {
+    (olga, ann) = (hire("olga", :organizer), hire("ann"))
+    id = publish_round(olga, [olga, ann])
+    (by_hand, over_lunch) = if each(true, false) { (olga, ann) } else { (ann, olga) }
+    by_hand.tick(over_lunch)
+    over_lunch.mark(id, by_hand, :met)
+    over_lunch.tick(by_hand)
+    expect links_seen_by(by_hand) == ["ann+olga 1"]
+  })
+}
+
 // ## Through the page
 
 // Ann, Bo and Cy are in a line, Di knows Ed, and Olga and the admin know nobody. In round 1 Cy

@@ -51,6 +51,10 @@ export mutation change(
 }
 
 export mutation cancel(staff: Staff, edit db: State, edit tx: Tx, seen: Seen<Notice>) {
+  claim if succeeds {
+    every person_id: Text { db.sign_ups.row((seen.value.id, person_id)) is none }
+  }
+
   id = seen.value.id
   plan = access.open_round(db, id).plan
   seen.check_unchanged(Notice { id, plan })

@@ -81,6 +81,20 @@ test "when a withdrawal races the publishing, exactly one of them succeeds" {
   })
 }
 
+test "when a sign-up races the publishing, nobody is signed up without a lunch" {
+  play(() => {
+    (olga, ann, bo) = (hire("olga", :organizer), hire("ann"), hire("bo"))
+    id = open_round(olga, [olga, ann])
+    signing_up = Server.sign_ups.sign_up(Seen.of(bo.next_round().notice))
+    racers = [(olga.client, olga.preview(id)), (bo.client, signing_up)]
+    simulate(only: [], () => {
+      replies = tasks.map_index(2, i => racers[i].0.post_call(racers[i].1))
+      expect replies.count(reply => reply.status() == 200) == 1
+      expect replies[0].contains("bo has signed up") or replies[1].contains("too late")
+    })
+  })
+}
+
 test "a late sign-up stops a preview, and so does a change to the map that matters" {
   play(() => {
     (olga, ann, bo, cy, di) =

@@ -71,6 +71,11 @@ test "only organizers run rounds" {
   })) == "only organizers run rounds"
 }
 
+test "the table itself allows only one open round" {
+  expect signing_up().rounds.has_conflict("s", round_with([]))
+  expect not published().rounds.has_conflict("s", round_with([]))
+}
+
 test "a published round never changes" {
   expect broken_rule(published(), "olga", db => db.rounds.remove("r"))
     == "a published round never changes"
