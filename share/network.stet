@@ -47,12 +47,10 @@ pub fn Network.steps_from(self, start: Int) -> List<Steps> {
   var steps = List<Steps>.filled(@size, none), ring = 0
   steps[start] = 0
   loop {
-    invariant steps.size == @size and steps[start] == 0
+    // No chain is made up, since whoever is reached knows someone who is one step nearer.
     invariant every person in 0..@size { person == start or @has_way_back(steps, person) }
-    invariant every found in steps {
-      if found is some(count) { count <= ring }
-    }
 
+    // No chain is overlooked, except beyond the outermost ring.
     invariant every hop in @hops {
       steps[hop.from] == ring or is_within_a_step(steps[hop.from], steps[hop.to])
     }
@@ -99,7 +97,6 @@ pub fn Network.chain(self, from: Int, to: Int) -> List<Int> {
   for left in reverse 0..length {
     invariant chain.size == length - left + 1 and chain[0] == from and chain[chain.size - 1] == here
     invariant 0 <= here < @size and steps[here] == left
-    invariant every i in 1..chain.size { @knows(chain[i - 1], chain[i]) }
 
     next = @hops.first_where(hop => hop.from == here and steps[hop.to] == left)
     here = next?.to else panic("steps_from claims that there's a way back")
@@ -132,15 +129,12 @@ pub fn Network.clusters(self) -> List<List<Int>> {
 
     if is_placed[person] { continue }
     cluster = @cluster_of(person)
-    prove every earlier in clusters { not earlier.has(person) }
     prove every other in cluster {
       every earlier in clusters { not earlier.has(other) }
     }
 
-    prove every other in cluster { not is_placed[other] }
     spec was_placed = is_placed
     for at, other in cluster {
-      invariant is_placed.size == @size
       invariant every one in 0..@size {
         is_placed[one] == (was_placed[one] or cluster[..at].has(one))
       }
@@ -162,9 +156,7 @@ fn Network.cluster_of(self, person: Int) -> List<Int> {
   for other, steps in @steps_from(person) {
     invariant every one in cluster { 0 <= one < other }
     invariant every i in 1..cluster.size { cluster[i - 1] < cluster[i] }
-    invariant every one in 0..other { cluster.has(one) == @has_chain(person, one) }
 
-    proof apart_has_chain(self, person, other, steps)
     if steps is not none { cluster.push(other) }
   }
 

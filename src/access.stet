@@ -49,10 +49,6 @@ pub fn acquaintances(db: State) -> List<Acquaintance> {
   var confirmed = List<Acquaintance>()
   ids = db.ticks.all().keys()
   for done, first in ids {
-    invariant every found in confirmed {
-      found.first < found.second and are_acquainted(db, found.first, found.second)
-    }
-
     invariant every a in ids[..done] { has_all_of(db, confirmed, a) }
     invariant is_in_order(confirmed) and every found in confirmed { ids[..done].has(found.first) }
 
@@ -215,6 +211,7 @@ pub spec fn works_here(db: State, id: Str) -> Bool {
   db.employees.row(id) is some(employee) and not employee.is_invited and not employee.has_left
 }
 
+// It has each of `a`'s acquaintances who has a later id.
 spec fn has_all_of(db: State, listed: [Acquaintance], a: Str) -> Bool {
   every b: Text {
     if a < b and are_acquainted(db, a, b) {

@@ -99,7 +99,6 @@ fn in_pairing_order(lunches: [Lunch]) -> List<Text> {
 
   paired = List.filled_by(2 * lunches.size, at => lunches[at / 2].guests[at % 2].id)
   thirds = lunches.filter(lunch => lunch.guests.size == 3).map(lunch => lunch.guests[2].id)
-  proof thirds_come_last(lunches, paired, thirds)
   paired + thirds
 }
 
@@ -110,7 +109,6 @@ fn distances_among(db: State, ids: [Text]) -> Distances {
   (office, numbers) = (network_among(db, everyone), numbered(everyone))
   people = ids.map(id => numbers[id])
   distances = Distances(office, people)
-  prove every a, id in ids { everyone.get(people[a]) == id }
   prove every a, from in ids {
     every b, to in ids { is_apart(db, from, to, distances.between(a, b)) }
   } by {

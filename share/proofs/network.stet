@@ -27,7 +27,6 @@ proof fn settled_is_shortest(network: Network, start: Int, steps: [Steps]) {
   claim every person, found in steps { network.is_apart(start, person, found) } by {
     if found is some(count) {
       settled_is_within(network, start, steps, person, count)
-      settled_is_within(network, start, steps, person, count - 1)
     } else {
       prove every length: Length { not network.is_within(start, person, length.count) } by {
         settled_is_within(network, start, steps, person, length.count)
@@ -95,7 +94,6 @@ proof fn chain_reverses(network: Network, from: Int, to: Int, count: Int) {
       }
     } by {
       chain_reverses(network, from, via, count - 1)
-      prove network.is_within(to, to, 0) and network.knows(to, via)
       chains_join(network, to, via, from, 1, count - 1)
     }
   }
@@ -105,31 +103,10 @@ pub proof fn apart_both_ways(network: Network, from: Int, to: Int, steps: Steps)
   require network.is_apart(from, to, steps)
   claim network.is_apart(to, from, steps)
 
-  if steps is some(count) {
-    chain_reverses(network, from, to, count)
-    if network.is_within(to, from, count - 1) { chain_reverses(network, to, from, count - 1) }
-  } else {
-    prove every length: Length {
-      if network.is_within(to, from, length.count) { network.is_within(from, to, length.count) }
-    } by {
-      chain_reverses(network, to, from, length.count)
-    }
-  }
+  if steps is some(count) { chain_reverses(network, from, to, count) }
 }
 
 // ## Clusters
-
-proof fn within_has_chain(network: Network, from: Int, to: Int, length: Length) {
-  require network.is_within(from, to, length.count)
-  claim network.has_chain(from, to)
-}
-
-proof fn apart_has_chain(network: Network, from: Int, to: Int, steps: Steps) {
-  require network.is_apart(from, to, steps)
-  claim network.has_chain(from, to) == (steps is not none)
-
-  if steps is some(count) { within_has_chain(network, from, to, Length { count }) }
-}
 
 proof fn chains_meet(network: Network, middle: Int, a: Int, b: Int) {
   require network.has_chain(middle, a) and network.has_chain(middle, b)
@@ -144,7 +121,6 @@ proof fn chains_meet(network: Network, middle: Int, a: Int, b: Int) {
   } by {
     chain_reverses(network, middle, a, first.count)
     chains_join(network, a, middle, b, first.count, second.count)
-    within_has_chain(network, a, b, Length { count: first.count + second.count })
   }
 }
 
@@ -157,12 +133,5 @@ proof fn reached_is_cluster(network: Network, start: Int, people: [Int]) {
     every b in 0..network.size { people.has(b) == network.has_chain(a, b) }
   } by {
     chains_meet(network, start, a, start)
-    if people.has(b) {
-      chains_meet(network, start, a, b)
-    } else {
-      chains_meet(network, a, start, b)
-    }
   }
-
-  within_has_chain(network, start, start, Length { count: 0 })
 }

@@ -51,11 +51,6 @@ proof fn apart_is_within(db: State, from: Str, to: Str, steps: Steps, count: Int
 
   if steps is some(least) {
     if least <= count { within_more(db, from, to, least, count) }
-    if least > count and is_within(db, from, to, count) {
-      within_more(db, from, to, count, least - 1)
-    }
-  } else {
-    prove not is_within(db, from, to, Length { count }.count)
   }
 }
 
@@ -63,8 +58,6 @@ proof fn chain_extends(db: State, first: Str, from: Str, to: Str, count: Int) {
   require are_acquainted(db, first, from) and is_within(db, from, to, count)
   decreases count
   claim is_within(db, first, to, count + 1)
-
-  prove is_within(db, first, first, count)
 
   if count > 0 {
     prove every via: Text {
@@ -207,33 +200,6 @@ spec fn lists_unpaired(lunches: [Lunch], ids: [Text], turn: Size) -> Bool {
   }
 }
 
-proof fn thirds_come_last(lunches: [Lunch], paired: [Text], thirds: [Text]) {
-  require paired.size == 2 * lunches.size
-  require every at, id in paired { id == lunches[at / 2].guests[at % 2].id }
-  require every id in thirds {
-    any lunch in lunches { lunch.guests.size == 3 and lunch.guests[2].id == id }
-  }
-
-  require every lunch in lunches {
-    if lunch.guests.size == 3 { thirds.has(lunch.guests[2].id) }
-  }
-
-  claim is_pairing_order(lunches, paired + thirds)
-
-  ids = paired + thirds
-  prove every turn, lunch in lunches {
-    ids[2 * turn] == lunch.guests[0].id and ids[2 * turn + 1] == lunch.guests[1].id
-  }
-
-  prove every id in thirds {
-    any at in paired.size..ids.size { ids[at] == id }
-  }
-
-  prove every turn in 0..lunches.size {
-    every at in 2 * turn..ids.size { is_unpaired(lunches, turn, ids[at]) }
-  }
-}
-
 spec fn passes_turn(distances: Distances, lunches: [Lunch], turn: Int) -> Bool {
   distances.between(2 * turn, 2 * turn + 1) == lunches[turn].steps
     and if lunches[turn].steps is some(count) {
@@ -286,17 +252,9 @@ proof fn turns_fit_map(db: State, lunches: [Lunch], ids: [Text], distances: Dist
 
   if every turn in 0..lunches.size { passes_turn(distances, lunches, turn) } {
     prove every turn, lunch in lunches {
-      is_apart(db, lunch.guests[0].id, lunch.guests[1].id, lunch.steps)
-    } by {
-      prove passes_turn(distances, lunches, turn)
-      prove is_apart(db, ids[2 * turn], ids[2 * turn + 1], lunch.steps)
-    }
-
-    prove every turn, lunch in lunches {
       if lunch.steps is some(count) { are_all_within(db, lunches, turn, count) }
     } by {
       passing_turns_bound(db, lunches, ids, distances, turn, lunch.steps else 0)
-      prove lists_unpaired(lunches, ids, turn)
     }
   }
 }
@@ -322,7 +280,6 @@ proof fn fitting_turn_passes(
   )
   if lunches[turn].steps is some(count) {
     prove lists_unpaired(lunches, ids, turn) and are_all_within(db, lunches, turn, count)
-    prove are_rest_within(db, ids, first, count)
     measured_within(db, ids, distances, count)
     if lunches.get(turn + 1) is some(next) {
       apart_is_within(db, ids[2 * (turn + 1)], ids[2 * (turn + 1) + 1], next.steps, count)
@@ -345,16 +302,9 @@ proof fn passing_turns_bound(
   decreases lunches.size - turn
   claim are_rest_within(db, ids, 2 * turn, count)
 
-  prove passes_turn(distances, lunches, turn)
-
   measured_within(db, ids, distances, count)
   if turn + 1 < lunches.size {
     passing_turns_bound(db, lunches, ids, distances, turn + 1, count)
-  }
-
-  prove are_rest_within(db, ids, 2 * turn + 2, count)
-  prove every a in 2 * turn..ids.size {
-    every b in a..ids.size { is_within(db, ids[a], ids[b], count) }
   }
 
   prove every a in 2 * turn..ids.size {
