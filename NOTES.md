@@ -5,8 +5,9 @@ The brief leaves these open. Each says what the app does today.
 
 - **Who eats with the odd one out?** They join, as a third, the pair that they're furthest from. Nobody sits out.
 - **Does anything but a withdrawal stop a preview from being published?** Yes, two things: a later sign-up, who would get no lunch, and a change to the map after which the pairs or their steps are no longer right. The organizer previews again.
-- **What if someone withdraws and then signs up again?** They have still withdrawn since the preview, so it can't be published.
+- **What if someone withdraws and then signs up again?** They have still withdrawn since the preview, so it can't be published. The same goes for someone who was taken off or disabled.
 - **Who may see the map?** Everyone in the office, with names. So it also shows who knows nobody yet.
+- **May the map show that a lunch happened?** Yes. Answers are private, but a link that came from "We met" is drawn with its round, so the office can tell that at least one of those two said it.
 - **Who counts as an employee?** Anyone who is invited, or who shows that they have an address at the office's domain. With no domain set and mail only printed, as on a developer's machine, whoever can read the printed code.
 - **Should the last pair be allowed to know each other already?** Taking the furthest first can leave such a pair. They still get a lunch, and the preview points it out.
 
@@ -14,7 +15,7 @@ The brief leaves these open. Each says what the app does today.
 Who may see and do what:
 
 - A visitor sees nothing about the office.
-- An employee sees their colleagues, the map, the next round and their own lunches. They tick, sign up, withdraw and answer only for themselves.
+- An employee sees their colleagues, the map, the next round and their own lunches. They see how many have signed up, but not who. They tick, sign up, withdraw and answer only for themselves.
 - An organizer is an employee who also opens, changes, cancels, previews and publishes rounds. They see who has signed up and how each lunch went, can take someone off a round, and invite and disable employees.
 - An admin is an organizer who also gives out roles.
 

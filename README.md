@@ -14,20 +14,40 @@ To check a change, run `stet prove --thorough`, and then `stet test --thorough -
 
 ## What's proved, and what's tested
 
-Proved, taking the store's library on trust:
-- Every acquaintance that's found has been ticked by both people. That none is missed is only tested.
-- The steps between two people are those of their shortest chain, and "no chain" means that there's none.
-- Given everyone's distances, each pair is as far apart as any two who were left, those with no chain come first, nobody is in two pairs, and at most one person is left over. Getting those distances from the saved ticks, settling ties and seating the odd one out are only tested.
-- Whichever mutation is called:
-  - A round is published only by an organizer, before its day is over, with the pairs of its saved preview. It never changes afterward.
-  - It's published only if everyone in it still holds the sign-up that they were previewed with. That withdrawing ends a sign-up for good is only tested.
-  - Nobody ticks, signs up or answers in someone else's name.
-  - Nobody joins or leaves a published round, or signs up once its day is over.
-  - People answer only about their own partners, and not before the day.
+The proofs take Stet's store and sign-in on trust, and say nothing of a call that panics.
 
-Checked each time that a round is published: everyone who signed up has exactly one lunch, and the pairs are furthest first on the map as it is then.
+**Proved of the map:**
+- Two people are acquainted just when both work here and each has ticked the other. The pairing and the map get every such acquaintance, both ways round, and no other.
+- Ticking or unticking someone changes that tick and no other. "We met" ticks that partner alone, and "We didn't" never adds a tick. When it takes one back is only tested.
+- The steps between two people are those of their shortest chain, and "no chain" means that there's none. The chain that the map traces is a real one, and as short as any.
+- Everyone is in one cluster, and two people share one just when there's a chain between them. That holds at each round of the replay, but which round a link belongs to is only tested.
 
-Only tested: who can see what, when a day begins in the office's time zone, the mail, and everything on the page. The compiler does limit which functions can open the private ticks and answers. test/large_office.py runs a round for 251 people on the built server, which is the largest office that has been tried.
+**Proved of a round,** from the saved ticks and sign-ups to the saved lunches:
+- A preview gives everyone who has signed up exactly one lunch, and nobody else any.
+- Each pair is as far apart as any two who were left, so those with no chain come first. At most one person is left over, and they join a pair whose nearer guest is furthest from them. Settling ties is only tested.
+- Publish saves the preview and the plan that the organizer agreed to. It does so only if everyone in it still holds their sign-up, nobody else has signed up, and the pairs are still right on the map. A preview that meets those is never objected to. That Preview and Publish then go through is only tested.
+- Withdrawing, or being taken off, works until the round is published, and removes that sign-up and no other.
+- Someone's partners are just the others at their table. A lunch has met, or is missed, just as NOTES.md says.
+
+**Proved whichever mutation is called,** though not of rows that another release saved:
+- A round is previewed and published only by an organizer. It's published before its day is over, with the pairs of its saved preview, and never changes afterward.
+- It's published only if everyone in it still holds the ticket, or sign-up, that they were previewed with.
+- Nobody ticks, signs up or answers in someone else's name.
+- Nobody joins or leaves a published round, or signs up once its day is over.
+- Someone who is marked as having left is taken off the open round, and can't sign up.
+- People answer only about their own partners, and not before the day.
+
+**Proved of what's hidden:** what an employee's five queries send, including a refusal, doesn't depend on which colleagues have signed up (only on how many), on a preview, or on the answers that two other people have saved about each other. That stops at the queries listed in src/privacy.stet, and leaves out the tick that "We met" makes, which is on the map once it's returned.
+
+**Checked at each change,** which isn't saved if it breaks one of these:
+- A new sign-up never gets a ticket that's in the preview, so signing up again can't undo a withdrawal. A preview that changes gets a new id.
+- Only one round is open, and only an organizer changes someone else's record.
+- Whatever publishes a round, everyone who signed up has exactly one lunch, and the pairs are furthest first on the map as it is then. That last check is proved to pass just the right pairs.
+
+**Only tested:**
+- The rest of who can see what. src/access.tests plays scenes with and without a secret, and compares what the routes send to outsiders. It has the three secrets above, email addresses, unreturned ticks, and which partner said "We didn't". The compiler also limits which functions can open the private ticks and answers.
+- When a day begins and ends in the office's time zone, the mail, how the queries present the saved lunches, and all that the page draws.
+- Size: test/large_office.py runs a round for 251 people on the built server, which is the largest office that has been tried.
 
 ## Reading the code
 
@@ -37,6 +57,8 @@ NOTES.md has the rules, and the questions that the brief left open.
 |-|-|
 | src/state.stet, rules.stet, access.stet | What's saved, how it may change, and who may see it |
 | share/network.stet, src/pairing.stet | Chains and pairs, on plain numbers. src/matching.stet applies them to the office |
+| src/privacy.stet | The proofs about what's hidden |
+| share/proofs/, src/proofs/ | Lemmas, which you needn't read to know what's claimed |
 | The rest of src/ | The queries and mutations, a file for each job, and the mail |
 | site/src/ | The screens. placement.stet lays out the map, and map_drawing.stet draws it |
 
