@@ -47,3 +47,19 @@ test "mail that was held up goes out later, but not to someone who has left sinc
     expect since.outgoing_calls("MAIL ann@example.com").is_empty()
   })
 }
+
+test "news of a move that was held up doesn't arrive after the cancellation" {
+  play(() => {
+    (olga, ann) = (hire("olga", :organizer), hire("ann"))
+    id = open_round(olga, [ann])
+    set_peer("smtp", :down)
+    _ = olga.client.send(Server.planning.change(id, "UTC", Edit.of(lunch_on(1), lunch_on(9))))
+    wait(20m)
+
+    since = checkpoint()
+    set_peer("smtp", :ok)
+    olga.client.send(Server.planning.cancel(Seen.of(olga.next_round().notice)))
+    wait(20m)
+    expect first_mailed_line("ann", since) == "The lunch on March 9 has been canceled."
+  })
+}
