@@ -2,7 +2,7 @@ import calls { Edit, Seen }
 import server/scenarios { checkpoint, set_peer, wait }
 import ./account { first_mailed_line }
 import ./main { play }
-import ./office { hire, lunch_on, open_round, publish_round }
+import ./office { Worker, hire, lunch_on, open_round, publish_round }
 import ./people
 import ./planning
 
@@ -62,4 +62,63 @@ test "news of a move that was held up doesn't arrive after the cancellation" {
     wait(20m)
     expect first_mailed_line("ann", since) == "The lunch on March 9 has been canceled."
   })
+}
+
+type News = moved | canceled | published
+data Event { news: News, is_relay_down: Bool }
+
+// A line that a letter should begin with.
+data Told { news: News, line: Text }
+
+test "no outage loses a partner or the latest news, or lets an old notice follow a newer letter" (
+  events: [Event; 4],
+) {
+  set_time_limit(5m)
+  play(() => {
+    (olga, ann, since) = (hire("olga", :organizer), hire("ann"), checkpoint())
+    var told = List<Told>()
+    for i, event in events {
+      set_peer("smtp", if event.is_relay_down { :down } else { :ok })
+      told.push(Told { news: event.news, line: make_news(olga, ann, event.news, 2 * i + 10) })
+      wait(if event.is_relay_down { 1m } else { 1s })
+    }
+
+    set_peer("smtp", :ok)
+    wait(11m)
+    arrivals = since.outgoing_calls("MAIL ann@example.com").map(letter => {
+      told.find_where(it => letter.body.starts_with(it.line)) else panic("nobody sent that")
+    })
+
+    for i, it in told {
+      if it.news is :published or i == told.size - 1 { expect arrivals.has(i) }
+    }
+
+    for at, i in arrivals {
+      expect told[i].news is :published or arrivals[..at].all(earlier => earlier <= i)
+    }
+  })
+}
+
+// If no round is open, this first opens one on `day`. Returns how the guest's letter should begin.
+fn make_news(organizer: Worker, guest: Worker, news: News, day: Int) -> Text {
+  if organizer.client.send(Server.planning.current()) is none {
+    _ = open_round(organizer, [guest, organizer], day)
+  }
+
+  notice = organizer.next_round().notice
+  match news {
+    :moved => {
+      moving = Edit.of(notice.plan, lunch_on(day + 1))
+      _ = organizer.client.send(Server.planning.change(notice.id, "UTC", moving))
+      "The lunch that you signed up for is now on March {day + 1}:"
+    }
+    :canceled => {
+      organizer.client.send(Server.planning.cancel(Seen.of(notice)))
+      "The lunch on March {notice.plan.day.day} has been canceled."
+    }
+    :published => {
+      organizer.client.send(organizer.preview(notice.id))
+      "You're having lunch with olga on March {notice.plan.day.day}:"
+    }
+  }
 }
