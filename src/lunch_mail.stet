@@ -11,6 +11,12 @@ import ./access
 import ./mail_settings { Mailer }
 import ./state { database, Guest, Plan, Round, State }
 
+table News  | subject: Str {
+  published | "Your lunch partner"
+  moved     | "Lunch has moved"
+  canceled  | "Lunch is canceled"
+}
+
 data Letter { person_id: Text, subject: Text, text: Text }
 Letter is Json { is_saved = true }
 
@@ -24,35 +30,31 @@ Letters is jobs.Queue {
 pub fn tell_partners(db: State, edit tx: Tx, round: Round) {
   for guest in round.lunches.flat_map(lunch => lunch.guests) {
     names = round.partners_of(guest.id).map(id => access.profile(db, id).name).join(" and ")
-    queue(
-      edit tx,
-      [guest],
-      "Your lunch partner",
-      "You're having lunch with {names} on {describe(round.plan)}",
-    )
+    text = "You're having lunch with {names} on {describe(round.plan)}"
+    queue(edit tx, [guest], :published, text)
   }
 }
 
 pub fn tell_of_change(edit tx: Tx, guests: [Guest], plan: Plan) {
   text = "The lunch that you signed up for is now on {describe(plan)}\n\nIf you can't come, please withdraw."
-  queue(edit tx, guests, "Lunch has moved", text)
+  queue(edit tx, guests, :moved, text)
 }
 
 pub fn tell_of_cancellation(edit tx: Tx, guests: [Guest], plan: Plan) {
-  queue(
-    edit tx,
-    guests,
-    "Lunch is canceled",
-    "The lunch on {day_name(plan.day)} has been canceled.",
-  )
+  queue(edit tx, guests, :canceled, "The lunch on {day_name(plan.day)} has been canceled.")
 }
 
 fn describe(plan: Plan) -> Text { "{day_name(plan.day)}: {plan.meeting_point}" }
 fn day_name(day: time.Date) -> Text { "{time.month_names[day.month - 1]} {day.day}" }
 
-fn queue(edit tx: Tx, guests: [Guest], subject: Str, text: Str) {
+// Letters that are held up go out in any order. So each one replaces any notice of a move or a
+// cancellation that its guest is still owed, which could otherwise arrive later and contradict it.
+// A published lunch is final, so its letter is queued where nothing replaces it.
+fn queue(edit tx: Tx, guests: [Guest], news: News, text: Str) {
   for guest in guests {
-    Letters {}.add(edit tx, "office", Letter { person_id: guest.id, subject, text })
+    Letters {}.remove_for(edit tx, guest.id)
+    owner: Str = if news is :published { "office" } else { guest.id }
+    Letters {}.add(edit tx, owner, Letter { person_id: guest.id, subject: news.subject, text })
   }
 }
 

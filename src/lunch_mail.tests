@@ -64,7 +64,6 @@ test "news of a move that was held up doesn't arrive after the cancellation" {
   })
 }
 
-type News = moved | canceled | published
 data Event { news: News, is_relay_down: Bool }
 
 // A line that a letter should begin with.
