@@ -116,6 +116,20 @@ test "taking back one lunch leaves the acquaintance that another made" {
   })
 }
 
+test "correcting an answer doesn't bring back an acquaintance that was unticked" {
+  play(() => {
+    (olga, ann) = (hire("olga", :organizer), hire("ann"))
+    olga.tick(ann)
+    ann.mark(publish_round(olga, [olga, ann]), olga, :met)
+    ann.tick(olga, false)
+
+    id = publish_round(olga, [olga, ann])
+    ann.mark(id, olga, :met)
+    ann.mark(id, olga, :missed)
+    expect not ann.knows(olga)
+  })
+}
+
 test "two partners who answer at once, while the server crashes, end up acquainted" {
   set_time_limit(2m)
   play(() => {
