@@ -1,0 +1,85 @@
+// Plays drawn histories of two people's ticks and answers, and judges each by the history alone.
+import server/backend { fake_user }
+import server/saved_state { fake_tx }
+import ./colleagues
+import ./lunches { Answer }
+import ./office { lunch_on }
+import ./state { Employee, Guest, Lunch, Profile, Round, State }
+
+table Person | partner: Str {
+  ann        | "bo"
+  bo         | "ann"
+}
+
+// They have a lunch on each of these days, and its round has that number.
+type Day = Int where 1 <= it <= 3
+
+type Act = tick | untick | answer(round: Day, Answer)
+data Step { day: Day, person: Person, act: Act }
+
+fn midnight(day: Day) -> Moment { lunch_on(day).day.start_of_day() }
+
+// Puts the steps in order, and moves an answer that's too early to its lunch's day.
+fn history_of(drawn: [Step]) -> List<Step> {
+  drawn
+    .map(step => Step {
+      ..step,
+      day: if step.act is :answer(round, _) { max(step.day, round) } else { step.day },
+    })
+    .sorted_by(step => step.day)
+}
+
+fn office_after(history: [Step]) -> State {
+  var db = State {}
+  guests = Person.all.map(person => Guest { id: person.name, ticket: "" })
+  for guest in guests {
+    db.employees.put(guest.id, Employee { profile: Profile { name: "Someone" } })
+  }
+
+  for day in 1..=3 {
+    db.rounds.put("{day}", Round {
+      plan: lunch_on(day),
+      day_begins: midnight(day),
+      day_ends: midnight(day) + 24h,
+      lunches: [Lunch { guests, steps: none }],
+    })
+  }
+
+  for step in history {
+    (user, partner) = (fake_user(step.person.name), step.person.partner)
+    var tx = fake_tx(user.id, midnight(step.day))
+    match step.act {
+      :tick | :untick => colleagues.set_known(user, edit db, partner, step.act is :tick)
+      :answer(round, answer) => lunches.mark(user, edit db, edit tx, "{round}", partner, answer)
+    }
+  }
+
+  db
+}
+
+fn since_unticking(history: [Step], person: Person) -> List<Act> {
+  acts = history.filter(step => step.person == person).map(step => step.act)
+  copy acts[(acts.find_last_where(act => act is :untick) else 0)..]
+}
+
+fn says_met(acts: [Act], round: Day) -> Bool {
+  acts.last_where(act => act is :answer(about, _) and about == round) == :answer(round, :met)
+}
+
+fn has_confirmed(history: [Step], person: Person) -> Bool {
+  acts = since_unticking(history, person)
+  acts.has(:tick) or [1, 2, 3].any(round => says_met(acts, round))
+}
+
+test "a tick stands just while its maker has confirmed it since they last unticked" (
+  drawn: [Step; 24],
+) {
+  for length in 0..=drawn.size {
+    history = history_of(drawn[..length])
+    db = office_after(history)
+    for person in Person.all {
+      expect colleagues.list(fake_user(person.name), db)[0].is_ticked
+        == has_confirmed(history, person)
+    }
+  }
+}
