@@ -44,7 +44,7 @@ Rounds:
 - A round's day is from today to 366 days ahead, and runs from midnight to midnight in the time zone of the organizer who last set it.
 - Those who have signed up stay in when a round is changed. They're emailed when it's changed or canceled. Nobody is emailed when one opens.
 - If a mail about a move or a cancellation is held up, a newer one to that person replaces it, unless it's already being handed to the relay. One that names a partner is never replaced.
-- Saying "We met" ticks that partner. Changing it to "We didn't" takes that tick back, but not one that was made by hand or that another lunch supports.
+- Saying "We met" ticks that partner. Changing it to "We didn't" takes that tick back, unless, since last unticking them, that person has also ticked them by hand or said "We met" of another lunch.
 - A lunch has met when two of its guests have each said so of the other. It's missed when, for every two of them, one has said that it didn't happen.
 - Either person can untick the other at any time, which ends the acquaintance.
 - The map's replay uses today's people and acquaintances. One belongs to a round if either tick came from "We met", and otherwise it's there from the start. A round appears on its day.

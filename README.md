@@ -18,7 +18,7 @@ The proofs take Stet's store and sign-in on trust, and say nothing of a call tha
 
 **Proved of the map:**
 - Two people are acquainted just when both work here and each has ticked the other. The pairing and the map get every such acquaintance, both ways round, and no other.
-- Ticking or unticking someone changes that tick and no other. "We met" ticks that partner alone, and "We didn't" never adds a tick. When it takes one back is only tested.
+- Ticking or unticking someone changes that tick and no other. "We met" ticks that partner alone, and "We didn't" never adds a tick. It takes the tick back just when no other confirmation is saved with it. That those are the ones given since the last untick is only tested.
 - The steps between two people are those of their shortest chain, and "no chain" means that there's none. The chain that the map traces is a real one, and as short as any.
 - Everyone is in one cluster, and two people share one just when there's a chain between them. That holds at each round of the replay, but which round a link belongs to is only tested.
 

@@ -85,7 +85,7 @@ fn acquaintances_of(db: State, first: Str) -> List<Acquaintance> {
 
     if first >= second or not db.is_here(first) or not db.is_here(second) { continue }
     returned = tick_of(db, second, first) else continue
-    round_ids = [tick, returned].filter_map(it => it.round_id)
+    round_ids = [tick, returned].filter_map(it => it.round_ids.first())
     confirmed.push(Acquaintance { first, second, round_ids })
   }
 
@@ -234,6 +234,10 @@ pub spec fn has_ticked(db: State, id: Str, colleague_id: Str) -> Bool {
   db.ticks.row(id) is some(stored)
     and stored.read(private_rows.read_as(id)) is some(ticks)
     and ticks.has(colleague_id)
+}
+
+pub spec fn saved_tick(db: State, id: Str, colleague_id: Str) -> Tick? {
+  (try (try db.ticks.row(id)).read(private_rows.read_as(id))).get(colleague_id)
 }
 
 pub spec fn keeps_other_ticks(before: State, after: State, id: Str, colleague_id: Str) -> Bool {

@@ -1,6 +1,6 @@
 // The office's directory, in which each person ticks those that they know.
 import calls
-import server/backend { User }
+import server/backend { Now, User }
 import server/private_rows { Private }
 import ./access
 import ./state { State, Tick }
@@ -20,7 +20,13 @@ export query list(user: User, db: State) -> List<Colleague> {
   })
 }
 
-export mutation set_known(user: User, edit db: State, colleague_id: Text, is_known: Bool) {
+export mutation set_known(
+  user: User,
+  edit db: State,
+  now: Now,
+  colleague_id: Text,
+  is_known: Bool,
+) {
   claim succeeds == (colleague_id != user.id and access.works_here(old db, colleague_id))
   claim if succeeds { access.has_ticked(db, user.id, colleague_id) == is_known }
   claim access.keeps_other_ticks(old db, db, user.id, colleague_id)
@@ -30,7 +36,8 @@ export mutation set_known(user: User, edit db: State, colleague_id: Text, is_kno
 
   var ticks = access.own_ticks(db, user)
   if is_known {
-    _ = ticks.get_or_insert(colleague_id, Tick {})
+    edit tick = ticks.get_or_insert(colleague_id, Tick {})
+    if tick.by_hand_at is none { tick.by_hand_at = now }
   } else {
     _ = ticks.swap_remove(colleague_id)
   }

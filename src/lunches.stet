@@ -49,6 +49,13 @@ export mutation mark(
     access.has_ticked(old db, user.id, partner_id)
   }
 
+  // It leaves the tick just if that was also given in another way.
+  claim if succeeds and answer is :missed {
+    access.has_ticked(db, user.id, partner_id)
+      == (access.saved_tick(old db, user.id, partner_id) is some(given)
+        and (given.by_hand_at is not none or any id in given.round_ids { id != round_id }))
+  }
+
   round = access.round_shared_with(db, user, round_id, partner_id)
   if tx.now < round.day_begins {
     fail calls.invalid("You can say whether you met from the day of the lunch.")
@@ -57,17 +64,13 @@ export mutation mark(
   db.answers.put((round_id, user.id, partner_id), Private(user.id, answer))
 
   var ticks = access.own_ticks(db, user)
-  if answer is :met {
-    _ = ticks.get_or_insert(partner_id, Tick { round_id })
-  } else if ticks.get(partner_id)?.round_id == round_id {
-    // The tick came from this lunch, so it stays only if they've met at another.
-    match db.rounds.all()
-        .keys()
-        .first_where(id => access.answers_with(db, user, id, partner_id).0 == :met) {
-      some(other_id) => ticks[partner_id] = Tick { round_id: other_id }
-      none => _ = ticks.swap_remove(partner_id)
-    }
+  edit tick = ticks.get_or_insert(partner_id, Tick {})
+  if answer is :missed {
+    tick.round_ids.retain(id => id != round_id)
+  } else if not tick.round_ids.has(round_id) and tick.by_hand_at is none {
+    tick.round_ids.push(round_id)
   }
 
+  if tick.by_hand_at is none and tick.round_ids.is_empty() { _ = ticks.swap_remove(partner_id) }
   db.ticks.put(user.id, Private(user.id, ticks))
 }

@@ -20,9 +20,23 @@ pub data Profile { name: UserName, team: Team = "", topics: Topics = "" }
 
 pub data Employee { profile: Profile, is_invited: Bool = false, has_left: Bool = false }
 
-// One person's word that they know another. It has a round if it came from a lunch.
-pub data Tick { round_id: Text? = none }
+// One person's word that they know another, with each way that they gave it: by hand, or by saying
+// "We met" of a round. Unticking forgets them all.
+pub data Tick { by_hand_at: Moment? = none, round_ids: List<Text> = [] }
 pub type Ticks = Map<Text, Tick>  // by the other's id
+
+pub Tick is store.Row {
+  version = 2
+
+  // A tick by hand had no time, and counted as older than any lunch.
+  fn upgrade(take old: TickV1) -> Tick {
+    round_id = old.round_id else return Tick { by_hand_at: Moment.from_ms(0) }
+    Tick { round_ids: [round_id] }
+  }
+}
+
+data TickV1 { round_id: Text? = none }
+pub TickV1 is store.Row
 
 pub type MeetingPoint = Text
   where not it.is_blank() and it.char_count() <= 100, "Say when and where, in up to 100 characters."

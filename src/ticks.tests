@@ -49,7 +49,7 @@ fn office_after(history: [Step]) -> State {
     (user, partner) = (fake_user(step.person.name), step.person.partner)
     var tx = fake_tx(user.id, midnight(step.day))
     match step.act {
-      :tick | :untick => colleagues.set_known(user, edit db, partner, step.act is :tick)
+      :tick | :untick => colleagues.set_known(user, edit db, tx.now, partner, step.act is :tick)
       :answer(round, answer) => lunches.mark(user, edit db, edit tx, "{round}", partner, answer)
     }
   }
