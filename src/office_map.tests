@@ -55,6 +55,18 @@ test "a link belongs to a round if either tick came from it, even after a second
   })
 }
 
+test "a lunch joins two clusters even if its guests tick each other before they answer" {
+  play(() => {
+    (olga, ann) = (hire("olga", :organizer), hire("ann"))
+    id = publish_round(olga, [olga, ann], day: 2)
+    wait(29h)
+    acquaint(olga, ann)
+    olga.mark(id, ann, :met)
+    ann.mark(id, olga, :met)
+    expect links_seen_by(olga) == ["ann+olga 1"]
+  })
+}
+
 // ## Through the page
 
 // Ann, Bo and Cy are in a line, Di knows Ed, and Olga and the admin know nobody. In round 1 Cy
