@@ -4,6 +4,7 @@ import server/saved_state { fake_tx }
 import ./colleagues
 import ./lunches { Answer }
 import ./office { lunch_on }
+import ./office_map
 import ./state { Employee, Guest, Lunch, Profile, Round, State }
 
 table Person | partner: Str {
@@ -80,6 +81,28 @@ test "a tick stands just while its maker has confirmed it since they last untick
     for person in Person.all {
       expect colleagues.list(fake_user(person.name), db)[0].is_ticked
         == has_confirmed(history, person)
+    }
+  }
+}
+
+test "the replay shows a link from the lunch that made it, and an older one before that" (
+  drawn: [Step; 24],
+) {
+  for length in 0..=drawn.size {
+    history = history_of(drawn[..length])
+    map = office_map.whole(fake_user("ann"), office_after(history), midnight(3))
+    link = map.links.first() else continue
+    for round in 1..=3 {
+      (earlier, later) =
+        (history.filter(step => step.day < round), history.filter(step => step.day >= round))
+      were_acquainted = Person.all.all(person => has_confirmed(earlier, person))
+      is_unbroken = later.all(step => step.act is :tick | :answer(_, :met))
+      saying_met = Person.all.count(person => says_met(since_unticking(history, person), round))
+
+      if saying_met == 2 { expect link.round <= round }
+      if saying_met == 2 and not were_acquainted { expect link.round > 0 }
+      if saying_met == 0 { expect link.round != round }
+      if were_acquainted and is_unbroken { expect link.round < round }
     }
   }
 }
