@@ -47,5 +47,5 @@ Rounds:
 - Saying "We met" ticks that partner. Changing it to "We didn't" takes that tick back, unless, since last unticking them, that person has also ticked them by hand or said "We met" of another lunch.
 - A lunch has met when two of its guests have each said so of the other. It's missed when, for every two of them, one has said that it didn't happen.
 - Either person can untick the other at any time, which ends the acquaintance.
-- The map's replay uses today's people and acquaintances. One belongs to a round if either tick came from "We met", and otherwise it's there from the start. A round appears on its day.
+- The map's replay uses today's people and acquaintances. Each person's tick dates from the first lunch that they've marked "We met" since last unticking, unless they had ticked by hand before its day. An acquaintance belongs to the later of its two ticks' rounds, and if neither has one, it's there from the start. A round appears on its day.
 - Someone who is invited appears once they've chosen a password. Someone who is disabled leaves the directory, the map and the open round, and no chain passes through them.

@@ -33,8 +33,8 @@ pub fn is_ticked_by(db: State, user: User, colleague_id: Str) -> Bool {
   tick_of(db, colleague_id, user.id) is not none
 }
 
-// `round_ids` has the rounds that its two ticks came from, if any.
-pub data Acquaintance { first: Text, second: Text, round_ids: List<Text> }
+// `round_ids` has, for each of its two ticks, the rounds that it came from, if any.
+pub data Acquaintance { first: Text, second: Text, round_ids: [List<Text>; 2] }
 
 // Any employee may see these. They go by id, since the order of someone's ticks depends on those
 // that are private too.
@@ -85,7 +85,7 @@ fn acquaintances_of(db: State, first: Str) -> List<Acquaintance> {
 
     if first >= second or not db.is_here(first) or not db.is_here(second) { continue }
     returned = tick_of(db, second, first) else continue
-    round_ids = [tick, returned].filter_map(it => it.round_ids.first())
+    round_ids = [tick.round_ids, returned.round_ids]
     confirmed.push(Acquaintance { first, second, round_ids })
   }
 

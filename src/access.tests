@@ -193,7 +193,7 @@ test "the third at a table can't tell what the other two said of each other" wit
     id = publish_round(olga, [ann, bo, cy])
     if has_bo_answered {
       // Ann's answer now decides whether the lunch has met. A new acquaintance would be on the
-      // map, so theirs is an old one.
+      // map, so they've made theirs already.
       acquaint(ann, bo)
       bo.mark(id, ann, :met)
     }

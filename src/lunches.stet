@@ -65,9 +65,12 @@ export mutation mark(
 
   var ticks = access.own_ticks(db, user)
   edit tick = ticks.get_or_insert(partner_id, Tick {})
+
+  // A lunch may be what led to a tick by hand, but not to one from before its day.
+  is_older = tick.by_hand_at is some(at) and at < round.day_begins
   if answer is :missed {
     tick.round_ids.retain(id => id != round_id)
-  } else if not tick.round_ids.has(round_id) and tick.by_hand_at is none {
+  } else if not is_older and not tick.round_ids.has(round_id) {
     tick.round_ids.push(round_id)
   }
 

@@ -2,7 +2,7 @@
 import time
 import server/backend { Now, User }
 import ./access
-import ./access { Contact }
+import ./access { Acquaintance, Contact }
 import ./matching { numbered }
 import ./state { State }
 
@@ -36,7 +36,7 @@ export query whole(user: User, db: State, now: Now) -> OfficeMap {
   links = access.acquaintances(db).map(found => Link {
     first: positions[found.first],
     second: positions[found.second],
-    round: found.round_ids.filter_map(id => round_positions.get(id)).map(at => at + 1).max() else 0,
+    round: round_of(found, round_positions),
   })
 
   OfficeMap {
@@ -45,6 +45,12 @@ export query whole(user: User, db: State, now: Now) -> OfficeMap {
     links,
     round_days: rounds.map(((_, round)) => round.plan.day),
   }
+}
+
+// Each tick dates from the earliest of its rounds, and the acquaintance from the later tick.
+fn round_of(acquaintance: Acquaintance, positions: Map<Text, Int>) -> Int {
+  earliest = acquaintance.round_ids.filter_map(ids => ids.filter_map(id => positions.get(id)).min())
+  if earliest.max() is some(position) { position + 1 } else { 0 }
 }
 
 spec fn OfficeMap.joins(self, a: Str, b: Str) -> Bool {
