@@ -119,6 +119,22 @@ test "the map replays the clusters joining up, round by round" with test_tabs {
   })
 }
 
+test "a map that has been replayed goes on to show a new round" with test_tabs {
+  play(() => {
+    (olga, ann) = (hire("olga", :organizer), hire("ann"))
+    _ = publish_round(olga, [olga, ann])
+    tab = ann.client.open_tab("/map")
+    tab.click("Replay")
+    wait(5s)
+
+    id = publish_round(olga, [olga, ann])
+    ann.mark(id, olga, :met)
+    olga.mark(id, ann, :met)
+    wait(15s)
+    expect tab.texts(css(".stats dd")) == ["2", "3", "1", "1"]
+  })
+}
+
 test "the map of an office of one has one dot" with test_tabs {
   play(() => {
     tab = signed_in("admin").open_tab("/map")
