@@ -135,6 +135,36 @@ test "a map that has been replayed goes on to show a new round" with test_tabs {
   })
 }
 
+type Move = replay | slide_to_start | slide_to_end | publish
+
+test "the map is at the latest round unless it was left wound back" with test_tabs {
+  set_time_limit(5m)
+  moves = [Move.all[each(0..4)], Move.all[each(0..4)], :publish]
+  play(() => {
+    (olga, ann) = (hire("olga", :organizer), hire("ann"))
+    _ = publish_round(olga, [olga, ann])
+    tab = ann.client.open_tab("/map")
+    for move in moves {
+      match move {
+        :replay => tab.click("Replay")
+        :slide_to_start => tab.type("Round", "0")
+        :slide_to_end =>
+          tab.type("Round", tab.attribute("Round", "max") else panic("it has an end"))
+        :publish => _ = publish_round(olga, [olga, ann])
+      }
+
+      wait(15s)
+    }
+
+    is_wound_back = moves.last_where(move => move is not :publish) == :slide_to_start
+    latest = 1 + moves.count(move => move is :publish)
+    expect tab.has_text(
+      css(".timeline"),
+      if is_wound_back { "Before any lunch" } else { "After round {latest}," },
+    )
+  })
+}
+
 test "the map of an office of one has one dot" with test_tabs {
   play(() => {
     tab = signed_in("admin").open_tab("/map")
