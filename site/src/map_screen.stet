@@ -9,7 +9,7 @@ import ./map_drawing { MapDrawing, network_after }
 view MapScreen(edit person: Text = "") at "/map" in Shell {
   live office = await Server.office_map.whole()
 
-  // Until someone winds it back, the map follows the latest round.
+  // Except while it's wound back, the map follows the latest round.
   var chosen_round: Int? = none
   live round = @chosen_round else @office.round_days.size
   live network = network_after(@office, @round)
@@ -28,7 +28,7 @@ view MapScreen(edit person: Text = "") at "/map" in Shell {
   <Figures office={@office} round={@round} clusters={@clusters}/>
   <div class="atlas">
     <div class="card stack">
-      <Timeline office={@office} round={@round} on.move={@chosen_round = value}/>
+      <Timeline office={@office} round={@round} on.move={@chosen_round = if value < @office.round_days.size { value } else { none }}/>
       <MapDrawing
         office={@office}
         round={@round}
