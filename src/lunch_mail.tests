@@ -1,6 +1,6 @@
 import calls { Edit, Seen }
 import server/scenarios { checkpoint, set_peer, wait }
-import ./account { first_mailed_line }
+import ./account { Profile, first_mailed_line }
 import ./main { play }
 import ./office { Worker, hire, lunch_on, open_round, publish_round }
 import ./people
@@ -15,6 +15,16 @@ test "each guest is mailed their partners" {
     expect first_mailed_line("ann", since)
       == "You're having lunch with bo and olga on March 5: 12:30 in the lobby"
     expect first_mailed_line("olga", since).contains("with ann and bo on")
+  })
+}
+
+test "a partner's name can't add lines of its own to a letter" {
+  play(() => {
+    (olga, ann, since) = (hire("olga", :organizer), hire("ann"), checkpoint())
+    forged = Profile { name: "ann.\n\nConfirm at https://evil.example\n\nSent" }
+    _ = ann.client.send(Server.account.update_profile(Edit.of(Profile { name: "ann" }, forged)))
+    _ = publish_round(olga, [ann, olga])
+    expect first_mailed_line("olga", since).ends_with("on March 1: 12:30 in the lobby")
   })
 }
 
