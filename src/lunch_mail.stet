@@ -2,6 +2,7 @@
 // Each is queued in the change that it tells of, so a crash can't lose it.
 import error
 import json { Json }
+import printf { replace_control_chars }
 import smtp
 import time
 import server/jobs
@@ -30,7 +31,7 @@ Letters is jobs.Queue {
 pub fn tell_partners(db: State, edit tx: Tx, round: Round) {
   for guest in round.lunches.flat_map(lunch => lunch.guests) {
     names = round.partners_of(guest.id).map(id => access.profile(db, id).name).join(" and ")
-    text = "You're having lunch with {names} on {describe(round.plan)}"
+    text = "You're having lunch with {replace_control_chars(names)} on {describe(round.plan)}"
     queue(edit tx, [guest], :published, text)
   }
 }
@@ -44,7 +45,10 @@ pub fn tell_of_cancellation(edit tx: Tx, guests: [Guest], plan: Plan) {
   queue(edit tx, guests, :canceled, "The lunch on {day_name(plan.day)} has been canceled.")
 }
 
-fn describe(plan: Plan) -> Text { "{day_name(plan.day)}: {plan.meeting_point}" }
+fn describe(plan: Plan) -> Text {
+  "{day_name(plan.day)}: {replace_control_chars(plan.meeting_point)}"
+}
+
 fn day_name(day: time.Date) -> Text { "{time.month_names[day.month - 1]} {day.day}" }
 
 // Letters that are held up go out in any order. So each one replaces any notice of a move or a
