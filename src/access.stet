@@ -243,7 +243,7 @@ pub spec fn saved_tick(db: State, id: Str, colleague_id: Str) -> Tick? {
 pub spec fn keeps_other_ticks(before: State, after: State, id: Str, colleague_id: Str) -> Bool {
   every a: Text {
     every b: Text {
-      (a == id and b == colleague_id) or has_ticked(after, a, b) == has_ticked(before, a, b)
+      (a == id and b == colleague_id) or saved_tick(after, a, b) == saved_tick(before, a, b)
     }
   }
 }
