@@ -93,10 +93,10 @@ fn acquaintances_of(db: State, first: Str) -> List<Acquaintance> {
 }
 
 fn ticks_of(db: State, id: Str) -> Ticks {
-  claim every colleague_id: Text { result.has(colleague_id) == has_ticked(db, id, colleague_id) }
+  claim every colleague_id: Text { result.get(colleague_id) == saved_tick(db, id, colleague_id) }
 
   stored = db.ticks.get(id) else return Ticks()
-  stored.read(private_rows.read_as(id)) else Ticks()
+  stored.read(private_rows.read_as(id)) else panic("a row's key is its owner")
 }
 
 fn tick_of(db: State, id: Str, colleague_id: Str) -> Tick? {
@@ -104,7 +104,10 @@ fn tick_of(db: State, id: Str, colleague_id: Str) -> Tick? {
 
   try db.ticks.read(
     id,
-    stored => copy (try stored.read(private_rows.read_as(id))).get(colleague_id),
+    stored => {
+      ticks = stored.read(private_rows.read_as(id)) else panic("a row's key is its owner")
+      copy ticks.get(colleague_id)
+    },
   )
 }
 
@@ -163,7 +166,7 @@ pub fn answers_with(db: State, user: User, round_id: Str, partner_id: Str) -> (A
 
 fn answer_of(db: State, round_id: Str, id: Str, partner_id: Str) -> Answer? {
   stored = try db.answers.get((round_id, id, partner_id))
-  stored.read(private_rows.read_as(id))
+  stored.read(private_rows.read_as(id)) else panic("a row's key names its owner")
 }
 
 pub type Outcome = met | missed | waiting

@@ -74,6 +74,7 @@ export mutation mark(
     tick.round_ids.push(round_id)
   }
 
+  prove if answer is :missed and not tick.round_ids.is_empty() { tick.round_ids[0] != round_id }
   if tick.by_hand_at is none and tick.round_ids.is_empty() { _ = ticks.swap_remove(partner_id) }
   db.ticks.put(user.id, Private(user.id, ticks))
 }
