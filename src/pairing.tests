@@ -1,4 +1,4 @@
-import ../share/network { Person, network_of }
+import ../share/network { Person, network_of, office_size }
 
 fn tables_for(links: [(Person, Person)], people: [Int], repeats: [Pair] = []) -> List<List<Int>> {
   both_ways = repeats.flat_map(pair => [pair, Pair { first: pair.second, second: pair.first }])
@@ -47,4 +47,24 @@ test "everyone is seated once, and as many pairs as possible have no chain" (
   outside = people.map(a => people.count(b => distances.between(a, b) is none)).min() else 0
   expect tables.count(guests => distances.between(guests[0], guests[1]) is none)
     == min(people.size / 2, outside)
+}
+
+test "ties go to the largest cluster, then to a new pair, and then to the earliest" (
+  links: List<(Person, Person)>,
+  shared_tables: List<(Person, Person)>,
+) {
+  var waiting = List.filled_by(office_size, person => person)
+  sparse = links[..min(links.size, office_size)]
+  repeats = shared_tables.map(((first, second)) => Pair { first, second })
+  for guests in tables_for(sparse, copy waiting, repeats) {
+    choices = waiting.flat_map(a => waiting.filter(b => b != a).map(b => (a, b)))
+    best = choices.max_by(((a, b)) => {
+      steps = network_of(sparse).steps_from(a)
+      is_new = not repeats.any(it => [it.first, it.second].sorted() == [a, b].sorted())
+      (steps[b] else 99, waiting.count(other => steps[other] is not none), is_new, -a, -b)
+    })
+
+    expect best == (guests[0], guests[1])
+    waiting.retain(person => not guests[..2].has(person))
+  }
 }

@@ -63,3 +63,15 @@ test "an admin can disable another, even the first, but not themselves" with sce
     expect ann.send(Server.people.set_disabled(ann_id, true)) fails e and e.kind is :forbidden
   })
 }
+
+// The rules would let an organizer replace or remove their record, which old rounds still need.
+test "someone who has joined can't be invited again or deleted, even once they've left"
+    with scenarios {
+  play(() => {
+    ((_, id), admin) = (invited("ann"), signed_in("admin"))
+    admin.send(Server.people.set_disabled(id, each(false, true)))
+    expect admin.send(Server.people.invite("Amy", "ANN@example.com", :employee)) fails e
+      and e.code == "taken"
+    expect admin.send(Server.people.withdraw(id)) fails e and e.code == "in_use"
+  })
+}
