@@ -102,13 +102,10 @@ fn ticks_of(db: State, id: Str) -> Ticks {
 fn tick_of(db: State, id: Str, colleague_id: Str) -> Tick? {
   claim (result is not none) == has_ticked(db, id, colleague_id)
 
-  try db.ticks.read(
-    id,
-    stored => {
-      ticks = stored.read(private_rows.read_as(id)) else panic("a row's key is its owner")
-      copy ticks.get(colleague_id)
-    },
-  )
+  try db.ticks.read(id, stored => {
+    ticks = stored.read(private_rows.read_as(id)) else panic("a row's key is its owner")
+    copy ticks.get(colleague_id)
+  })
 }
 
 // ## Rounds

@@ -28,7 +28,11 @@ view MapScreen(edit person: Text = "") at "/map" in Shell {
   <Figures office={@office} round={@round} clusters={@clusters}/>
   <div class="atlas">
     <div class="card stack">
-      <Timeline office={@office} round={@round} on.move={@chosen_round = if value < @office.round_days.size { value } else { none }}/>
+      <Timeline
+        office={@office}
+        round={@round}
+        on.move={@chosen_round = if value < @office.round_days.size { value } else { none }}
+      />
       <MapDrawing
         office={@office}
         round={@round}
