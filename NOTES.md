@@ -10,6 +10,14 @@ The brief leaves these open. Each says what the app does today.
 - **May the map show that a lunch happened?** Yes. Answers are private, but a link that came from "We met" is drawn with its round, so the office can tell that at least one of those two said it.
 - **Who counts as an employee?** Anyone who is invited, or who shows that they have an address at the office's domain. With no domain set and mail only printed, as on a developer's machine, whoever can read the printed code.
 - **Should the last pair be allowed to know each other already?** Taking the furthest first can leave such a pair. They still get a lunch, and the preview points it out.
+- **Should the last pair be allowed to repeat?** Ties are settled one pair at a time. So if the same six strangers sign up in the same order, and confirm no lunches, the last two get each other three rounds running. Avoiding that would take a search over the whole round.
+- **Is a disputed lunch "made over lunch"?** If Ann has ticked Bo by hand, and he says "We met" while she says "We didn't", each has ticked the other. The map draws their link in that round, though organizers see the lunch as missed. Drawing it otherwise could give away her answer.
+- **Is it enough to hide who said what?** Organizers can sometimes work it out, as when a lunch turns to missed after one of its two guests has left. Showing them only a round's totals would make that harder.
+- **May two people have the same name?** Yes, and anyone can change theirs. So an employee can pose as a colleague and be ticked in their place, and only organizers see the addresses that tell them apart. Showing addresses, or having organizers approve names, would stop that.
+- **May one person have two accounts?** Yes: ann+2@ counts as another address at the domain. Those accounts can tick each other, and someone who is disabled can join again while their mailbox works. Leaving the domain unset stops both.
+- **May two rounds be on the same day?** Yes, so someone who signs up for both gets two lunches.
+- **Should someone be emailed when they're taken off a round, or their partner leaves?** They aren't, and only the page shows it.
+- **How large can a round be?** There's no cap on sign-ups, but a preview for 2,000 people runs out of time (README.md has the figures). That many would need a faster search.
 
 ## Rules that always hold
 Who may see and do what:

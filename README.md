@@ -18,7 +18,7 @@ The proofs take Stet's store and sign-in on trust, and say nothing of a call tha
 
 **Proved of the map:**
 - Two people are acquainted just when both work here and each has ticked the other. The pairing and the map get every such acquaintance, both ways round, and no other.
-- Ticking or unticking someone changes that tick and no other. "We met" ticks that partner alone, and "We didn't" never adds a tick. It takes the tick back just when no other confirmation is saved with it. That those are the ones given since the last untick is only tested.
+- Ticking or unticking someone changes that tick and no other. "We met" ticks that partner alone, and "We didn't" never adds a tick. It takes the tick back just when no other confirmation is saved with it. Saving the right confirmations is only tested.
 - The steps between two people are those of their shortest chain, and "no chain" means that there's none. The chain that the map traces is a real one, and as short as any.
 - Everyone is in one cluster, and two people share one just when there's a chain between them. That holds at each round of the replay, but which round a link belongs to is only tested.
 
@@ -37,7 +37,7 @@ The proofs take Stet's store and sign-in on trust, and say nothing of a call tha
 - Someone who is marked as having left is taken off the open round, and can't sign up.
 - People answer only about their own partners, and not before the day.
 
-**Proved of what's hidden:** what an employee's five queries send, including a refusal, doesn't depend on which colleagues have signed up (only on how many), on a preview, or on the answers that two other people have saved about each other. That stops at the queries listed in src/privacy.stet, and leaves out the tick that "We met" makes, which is on the map once it's returned.
+**Proved of what's hidden:** what an employee's five queries send, including a refusal, doesn't depend on which colleagues have signed up (only on how many), on a preview, or on the answers that two other people have saved about each other. That stops at the queries listed in src/privacy.stet, and leaves out the tick that "We met" makes or gives a round to, which is on the map once it's returned.
 
 **Checked at each change,** which isn't saved if it breaks one of these:
 - A new sign-up never gets a ticket that's in the preview, so signing up again can't undo a withdrawal. A preview that changes gets a new id.
@@ -46,8 +46,9 @@ The proofs take Stet's store and sign-in on trust, and say nothing of a call tha
 
 **Only tested:**
 - The rest of who can see what. src/access.tests plays scenes with and without a secret, and compares what the routes send to outsiders. It has the three secrets above, email addresses, unreturned ticks, and which partner said "We didn't". The compiler also limits which functions can open the private ticks and answers.
+- What a run of ticks and answers adds up to. src/ticks.tests draws two people's histories, and checks from each whether they've ticked each other, and in which round the map links them.
 - When a day begins and ends in the office's time zone, the mail, how the queries present the saved lunches, and all that the page draws.
-- Size: test/large_office.py runs a round for 251 people on the built server, which is the largest office that has been tried.
+- Size: test/large_office.py runs a round for 251 people on the built server. Measured by hand, a preview takes about 0.25 s for 500 people and 2 s for 1,000, and other changes wait for it. For 2,000 it's refused after 10 s. The map takes about 3 s to open for 1,000.
 
 ## Reading the code
 
