@@ -47,3 +47,24 @@ test "both forms ask for the plain address at its field" with test_tabs {
       and desk.attribute("Their email", "aria-invalid") == "true"
   })
 }
+
+table Symbol | text: Str {
+  letter     | "a"
+  capital    | "B"
+  digit      | "2"
+  dash       | "-"
+  plus       | "+"
+}
+
+test "joining and inviting refuse just the addresses that have a tag" (symbols: [Symbol; 3]) {
+  set_time_limit(2m)
+  play(() => {
+    address = "{symbols.map(it => it.text).join("")}@example.com"
+    for reply in [
+      anonymous().post_call(Server.account.join("Ann", address, "a-password", none)),
+      signed_in("admin").post_call(Server.people.invite("Ann", address, :employee)),
+    ] {
+      expect if symbols.has(:plus) { reply.contains(asks_for_plain) } else { reply.status() == 200 }
+    }
+  })
+}

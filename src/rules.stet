@@ -12,6 +12,16 @@ pub fn own_record(before: State, after: State, tx: Tx) -> Bool {
   is_organizer(tx) or after.employees.all_changes(before.employees, (id, _, _) => id == tx.user_id)
 }
 
+// Only the admin from the server's settings adds their own account as an admin, and they're let
+// off.
+pub fn no_tagged_accounts(before: State, after: State, tx: Tx) -> Bool {
+  after.employees.all_changes(before.employees, (id, was, _) => {
+    is_first_admin = id == tx.user_id and tx.role >= Role.admin.rank()
+    if was is not none or is_first_admin { return true }
+    tx.members.get(id)?.name.cut('@').0.has('+') != true
+  })
+}
+
 pub fn own_ticks(before: State, after: State, tx: Tx) -> Bool {
   after.ticks.all_changes(before.ticks, (id, _, _) => id == tx.user_id)
 }

@@ -1,8 +1,9 @@
 // These tests break each rule on purpose. The mutations never do, so nothing else
 // would notice if a rule were weakened or removed.
+import server/members
 import server/private_rows { Private }
 import ./office { lunch_on }
-import ./state { Answer, Employee, Guest, Lunch, Preview, Profile, Tick, Ticks }
+import ./state { database, Answer, Employee, Guest, Lunch, Preview, Profile, Tick, Ticks }
 
 const midnight = lunch_on(5).day.start_of_day()
 const noon = midnight + 12h
@@ -26,6 +27,21 @@ test "only an organizer can change someone else's record" {
   expect broken_rule(State {}, each("ann", "olga"), db => db.employees.put("ann", ann)) is none
   expect broken_rule(State {}, "bo", db => db.employees.put("ann", ann))
     == "only an organizer can change someone else's record"
+}
+
+// Adds an account with no check of its address.
+fn broken_by_adding(address: Str, role: Role) -> Text? {
+  var db = State {}, tx = saved_state.fake_tx("olga", noon, role.rank())
+  member = members.add_account(edit tx, address, members.no_password(), database)
+  db.employees.put(member.id, Employee { profile: Profile { name: "Ann" } })
+  saved_state.run_rules(State {}, db, edit tx)
+  tx.broken_rule.map(rule => "{rule.text()}")
+}
+
+test "not even an admin can add someone whose address has a tag" {
+  role = each(Role.organizer, Role.admin)
+  expect broken_by_adding("ann@example.com", role) is none
+  expect broken_by_adding("ann+2@example.com", role) == "a new account's address has no tag"
 }
 
 test "nobody ticks in someone else's name" {

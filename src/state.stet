@@ -135,6 +135,8 @@ pub State is saved_state.Stored {
       rules.own_record(before, after, tx),
     )
 
+    tx.guard_rule("a new account's address has no tag", rules.no_tagged_accounts(before, after, tx))
+
     own_ticks =
       tx.keeps_rule("nobody ticks in someone else's name", rules.own_ticks(before, after, tx))
     proved require own_ticks
