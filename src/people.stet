@@ -9,6 +9,7 @@ import server/members
 import server/password_reset
 import ./account { UserName }
 import ./account_mail
+import ./joining
 import ./roles
 import ./roles { Role }
 import ./state { database, Employee, Profile, State }
@@ -55,6 +56,7 @@ export query list(staff: Staff) -> List<Person> {
 // and Invitation's `save` is the transaction.
 export mutation invite(_: Staff, name: UserName, email: Text, role: Role) -> After<Invitation, ()> {
   account_mail.check_can_send()
+  joining.check_plain(email)
   After(Invitation { name, email, role })
 }
 
