@@ -1,0 +1,60 @@
+import calls { Edit }
+import test_tabs { css }
+import server/scenarios { checkpoint, wait }
+import ./account { Profile }
+import ./main { play }
+import ./office { Worker, hire, open_round, publish_round }
+
+with scenarios, test_tabs
+
+fn set_profile(worker: Worker, profile: Profile) {
+  saved = worker.client.send(Server.account.me()).profile
+  _ = worker.client.send(Server.account.update_profile(Edit.of(saved, profile)))
+}
+
+fn hire_two_ann_lees() -> [Worker; 2] {
+  namesakes = [hire("ann"), hire("cy")]
+  for worker in namesakes { set_profile(worker, Profile { name: "Ann Lee" }) }
+  namesakes
+}
+
+const both: List<Text> = ["ann@example.com", "cy@example.com"]
+
+test "a colleague tells namesakes apart in the list, by a search, and in the map's suggestions" {
+  play(() => {
+    (_, tab) = (hire_two_ann_lees(), hire("bo").client.open_tab("/colleagues"))
+    expect tab.texts(css(".colleague strong")) == ["Admin", "Ann Lee", "Ann Lee"]
+    expect tab.texts(css(".colleague .address")) == ["admin@example.com", both[0], both[1]]
+    tab.type("Search", "cy@")
+    expect tab.texts(css(".colleague .words")) == ["Ann Lee cy@example.com Not ticked"]
+
+    tab.visit("/map")
+    expect tab.texts(css(".dot")).sorted() == ["Admin", "Ann Lee", "Ann Lee", "You"]
+    tab.type("Find a colleague", "Ann")
+    expect tab.texts(css("[role=option] .address")) == both
+  })
+}
+
+test "an organizer tells namesakes apart in the sign-ups and the preview" {
+  play(() => {
+    olga = hire("olga", :organizer)
+    _ = olga.preview(open_round(olga, hire_two_ann_lees()))
+    tab = olga.client.open_tab("/rounds")
+    expect tab.texts(css(".guests .address")) == both and tab.texts(css("td .address")) == both
+
+    tab.click("Take Ann Lee (cy@example.com) off")
+    expect tab.is_visible("Take Ann Lee (cy@example.com) off this round?")
+    tab.click("Take off")
+    expect tab.texts(css(".guests .address")) == ["ann@example.com"]
+  })
+}
+
+test "a partner's address is in the mail, and is a link on the card" {
+  play(() => {
+    (olga, ann, bo, since) = (hire("olga", :organizer), hire("ann"), hire("bo"), checkpoint())
+    _ = publish_round(olga, [ann, bo], day: 4)
+    wait(1s)
+    expect since.outgoing_calls("MAIL ann@example.com")[0].body.contains("bo@example.com")
+    expect ann.client.open_tab("/").attribute("bo@example.com", "href") == "mailto:bo@example.com"
+  })
+}
