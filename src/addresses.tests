@@ -58,3 +58,27 @@ test "a partner's address is in the mail, and is a link on the card" {
     expect ann.client.open_tab("/").attribute("bo@example.com", "href") == "mailto:bo@example.com"
   })
 }
+
+test "whatever is in someone's profile, each screen shows the address that they sign in with" (
+  profile: Profile,
+) {
+  set_time_limit(5m)
+  play(() => {
+    (olga, cy) = (hire("olga", :organizer), hire("cy"))
+    set_profile(cy, profile)
+    _ = publish_round(olga, [cy, olga])
+    _ = olga.preview(open_round(olga, [cy, olga]))
+
+    tab = olga.client.open_tab("/")
+    expect tab.texts(css(".address")) == ["cy@example.com"]
+    tab.visit("/colleagues")
+    expect tab.texts(css(".address")).sorted() == ["admin@example.com", "cy@example.com"]
+    tab.visit("/map")
+    tab.press_in("Find a colleague", "down")
+    expect tab.texts(css(".address")) == ["admin@example.com", "cy@example.com"]
+    tab.visit("/rounds")
+    for place in [css(".guests .address"), css("td .address")] {
+      expect tab.texts(place) == ["cy@example.com", "olga@example.com"]
+    }
+  })
+}
