@@ -41,7 +41,7 @@ export mutation join(
   account_mail.check_can_send()
   joining.check_address(email)
   backend.sign_up_with_code(edit session, email, password, code, database, (draft, user) => {
-    draft.state.employees.insert(user.id, Employee { profile: Profile { name } })
+    draft.state.put_employee(user.id, user.name, Employee { profile: Profile { name } })
   })
 }
 

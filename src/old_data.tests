@@ -9,7 +9,7 @@ import ./main { play_after }
 import ./reset
 import ./state { Employee, Profile }
 
-// That release let an address have a tag.
+// That release let an address have a tag, and kept no copy of it.
 type OldState { employees: store.Table<Text, Employee> = store.Table() }
 
 OldState is store.Tables

@@ -7,6 +7,7 @@
 import server/backend { After, Staff, Tx }
 import server/members
 import server/password_reset
+import server/rules { no_caller }
 import ./account { UserName }
 import ./account_mail
 import ./joining
@@ -23,9 +24,20 @@ pub fn add_first_admin() {
     database,
     Role.admin.rank(),
     (draft, admin) => {
-      draft.state.employees.insert(admin.id, Employee { profile: Profile { name: "Admin" } })
+      draft.state.put_employee(admin.id, admin.name, Employee {
+        profile: Profile { name: "Admin" },
+      })
     },
   )
+}
+
+// For the accounts from a release that didn't keep `State.addresses`.
+pub fn copy_missing_addresses() {
+  database.change(no_caller(), (db, tx) => {
+    for member in tx.members.list().items {
+      if not db.addresses.has(member.id) { db.addresses.put(member.id, member.name) }
+    }
+  })
 }
 
 pub data Person {
@@ -67,7 +79,8 @@ Invitation is backend.Change {
     if @role is not :employee { roles.check_at_least(staff.role, :admin) }
     member = password_reset.invite(edit tx, @email, members.as_staff(staff), database)
     members.set_role(edit tx, member.id, @role.rank(), members.as_staff(staff), database)
-    db.employees.put(member.id, Employee { profile: Profile { name: @name }, is_invited: true })
+    employee = Employee { profile: Profile { name: @name }, is_invited: true }
+    db.put_employee(member.id, member.name, employee)
   }
 }
 
@@ -75,6 +88,7 @@ Invitation is backend.Change {
 export mutation withdraw(staff: Staff, edit db: State, edit tx: Tx, id: Text) {
   members.withdraw_invitation(edit tx, id, members.as_staff(staff), database)
   db.employees.remove(id)
+  db.addresses.remove(id)
 }
 
 export mutation set_role(staff: Staff, edit _db: State, edit tx: Tx, id: Text, role: Role) {

@@ -22,6 +22,15 @@ pub fn no_tagged_accounts(before: State, after: State, tx: Tx) -> Bool {
   })
 }
 
+pub fn addresses_match_accounts(before: State, after: State, tx: Tx) -> Bool {
+  after.addresses.all_changes(before.addresses, (id, _, _) => matches_account(after, tx, id))
+    and after.employees.all_changes(before.employees, (id, _, _) => matches_account(after, tx, id))
+}
+
+fn matches_account(db: State, tx: Tx, id: Str) -> Bool {
+  db.addresses.get(id) == tx.members.get(id)?.name
+}
+
 pub fn own_ticks(before: State, after: State, tx: Tx) -> Bool {
   after.ticks.all_changes(before.ticks, (id, _, _) => id == tx.user_id)
 }

@@ -29,19 +29,29 @@ test "only an organizer can change someone else's record" {
     == "only an organizer can change someone else's record"
 }
 
-// Adds an account with no check of its address.
-fn broken_by_adding(address: Str, role: Role) -> Text? {
-  var db = State {}, tx = saved_state.fake_tx("olga", noon, role.rank())
+// Olga adds an account with no check of its address, and `make_edit` is given its id.
+fn broken_by_adding(address: Str, make_edit: fn(edit State, Str)) -> Text? {
+  var db = State {}, tx = saved_state.fake_tx("olga", noon, each(Role.organizer, Role.admin).rank())
   member = members.add_account(edit tx, address, members.no_password(), database)
-  db.employees.put(member.id, Employee { profile: Profile { name: "Ann" } })
+  db.put_employee(member.id, address, Employee { profile: Profile { name: "Ann" } })
+  make_edit(edit db, member.id)
   saved_state.run_rules(State {}, db, edit tx)
   tx.broken_rule.map(rule => "{rule.text()}")
 }
 
 test "not even an admin can add someone whose address has a tag" {
-  role = each(Role.organizer, Role.admin)
-  expect broken_by_adding("ann@example.com", role) is none
-  expect broken_by_adding("ann+2@example.com", role) == "a new account's address has no tag"
+  expect broken_by_adding("ann@example.com", (_, _) => {}) is none
+  expect broken_by_adding("ann+2@example.com", (_, _) => {}) == "a new account's address has no tag"
+}
+
+test "an address can't be wrong, be missing, or belong to no account" {
+  for broken in [
+    broken_by_adding("cy@example.com", (db, id) => db.addresses.put(id, "ann@example.com")),
+    broken_by_adding("cy@example.com", (db, id) => { db.addresses.remove(id) }),
+    broken_by_adding("cy@example.com", (db, _) => db.addresses.put("nobody", "ann@example.com")),
+  ] {
+    expect broken == "someone's address is the one that they sign in with"
+  }
 }
 
 test "nobody ticks in someone else's name" {

@@ -92,9 +92,18 @@ pub type State {
 
   // By round, whose answer it is, and their partner.
   pub answers: store.Table<(Text, Text, Text), Private<Answer>> = store.Table(),
+
+  // By user id, a copy of the address that they sign in with. A query that takes the State can't
+  // read the accounts.
+  pub addresses: store.Table<Text, Text> = store.Table(),
 }
 
 pub State is store.Tables
+
+pub fn State.put_employee(edit self, id: Str, address: Str, employee: Employee) {
+  @employees.put(id, employee)
+  @addresses.put(id, address)
+}
 
 pub fn State.is_here(self, id: Str) -> Bool {
   @employees.get(id) is some(employee) and not employee.is_invited and not employee.has_left
@@ -136,6 +145,10 @@ pub State is saved_state.Stored {
     )
 
     tx.guard_rule("a new account's address has no tag", rules.no_tagged_accounts(before, after, tx))
+    tx.guard_rule(
+      "someone's address is the one that they sign in with",
+      rules.addresses_match_accounts(before, after, tx),
+    )
 
     own_ticks =
       tx.keeps_rule("nobody ticks in someone else's name", rules.own_ticks(before, after, tx))
