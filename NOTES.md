@@ -13,7 +13,6 @@ The brief leaves these open. Each says what the app does today.
 - **Should the last pair be allowed to repeat?** Ties are settled one pair at a time. So if the same six strangers sign up in the same order, and confirm no lunches, the last two get each other three rounds running. Avoiding that would take a search over the whole round.
 - **Is a disputed lunch "made over lunch"?** If Ann has ticked Bo by hand, and he says "We met" while she says "We didn't", each has ticked the other. The map draws their link in that round, though organizers see the lunch as missed. Drawing it otherwise could give away her answer.
 - **Is it enough to hide who said what?** Organizers can sometimes work it out, as when a lunch turns to missed after one of its two guests has left. Showing them only a round's totals would make that harder.
-- **May two people have the same name?** Yes, and anyone can change theirs. So an employee can pose as a colleague and be ticked in their place, and only organizers see the addresses that tell them apart. Showing addresses, or having organizers approve names, would stop that.
 - **May two rounds be on the same day?** Yes, so someone who signs up for both gets two lunches.
 - **Should someone be emailed when they're taken off a round, or their partner leaves?** They aren't, and only the page shows it.
 - **How large can a round be?** There's no cap on sign-ups, but a preview for 2,000 people runs out of time (README.md has the figures). That many would need a faster search.
@@ -26,6 +25,8 @@ Who may see and do what:
 - An organizer is an employee who also opens, changes, cancels, previews and publishes rounds. They see who has signed up and how each lunch went, can take someone off a round, and invite and disable employees.
 - An admin is an organizer who also gives out roles.
 - Nobody gets a new account by adding a "+" tag to an address.
+- The address shown for someone is the one that they sign in with, and nothing in their profile changes it.
+- Colleagues see a current employee's address. That of someone who is only invited, or is disabled, is for organizers alone.
 
 Acquaintances:
 
@@ -58,3 +59,4 @@ Rounds:
 - The map's replay uses today's people and acquaintances. Each person's tick dates from the first lunch that they've marked "We met" since last unticking, unless they had ticked by hand before its day. An acquaintance belongs to the later of its two ticks' rounds, and if neither has one, it's there from the start. A round appears on its day.
 - Someone who is invited appears once they've chosen a password. Someone who is disabled leaves the directory, the map and the open round, and no chain passes through them.
 - An address with a "+" before its "@" can't join or be invited, whether or not a domain is set. The refusal asks for the plain address, is the same whoever has an account, and mails nothing. The first admin's address may have a tag, and older accounts that have one keep working. So does an older invitation's link, but it can't be sent again.
+- Two people may have the same name, so their addresses are shown in the list of colleagues, whose search finds them, in the map's suggestions and chain, and as a mail link on a lunch's card. Organizers also see them in the sign-ups, the preview and a round's results. The map's drawing has only names.

@@ -19,6 +19,9 @@ fieldset[name=code] { display: contents }
 .alert, .shell form.card { max-width: none }
 .panels { --gap: 1.25rem; align-items: start }
 
+.address, dialog h2 { overflow-wrap: anywhere }
+span.address { display: block; color: var(--muted-foreground); font-size: 0.8125rem; font-weight: 400 }
+
 .eyebrow {
   color: var(--primary-text);
   font-size: 0.75rem;

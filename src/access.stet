@@ -5,9 +5,9 @@ import server/private_rows
 import ./state { Answer, Guest, Lunch, Preview, Profile, Round, State, Tick, Ticks }
 
 // ## People
-// Any employee may see every profile.
+// Any employee may see every profile, and the addresses of those who work here now.
 
-pub data Contact { key id: Text, name: Text, team: Text, topics: Text }
+pub data Contact { key id: Text, name: Text, email: Text?, team: Text, topics: Text }
 
 // Everyone who works here now.
 pub fn office(db: State) -> List<Contact> {
@@ -15,8 +15,19 @@ pub fn office(db: State) -> List<Contact> {
 }
 
 pub fn contact(db: State, id: Str) -> Contact {
+  claim result.email == if works_here(db, id) { db.addresses.row(id) } else { none }
+
   Profile { name, team, topics } = profile(db, id)
-  Contact { id, name, team, topics }
+  Contact { id, name, email: if db.is_here(id) { address(db, id) } else { none }, team, topics }
+}
+
+// Organizers also see the address of someone who has left.
+pub fn full_contact(db: State, _: Staff, id: Str) -> Contact {
+  Contact { ..contact(db, id), email: address(db, id) }
+}
+
+fn address(db: State, id: Str) -> Text {
+  db.addresses.get(id) else panic("every account's address has been copied")
 }
 
 // This also finds someone who has left, since they may be in an old round.

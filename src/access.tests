@@ -1,8 +1,8 @@
 import calls { Edit, Seen }
 import server/access_test { Customer }
-import server/scenarios { anonymous }
+import server/scenarios { Reply, anonymous }
 import server/two_worlds
-import ./account { joined, signed_in }
+import ./account { Profile, joined, signed_in }
 import ./colleagues
 import ./lunches
 import ./main { play }
@@ -72,7 +72,7 @@ test "a visitor, or someone who has left, sees nothing of the office" with scena
 
 // The first test lets a `:shared` route send anything. Each of these plays a scene twice, changing
 // only a secret, and fails if any route then sends an outsider something different.
-test "only organizers can tell what someone's email address is" with scenarios {
+test "only organizers can tell an invited person's email address" with scenarios {
   set_time_limit(5m)
   two_worlds.run(play, worlds => {
     (admin, (bo, _)) = (signed_in("admin"), invited("bo"))
@@ -85,6 +85,33 @@ test "only organizers can tell what someone's email address is" with scenarios {
 
     _ = bo.post_call(Server.planning.open("UTC", lunch_on(5)))
   })
+}
+
+test "only organizers can tell the email address of a partner who has left" with scenarios {
+  set_time_limit(5m)
+  two_worlds.run(play, worlds => {
+    (bo, olga) = (hire("bo"), hire("olga", :organizer))
+    id = office.open_round(olga, [bo])
+    _ = worlds.secretly_either(
+      owner: olga.client,
+      outsiders: [bo.client, anonymous()],
+      () => pair_and_disable(olga, "ann"),
+      () => pair_and_disable(olga, "amy"),
+    )
+
+    pry(bo, id, [olga])
+  })
+}
+
+// The leaver has the same name, whichever `mailbox` is theirs. They change their password, since
+// the outsiders would try the usual one.
+fn pair_and_disable(organizer: Worker, mailbox: Str) -> Reply {
+  leaver = hire(mailbox)
+  leaver.set_profile(Profile { name: "Ann" })
+  leaver.sign_up()
+  leaver.client.send(Server.account.change_password("a-password", "their-own-password"))
+  organizer.client.send(organizer.preview(organizer.next_round().notice.id))
+  organizer.client.post_call(Server.people.set_disabled(leaver.id, true))
 }
 
 test "nobody else can tell that a tick hasn't been returned" with scenarios {

@@ -1,20 +1,18 @@
-import calls { Edit }
 import test_tabs { css }
 import server/scenarios { checkpoint, wait }
 import ./account { Profile }
 import ./main { play }
 import ./office { Worker, hire, open_round, publish_round }
+import ./people
+import ./lunches
+import ./colleagues
+import ./office_map
 
 with scenarios, test_tabs
 
-fn set_profile(worker: Worker, profile: Profile) {
-  saved = worker.client.send(Server.account.me()).profile
-  _ = worker.client.send(Server.account.update_profile(Edit.of(saved, profile)))
-}
-
 fn hire_two_ann_lees() -> [Worker; 2] {
   namesakes = [hire("ann"), hire("cy")]
-  for worker in namesakes { set_profile(worker, Profile { name: "Ann Lee" }) }
+  for worker in namesakes { worker.set_profile(Profile { name: "Ann Lee" }) }
   namesakes
 }
 
@@ -29,7 +27,7 @@ test "a colleague tells namesakes apart in the list, by a search, and in the map
     expect tab.texts(css(".colleague .words")) == ["Ann Lee cy@example.com Not ticked"]
 
     tab.visit("/map")
-    expect tab.texts(css(".dot")).sorted() == ["Admin", "Ann Lee", "Ann Lee", "You"]
+    expect tab.texts(css(".dot")).sorted() == ["Admin", "Ann", "Ann", "You"]
     tab.type("Find a colleague", "Ann")
     expect tab.texts(css("[role=option] .address")) == both
   })
@@ -65,7 +63,7 @@ test "whatever is in someone's profile, each screen shows the address that they 
   set_time_limit(5m)
   play(() => {
     (olga, cy) = (hire("olga", :organizer), hire("cy"))
-    set_profile(cy, profile)
+    cy.set_profile(profile)
     _ = publish_round(olga, [cy, olga])
     _ = olga.preview(open_round(olga, [cy, olga]))
 
@@ -79,6 +77,37 @@ test "whatever is in someone's profile, each screen shows the address that they 
     tab.visit("/rounds")
     for place in [css(".guests .address"), css("td .address")] {
       expect tab.texts(place) == ["cy@example.com", "olga@example.com"]
+    }
+  })
+}
+
+test "an odd address can't add a subject to its mail link" {
+  play(() => {
+    olga = hire("olga", :organizer)
+    _ = publish_round(olga, [olga, hire("bo?subject=x")])
+    expect olga.client.open_tab("/").attribute(css("a.address"), "href")
+      == "mailto:bo%3Fsubject%3Dx@example.com"
+  })
+}
+
+test "once someone has left, only organizers are sent their address" {
+  play(() => {
+    (olga, ann, bo) = (hire("olga", :organizer), hire("ann"), hire("bo"))
+    id = publish_round(olga, [ann, bo], day: 4)
+    _ = olga.preview(open_round(olga, [ann, bo], day: 11))
+    olga.client.send(Server.people.set_disabled(bo.id, true))
+    expect ann.client.open_tab("/").texts(css(".about")) == ["bo Has left the office"]
+    for reply in [
+      ann.client.post_call(Server.lunches.mine()),
+      ann.client.post_call(Server.colleagues.list()),
+      ann.client.post_call(Server.office_map.whole()),
+    ] {
+      expect reply.status() == 200 and not reply.contains("bo@")
+    }
+
+    for screen in ["/rounds", "/rounds/{id}"] {
+      expect olga.client.open_tab(screen).texts(css("td .address"))
+        == ["ann@example.com", "bo@example.com"]
     }
   })
 }

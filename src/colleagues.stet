@@ -5,7 +5,14 @@ import server/private_rows { Private }
 import ./access
 import ./state { State, Tick }
 
-pub data Colleague { key id: Text, name: Text, team: Text, is_ticked: Bool, has_ticked_me: Bool }
+pub data Colleague {
+  key id: Text,
+  name: Text,
+  email: Text,
+  team: Text,
+  is_ticked: Bool,
+  has_ticked_me: Bool,
+}
 
 // Everyone in the office but the user.
 export query list(user: User, db: State) -> List<Colleague> {
@@ -14,6 +21,7 @@ export query list(user: User, db: State) -> List<Colleague> {
   others.map(other => Colleague {
     id: other.id,
     name: other.name,
+    email: other.email else panic("someone in the office shows their address"),
     team: other.team,
     is_ticked: ticks.has(other.id),
     has_ticked_me: access.is_ticked_by(db, user, other.id),

@@ -23,7 +23,7 @@ test "a tick waits for the other person's, and either can take theirs back"
   play(() => {
     (ann, bo) =
       (hire("ann").client.open_tab("/colleagues"), hire("bo").client.open_tab("/colleagues"))
-    bo.click("I know ann")
+    bo.click("I know ann (ann@example.com)")
     expect bo.texts(css(".colleague small")) == ["Not ticked", "Waiting for their tick"]
     expect bo.texts(css(".tally span"))
       == ["0 confirmed", "1 waiting for them", "0 waiting for you"]
@@ -31,12 +31,12 @@ test "a tick waits for the other person's, and either can take theirs back"
     expect ann.texts(css(".tally span"))
       == ["0 confirmed", "0 waiting for them", "1 waiting for you"]
 
-    ann.click("I know bo")
+    ann.click("I know bo (bo@example.com)")
     expect ann.texts(css(".tally span"))
       == ["1 confirmed", "0 waiting for them", "0 waiting for you"]
     expect becomes_true(15s, () => bo.is_visible("You know each other"))
 
-    bo.click("I know ann")
+    bo.click("I know ann (ann@example.com)")
     expect becomes_true(15s, () => ann.is_visible("Waiting for their tick"))
   })
 }
@@ -45,10 +45,10 @@ test "a tick shows at once, and goes back if it can't be saved" with scenarios, 
   play(() => {
     tab = hire("ann").client.open_tab("/colleagues")
     tab.set_network(:offline)
-    tab.click("I know Admin")
-    expect tab.is_checked("I know Admin")
+    tab.click("I know Admin (admin@example.com)")
+    expect tab.is_checked("I know Admin (admin@example.com)")
     wait(1m)
-    expect not tab.is_checked("I know Admin")
+    expect not tab.is_checked("I know Admin (admin@example.com)")
   })
 }
 

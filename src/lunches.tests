@@ -58,7 +58,7 @@ test "lunches go by their days, and say if a partner has left" with test_tabs {
     _ = open_round(olga, [olga], day: 16)
     olga.client.send(Server.people.set_disabled(bo.id, true))
     tab = ann.client.open_tab("/")
-    expect tab.texts(css(".about")) == ["bo Has left the office", "olga"]
+    expect tab.texts(css(".about")) == ["bo Has left the office", "olga olga@example.com"]
     expect tab.is_visible("1 person has signed up") and tab.is_visible("Count me in")
   })
 }

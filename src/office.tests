@@ -1,7 +1,8 @@
 // Helpers with which a scene sets up an office.
-import calls { ExportCall, Seen }
+import calls { Edit, ExportCall, Seen }
 import time
 import server/scenarios { TestClient }
+import ./account { Profile }
 import ./colleagues
 import ./lunches { Answer }
 import ./people { invited }
@@ -15,6 +16,11 @@ pub data Worker { id: Text, client: TestClient }
 pub fn hire(name: Str, role: Role = :employee) -> Worker {
   (client, id) = invited(name, role)
   Worker { id, client }
+}
+
+pub fn Worker.set_profile(self, profile: Profile) {
+  saved = @client.send(Server.account.me()).profile
+  _ = @client.send(Server.account.update_profile(Edit.of(saved, profile)))
 }
 
 pub fn Worker.tick(self, other: Worker, is_known: Bool = true) {

@@ -1,4 +1,5 @@
 // Starts the server on what an earlier release saved.
+import test_tabs { css }
 import server/members
 import server/rules { no_caller }
 import server/saved_state
@@ -46,5 +47,12 @@ test "an old account whose address has a tag still signs in, and resets its pass
     anonymous().send(Server.reset.set_password(mailed_code("bo+lunch", since), "another-password"))
     expect anonymous()
       .send(Server.account.sign_in("bo+lunch@example.com", "another-password")) succeeds
+  })
+}
+
+test "colleagues see an old account's address before it next signs in" with scenarios, test_tabs {
+  play_after(save_old_account, () => {
+    tab = signed_in("admin").open_tab("/colleagues")
+    expect tab.texts(css(".colleague .words")) == ["Bo bo+lunch@example.com Not ticked"]
   })
 }

@@ -25,7 +25,7 @@ export query current(staff: Staff, db: State) -> Preview? {
   Preview {
     proposal: Proposal { notice: Notice { id, plan: round.plan }, preview_id: saved.id },
     lunches: saved.lunches.map(lunch => ProposedLunch {
-      guests: lunch.guests.map(guest => access.contact(db, guest.id)),
+      guests: lunch.guests.map(guest => access.full_contact(db, staff, guest.id)),
       steps: lunch.steps,
     }),
     withdrawn_ids: withdrawn(db, id, saved.lunches).map(guest => guest.id),

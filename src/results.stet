@@ -28,7 +28,7 @@ export query of_round(staff: Staff, db: State, id: Text) -> RoundResult {
   round = db.rounds.get(id) else fail calls.not_found("There's no such round.")
   if round.is_open() { fail calls.not_found("That round hasn't been published.") }
   lunches = round.lunches.map(lunch => LunchResult {
-    guests: lunch.guests.map(guest => access.contact(db, guest.id)),
+    guests: lunch.guests.map(guest => access.full_contact(db, staff, guest.id)),
     steps: lunch.steps,
     outcome: access.outcome(db, staff, id, lunch),
   })

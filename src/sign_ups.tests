@@ -21,7 +21,7 @@ test "an organizer opens a round, and sees people come and go" with test_tabs {
     expect becomes_true(15s, () => home.is_visible("Friday, Mar 5"))
     home.click("Count me in")
     expect home.is_visible("1 person has signed up") and home.is_visible("Noon, canteen")
-    expect becomes_true(15s, () => desk.texts(css(".guests li")) == ["ann"])
+    expect becomes_true(15s, () => desk.texts(css(".guests li")) == ["ann ann@example.com"])
     expect desk.is_visible("1 of 3 signed up")
     home.click("Withdraw")
     expect becomes_true(15s, () => desk.is_visible("0 of 3 signed up"))
@@ -41,9 +41,10 @@ test "an organizer moves a round that has passed, takes someone off, and cancels
     desk.click("Change")
     desk.type("Day", "2027-03-04")
     desk.click("Save")
-    desk.click("Take ann off")
+    desk.click("Take ann (ann@example.com) off")
     desk.click("Take off")
-    expect desk.is_visible("Thursday, Mar 4") and desk.texts(css(".guests li")) == ["bo"]
+    expect desk.is_visible("Thursday, Mar 4")
+      and desk.texts(css(".guests li")) == ["bo bo@example.com"]
 
     desk.click("Cancel round")
     desk.click("Cancel it")

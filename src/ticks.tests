@@ -34,7 +34,9 @@ fn office_after(history: [Step]) -> State {
   var db = State {}
   guests = Person.all.map(person => Guest { id: person.name, ticket: "" })
   for guest in guests {
-    db.employees.put(guest.id, Employee { profile: Profile { name: "Someone" } })
+    db.put_employee(guest.id, "{guest.id}@example.com", Employee {
+      profile: Profile { name: "Someone" },
+    })
   }
 
   for day in 1..=3 {

@@ -9,7 +9,7 @@ data Team { key name: Text, members: List<Colleague> = [] }
 
 view ColleaguesScreen(edit search: Text = "") at "/colleagues" in Shell {
   live everyone = await Server.colleagues.list()
-  live found = @everyone.filter(it => text_search.contains("{it.name} {it.team}", @search.trim()))
+  live found = @everyone.filter(it => text_search.contains("{it.name} {it.team} {it.email}", @search.trim()))
   live confirmed = @everyone.count(it => it.is_ticked and it.has_ticked_me)
   live unreturned = @everyone.count(it => it.is_ticked and not it.has_ticked_me)
   live to_confirm = @everyone.count(it => it.has_ticked_me and not it.is_ticked)
@@ -28,7 +28,7 @@ view ColleaguesScreen(edit search: Text = "") at "/colleagues" in Shell {
       type="search"
       class="search"
       aria-label="Search"
-      placeholder="Search by name or team"
+      placeholder="Search by name, team or email"
       value={edit @search}
     />
     <div class="row end tally">
@@ -65,11 +65,12 @@ view ColleagueTile(colleague: Colleague) {
     <Avatar name={colleague.name}/>
     <span class="words">
       <strong>{colleague.name}</strong>
+      <span class="address">{colleague.email}</span>
       <small>{standing(@is_ticked, colleague.has_ticked_me)}</small>
     </span>
     <input
       type="checkbox"
-      aria-label="I know {colleague.name}"
+      aria-label="I know {colleague.name} ({colleague.email})"
       checked={@is_ticked}
       on.change={Server.colleagues.set_known(colleague.id, checked)}
     />

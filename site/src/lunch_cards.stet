@@ -16,6 +16,9 @@ pub view LunchCard(lunch: MyLunch) {
         <Avatar name={partner.contact.name} class="large"/>
         <div class="about">
           <h3>{partner.contact.name}</h3>
+          if partner.contact.email is some(email) {
+            <p><a class="address" href="mailto:{email}">{email}</a></p>
+          }
           <p class="muted">
             if partner.has_left { "Has left the office" } else { {partner.contact.team} }
           </p>

@@ -25,7 +25,7 @@
 .leaf b { font: 700 1.75rem/1.6 var(--font-heading) }
 
 .party { display: flex; flex-wrap: wrap; gap: 0.5rem 1rem; padding-block: 0.25rem }
-.party .person { width: 13rem }
+.party .person { flex: 0 1 15rem }
 .person { display: flex; align-items: center; gap: 0.6rem; white-space: normal; overflow-wrap: anywhere }
 .person small { display: block; color: var(--muted-foreground); font-weight: 400 }
 .withdrawn strong { text-decoration: line-through }

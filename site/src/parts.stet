@@ -25,6 +25,7 @@ pub view PersonTag(person: Contact, has_withdrawn: Bool = false) {
     <Avatar name={person.name}/>
     <span>
       <strong>{person.name}</strong>
+      if person.email is some(email) { <span class="address">{email}</span> }
       <small>
         if has_withdrawn { "Withdrew" } else { {person.team} }
       </small>

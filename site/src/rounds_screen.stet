@@ -2,6 +2,7 @@
 import calls
 import icons { Icon }
 import widgets/dialog
+import ../../src/access { Contact }
 import ../../src/planning { OpenRound }
 import ../../src/previews
 import ../../src/results
@@ -65,15 +66,15 @@ view OpenRoundCard(round: OpenRound) {
 }
 
 view SignUps(round: OpenRound) {
-  fn take_off(id: Text, name: Text) {
+  fn take_off(person: Contact) {
     detail = "Only they can sign up again."
     if await dialog.confirm(
-      "Take {name} off this round?",
+      "Take {identify(person)} off this round?",
       detail: detail,
       accept: "Take off",
       is_destructive: true,
     ) {
-      await Server.planning.take_off(round.notice.id, id)
+      await Server.planning.take_off(round.notice.id, person.id)
     }
   }
 
@@ -81,15 +82,22 @@ view SignUps(round: OpenRound) {
   <ul class="guests">
     for person in round.signed_up {
       <li>
-        {person.name}
+        <span>
+          {person.name}
+          if person.email is some(email) { <span class="address">{email}</span> }
+        </span>
         <button
           class="ghost icon small"
-          aria-label="Take {person.name} off"
-          on.click={await take_off(person.id, person.name)}
+          aria-label="Take {identify(person)} off"
+          on.click={await take_off(person)}
         >
           <Icon name={icons.x}/>
         </button>
       </li>
     }
   </ul>
+}
+
+fn identify(person: Contact) -> Text {
+  if person.email is some(email) { "{person.name} ({email})" } else { person.name }
 }
