@@ -60,3 +60,4 @@ Rounds:
 - Someone who is invited appears once they've chosen a password. Someone who is disabled leaves the directory, the map and the open round, and no chain passes through them.
 - An address with a "+" before its "@" can't join or be invited, whether or not a domain is set. The refusal asks for the plain address, is the same whoever has an account, and mails nothing. The first admin's address may have a tag, and older accounts that have one keep working. So does an older invitation's link, but it can't be sent again.
 - Two people may have the same name, so their addresses are shown in the list of colleagues, whose search finds them, in the map's suggestions and chain, and as a mail link on a lunch's card. Organizers also see them in the sign-ups, the preview and a round's results. The map's drawing has only names.
+- A mail that names a partner gives their address. If they've left by the time that it's sent, it says so instead.

@@ -18,7 +18,8 @@ table News  | subject: Str {
   canceled  | "Lunch is canceled"
 }
 
-data Letter { person_id: Text, subject: Text, text: Text }
+// The partners are looked up when it's sent, since one may leave while it's held up.
+data Letter { person_id: Text, subject: Text, text: Text, partner_ids: List<Text> = [] }
 Letter is Json { is_saved = true }
 
 data Letters {}
@@ -30,9 +31,10 @@ Letters is jobs.Queue {
 
 pub fn tell_partners(db: State, edit tx: Tx, round: Round) {
   for guest in round.lunches.flat_map(lunch => lunch.guests) {
-    names = round.partners_of(guest.id).map(id => access.profile(db, id).name).join(" and ")
+    partner_ids = round.partners_of(guest.id)
+    names = partner_ids.map(id => access.profile(db, id).name).join(" and ")
     text = "You're having lunch with {replace_control_chars(names)} on {describe(round.plan)}"
-    queue(edit tx, [guest], :published, text)
+    queue(edit tx, [guest], :published, text, partner_ids: partner_ids)
   }
 }
 
@@ -54,11 +56,16 @@ fn day_name(day: time.Date) -> Text { "{time.month_names[day.month - 1]} {day.da
 // Letters that are held up go out in any order. So each one replaces any notice of a move or a
 // cancellation that its guest is still owed, which could otherwise arrive later and contradict it.
 // A published lunch is final, so its letter is queued where nothing replaces it.
-fn queue(edit tx: Tx, guests: [Guest], news: News, text: Str) {
+fn queue(edit tx: Tx, guests: [Guest], news: News, text: Str, partner_ids: [Text] = []) {
   for guest in guests {
     Letters {}.remove_for(edit tx, guest.id)
     owner: Str = if news is :published { "office" } else { guest.id }
-    Letters {}.add(edit tx, owner, Letter { person_id: guest.id, subject: news.subject, text })
+    Letters {}.add(edit tx, owner, Letter {
+      person_id: guest.id,
+      subject: news.subject,
+      text,
+      partner_ids: copy partner_ids,
+    })
   }
 }
 
@@ -77,8 +84,22 @@ fn send(mailer: Mailer, site_url: Href, job: jobs.Job<Letter>) {
     sender: smtp.Mailbox { name: "Lunch Across the Office", address: mailer.sender },
     to: [smtp.Mailbox { name: "", address }],
     subject: job.value.subject,
-    text: "{job.value.text}\n\n{site_url}\n",
+    text: "{job.value.body(database.state())}\n\n{site_url}\n",
   }
 
   jobs.require_sent(mail.try_send_smtp(mailer.relay, job.idempotency_key, message))
+}
+
+fn Letter.body(self, db: State) -> Text {
+  if @partner_ids.is_empty() { return @text }
+
+  // The address comes first, where a name can't imitate it.
+  lines = @partner_ids.map(id => {
+    partner = access.contact(db, id)
+    name = replace_control_chars(partner.name)
+    email = partner.email else return "Since this was written, {name} has left the office."
+    "{email} ({name})"
+  })
+
+  "{@text}\n\n{lines.join("\n")}"
 }

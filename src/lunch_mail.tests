@@ -25,6 +25,7 @@ test "a partner's name can't add lines of its own to a letter" {
     _ = ann.client.send(Server.account.update_profile(Edit.of(Profile { name: "ann" }, forged)))
     _ = publish_round(olga, [ann, olga])
     expect first_mailed_line("olga", since).ends_with("on March 1: 12:30 in the lobby")
+    expect since.outgoing_calls("MAIL olga@example.com")[0].body.lines().size == 5
   })
 }
 
@@ -55,6 +56,29 @@ test "mail that was held up goes out later, but not to someone who has left sinc
     wait(10m)
     expect first_mailed_line("olga", since).contains("with ann on")
     expect since.outgoing_calls("MAIL ann@example.com").is_empty()
+  })
+}
+
+test "a held-up letter gives no address for a partner who has left since, and says that they have" {
+  play(() => {
+    (olga, ann, bo) = (hire("olga", :organizer), hire("ann"), hire("bo"))
+    set_peer("smtp", :down)
+    _ = publish_round(olga, [ann, bo, olga], day: 4)
+    olga.client.send(Server.people.set_disabled(bo.id, true))
+    since = checkpoint()
+    set_peer("smtp", :ok)
+    wait(10m)
+    letters = since.outgoing_calls("MAIL ann@example.com").map(it => it.body)
+    expect letters.has("""
+      You're having lunch with bo and olga on March 4: 12:30 in the lobby
+
+      Since this was written, bo has left the office.
+      olga@example.com (olga)
+
+      https://app.example
+
+      """)
+    expect not letters.any(it => it.contains("bo@"))
   })
 }
 
