@@ -76,3 +76,16 @@ pub fn Worker.knows(self, other: Worker) -> Bool {
   @client.send(Server.colleagues.list())
     .any(it => it.id == other.id and it.is_ticked and it.has_ticked_me)
 }
+
+pub fn Worker.set_disabled(self, other: Worker, is_disabled: Bool) {
+  @client.send(Server.people.set_disabled(other.id, is_disabled))
+}
+
+pub fn Worker.take_off(self, round_id: Str, guest: Worker) {
+  @client.send(Server.planning.take_off(round_id, guest.id))
+}
+
+pub fn Worker.move_round(self, day: time.Day) {
+  notice = @next_round().notice
+  _ = @client.send(Server.planning.change(notice.id, "UTC", Edit.of(notice.plan, lunch_on(day))))
+}

@@ -1,0 +1,150 @@
+// The mail to someone who is taken off a round, or whose partner leaves or comes back.
+import calls { Seen }
+import tasks
+import server/scenarios { Checkpoint, checkpoint, set_peer, wait }
+import ./main { play }
+import ./office { hire, open_round, publish_round }
+import ./sign_ups
+import ./planning
+
+with scenarios
+
+// The first line of each letter that they've been sent.
+fn inbox(name: Str, since: Checkpoint) -> List<Text> {
+  wait(1s)
+  since.outgoing_calls("MAIL {name}@example.com").map(letter => Text(letter.body.lines()[0]))
+}
+
+fn end_outage() {
+  set_peer("smtp", :ok)
+  wait(11m)
+}
+
+// Lets the mail so far go out first.
+fn begin_outage() -> Checkpoint {
+  since = after_mail()
+  set_peer("smtp", :down)
+  since
+}
+
+fn after_mail() -> Checkpoint {
+  wait(1s)
+  checkpoint()
+}
+
+const bo_has_left = "bo has left the office. Nobody else is coming to lunch on March 4."
+const bo_is_back = "bo is back in the office. bo is still coming to lunch on March 4."
+
+fn taken_off(day: Int) -> Text {
+  "An organizer has taken you off the round on March {day}. You can sign up again while it's open."
+}
+
+test "a partner hears once that someone has left, and once that they're back" {
+  play(() => {
+    (olga, ann, bo) = (hire("olga", :organizer), hire("ann"), hire("bo"))
+    _ = publish_round(olga, [ann, bo], day: 4)
+    since = after_mail()
+    for is_disabled in [false, true, true] { olga.set_disabled(bo, is_disabled) }
+    expect inbox("ann", since) == [bo_has_left]
+
+    wait(24h)
+    olga.set_disabled(bo, false)
+    expect inbox("ann", since) == [bo_has_left, bo_is_back]
+    expect since.outgoing_calls("MAIL").map(it => it.contains("bo@example.com")) == [false, true]
+  })
+}
+
+test "just the others at the table hear who is still coming, until the day is over" {
+  play(() => {
+    olga = hire("olga", :organizer)
+    guests = ["ann", "bo", "di", "ed", "cy"].map(name => hire(name))
+    _ = publish_round(olga, guests, day: 4)
+    wait(86h + 55m)  // It's five to midnight on March 4.
+    since = checkpoint()
+    olga.set_disabled(guests[1], true)
+    wait(5m)
+    olga.set_disabled(guests[1], false)
+    olga.set_disabled(guests[1], true)
+    expect inbox("ann", since)
+      == ["bo has left the office. cy is still coming to lunch on March 4."]
+    expect inbox("cy", since)
+      == ["bo has left the office. ann is still coming to lunch on March 4."]
+    expect since.outgoing_calls("MAIL").size == 2
+  })
+}
+
+test "only someone who loses a sign-up to an organizer hears that they were taken off" {
+  play(() => {
+    (olga, ann, bo, cy, di) =
+      (hire("olga", :organizer), hire("ann"), hire("bo"), hire("cy"), hire("di"))
+    (id, since) = (open_round(olga, [cy, ann, bo], day: 4), checkpoint())
+    olga.take_off(id, cy)
+    expect inbox("cy", since) == [taken_off(4)]
+
+    olga.set_disabled(bo, true)
+    ann.client.send(Server.sign_ups.withdraw(id))
+    for other in [ann, bo, cy, di] { olga.take_off(id, other) }
+    wait(1m)
+    expect since.outgoing_calls("MAIL").size == 1
+  })
+}
+
+test "the letter that names a partner replaces a held-up one about being taken off" {
+  play(() => {
+    (olga, cy) = (hire("olga", :organizer), hire("cy"))
+    (id, since) = (open_round(olga, [cy, olga], day: 4), begin_outage())
+    olga.take_off(id, cy)
+    cy.sign_up()
+    olga.client.send(olga.preview(id))
+    end_outage()
+    expect inbox("cy", since) == ["You're having lunch with olga on March 4: 12:30 in the lobby"]
+  })
+}
+
+test "news of a leaver and of another round's move both arrive, whichever came first" {
+  leaves_first = each(true, false)
+  play(() => {
+    (olga, ann, bo) = (hire("olga", :organizer), hire("ann"), hire("bo"))
+    _ = publish_round(olga, [ann, bo], day: 4)
+    since = begin_outage()
+    if leaves_first { olga.set_disabled(bo, true) }
+    _ = open_round(olga, [ann], day: 11)
+    olga.move_round(12)
+    if not leaves_first { olga.set_disabled(bo, true) }
+    end_outage()
+    expect inbox("ann", since).sorted()
+      == ["The lunch that you signed up for is now on March 12: 12:30 in the lobby", bo_has_left]
+  })
+}
+
+test "being taken off replaces held-up news of a move" {
+  play(() => {
+    (olga, cy) = (hire("olga", :organizer), hire("cy"))
+    (id, since) = (open_round(olga, [cy], day: 11), begin_outage())
+    olga.move_round(12)
+    olga.take_off(id, cy)
+    end_outage()
+    expect inbox("cy", since) == [taken_off(12)]
+  })
+}
+
+test "being taken off doesn't replace news that another round was canceled" {
+  play(() => {
+    (olga, cy) = (hire("olga", :organizer), hire("cy"))
+    (_, since) = (open_round(olga, [cy], day: 4), begin_outage())
+    olga.client.send(Server.planning.cancel(Seen.of(olga.next_round().notice)))
+    olga.take_off(open_round(olga, [cy], day: 11), cy)
+    end_outage()
+    expect inbox("cy", since).sorted() == [taken_off(11), "The lunch on March 4 has been canceled."]
+  })
+}
+
+test "two organizers who disable someone at once send one letter" {
+  play(() => {
+    (organizers, bo) = ([hire("olga", :organizer), hire("otto", :organizer)], hire("bo"))
+    _ = publish_round(organizers[0], [organizers[0], bo], day: 4)
+    since = after_mail()
+    _ = tasks.map_index(2, i => organizers[i].set_disabled(bo, true))
+    expect inbox("olga", since) == [bo_has_left]
+  })
+}
