@@ -2,6 +2,7 @@
 import calls { Seen }
 import tasks
 import server/scenarios { Checkpoint, checkpoint, set_peer, wait }
+import ./account { signed_in }
 import ./main { play }
 import ./office { hire, open_round, publish_round }
 import ./sign_ups
@@ -146,5 +147,123 @@ test "two organizers who disable someone at once send one letter" {
     since = after_mail()
     _ = tasks.map_index(2, i => organizers[i].set_disabled(bo, true))
     expect inbox("olga", since) == [bo_has_left]
+  })
+}
+
+// ## Any run of comings and goings, against a plain model
+
+type Person = ann | bo | cy | di
+type Act = disable | enable | sign_up | withdraw | take_off
+data Step { person: Person, act: Act }
+data Table { day: Int, guests: List<Person> }
+data Owed { to: Person, day: Int, line: Text }
+
+const tables = [Table { day: 4, guests: [:ann, :bo, :cy] }, Table { day: 5, guests: [:ann, :bo] }]
+const open_day = 11
+
+type Model { gone: List<Person> = [], signed_up: List<Person>, letters: List<Owed> = [] }
+
+fn Model.apply(edit self, step: Step) {
+  Step { person, act } = step
+  if act is :take_off and @signed_up.has(person) {
+    @letters.push(Owed { to: person, day: open_day, line: taken_off(open_day) })
+  }
+
+  if act is :disable | :withdraw | :take_off { @signed_up.retain(it => it != person) }
+  match (act, @gone.has(person)) {
+    (:sign_up, false) => @signed_up.push(person)
+    (:disable, false) => {
+      @gone.push(person)
+      @tell_tables(person, "")
+    }
+    (:enable, true) => {
+      @gone.retain(it => it != person)
+      @tell_tables(person, "{person.name} is back in the office. ")
+    }
+    else => {}
+  }
+}
+
+fn Model.tell_tables(edit self, person: Person, opening: Str) {
+  for table in tables.filter(it => it.guests.has(person)) {
+    present = table.guests.filter(it => not @gone.has(it))
+    absences = match table.guests.filter(it => @gone.has(it)) {
+      [one] => "{one.name} has left the office. "
+      [one, other] => "{one.name} and {other.name} have left the office. "
+      else => ""
+    }
+
+    for to in present.filter(it => it != person) {
+      coming = match present.filter(it => it != to) {
+        [one] => "{one.name} is still"
+        [one, other] => "{one.name} and {other.name} are still"
+        else => "Nobody else is"
+      }
+
+      line = "{opening}{absences}{coming} coming to lunch on March {table.day}."
+      @letters.push(Owed { to, day: table.day, line })
+    }
+  }
+}
+
+test "everyone is told of just their own lost lunches, and after an outage the latest for each" (
+  steps: [Step; 12],
+  is_relay_down: Bool,
+) {
+  set_time_limit(5m)
+  play(() => {
+    olga = hire("olga", :organizer)
+    var workers = Person.all.map(it => hire(it.name))
+    for table in tables {
+      _ = publish_round(olga, table.guests.map(it => workers[Int(it)]), table.day)
+    }
+
+    (id, since) = (open_round(olga, workers, open_day), after_mail())
+    if is_relay_down { set_peer("smtp", :down, optional: true) }
+    var model = Model { signed_up: Person.all }
+    for step in steps {
+      (worker, is_here) = (workers[Int(step.person)], not model.gone.has(step.person))
+      match step.act {
+        :disable | :enable => olga.set_disabled(worker, step.act is :disable)
+        :sign_up => if is_here { worker.sign_up() }
+        :withdraw => if is_here { worker.client.send(Server.sign_ups.withdraw(id)) }
+        :take_off => olga.take_off(id, worker)
+      }
+
+      if step.act is :enable {
+        workers[Int(step.person)].client = signed_in(step.person.name)
+      }
+
+      model.apply(step)
+      wait(1s)
+    }
+
+    if is_relay_down { end_outage() }
+    for person in Person.all {
+      (owed, arrived) = (model.letters.filter(it => it.to == person), inbox(person.name, since))
+      latest = [4, 5, open_day].filter_map(day => owed.last_where(it => it.day == day)?.line)
+      if not is_relay_down {
+        expect arrived.sorted() == owed.map(it => it.line).sorted()
+      } else if not steps.has(Step { person, act: :disable }) {
+        expect arrived.sorted() == latest.sorted()
+      } else {
+        // A letter is dropped if it's tried while they're disabled.
+        expect arrived.all(line => latest.has(line))
+      }
+    }
+  })
+}
+
+test "someone who was away meanwhile isn't told that a partner has left once they're back" {
+  play(() => {
+    (olga, ann, bo) = (hire("olga", :organizer), hire("ann"), hire("bo"))
+    _ = publish_round(olga, [ann, bo], day: 4)
+    since = begin_outage()
+    olga.set_disabled(bo, true)
+    wait(20m)
+    olga.set_disabled(ann, true)
+    for worker in [bo, ann] { olga.set_disabled(worker, false) }
+    end_outage()
+    expect inbox("ann", since).is_empty()
   })
 }
