@@ -14,7 +14,6 @@ The brief leaves these open. Each says what the app does today.
 - **Is a disputed lunch "made over lunch"?** If Ann has ticked Bo by hand, and he says "We met" while she says "We didn't", each has ticked the other. The map draws their link in that round, though organizers see the lunch as missed. Drawing it otherwise could give away her answer.
 - **Is it enough to hide who said what?** Organizers can sometimes work it out, as when a lunch turns to missed after one of its two guests has left. Showing them only a round's totals would make that harder.
 - **May two rounds be on the same day?** Yes, so someone who signs up for both gets two lunches.
-- **Should someone be emailed when they're taken off a round, or their partner leaves?** They aren't, and only the page shows it.
 - **How large can a round be?** There's no cap on sign-ups, but a preview for 2,000 people runs out of time (README.md has the figures). That many would need a faster search.
 
 ## Rules that always hold
@@ -46,13 +45,18 @@ Rounds:
 - Nobody signs up for a round, or publishes it, once its day is over.
 - Only those who had a lunch together can say whether they met, and not before its day.
 - What someone says about a lunch is seen only by them and their partner. Organizers see whether it was met, missed or is still waiting.
+- News that a partner has left, or is back, goes only to the others at that table.
 
 ## Other rules
 - A chain may pass through people who haven't signed up.
 - Of equally distant pairs, the first choice is one with someone from the cluster that has the most people still unpaired, then two who haven't shared a table before, and then the earliest to sign up.
 - A round's day is from today to 366 days ahead, and runs from midnight to midnight in the time zone of the organizer who last set it.
 - Those who have signed up stay in when a round is changed. They're emailed when it's changed or canceled. Nobody is emailed when one opens.
-- If a mail about a move or a cancellation is held up, a newer one to that person replaces it, unless it's already being handed to the relay. One that names a partner is never replaced.
+- Someone whom an organizer takes off the open round is mailed its day, and that they can sign up again while it's open. Nothing goes to someone who wasn't signed up, who withdraws, or who is disabled.
+- When someone is disabled or enabled again, each of their partners who is in the office is mailed, for each published lunch whose day isn't over. The mail says who is back, who has left, the day, and who is still coming, if anyone. Repeating either sends nothing.
+- A held-up mail about being taken off, or about a partner who has left or is back, is replaced by a newer mail to that person about the same round, and not by one about another. It's dropped if their table changes while they're disabled themselves.
+- A held-up mail about a move or a cancellation is replaced by that person's next about a move, a cancellation or a published lunch, in any round. Being taken off also replaces news of a move.
+- The mail that gives someone their partner is never replaced, and nor is any that's already being handed to the relay.
 - Saying "We met" ticks that partner. Changing it to "We didn't" takes that tick back, unless, since last unticking them, that person has also ticked them by hand or said "We met" of another lunch.
 - A lunch has met when two of its guests have each said so of the other. It's missed when, for every two of them, one has said that it didn't happen.
 - Either person can untick the other at any time, which ends the acquaintance.

@@ -1,4 +1,4 @@
-// Mail to those who have signed up: who their partner is, or that the round has moved or is off.
+// Mail to those who have signed up: who their partner is, and anything that changes their lunch.
 // Each is queued in the change that it tells of, so a crash can't lose it.
 import error
 import json { Json }
@@ -16,6 +16,9 @@ table News  | subject: Str {
   published | "Your lunch partner"
   moved     | "Lunch has moved"
   canceled  | "Lunch is canceled"
+  taken_off | "You've been taken off a lunch round"
+  left      | "Your lunch partner has left"
+  returned  | "Your lunch partner is back"
 }
 
 // The partners are looked up when it's sent, since one may leave while it's held up.
@@ -29,22 +32,81 @@ Letters is jobs.Queue {
   Value = Letter
 }
 
-pub fn tell_partners(db: State, edit tx: Tx, round: Round) {
+pub fn tell_partners(db: State, edit tx: Tx, round_id: Str, round: Round) {
   for guest in round.lunches.flat_map(lunch => lunch.guests) {
     partner_ids = round.partners_of(guest.id)
-    names = partner_ids.map(id => access.profile(db, id).name).join(" and ")
-    text = "You're having lunch with {replace_control_chars(names)} on {describe(round.plan)}"
-    queue(edit tx, [guest], :published, text, partner_ids: partner_ids)
+    text = "You're having lunch with {names(db, partner_ids)} on {describe(round.plan)}"
+    queue(edit tx, round_id, guest.id, :published, text, partner_ids: partner_ids)
   }
 }
 
-pub fn tell_of_change(edit tx: Tx, guests: [Guest], plan: Plan) {
+pub fn tell_of_change(edit tx: Tx, round_id: Str, guests: [Guest], plan: Plan) {
   text = "The lunch that you signed up for is now on {describe(plan)}\n\nIf you can't come, please withdraw."
-  queue(edit tx, guests, :moved, text)
+  for guest in guests { queue(edit tx, round_id, guest.id, :moved, text) }
 }
 
-pub fn tell_of_cancellation(edit tx: Tx, guests: [Guest], plan: Plan) {
-  queue(edit tx, guests, :canceled, "The lunch on {day_name(plan.day)} has been canceled.")
+pub fn tell_of_cancellation(edit tx: Tx, round_id: Str, guests: [Guest], plan: Plan) {
+  text = "The lunch on {day_name(plan.day)} has been canceled."
+  for guest in guests { queue(edit tx, round_id, guest.id, :canceled, text) }
+}
+
+pub fn tell_of_taking_off(edit tx: Tx, round_id: Str, person_id: Str, plan: Plan) {
+  text = "An organizer has taken you off the round on {day_name(plan.day)}. You can sign up again while it's open."
+  queue(edit tx, round_id, person_id, :taken_off, text)
+}
+
+// `db` already says that this person has left, or that they're back.
+pub fn tell_of_leaving_or_return(db: State, edit tx: Tx, id: Str) {
+  for (round_id, round) in db.published_rounds() {
+    if tx.now >= round.day_ends { continue }
+    for reader_id in round.partners_of(id) {
+      news: News = if db.is_here(id) { :returned } else { :left }
+      if db.is_here(reader_id) {
+        partner_ids = round.partners_of(reader_id)
+        opening: Text = if news is :returned {
+          "{names(db, [id])} is back in the office. "
+        } else {
+          ""
+        }
+
+        text = "{opening}{attendance(db, partner_ids, round.plan.day)}"
+        queue(
+          edit tx,
+          round_id,
+          reader_id,
+          news,
+          text,
+          partner_ids: partner_ids.filter(it => db.is_here(it)),
+        )
+      } else {
+        // They may be back in time to get a held-up letter that's no longer true.
+        drop_replaced(edit tx, round_id, reader_id, news)
+      }
+    }
+  }
+}
+
+// It covers the whole table, since its letter may replace one about the other partner.
+fn attendance(db: State, partner_ids: [Text], day: time.Date) -> Text {
+  (gone, here) =
+    (partner_ids.filter(id => not db.is_here(id)), partner_ids.filter(id => db.is_here(id)))
+  absences: Text = match gone.size {
+    0 => ""
+    1 => "{names(db, gone)} has left the office. "
+    else => "{names(db, gone)} have left the office. "
+  }
+
+  who_is: Text = match here.size {
+    0 => "Nobody else is"
+    1 => "{names(db, here)} is still"
+    else => "{names(db, here)} are still"
+  }
+
+  "{absences}{who_is} coming to lunch on {day_name(day)}."
+}
+
+fn names(db: State, ids: [Text]) -> Text {
+  replace_control_chars(ids.map(id => access.profile(db, id).name).join(" and "))
 }
 
 fn describe(plan: Plan) -> Text {
@@ -53,19 +115,43 @@ fn describe(plan: Plan) -> Text {
 
 fn day_name(day: time.Date) -> Text { "{time.month_names[day.month - 1]} {day.day}" }
 
-// Letters that are held up go out in any order. So each one replaces any notice of a move or a
-// cancellation that its guest is still owed, which could otherwise arrive later and contradict it.
-// A published lunch is final, so its letter is queued where nothing replaces it.
-fn queue(edit tx: Tx, guests: [Guest], news: News, text: Str, partner_ids: [Text] = []) {
-  for guest in guests {
-    Letters {}.remove_for(edit tx, guest.id)
-    owner: Str = if news is :published { "office" } else { guest.id }
-    Letters {}.add(edit tx, owner, Letter {
-      person_id: guest.id,
-      subject: news.subject,
-      text,
-      partner_ids: copy partner_ids,
-    })
+fn queue(
+  edit tx: Tx,
+  round_id: Str,
+  person_id: Str,
+  news: News,
+  text: Str,
+  take partner_ids: List<Text> = [],
+) {
+  drop_replaced(edit tx, round_id, person_id, news)
+  letter = Letter { person_id, subject: news.subject, text, partner_ids }
+  Letters {}.add(edit tx, owner(news, round_id, person_id), letter)
+}
+
+// Letters that are held up go out in any order, so an old one could follow a newer one and
+// contradict it.
+fn drop_replaced(edit tx: Tx, round_id: Str, person_id: Str, news: News) {
+  for held in News.all.filter(it => replaces(news, it)) {
+    Letters {}.remove_for(edit tx, owner(held, round_id, person_id))
+  }
+}
+
+// A published lunch is final, so nothing replaces its letter.
+table replaces(newer: News, held: News) -> Bool {
+  _                                 | :taken_off or :left or :returned => true
+  :published or :moved or :canceled | :moved or :canceled              => true
+  :taken_off                        | :moved                           => true
+  _                                 | _                                => false
+}
+
+// Jobs are removed by their owner. So if that has the round in it, news of another can't reach
+// them.
+fn owner(news: News, round_id: Str, person_id: Str) -> Text {
+  match news {
+    :published => "office"
+    :moved => person_id
+    :canceled => "{person_id} canceled"
+    :taken_off | :left | :returned => "{person_id} in {round_id}"
   }
 }
 

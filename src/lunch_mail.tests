@@ -98,10 +98,11 @@ test "news of a move that was held up doesn't arrive after the cancellation" {
   })
 }
 
-data Event { news: News, is_relay_down: Bool }
+type RoundNews = published | moved | canceled
+data Event { news: RoundNews, is_relay_down: Bool }
 
 // A line that a letter should begin with.
-data Told { news: News, line: Text }
+data Told { news: RoundNews, line: Text }
 
 test "no outage loses a partner or the latest news, or lets an old notice follow a newer letter" (
   events: [Event; 4],
@@ -133,7 +134,7 @@ test "no outage loses a partner or the latest news, or lets an old notice follow
 }
 
 // If no round is open, this first opens one on `day`. Returns how the guest's letter should begin.
-fn make_news(organizer: Worker, guest: Worker, news: News, day: Int) -> Text {
+fn make_news(organizer: Worker, guest: Worker, news: RoundNews, day: Int) -> Text {
   if organizer.client.send(Server.planning.current()) is none {
     _ = open_round(organizer, [guest, organizer], day)
   }

@@ -11,6 +11,7 @@ import server/rules { no_caller }
 import ./account { UserName }
 import ./account_mail
 import ./joining
+import ./lunch_mail
 import ./roles
 import ./roles { Role }
 import ./state { database, Employee, Profile, State }
@@ -110,6 +111,8 @@ export mutation set_disabled(
     members.enable(edit tx, id, members.as_staff(staff), database)
   }
 
+  was_here = db.is_here(id)
   _ = db.employees.update(id, employee => { employee.has_left = is_disabled })
   if is_disabled and db.open_round() is some((round_id, _)) { db.sign_ups.remove((round_id, id)) }
+  if db.is_here(id) != was_here { lunch_mail.tell_of_leaving_or_return(db, edit tx, id) }
 }

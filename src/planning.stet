@@ -44,7 +44,7 @@ export mutation change(
   plan = edited.over(old_plan)
   db.rounds.put(id, new_round(plan, zone_name, tx.now))
   if plan != old_plan {
-    lunch_mail.tell_of_change(edit tx, access.signed_up(db, staff, id), plan)
+    lunch_mail.tell_of_change(edit tx, id, access.signed_up(db, staff, id), plan)
   }
 
   plan
@@ -58,20 +58,22 @@ export mutation cancel(staff: Staff, edit db: State, edit tx: Tx, seen: Seen<Not
   id = seen.value.id
   plan = access.open_round(db, id).plan
   seen.check_unchanged(Notice { id, plan })
-  lunch_mail.tell_of_cancellation(edit tx, access.signed_up(db, staff, id), plan)
+  lunch_mail.tell_of_cancellation(edit tx, id, access.signed_up(db, staff, id), plan)
   db.rounds.remove(id)
   db.previews.remove(id)
   _ = db.sign_ups.remove_range(:under(id))
 }
 
 // For someone who can't withdraw by themselves, as when they're off sick.
-export mutation take_off(_: Staff, edit db: State, id: Text, person_id: Text) {
+export mutation take_off(_: Staff, edit db: State, edit tx: Tx, id: Text, person_id: Text) {
   claim succeeds == access.is_unpublished(old db, id)
   claim if succeeds { db.sign_ups.row((id, person_id)) is none }
   claim db.sign_ups.differs_only_at(old db.sign_ups, (id, person_id))
 
-  _ = access.open_round(db, id)
+  plan = access.open_round(db, id).plan
+  if not db.sign_ups.has((id, person_id)) { return }
   db.sign_ups.remove((id, person_id))
+  lunch_mail.tell_of_taking_off(edit tx, id, person_id, plan)
 }
 
 fn new_round(plan: Plan, zone_name: Str, now: Moment) -> Round {

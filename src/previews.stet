@@ -63,7 +63,7 @@ export mutation publish(staff: Staff, edit db: State, edit tx: Tx, seen: Seen<Pr
   round.lunches = saved.lunches
   db.rounds.put(id, round)
   db.previews.remove(id)
-  lunch_mail.tell_partners(db, edit tx, round)
+  lunch_mail.tell_partners(db, edit tx, id, round)
 }
 
 fn objection(db: State, staff: Staff, round_id: Str, lunches: [Lunch]) -> Text? {

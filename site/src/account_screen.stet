@@ -15,7 +15,9 @@ view AccountScreen() at "/account" in Shell {
   <header>
     <hgroup>
       <h1>"Your profile"</h1>
-      <p>"Your colleagues see your name, your email address, your team and what to ask you about."</p>
+      <p>
+        "Your colleagues see your name, your email address, your team and what to ask you about."
+      </p>
     </hgroup>
   </header>
   <div class="columns panels">

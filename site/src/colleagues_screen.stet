@@ -9,7 +9,8 @@ data Team { key name: Text, members: List<Colleague> = [] }
 
 view ColleaguesScreen(edit search: Text = "") at "/colleagues" in Shell {
   live everyone = await Server.colleagues.list()
-  live found = @everyone.filter(it => text_search.contains("{it.name} {it.team} {it.email}", @search.trim()))
+  live found =
+    @everyone.filter(it => text_search.contains("{it.name} {it.team} {it.email}", @search.trim()))
   live confirmed = @everyone.count(it => it.is_ticked and it.has_ticked_me)
   live unreturned = @everyone.count(it => it.is_ticked and not it.has_ticked_me)
   live to_confirm = @everyone.count(it => it.has_ticked_me and not it.is_ticked)

@@ -67,7 +67,7 @@ view OpenRoundCard(round: OpenRound) {
 
 view SignUps(round: OpenRound) {
   fn take_off(person: Contact) {
-    detail = "Only they can sign up again."
+    detail = "They'll be told by email, and only they can sign up again."
     if await dialog.confirm(
       "Take {identify(person)} off this round?",
       detail: detail,
