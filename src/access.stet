@@ -1,4 +1,6 @@
 // Who may see and do what. Queries and mutations get their rows from these functions.
+part proofs/access
+
 import calls
 import server/backend { Staff, User }
 import server/private_rows
@@ -11,8 +13,14 @@ pub data Contact { key id: Text, name: Text, email: Text?, team: Text, topics: T
 
 // Everyone who works here now.
 pub fn office(db: State) -> List<Contact> {
-  db.employees.all().keys().filter(id => db.is_here(id)).map(id => contact(db, id))
+  claim every id: Text {
+    works_here(db, id) == any person in result { person.id == id }
+  }
+
+  office_ids(db).map(id => contact(db, id))
 }
+
+fn office_ids(db: State) -> List<Text> { db.employees.all().keys().filter(id => db.is_here(id)) }
 
 pub fn contact(db: State, id: Str) -> Contact {
   claim result.email == if works_here(db, id) { db.addresses.row(id) } else { none }
@@ -220,6 +228,13 @@ pub spec fn are_acquainted(db: State, a: Str, b: Str) -> Bool {
 
 pub spec fn works_here(db: State, id: Str) -> Bool {
   db.employees.row(id) is some(employee) and not employee.is_invited and not employee.has_left
+}
+
+// The addresses of those who don't work here may differ.
+pub spec fn have_same_people(one: State, other: State) -> Bool {
+  identical(one.employees, other.employees) and every id: Text {
+    if works_here(one, id) { one.addresses.row(id) == other.addresses.row(id) }
+  }
 }
 
 // It has each of `a`'s acquaintances who has a later id.

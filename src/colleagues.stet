@@ -16,6 +16,10 @@ pub data Colleague {
 
 // Everyone in the office but the user.
 export query list(user: User, db: State) -> List<Colleague> {
+  claim if succeeds {
+    every other in result { db.addresses.row(other.id) == other.email }
+  }
+
   ticks = access.own_ticks(db, user)
   others = access.office(db).filter(contact => contact.id != user.id)
   others.map(other => Colleague {

@@ -57,6 +57,15 @@ pub fn tell_of_taking_off(edit tx: Tx, round_id: Str, person_id: Str, plan: Plan
 
 // `db` already says that this person has left, or that they're back.
 pub fn tell_of_leaving_or_return(db: State, edit tx: Tx, id: Str) {
+  // Only the others at one of their tables are told, if they're here and its day isn't over.
+  claim before queue(_, about, told, _, _, _) {
+    told != id
+      and access.works_here(db, told)
+      and db.rounds.row(about) is some(saved)
+      and (old tx).now < saved.day_ends
+      and any lunch in saved.lunches { lunch.has(id) and lunch.has(told) }
+  }
+
   for (round_id, round) in db.published_rounds() {
     if tx.now >= round.day_ends { continue }
     for reader_id in round.partners_of(id) {

@@ -2,6 +2,7 @@
 // these functions. Each one changes a secret, and compares the replies from before and after.
 import server/backend { Now, Staff, User }
 import server/private_rows { Private }
+import ./access
 import ./account
 import ./colleagues
 import ./lunches
@@ -95,6 +96,28 @@ pub fn hides_preview(
 
   before = reply(() => ask(user, db, now, query))
   db.previews.put(round_id, preview)
+  after = reply(() => ask(user, db, now, query))
+  proof_only(identical(before, after))
+}
+
+// That's someone who is only invited, or who has left.
+pub fn hides_outsiders_address(
+  edit db: State,
+  user: User,
+  now: Now,
+  query: Query,
+  id: Text,
+  address: Text,
+) -> ProofOnly<Bool> fails nothing {
+  claim result
+
+  employee = db.employees.get(id) else return proof_only(true)
+  if not (employee.is_invited or employee.has_left) { return proof_only(true) }
+
+  before = reply(() => ask(user, db, now, query))
+  db.addresses.put(id, address)
+  proof access.shows_same_office(old db, db)
+  proof lunches.shows_only_own_answers(user, old db, db, now)
   after = reply(() => ask(user, db, now, query))
   proof_only(identical(before, after))
 }

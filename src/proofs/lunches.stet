@@ -2,7 +2,7 @@
 part of lunches
 
 pub proof fn shows_only_own_answers(user: User, one: State, other: State, now: Now) {
-  require identical(one.rounds, other.rounds) and identical(one.employees, other.employees)
+  require identical(one.rounds, other.rounds) and access.have_same_people(one, other)
   require every round_id: Text {
     every id: Text {
       access.said(one, round_id, user.id, id) == access.said(other, round_id, user.id, id)
