@@ -99,6 +99,13 @@ def run_round(log):
     check_pairs(known, preview["lunches"])
     assert all(len(person.call("lunches/mine")) == 1 for person in people)
 
+    addresses = {person.id: f"p{number}@example.com" for number, person in enumerate(people)}
+    assert {other["id"]: other["email"] for other in admin.call("colleagues/list")} == addresses
+    leaver, *others = next(lunch["guests"] for lunch in preview["lunches"] if len(lunch["guests"]) == 3)
+    admin.call("people/set_disabled", id=leaver["id"], is_disabled=True)
+    for other in others:
+        wait_for(log, rf"{leaver['name']} has left the office\. {other['name']} is still coming")
+
 
 if __name__ == "__main__":
     settings = dict(SMTP="log", ADMIN_EMAIL="admin@example.com", ADMIN_PASSWORD=PASSWORD)
