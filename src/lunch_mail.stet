@@ -66,27 +66,17 @@ pub fn tell_of_leaving_or_return(db: State, edit tx: Tx, id: Str) {
       and any lunch in saved.lunches { lunch.has(id) and lunch.has(told) }
   }
 
+  news: News = if db.is_here(id) { :returned } else { :left }
+  opening: Text = if news is :returned { "{names(db, [id])} is back in the office. " } else { "" }
   for (round_id, round) in db.published_rounds() {
     if tx.now >= round.day_ends { continue }
     for reader_id in round.partners_of(id) {
-      news: News = if db.is_here(id) { :returned } else { :left }
       if db.is_here(reader_id) {
         partner_ids = round.partners_of(reader_id)
-        opening: Text = if news is :returned {
-          "{names(db, [id])} is back in the office. "
-        } else {
-          ""
-        }
-
-        text = "{opening}{attendance(db, partner_ids, round.plan.day)}"
-        queue(
-          edit tx,
-          round_id,
-          reader_id,
-          news,
-          text,
-          partner_ids: partner_ids.filter(it => db.is_here(it)),
-        )
+        gone = partner_ids.filter(it => not db.is_here(it))
+        here = partner_ids.filter(it => db.is_here(it))
+        text = "{opening}{attendance(db, gone, here, round.plan.day)}"
+        queue(edit tx, round_id, reader_id, news, text, partner_ids: here)
       } else {
         // They may be back in time to get a held-up letter that's no longer true.
         drop_replaced(edit tx, round_id, reader_id, news)
@@ -96,9 +86,7 @@ pub fn tell_of_leaving_or_return(db: State, edit tx: Tx, id: Str) {
 }
 
 // It covers the whole table, since its letter may replace one about the other partner.
-fn attendance(db: State, partner_ids: [Text], day: time.Date) -> Text {
-  (gone, here) =
-    (partner_ids.filter(id => not db.is_here(id)), partner_ids.filter(id => db.is_here(id)))
+fn attendance(db: State, gone: [Text], here: [Text], day: time.Date) -> Text {
   absences: Text = match gone.size {
     0 => ""
     1 => "{names(db, gone)} has left the office. "
@@ -145,7 +133,8 @@ fn drop_replaced(edit tx: Tx, round_id: Str, person_id: Str, news: News) {
   }
 }
 
-// A published lunch is final, so nothing replaces its letter.
+// A published lunch is final, so nothing replaces its letter. `owner` limits the first row to news
+// of the same round.
 table replaces(newer: News, held: News) -> Bool {
   _                                 | :taken_off or :left or :returned => true
   :published or :moved or :canceled | :moved or :canceled              => true
@@ -153,8 +142,7 @@ table replaces(newer: News, held: News) -> Bool {
   _                                 | _                                => false
 }
 
-// Jobs are removed by their owner. So if that has the round in it, news of another can't reach
-// them.
+// Jobs are removed by their owner. One that names a round keeps them from other rounds' news.
 fn owner(news: News, round_id: Str, person_id: Str) -> Text {
   match news {
     :published => "office"
