@@ -1,20 +1,7 @@
 # Notes
 
 ## Open questions
-The brief leaves these open. Each says what the app does today.
-
-- **Who eats with the odd one out?** They join, as a third, the pair that they're furthest from. Nobody sits out.
-- **Does anything but a withdrawal stop a preview from being published?** Yes, two things: a later sign-up, who would get no lunch, and a change to the map after which the pairs or their steps are no longer right. The organizer previews again.
-- **What if someone withdraws and then signs up again?** They have still withdrawn since the preview, so it can't be published. The same goes for someone who was taken off or disabled.
-- **Who may see the map?** Everyone in the office, with names. So it also shows who knows nobody yet.
-- **May the map show that a lunch happened?** Yes. Answers are private, but a link that came from "We met" is drawn with its round, so the office can tell that at least one of those two said it.
-- **Who counts as an employee?** Anyone who is invited, or who shows that they have an address at the office's domain. With no domain set and mail only printed, as on a developer's machine, whoever can read the printed code.
-- **Should the last pair be allowed to know each other already?** Taking the furthest first can leave such a pair. They still get a lunch, and the preview points it out.
-- **Should the last pair be allowed to repeat?** Ties are settled one pair at a time. So if the same six strangers sign up in the same order, and confirm no lunches, the last two get each other three rounds running. Avoiding that would take a search over the whole round.
-- **Is a disputed lunch "made over lunch"?** If Ann has ticked Bo by hand, and he says "We met" while she says "We didn't", each has ticked the other. The map draws their link in that round, though organizers see the lunch as missed. Drawing it otherwise could give away her answer.
-- **Is it enough to hide who said what?** Organizers can sometimes work it out, as when a lunch turns to missed after one of its two guests has left. Showing them only a round's totals would make that harder.
-- **May two rounds be on the same day?** Yes, so someone who signs up for both gets two lunches.
-- **How large can a round be?** There's no cap on sign-ups, but a preview for 2,000 people runs out of time (README.md has the figures). That many would need a faster search.
+None.
 
 ## Rules that always hold
 Who may see and do what:
@@ -48,8 +35,15 @@ Rounds:
 - News that a partner has left, or is back, goes only to the others at that table.
 
 ## Other rules
+- An employee is anyone who is invited, or who shows that they have an address at the office's domain. With no domain set and mail only printed, it's whoever can read the printed code.
+- The map names everyone, so it also shows who knows nobody yet.
 - A chain may pass through people who haven't signed up.
 - Of equally distant pairs, the first choice is one with someone from the cluster that has the most people still unpaired, then two who haven't shared a table before, and then the earliest to sign up.
+- The last pair may already know each other. They still get a lunch, and the preview points it out. They may also repeat, since ties are settled one pair at a time.
+- The odd one out joins, as a third, the pair that they're furthest from.
+- A preview also can't be published after a later sign-up, or a change to the map that makes its pairs or their steps wrong. Someone who withdraws, is taken off or is disabled has withdrawn since the preview, even if they sign up again.
+- Two rounds may be on the same day, and someone who signs up for both gets two lunches.
+- Rounds have to work for up to 1,000 people. There's no cap on sign-ups.
 - A round's day is from today to 366 days ahead, and runs from midnight to midnight in the time zone of the organizer who last set it.
 - Those who have signed up stay in when a round is changed. They're emailed when it's changed or canceled. Nobody is emailed when one opens.
 - Someone whom an organizer takes off the open round is mailed its day, and that they can sign up again while it's open. Nothing goes to someone who wasn't signed up, who withdraws, or who is disabled.
@@ -61,7 +55,8 @@ Rounds:
 - A lunch has met when two of its guests have each said so of the other. It's missed when, for every two of them, one has said that it didn't happen.
 - Either person can untick the other at any time, which ends the acquaintance.
 - The map's replay uses today's people and acquaintances. Each person's tick dates from the first lunch that they've marked "We met" since last unticking, unless they had ticked by hand before its day. An acquaintance belongs to the later of its two ticks' rounds, and if neither has one, it's there from the start. A round appears on its day.
+- A link that came from "We met" is drawn with its round, so the office can tell that at least one of those two said it. That includes a disputed lunch if each has ticked the other, though organizers see it as missed.
 - Someone who is invited appears once they've chosen a password. Someone who is disabled leaves the directory, the map and the open round, and no chain passes through them.
 - An address with a "+" before its "@" can't join or be invited, whether or not a domain is set. The refusal asks for the plain address, is the same whoever has an account, and mails nothing. The first admin's address may have a tag, and older accounts that have one keep working. So does an older invitation's link, but it can't be sent again.
 - Two people may have the same name, so their addresses are shown in the list of colleagues, whose search finds them, in the map's suggestions and chain, and as a mail link on a lunch's card. Organizers also see them in the sign-ups, the preview and a round's results. The map's drawing has only names.
-- A mail that names a partner gives their address. If they've left by the time that it's sent, it says so instead.
+- A mail gives the address of each partner that it says is coming. If they've left by the time that it's sent, it says so instead.

@@ -4,6 +4,10 @@ A web app that maps who already knows whom, and sends the colleagues who are fur
 
 Employees tick the people that they know, and sign up for the next round. An organizer previews the pairs and publishes them, and everyone is emailed their partner. Once both say that they met, the lunch is a new acquaintance. The map replays the office's clusters joining up, round by round, and traces the chain from you to anyone.
 
+Names needn't be unique, so colleagues see each other's email addresses. People are also emailed if their round moves or is canceled, if they're taken off it, or if a partner leaves or comes back.
+
+Organizers see whether each lunch met, and not who said what. But they can sometimes work out an answer from that outcome, as when a lunch turns to missed after one of its two guests has left.
+
 ## Starting it
 
     ADMIN_EMAIL=you@example.com ADMIN_PASSWORD=choose-a-long-one stet run --watch
@@ -28,6 +32,7 @@ The proofs take Stet's store and sign-in on trust, and say nothing of a call tha
 - Publish saves the preview and the plan that the organizer agreed to. It does so only if everyone in it still holds their sign-up, nobody else has signed up, and the pairs are still right on the map. A preview that meets those is never objected to. That Preview and Publish then go through is only tested.
 - Withdrawing, or being taken off, works until the round is published, and removes that sign-up and no other.
 - Someone's partners are just the others at their table. A lunch has met, or is missed, just as NOTES.md says.
+- News that someone has left, or is back, is queued only for the others at their table who are still in the office, and only before its day is over. That it's sent, to the right mailbox and with the right words, is only tested.
 
 **Proved whichever mutation is called,** though not of rows that another release saved:
 - A round is previewed and published only by an organizer. It's published before its day is over, with the pairs of its saved preview, and never changes afterward.
@@ -37,22 +42,25 @@ The proofs take Stet's store and sign-in on trust, and say nothing of a call tha
 - Someone who is marked as having left is taken off the open round, and can't sign up.
 - People answer only about their own partners, and not before the day.
 
-**Proved of what's hidden:** what an employee's five queries send, including a refusal, doesn't depend on which colleagues have signed up (only on how many), on a preview, or on the answers that two other people have saved about each other. That stops at the queries listed in src/privacy.stet, and leaves out the tick that "We met" makes or gives a round to, which is on the map once it's returned.
+**Proved of what's hidden:** what an employee's five queries send, including a refusal, doesn't depend on which colleagues have signed up (only on how many), on a preview, on the answers that two other people have saved about each other, or on the address of someone who is marked as only invited or as having left. That stops at the queries listed in src/privacy.stet, and leaves out the tick that "We met" makes or gives a round to, which is on the map once it's returned.
 
 **Checked at each change,** which isn't saved if it breaks one of these:
 - A new sign-up never gets a ticket that's in the preview, so signing up again can't undo a withdrawal. A preview that changes gets a new id.
+- A new employee's address has no "+" tag, unless they're the admin from the server's settings.
+- The address that's saved to show for someone is the one that they sign in with. The list of colleagues is proved to send that one.
 - Only one round is open, and only an organizer changes someone else's record.
 - Whatever publishes a round, everyone who signed up has exactly one lunch, and the pairs are furthest first on the map as it is then. That last check is proved to pass just the right pairs.
 
 **Only tested:**
-- The rest of who can see what. src/access.tests plays scenes with and without a secret, and compares what the routes send to outsiders. It has the three secrets above, email addresses, unreturned ticks, and which partner said "We didn't". The compiler also limits which functions can open the private ticks and answers.
+- The rest of who can see what. src/access.tests plays scenes with and without a secret, and compares what the routes send to outsiders. It has the four secrets above, unreturned ticks, and which partner said "We didn't". The compiler also limits which functions can open the private ticks and answers.
 - What a run of ticks and answers adds up to. src/ticks.tests draws two people's histories, and checks from each whether they've ticked each other, and in which round the map links them.
-- When a day begins and ends in the office's time zone, the mail, how the queries present the saved lunches, and all that the page draws.
+- Who is mailed when a lunch is lost. src/lost_lunches.tests draws runs of sign-ups, withdrawals, take-offs, leavers and returns, with the relay up or down, and compares everyone's mail with a model.
+- When a day begins and ends in the office's time zone, the rest of the mail, how the queries present the saved lunches, and all that the page draws.
 - Size: test/large_office.py runs a round for 251 people on the built server. Measured by hand, a preview takes about 0.25 s for 500 people and 2 s for 1,000, and other changes wait for it. For 2,000 it's refused after 10 s. The map takes about 3 s to open for 1,000.
 
 ## Reading the code
 
-NOTES.md has the rules, and the questions that the brief left open.
+NOTES.md has the rules.
 
 | Where | What |
 |-|-|
@@ -71,7 +79,7 @@ Stet's pages are experimental, and `stet doc KNOWN.pages` lists their known bugs
 For a hosting service, run `stet release --verify --target x86_64-linux-gnu` and then `stet deploy docker`, which adds a Dockerfile and out/backup. Ship everything in out/, and give it these settings. `stet doc DEPLOY BACKUPS` has the rest.
 - HOST=0.0.0.0 serves other machines, and PORT is 8080 by default. HOSTS lists the names that people call it by, separated by commas, such as notes.example.com or a router's nas.lan or nas.fritz.box. The server refuses any other, apart from an address or a local name such as localhost.
 - STET_BEHIND_PROXY=https says that a proxy in front of it handles TLS. With no proxy, as on a local network, set it to `none`. Passwords and cookies then travel unencrypted.
-- DATA is the folder that it saves in, which has to be on a disk that lasts. After the first start, set DATA_THERE=1, so that it won't start empty if that disk is missing. Back it up with `out/backup --from FOLDER --to NEW_FOLDER`, and never with cp.
+- DATA is the folder that it saves in, which has to be on a disk that lasts. After the first start, set DATA_THERE=1, so that it won't start empty if that disk is missing. Back it up with `out/backup --from FOLDER --to NEW_FOLDER`, and never with cp. Take a backup before an upgrade too, since an earlier release may refuse what a later one has saved.
 - ADMIN_EMAIL and ADMIN_PASSWORD add an admin. Use an address that's yours, since its mail can reset the password. If no admin can sign in, a new address adds another.
 - OFFICE_DOMAIN, such as example.com, lets anyone with an address there create an account. Without it, an organizer has to invite each person. An address with a "+" tag is refused either way, but the app can't know a mailbox's other aliases. Someone who has one at the domain can make a second account with it, even after being disabled.
 - SMTP is the mail relay's HOST:PORT, and SMTP_LOGIN is user:password@HOST if it needs a login. MAIL_FROM is the sender's address, and SITE_URL is where a mail's links lead. To try the built server with no relay, set SMTP=log.
