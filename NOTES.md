@@ -1,14 +1,16 @@
 # Notes
 
 ## Open questions
-None.
+- Should a lunch that has already met be left alone? As the ticket is worded it isn't: dropping one of a pair out, calling the round off, or reseating one after the other is disabled, turns it from met to broken up. Their link stays on the map.
+- Is a disabled partner a "current" one? It's taken that they aren't, so "I can't come" returns for someone who has met only them. They may now be reseated, and need a way to decline.
 
 ## Rules that always hold
 Who may see and do what:
 
 - A visitor sees nothing about the office.
-- An employee sees their colleagues, the map, the next round and their own lunches. They see how many have signed up, but not who. They tick, sign up, withdraw and answer only for themselves.
-- An organizer is an employee who also opens, changes, cancels, previews and publishes rounds. They see who has signed up and how each lunch went, can take someone off a round, and invite and disable employees.
+- An employee sees their colleagues, the map, the next round and their own lunches. They see how many have signed up, but not who. They tick, sign up, withdraw, drop out and answer only for themselves.
+- Beyond the map, employees learn nothing of other tables, or of a reseating's preview.
+- An organizer is an employee who also opens, changes, cancels, previews, publishes, reseats and calls off rounds. They see who has signed up and how each lunch went, can take someone off a round or drop them out of one, and invite and disable employees.
 - An admin is an organizer who also gives out roles.
 - Nobody gets a new account by adding a "+" tag to an address.
 - The address shown for someone is the one that they sign in with, and nothing in their profile changes it.
@@ -27,18 +29,23 @@ Rounds:
 - A preview can't be published if anyone in it has since withdrawn.
 - Everyone who is signed up when a round is published gets exactly one lunch, and nobody else gets one.
 - Only organizers see a preview, and what's published is the preview that they saw.
-- A published round never changes, and nobody joins or leaves it.
+- A published round's plan and first tables stay on record. Its seats change only by dropping out, reseating and calling off, and only until its day is over.
+- Nobody has two seats in a round, and no table has more than three.
+- Only a guest or an organizer can give up that guest's seat, and that's final for the round.
+- Guests are still coming unless they've dropped out or are disabled. The only one at a table is stranded.
+- Reseating moves only the stranded, and never seats anyone who dropped out or wasn't in the round.
+- A reseating can't be published if anyone in it has since dropped out or been disabled, even if they were enabled again.
 - Only one round is open at a time.
 - Nobody signs up for a round, or publishes it, once its day is over.
-- Only those who had a lunch together can say whether they met, and not before its day.
-- What someone says about a lunch is seen only by them and their partner. Organizers see whether it was met, missed or is still waiting.
-- News that a partner has left, or is back, goes only to the others at that table.
+- Only those who have seats at the same table can say whether they met, and not before its day.
+- What someone says about a lunch is seen only by them and their partner. Organizers see whether it was met, missed or broken up, or is still waiting.
+- News that a partner has dropped out, has left or is back goes only to the others at that table.
 
 ## Other rules
 - An employee is anyone who is invited, or who shows that they have an address at the office's domain. With no domain set and mail only printed, it's whoever can read the printed code.
 - The map names everyone, so it also shows who knows nobody yet.
 - A chain may pass through people who haven't signed up.
-- Of equally distant pairs, the first choice is one with someone from the cluster that has the most people still unpaired, then two who haven't shared a table before, and then the earliest to sign up.
+- Of equally distant pairs, the first choice is one with someone from the cluster that has the most people still unpaired, then two who haven't shared a table before, and then the earliest to sign up. Someone who dropped out didn't share that table.
 - The last pair may already know each other. They still get a lunch, and the preview points it out. They may also repeat, since ties are settled one pair at a time.
 - The odd one out joins, as a third, the pair that they're furthest from.
 - A preview also can't be published after a later sign-up, or a change to the map that makes its pairs or their steps wrong. Someone who withdraws, is taken off or is disabled has withdrawn since the preview, even if they sign up again.
@@ -47,14 +54,23 @@ Rounds:
 - A round's day is from today to 366 days ahead, and runs from midnight to midnight in the time zone of the organizer who last set it.
 - Those who have signed up stay in when a round is changed. They're emailed when it's changed or canceled. Nobody is emailed when one opens.
 - Someone whom an organizer takes off the open round is mailed its day, and that they can sign up again while it's open. Nothing goes to someone who wasn't signed up, who withdraws, or who is disabled.
-- When someone is disabled or enabled again, each of their partners who is in the office is mailed, for each published lunch whose day isn't over. The mail says who is back, who has left, the day, and who is still coming, if anyone. Repeating either sends nothing.
-- A held-up mail about being taken off, or about a partner who has left or is back, is replaced by a newer mail to that person about the same round, and not by one about another. It's dropped if their table changes while they're disabled themselves.
-- A held-up mail about a move or a cancellation is replaced by that person's next about a move, a cancellation or a published lunch, in any round. Being taken off also replaces news of a move.
-- The mail that gives someone their partner is never replaced, and nor is any that's already being handed to the relay.
+- "I can't come" is on a guest's card until the day is over, except while they've said "We met" of a partner who is still coming. No answer stops a drop-out, and its tick stays. Repeating a drop-out or a calling off does nothing.
+- The card of someone who has dropped out says so, and names nobody. Those still coming at their table are mailed. So are they, unless they did it themselves, even as an organizer.
+- A stranded guest's card and mail say that an organizer may find them another table. The card stops saying so when the day is over.
+- Two or more stranded guests are seated among themselves as a round is, on the current map. A single one joins a table where exactly two are still coming and whose lunch is waiting: the one whose nearer guest is furthest, and then the first listed. If there's none, or nobody is stranded, the preview is refused with the reason.
+- A reseating also can't be published if different people are now stranded, or if its seats or steps no longer fit those rules, ties apart. That includes the odd one out's seat. The two whom a single guest would join count as being in it.
+- Publishing a reseating mails everyone at a new or enlarged table. New tables are listed last, and their links belong to the same round. Anyone disabled at a table that loses or gains a guest is dropped out, with no mail. Otherwise, being enabled again gives a seat back.
+- Calling a round off drops everyone out, and mails each guest who was still coming once. Every guest's card, and the results, say that it was called off.
+- Results show who has dropped out, is stranded or was reseated. Once the day is over, a guest whose lunch met isn't shown as stranded. The list of rounds points out any where someone is stranded and the day isn't over.
+- When someone who has a seat is disabled or enabled again, each of their partners who is in the office is mailed, for each lunch whose day isn't over. The mail says who is back and who has left. Repeating either sends nothing.
+- Each mail about a published round gives the day and, to someone still coming, the meeting point and who else is coming.
+- A held-up mail about being taken off, or about a published round, is replaced by a newer mail to that person about the same round, and not by one about another. It's discarded if they drop themselves out, or if their table changes while they're disabled.
+- A held-up mail about a move or a cancellation is replaced by that person's next about a move, a cancellation or a round being published, in any round. Being taken off also replaces news of a move.
+- A mail that's already being handed to the relay is never replaced.
 - Saying "We met" ticks that partner. Changing it to "We didn't" takes that tick back, unless, since last unticking them, that person has also ticked them by hand or said "We met" of another lunch.
-- A lunch has met when two of its guests have each said so of the other. It's missed when, for every two of them, one has said that it didn't happen.
+- A lunch has met when two of its guests have each said so of the other. It's missed when, for every two of them, one has said that it didn't happen. Those who have dropped out don't count, and a table that's left with fewer than two seats is broken up. A disabled guest still has a seat.
 - Either person can untick the other at any time, which ends the acquaintance.
-- The map's replay uses today's people and acquaintances. Each person's tick dates from the first lunch that they've marked "We met" since last unticking, unless they had ticked by hand before its day. An acquaintance belongs to the later of its two ticks' rounds, and if neither has one, it's there from the start. A round appears on its day.
+- The map's replay uses today's people and acquaintances. Each person's tick dates from the first lunch that they've marked "We met" since last unticking, unless they had ticked by hand before its day. An acquaintance belongs to the later of its two ticks' rounds, and if neither has one, it's there from the start. A round appears on its day, but one that was called off only while a link belongs to it.
 - A link that came from "We met" is drawn with its round, so the office can tell that at least one of those two said it. That includes a disputed lunch if each has ticked the other, though organizers see it as missed.
 - Someone who is invited appears once they've chosen a password. Someone who is disabled leaves the directory, the map and the open round, and no chain passes through them.
 - An address with a "+" before its "@" can't join or be invited, whether or not a domain is set. The refusal asks for the plain address, is the same whoever has an account, and mails nothing. The first admin's address may have a tag, and older accounts that have one keep working. So does an older invitation's link, but it can't be sent again.
