@@ -4,7 +4,7 @@ part proofs/access
 import calls
 import server/backend { Staff, User }
 import server/private_rows
-import ./state { Answer, Guest, Lunch, Preview, Profile, Round, State, Tick, Ticks }
+import ./state { Answer, Guest, LunchTable, Preview, Profile, Round, State, Tick, Ticks }
 
 // ## People
 // Any employee may see every profile, and the addresses of those who work here now.
@@ -188,7 +188,7 @@ fn answer_of(db: State, round_id: Str, id: Str, partner_id: Str) -> Answer? {
 pub type Outcome = met | missed | waiting
 
 // Organizers see how a lunch went, but not who said what. A table of three has met if any two have.
-pub fn outcome(db: State, _: Staff, round_id: Str, lunch: Lunch) -> Outcome {
+pub fn outcome(db: State, _: Staff, round_id: Str, lunch: LunchTable) -> Outcome {
   claim (result is :met) == any i, a in lunch.guests {
     any b in lunch.guests[..i] { have_met(db, round_id, a, b) }
   }

@@ -63,7 +63,7 @@ pub fn tell_of_leaving_or_return(db: State, edit tx: Tx, id: Str) {
       and access.works_here(db, told)
       and db.rounds.row(about) is some(saved)
       and (old tx).now < saved.day_ends
-      and any lunch in saved.lunches { lunch.has(id) and lunch.has(told) }
+      and any table in saved.tables { table.has(id) and table.has(told) }
   }
 
   news: News = if db.is_here(id) { :returned } else { :left }

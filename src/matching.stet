@@ -146,8 +146,8 @@ fn network_among(db: State, everyone: [Text]) -> Network {
 fn repeats_among(db: State, ids: [Text]) -> Set<Pair> {
   numbers = numbered(ids)
   var repeats = Set<Pair>()
-  for lunch in db.rounds.all().values().flat_map(round => round.lunches) {
-    seats = lunch.guests.filter_map(guest => numbers.get(guest.id))
+  for table in db.rounds.all().values().flat_map(round => round.tables) {
+    seats = table.guests.filter_map(guest => numbers.get(guest.id))
     for first in seats {
       for second in seats { repeats.add(Pair { first, second }) }
     }

@@ -7,11 +7,15 @@ import server/scenarios { anonymous, checkpoint }
 import server/store
 import ./account { mailed_code, signed_in }
 import ./main { play_after }
+import ./office { lunch_on }
 import ./reset
-import ./state { Employee, Profile }
+import ./state { Employee, Guest, Lunch, Profile, RoundV1 }
 
-// That release let an address have a tag, and kept no copy of it.
-type OldState { employees: store.Table<Text, Employee> = store.Table() }
+// That release let an address have a tag, and kept no copy of it. Its seats couldn't change.
+type OldState {
+  employees: store.Table<Text, Employee> = store.Table(),
+  rounds: store.Table<Text, RoundV1> = store.Table(),
+}
 
 OldState is store.Tables
 
@@ -54,5 +58,34 @@ test "colleagues see an old account's address before it next signs in" with scen
   play_after(save_old_account, () => {
     tab = signed_in("admin").open_tab("/colleagues")
     expect tab.texts(css(".colleague .words")) == ["Bo bo+lunch@example.com Not ticked"]
+  })
+}
+
+// Ann and Bo, and Cy and Di, are published for March 4.
+fn save_old_round() {
+  with saved_state.Store = old_database.open(state.store_options) {
+    password = members.hash_password("a-password", old_database)
+    old_database.change(no_caller(), (db, tx) => {
+      var guests = List<Guest>()
+      for name in ["ann", "bo", "cy", "di"] {
+        it = members.add_account(edit tx, "{name}@example.com", password, old_database)
+        members.confirm_address(edit tx, it.id, it.name, members.allowed_by_app(), old_database)
+        db.employees.insert(it.id, Employee { profile: Profile { name } })
+        guests.push(Guest { id: it.id, ticket: tx.new_id() })
+      }
+
+      (plan, day_begins) = (lunch_on(4), lunch_on(4).day.start_of_day())
+      lunches = [0, 2].map(at => Lunch { guests: guests[at..at + 2], steps: none })
+      db.rounds.insert("old", RoundV1 { plan, day_begins, day_ends: day_begins + 24h, lunches })
+    })
+
+    old_database.close()
+  }
+}
+
+test "an old round's guests have the seats that it was published with" with scenarios, test_tabs {
+  play_after(save_old_round, () => {
+    expect signed_in("ann").open_tab("/").texts(css(".partner h3")) == ["bo"]
+    expect signed_in("di").open_tab("/").texts(css(".partner h3")) == ["cy"]
   })
 }

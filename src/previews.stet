@@ -6,7 +6,7 @@ import ./access { Contact }
 import ./lunch_mail
 import ./matching
 import ./planning { Notice }
-import ./state { Guest, Lunch, State }
+import ./state { Guest, Lunch, LunchTable, State }
 
 // What an organizer agrees to by publishing.
 pub data Proposal { notice: Notice, preview_id: Text }
@@ -61,6 +61,7 @@ export mutation publish(staff: Staff, edit db: State, edit tx: Tx, seen: Seen<Pr
   }
 
   round.lunches = saved.lunches
+  round.tables = saved.lunches.map(it => LunchTable(it))
   db.rounds.put(id, round)
   db.previews.remove(id)
   lunch_mail.tell_partners(db, edit tx, id, round)

@@ -13,7 +13,7 @@ pub data RoundResult { plan: Plan, lunches: List<LunchResult> }
 // The latest come first.
 export query history(staff: Staff, db: State) -> List<Summary> {
   db.published_rounds().reversed().map(((id, round)) => {
-    outcomes = round.lunches.map(lunch => access.outcome(db, staff, id, lunch))
+    outcomes = round.tables.map(lunch => access.outcome(db, staff, id, lunch))
     Summary {
       id,
       plan: round.plan,
@@ -27,7 +27,7 @@ export query history(staff: Staff, db: State) -> List<Summary> {
 export query of_round(staff: Staff, db: State, id: Text) -> RoundResult {
   round = db.rounds.get(id) else fail calls.not_found("There's no such round.")
   if round.is_open() { fail calls.not_found("That round hasn't been published.") }
-  lunches = round.lunches.map(lunch => LunchResult {
+  lunches = round.tables.map(lunch => LunchResult {
     guests: lunch.guests.map(guest => access.full_contact(db, staff, guest.id)),
     steps: lunch.steps,
     outcome: access.outcome(db, staff, id, lunch),

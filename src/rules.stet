@@ -2,7 +2,7 @@
 import server/saved_state { Tx }
 import ./matching
 import ./roles { Role }
-import ./state { Round, State }
+import ./state { LunchTable, Round, State }
 
 fn is_organizer(tx: Tx) -> Bool { tx.role >= Role.organizer.rank() }
 
@@ -96,7 +96,11 @@ pub fn publishes_preview(before: State, after: State, tx: Tx) -> Bool {
   all_published(before, after, (id, round) => {
     before.previews.get(id) is some(preview)
       and before.rounds.get(id) is some(planned)
-      and round == Round { ..planned, lunches: preview.lunches }
+      and round == Round {
+        ..planned,
+        lunches: preview.lunches,
+        tables: preview.lunches.map(it => LunchTable(it)),
+      }
       and tx.now < round.day_ends
   })
 }
@@ -136,6 +140,6 @@ pub fn own_answers(before: State, after: State, tx: Tx) -> Bool {
     id == tx.user_id
       and id != partner_id
       and tx.now >= round.day_begins
-      and round.lunches.any(lunch => lunch.has(id) and lunch.has(partner_id))
+      and round.tables.any(table => table.has(id) and table.has(partner_id))
   })
 }

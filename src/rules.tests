@@ -62,7 +62,8 @@ test "nobody ticks in someone else's name" {
 }
 
 fn round_with(lunches: List<Lunch>) -> Round {
-  Round { plan: lunch_on(5), day_begins: midnight, day_ends: midnight + 24h, lunches }
+  tables = lunches.map(it => LunchTable(it))
+  Round { plan: lunch_on(5), day_begins: midnight, day_ends: midnight + 24h, lunches, tables }
 }
 
 fn lunch_for(ids: [Str], steps: Int? = none) -> Lunch {

@@ -4,9 +4,9 @@ import server/members
 import server/private_rows { Private }
 import server/saved_state
 import server/store
-import ./matching
 import ./roles { Role }
 import ./rules
+import ./seating
 
 // A form shows the message that follows each `where`.
 pub type UserName = Text
@@ -55,21 +55,56 @@ pub fn Lunch.has(self, id: Str) -> Bool { @guests.any(guest => guest.id == id) }
 
 pub data Preview { id: Text, lunches: List<Lunch> }
 
-// A round is open until it's published, which gives it its lunches.
-pub data Round { plan: Plan, day_begins: Moment, day_ends: Moment, lunches: List<Lunch> = [] }
+// A table as it is now. `guests` have its seats, which they keep while they're disabled. The others
+// had one until they dropped out, or were moved to another table.
+pub data LunchTable {
+  guests: List<Guest>,
+  steps: Int?,
+  dropped_ids: List<Text> = [],
+  moved_ids: List<Text> = [],
+} where guests.size <= 3
+
+pub fn LunchTable.new(lunch: Lunch) -> LunchTable {
+  LunchTable { guests: lunch.guests, steps: lunch.steps }
+}
+
+pub fn LunchTable.has(self, id: Str) -> Bool { @guests.any(guest => guest.id == id) }
+
+// A round is open until it's published, which gives it its `lunches`. Those stay on record, and
+// `tables` says who sits where now.
+pub data Round {
+  plan: Plan,
+  day_begins: Moment,
+  day_ends: Moment,
+  lunches: List<Lunch> = [],
+  tables: List<LunchTable> = [],
+}
+
+pub Round is store.Row {
+  version = 2
+
+  // Seats couldn't change.
+  fn upgrade(take old: RoundV1) -> Round {
+    RoundV1 { plan, day_begins, day_ends, lunches } = take old
+    Round { plan, day_begins, day_ends, tables: lunches.map(it => LunchTable(it)), lunches }
+  }
+}
+
+pub data RoundV1 { plan: Plan, day_begins: Moment, day_ends: Moment, lunches: List<Lunch> = [] }
+pub RoundV1 is store.Row
 
 pub fn Round.is_open(self) -> Bool { @lunches.is_empty() }
 
 pub fn Round.partners_of(self, id: Str) -> List<Text> {
-  claim if matching.seats_nobody_twice(@lunches) {
+  claim if seating.seats_nobody_twice(@tables) {
     every other: Text {
       result.has(other)
-        == (other != id and any lunch in @lunches { lunch.has(id) and lunch.has(other) })
+        == (other != id and any table in @tables { table.has(id) and table.has(other) })
     }
   }
 
-  lunch = @lunches.first_where(it => it.has(id)) else return []
-  lunch.guests.map(guest => guest.id).filter(other => other != id)
+  table = @tables.first_where(it => it.has(id)) else return []
+  table.guests.map(guest => guest.id).filter(other => other != id)
 }
 
 pub type Answer = met | missed
