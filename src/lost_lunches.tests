@@ -11,30 +11,33 @@ import ./planning
 with scenarios
 
 // The first line of each letter that they've been sent.
-fn inbox(name: Str, since: Checkpoint) -> List<Text> {
+pub fn inbox(name: Str, since: Checkpoint) -> List<Text> {
   wait(1s)
   since.outgoing_calls("MAIL {name}@example.com").map(letter => Text(letter.body.lines()[0]))
 }
 
-fn end_outage() {
+pub fn end_outage() {
   set_peer("smtp", :ok)
   wait(11m)
 }
 
 // Lets the mail so far go out first.
-fn begin_outage() -> Checkpoint {
+pub fn begin_outage() -> Checkpoint {
   since = after_mail()
   set_peer("smtp", :down)
   since
 }
 
-fn after_mail() -> Checkpoint {
+pub fn after_mail() -> Checkpoint {
   wait(1s)
   checkpoint()
 }
 
-const bo_has_left = "bo has left the office. Nobody else is coming to lunch on March 4."
-const bo_is_back = "bo is back in the office. bo is still coming to lunch on March 4."
+const bo_has_left =
+  "bo has left the office. Nobody else is coming to lunch on March 4: 12:30 in the lobby"
+
+const bo_is_back =
+  "bo is back in the office. bo is still coming to lunch on March 4: 12:30 in the lobby"
 
 fn taken_off(day: Int) -> Text {
   "An organizer has taken you off the round on March {day}. You can sign up again while it's open."
@@ -52,6 +55,7 @@ test "a partner hears once that someone has left, and once that they're back" {
     olga.set_disabled(bo, false)
     expect inbox("ann", since) == [bo_has_left, bo_is_back]
     expect since.outgoing_calls("MAIL").map(it => it.contains("bo@example.com")) == [false, true]
+    expect since.outgoing_calls("MAIL").map(it => it.contains("another table")) == [true, false]
   })
 }
 
@@ -67,9 +71,9 @@ test "just the others at the table hear who is still coming, until the day is ov
     olga.set_disabled(guests[1], false)
     olga.set_disabled(guests[1], true)
     expect inbox("ann", since)
-      == ["bo has left the office. cy is still coming to lunch on March 4."]
+      == ["bo has left the office. cy is still coming to lunch on March 4: 12:30 in the lobby"]
     expect inbox("cy", since)
-      == ["bo has left the office. ann is still coming to lunch on March 4."]
+      == ["bo has left the office. ann is still coming to lunch on March 4: 12:30 in the lobby"]
     expect since.outgoing_calls("MAIL").size == 2
   })
 }
@@ -200,7 +204,7 @@ fn Model.tell_tables(edit self, person: Person, opening: Str) {
         else => "Nobody else is"
       }
 
-      line = "{opening}{absences}{coming} coming to lunch on March {table.day}."
+      line = "{opening}{absences}{coming} coming to lunch on March {table.day}: 12:30 in the lobby"
       @letters.push(Owed { to, day: table.day, line })
     }
   }

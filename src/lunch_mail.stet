@@ -7,6 +7,7 @@ import smtp
 import time
 import server/jobs
 import server/mail
+import server/rules { no_caller }
 import server/saved_state { Tx }
 import ./access
 import ./mail_settings { Mailer }
@@ -70,23 +71,38 @@ pub fn tell_of_leaving_or_return(db: State, edit tx: Tx, id: Str) {
   opening: Text = if news is :returned { "{names(db, [id])} is back in the office. " } else { "" }
   for (round_id, round) in db.published_rounds() {
     if tx.now >= round.day_ends { continue }
-    for reader_id in round.partners_of(id) {
-      if db.is_here(reader_id) {
-        partner_ids = round.partners_of(reader_id)
-        gone = partner_ids.filter(it => not db.is_here(it))
-        here = partner_ids.filter(it => db.is_here(it))
-        text = "{opening}{attendance(db, gone, here, round.plan.day)}"
-        queue(edit tx, round_id, reader_id, news, text, partner_ids: here)
-      } else {
-        // They may be back in time to get a held-up letter that's no longer true.
-        drop_replaced(edit tx, round_id, reader_id, news)
-      }
+    table = round.tables.first_where(it => it.has(id)) else continue
+    for reader in table.guests {
+      if reader.id == id { continue }
+      tell_guest(db, edit tx, round_id, round, reader.id, news, opening)
     }
   }
 }
 
-// It covers the whole table, since its letter may replace one about the other partner.
-fn attendance(db: State, gone: [Text], here: [Text], day: time.Date) -> Text {
+// The letter covers their whole lunch, since it may replace any other about that round.
+fn tell_guest(
+  db: State,
+  edit tx: Tx,
+  round_id: Str,
+  round: Round,
+  reader_id: Str,
+  news: News,
+  opening: Str,
+) {
+  if not db.is_here(reader_id) {
+    // They may be back in time to get a held-up letter that's no longer true.
+    discard(edit tx, round_id, reader_id)
+    return
+  }
+
+  partner_ids = round.partners_of(reader_id)
+  gone = partner_ids.filter(it => not db.is_here(it))
+  here = partner_ids.filter(it => db.is_here(it))
+  text = "{opening}{attendance(db, gone, here, round.plan)}"
+  queue(edit tx, round_id, reader_id, news, text, partner_ids: here)
+}
+
+fn attendance(db: State, gone: [Text], here: [Text], plan: Plan) -> Text {
   absences: Text = match gone.size {
     0 => ""
     1 => "{names(db, gone)} has left the office. "
@@ -99,7 +115,8 @@ fn attendance(db: State, gone: [Text], here: [Text], day: time.Date) -> Text {
     else => "{names(db, here)} are still"
   }
 
-  "{absences}{who_is} coming to lunch on {day_name(day)}."
+  hope: Str = if here.is_empty() { "\n\nAn organizer may find you another table." } else { "" }
+  "{absences}{who_is} coming to lunch on {describe(plan)}{hope}"
 }
 
 fn names(db: State, ids: [Text]) -> Text {
@@ -120,36 +137,63 @@ fn queue(
   text: Str,
   take partner_ids: List<Text> = [],
 ) {
-  drop_replaced(edit tx, round_id, person_id, news)
+  // Letters that are held up go out in any order, so an old one could follow a newer one and
+  // contradict it.
+  discard(edit tx, round_id, person_id)
+  for held in News.all.filter(it => replaces_in_any_round(news, it)) {
+    Letters {}.remove_for(edit tx, owner(held, round_id, person_id))
+  }
+
   letter = Letter { person_id, subject: news.subject, text, partner_ids }
   Letters {}.add(edit tx, owner(news, round_id, person_id), letter)
 }
 
-// Letters that are held up go out in any order, so an old one could follow a newer one and
-// contradict it.
-fn drop_replaced(edit tx: Tx, round_id: Str, person_id: Str, news: News) {
-  for held in News.all.filter(it => replaces(news, it)) {
-    Letters {}.remove_for(edit tx, owner(held, round_id, person_id))
-  }
+fn discard(edit tx: Tx, round_id: Str, person_id: Str) {
+  Letters {}.remove_for(edit tx, owner(:published, round_id, person_id))
 }
 
-// A published lunch is final, so nothing replaces its letter. `owner` limits the first row to news
-// of the same round.
-table replaces(newer: News, held: News) -> Bool {
-  _                                 | :taken_off or :left or :returned => true
-  :published or :moved or :canceled | :moved or :canceled              => true
-  :taken_off                        | :moved                           => true
-  _                                 | _                                => false
+table replaces_in_any_round(newer: News, held: News) -> Bool {
+  :published or :moved or :canceled | :moved or :canceled => true
+  :taken_off                        | :moved              => true
+  _                                 | _                   => false
 }
 
 // Jobs are removed by their owner. One that names a round keeps them from other rounds' news.
 fn owner(news: News, round_id: Str, person_id: Str) -> Text {
   match news {
-    :published => "office"
     :moved => person_id
     :canceled => "{person_id} canceled"
-    :taken_off | :left | :returned => "{person_id} in {round_id}"
+    else => "{person_id} in {round_id}"
   }
+}
+
+// An earlier release gave all the first letters one owner, so none of them could be replaced.
+pub fn refile_old_letters() {
+  database.change(no_caller(), (db, tx) => {
+    if Letters {}.count_for(tx, "office") == 0 { return }
+    rounds = db.published_rounds()
+    var filed = Set<Text>()  // since two rounds may have sent someone the same words
+    while Letters {}.first_for(tx, "office") is some(job) {
+      owners = rounds.filter_map(((id, round)) => {
+        if job.value.announces(round) {
+          some(owner(:published, id, job.value.person_id))
+        } else {
+          none
+        }
+      })
+
+      chosen: Text = owners.last_where(it => not filed.has(it)) else "no known round"
+      filed.add(chosen)
+      Letters {}.cancel(edit tx, job)
+      Letters {}.add(edit tx, chosen, job.value)
+    }
+  })
+}
+
+// The oldest letters have no `partner_ids`.
+fn Letter.announces(self, round: Round) -> Bool {
+  @text.ends_with(" on {describe(round.plan)}")
+    and round.lunches.any(lunch => lunch.has(@person_id) and @partner_ids.all(id => lunch.has(id)))
 }
 
 // Runs until the server stops. account_mail.stet logs what's wrong with the settings, if anything.

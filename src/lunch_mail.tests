@@ -54,7 +54,7 @@ test "mail that was held up goes out later, but not to someone who has left sinc
     since = checkpoint()
     set_peer("smtp", :ok)
     wait(10m)
-    expect first_mailed_line("olga", since).contains("with ann on")
+    expect first_mailed_line("olga", since).starts_with("ann has left the office. Nobody else")
     expect since.outgoing_calls("MAIL ann@example.com").is_empty()
   })
 }
@@ -62,15 +62,17 @@ test "mail that was held up goes out later, but not to someone who has left sinc
 test "a held-up letter gives no address for a partner who has left since, and says that they have" {
   play(() => {
     (olga, ann, bo) = (hire("olga", :organizer), hire("ann"), hire("bo"))
+    wait(14h + 50m)
     set_peer("smtp", :down)
-    _ = publish_round(olga, [ann, bo, olga], day: 4)
+    _ = publish_round(olga, [ann, bo, olga])
+    wait(10m)  // The day is now over, so no newer letter replaces that one.
     olga.client.send(Server.people.set_disabled(bo.id, true))
     since = checkpoint()
     set_peer("smtp", :ok)
     wait(10m)
     letters = since.outgoing_calls("MAIL ann@example.com").map(it => it.body)
     expect letters.has("""
-      You're having lunch with bo and olga on March 4: 12:30 in the lobby
+      You're having lunch with bo and olga on March 1: 12:30 in the lobby
 
       Since this was written, bo has left the office.
       olga@example.com (olga)
@@ -79,6 +81,28 @@ test "a held-up letter gives no address for a partner who has left since, and sa
 
       """)
     expect not letters.any(it => it.contains("bo@"))
+  })
+}
+
+test "news of a leaver replaces a held-up first letter, and says all that's needed" {
+  play(() => {
+    (olga, ann, bo) = (hire("olga", :organizer), hire("ann"), hire("bo"))
+    set_peer("smtp", :down)
+    _ = publish_round(olga, [ann, bo, olga], day: 4)
+    olga.set_disabled(bo, true)
+    since = checkpoint()
+    set_peer("smtp", :ok)
+    wait(10m)
+    expect since.outgoing_calls("MAIL ann@example.com").map(it => it.body) == [
+      """
+        bo has left the office. olga is still coming to lunch on March 4: 12:30 in the lobby
+
+        olga@example.com (olga)
+
+        https://app.example
+
+        """,
+    ]
   })
 }
 

@@ -9,7 +9,11 @@ pub fn play(scene: fn()) {
 }
 
 // `prepare` runs on the server's machine before each start.
-pub fn play_after(prepare: concurrent fn() fails error.Error | settings.Invalid, scene: fn()) {
+pub fn play_after(
+  prepare: concurrent fn() fails error.Error | settings.Invalid,
+  autostart: Bool = true,
+  scene: fn(),
+) {
   settings: [Str] = [
     "ADMIN_EMAIL=admin@example.com",
     "ADMIN_PASSWORD=a-password",
@@ -19,10 +23,15 @@ pub fn play_after(prepare: concurrent fn() fails error.Error | settings.Invalid,
     "SITE_URL=https://app.example",
   ]
 
-  scenarios.run(() => {
-    prepare()
-    main()
-  }, settings: settings, scene)
+  scenarios.run(
+    () => {
+      prepare()
+      main()
+    },
+    autostart: autostart,
+    settings: settings,
+    scene,
+  )
 }
 
 test "with no settings it starts, and whoever reads its log can join" with scenarios {

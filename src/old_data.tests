@@ -1,13 +1,17 @@
 // Starts the server on what an earlier release saved.
+import json { Json }
 import test_tabs { css }
+import server/jobs
 import server/members
 import server/rules { no_caller }
 import server/saved_state
-import server/scenarios { anonymous, checkpoint }
+import server/scenarios { anonymous, checkpoint, set_peer, start }
 import server/store
 import ./account { mailed_code, signed_in }
+import ./lost_lunches { end_outage, inbox }
 import ./main { play_after }
 import ./office { lunch_on }
+import ./people { id_of }
 import ./reset
 import ./state { Employee, Guest, Lunch, Profile, RoundV1 }
 
@@ -61,7 +65,21 @@ test "colleagues see an old account's address before it next signs in" with scen
   })
 }
 
-// Ann and Bo, and Cy and Di, are published for March 4.
+data OldLetter { person_id: Text, subject: Text, text: Text, partner_ids: List<Text> }
+OldLetter is Json { is_saved = true }
+
+data OldLetters {}
+
+OldLetters is jobs.Queue {
+  name = "lunch_letters"
+  Value = OldLetter
+}
+
+fn first_letter(partner: Str) -> Text {
+  "You're having lunch with {partner} on March 4: 12:30 in the lobby"
+}
+
+// Ann and Bo, and Cy and Di, are published for March 4, and their letters haven't gone yet.
 fn save_old_round() {
   with saved_state.Store = old_database.open(state.store_options) {
     password = members.hash_password("a-password", old_database)
@@ -77,6 +95,14 @@ fn save_old_round() {
       (plan, day_begins) = (lunch_on(4), lunch_on(4).day.start_of_day())
       lunches = [0, 2].map(at => Lunch { guests: guests[at..at + 2], steps: none })
       db.rounds.insert("old", RoundV1 { plan, day_begins, day_ends: day_begins + 24h, lunches })
+      for i, partner in ["bo", "ann", "di", "cy"] {
+        OldLetters {}.add(edit tx, "office", OldLetter {
+          person_id: guests[i].id,
+          subject: "Your lunch partner",
+          text: first_letter(partner),
+          partner_ids: [guests[i ^ 1].id],
+        })
+      }
     })
 
     old_database.close()
@@ -87,5 +113,18 @@ test "an old round's guests have the seats that it was published with" with scen
   play_after(save_old_round, () => {
     expect signed_in("ann").open_tab("/").texts(css(".partner h3")) == ["bo"]
     expect signed_in("di").open_tab("/").texts(css(".partner h3")) == ["cy"]
+  })
+}
+
+test "a first letter that an earlier release queued is replaced like any other" with scenarios {
+  play_after(save_old_round, autostart: false, () => {
+    set_peer("smtp", :down)
+    start([])
+    (since, admin) = (checkpoint(), signed_in("admin"))
+    admin.send(Server.people.set_disabled(id_of(admin, "bo"), true))
+    end_outage()
+    expect inbox("ann", since)
+      == ["bo has left the office. Nobody else is coming to lunch on March 4: 12:30 in the lobby"]
+    expect inbox("cy", since) == [first_letter("di")] and inbox("di", since) == [first_letter("cy")]
   })
 }
