@@ -141,7 +141,18 @@ pub fn open_round(db: State, id: Str) -> Round {
 // An open round whose day isn't over.
 pub fn upcoming_round(db: State, id: Str, now: Moment) -> Round {
   round = open_round(db, id)
+  check_in_time(round, now)
+  round
+}
+
+pub fn check_in_time(round: Round, now: Moment) {
   if now >= round.day_ends { fail calls.invalid("This round's day has passed.") }
+}
+
+// Only organizers see all of its tables.
+pub fn published_round(db: State, _: Staff, id: Str) -> Round {
+  round = db.rounds.get(id) else fail calls.not_found("There's no such round.")
+  if round.is_open() { fail calls.not_found("That round hasn't been published.") }
   round
 }
 
@@ -166,6 +177,15 @@ pub fn signed_up(db: State, _: Staff, round_id: Str) -> List<Guest> {
 pub fn preview(db: State, _: Staff, round_id: Str) -> Preview? { db.previews.get(round_id) }
 
 // ## Lunches
+
+// A published round in which the user has a seat, or had one.
+pub fn own_round(db: State, user: User, round_id: Str) -> Round {
+  if db.rounds.get(round_id) is some(round) and not round.is_open() and round.includes(user.id) {
+    return round
+  }
+
+  fail calls.not_found("That isn't one of your lunches.")
+}
 
 pub fn round_shared_with(db: State, user: User, round_id: Str, partner_id: Str) -> Round {
   if db.rounds.get(round_id) is some(round) and round.partners_of(user.id).has(partner_id) {

@@ -4,6 +4,7 @@ import server/scenarios { Reply, anonymous }
 import server/two_worlds
 import ./account { Profile, joined, signed_in }
 import ./colleagues
+import ./drop_outs
 import ./lunches
 import ./main { play }
 import ./office { Worker, acquaint, hire, lunch_on, publish_round }
@@ -39,6 +40,7 @@ test "an employee, a visitor and an organizer who has left can't run a round" wi
       Server.planning.open("UTC", lunch_on(5)),
       Server.planning.cancel(Seen.of(olga.next_round().notice)),
       Server.planning.take_off(id, olga.id),
+      Server.drop_outs.drop_guest(past_id, olga.id),
     ]
 
     for i, caller in [ann.client, anonymous(), leaver.client] {
@@ -270,6 +272,7 @@ fn set_up_users(name: Str) -> Customer {
     staff: [copy admin, clerk.client],  // They may see every user's data.
     staff_only: [
       "/_calls/people/*", "/_calls/planning/*", "/_calls/previews/*", "/_calls/results/*",
+      "/_calls/drop_outs/drop_guest",
     ],
     refused: [(signed_out, "/_calls/account/me"), (clerk.client, only_for_admins)],
     leavers: [(leaver.client, admin.new_call(Server.people.set_disabled(leaver.id, true)))],

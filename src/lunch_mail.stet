@@ -11,7 +11,7 @@ import server/rules { no_caller }
 import server/saved_state { Tx }
 import ./access
 import ./mail_settings { Mailer }
-import ./state { database, Guest, Plan, Round, State }
+import ./state { database, Guest, LunchTable, Plan, Round, State }
 
 table News  | subject: Str {
   published | "Your lunch partner"
@@ -20,6 +20,8 @@ table News  | subject: Str {
   taken_off | "You've been taken off a lunch round"
   left      | "Your lunch partner has left"
   returned  | "Your lunch partner is back"
+  not_coming | "Your lunch partner can't come"
+  dropped | "You're out of a lunch round"
 }
 
 // The partners are looked up when it's sent, since one may leave while it's held up.
@@ -56,6 +58,21 @@ pub fn tell_of_taking_off(edit tx: Tx, round_id: Str, person_id: Str, plan: Plan
   queue(edit tx, round_id, person_id, :taken_off, text)
 }
 
+// `round`, and the `table` that they sat at, are already without them.
+pub fn tell_of_drop_out(db: State, edit tx: Tx, round_id: Str, round: Round, table: LunchTable, id: Str) {
+  if id == tx.user_id {
+    discard(edit tx, round_id, id)
+  } else {
+    text = "An organizer has dropped you out of the lunch on {day_name(round.plan.day)}."
+    queue_if_here(db, edit tx, round_id, id, :dropped, text)
+  }
+
+  opening = "{names(db, [id])} can't come. "
+  for reader in table.guests {
+    tell_guest(db, edit tx, round_id, round, reader.id, :not_coming, opening)
+  }
+}
+
 // `db` already says that this person has left, or that they're back.
 pub fn tell_of_leaving_or_return(db: State, edit tx: Tx, id: Str) {
   // Only the others at one of their tables are told, if they're here and its day isn't over.
@@ -89,17 +106,11 @@ fn tell_guest(
   news: News,
   opening: Str,
 ) {
-  if not db.is_here(reader_id) {
-    // They may be back in time to get a held-up letter that's no longer true.
-    discard(edit tx, round_id, reader_id)
-    return
-  }
-
   partner_ids = round.partners_of(reader_id)
   gone = partner_ids.filter(it => not db.is_here(it))
   here = partner_ids.filter(it => db.is_here(it))
   text = "{opening}{attendance(db, gone, here, round.plan)}"
-  queue(edit tx, round_id, reader_id, news, text, partner_ids: here)
+  queue_if_here(db, edit tx, round_id, reader_id, news, text, partner_ids: here)
 }
 
 fn attendance(db: State, gone: [Text], here: [Text], plan: Plan) -> Text {
@@ -128,6 +139,15 @@ fn describe(plan: Plan) -> Text {
 }
 
 fn day_name(day: time.Date) -> Text { "{time.month_names[day.month - 1]} {day.day}" }
+
+fn queue_if_here(db: State, edit tx: Tx, round_id: Str, person_id: Str, news: News, text: Str, take partner_ids: List<Text> = []) {
+  if db.is_here(person_id) {
+    queue(edit tx, round_id, person_id, news, text, partner_ids: partner_ids)
+  } else {
+    // They may be back in time to get a held-up letter that's no longer true.
+    discard(edit tx, round_id, person_id)
+  }
+}
 
 fn queue(
   edit tx: Tx,

@@ -7,23 +7,46 @@ import server/private_rows { Private }
 import ./access
 import ./access { Contact }
 import ./planning { Plan }
-import ./state { State, Tick }
+import ./state { Round, State, Tick }
 
 pub type Answer = state.Answer
 
 pub data Partner { contact: Contact, has_left: Bool, my_answer: Answer?, their_answer: Answer? }
-pub data MyLunch { key round_id: Text, plan: Plan, is_due: Bool, partners: List<Partner> }
+pub type Seat = shared | stranded | dropped_out
+
+pub data MyLunch {
+  key round_id: Text,
+  plan: Plan,
+  is_due: Bool,
+  is_over: Bool,
+  seat: Seat,
+  partners: List<Partner>,
+}
 
 // The latest come first.
 export query mine(user: User, db: State, now: Now) -> List<MyLunch> {
-  lunches = db.published_rounds().reversed().map(((round_id, round)) => MyLunch {
+  db.published_rounds()
+    .filter_map(((id, round)) => describe_lunch(db, user, now, id, round))
+    .reversed()
+}
+
+fn describe_lunch(db: State, user: User, now: Moment, round_id: Str, round: Round) -> MyLunch? {
+  if not round.includes(user.id) { return none }
+  partners = round.partners_of(user.id).map(id => describe_partner(db, user, round_id, id))
+  MyLunch {
     round_id,
     plan: round.plan,
     is_due: now >= round.day_begins,
-    partners: round.partners_of(user.id).map(id => describe_partner(db, user, round_id, id)),
-  })
+    is_over: now >= round.day_ends,
+    seat: seat_of(round.has_dropped(user.id), partners.all(it => it.has_left)),
+    partners,
+  }
+}
 
-  lunches.filter(lunch => not lunch.partners.is_empty())
+table seat_of(has_dropped: Bool, is_alone: Bool) -> Seat {
+  true | _    => :dropped_out
+  _    | true => :stranded
+  _    | _    => :shared
 }
 
 fn describe_partner(db: State, user: User, round_id: Str, id: Str) -> Partner {

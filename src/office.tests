@@ -4,6 +4,7 @@ import time
 import server/scenarios { TestClient }
 import ./account { Profile }
 import ./colleagues
+import ./drop_outs
 import ./lunches { Answer }
 import ./people { invited }
 import ./planning { Plan }
@@ -88,4 +89,27 @@ pub fn Worker.take_off(self, round_id: Str, guest: Worker) {
 pub fn Worker.move_round(self, day: time.Day) {
   notice = @next_round().notice
   _ = @client.send(Server.planning.change(notice.id, "UTC", Edit.of(notice.plan, lunch_on(day))))
+}
+
+pub fn Worker.drop_out(self, round_id: Str) { @client.send(Server.drop_outs.drop_self(round_id)) }
+
+pub fn Worker.drop_guest(self, round_id: Str, guest: Worker) {
+  @client.send(Server.drop_outs.drop_guest(round_id, guest.id))
+}
+
+pub data Eight { id: Text, olga: Worker, ann: Worker, bo: Worker, cy: Worker, di: Worker, ed: Worker, flo: Worker, gus: Worker, hal: Worker }
+
+// They sign up for March 4, which would be published as Ann+Bo, Cy+Di, Ed+Flo and Gus+Hal.
+pub fn sign_up_eight() -> Eight {
+  olga = hire("olga", :organizer)
+  (ann, bo, cy, di) = (hire("ann"), hire("bo"), hire("cy"), hire("di"))
+  (ed, flo, gus, hal) = (hire("ed"), hire("flo"), hire("gus"), hire("hal"))
+  id = open_round(olga, [ann, bo, cy, di, ed, flo, gus, hal], day: 4)
+  Eight { id, olga, ann, bo, cy, di, ed, flo, gus, hal }
+}
+
+pub fn publish_eight() -> Eight {
+  eight = sign_up_eight()
+  eight.olga.client.send(eight.olga.preview(eight.id))
+  eight
 }

@@ -25,8 +25,7 @@ export query history(staff: Staff, db: State) -> List<Summary> {
 }
 
 export query of_round(staff: Staff, db: State, id: Text) -> RoundResult {
-  round = db.rounds.get(id) else fail calls.not_found("There's no such round.")
-  if round.is_open() { fail calls.not_found("That round hasn't been published.") }
+  round = access.published_round(db, staff, id)
   lunches = round.tables.map(lunch => LunchResult {
     guests: lunch.guests.map(guest => access.full_contact(db, staff, guest.id)),
     steps: lunch.steps,

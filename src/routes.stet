@@ -4,6 +4,7 @@ import server/http
 import ./account
 import ./account_mail
 import ./colleagues
+import ./drop_outs
 import ./lunch_mail
 import ./lunches
 import ./office_map
@@ -25,6 +26,7 @@ pub fn config() -> http.Config {
 pub fn add(edit router: backend.Router) {
   account.add_routes(edit router)
   colleagues.add_routes(edit router)
+  drop_outs.add_routes(edit router)
   lunches.add_routes(edit router)
   office_map.add_routes(edit router)
   people.add_routes(edit router)

@@ -2,6 +2,7 @@
 import server/saved_state { Tx }
 import ./matching
 import ./roles { Role }
+import ./seating
 import ./state { LunchTable, Round, State }
 
 fn is_organizer(tx: Tx) -> Bool { tx.role >= Role.organizer.rank() }
@@ -74,14 +75,15 @@ pub fn leavers_are_off(before: State, after: State) -> Bool {
 
 // ## Rounds
 
+// A guest may change a published round's tables, as far as the rules for seats allow.
 pub fn run_by_organizers(before: State, after: State, tx: Tx) -> Bool {
   if is_organizer(tx) { return true }
-  after.rounds.all_changes(before.rounds, (_, _, _) => false)
-    and after.previews.all_changes(before.previews, (_, _, _) => false)
-}
-
-pub fn published_is_final(before: State, after: State) -> Bool {
-  after.rounds.all_old_rows(before.rounds, round => round.is_open())
+  after.rounds.all_changes(before.rounds, (_, was, now) => {
+    was is some(round)
+      and not round.is_open()
+      and now is some(revised)
+      and revised == Round { ..round, tables: revised.tables }
+  }) and after.previews.all_changes(before.previews, (_, _, _) => false)
 }
 
 // ## Publishing
@@ -126,10 +128,68 @@ pub fn furthest_first(before: State, after: State) -> Bool {
 
 // Tests each round that this change publishes.
 fn all_published(before: State, after: State, rule: fn(Text, Round) -> Bool) -> Bool {
-  after.rounds.all_changes(before.rounds, (id, _, changed) => {
+  after.rounds.all_changes(before.rounds, (id, was, changed) => {
     round = changed else return true
-    round.is_open() or rule(id, round)
+    round.is_open() or was?.is_open() == false or rule(id, round)
   })
+}
+
+// ## Seats
+
+pub fn stays_on_record(before: State, after: State) -> Bool {
+  all_revised(before, after, (was, now) => now == Round { ..was, tables: now.tables })
+}
+
+pub fn seats_change_in_time(before: State, after: State, tx: Tx) -> Bool {
+  all_revised(before, after, (was, _) => tx.now < was.day_ends)
+}
+
+pub fn own_seat(before: State, after: State, tx: Tx) -> Bool {
+  is_organizer(tx)
+    or all_revised(
+      before,
+      after,
+      (was, now) => all_missing(was.tables, now.tables, id => id == tx.user_id),
+    )
+}
+
+// Someone who is stranded has a seat, so this also keeps out whoever dropped out or was never in.
+pub fn reseats_only_stranded(before: State, after: State, tx: Tx) -> Bool {
+  all_revised(before, after, (was, now) => {
+    all_missing(
+      now.tables,
+      was.tables,
+      id => is_organizer(tx) and seating.is_stranded(before, was.tables, id),
+    )
+  })
+}
+
+pub fn one_seat_each(before: State, after: State) -> Bool {
+  all_revised(before, after, (_, now) => {
+    ids = now.tables.flat_map(table => table.guests.map(guest => guest.id))
+    Set.of(ids).size == ids.size
+  })
+}
+
+// Tests each round that was already published and has changed. It's false if one was removed.
+fn all_revised(before: State, after: State, rule: fn(Round, Round) -> Bool) -> Bool {
+  after.rounds.all_changes(before.rounds, (_, was, now) => {
+    round = was else return true
+    round.is_open() or (now is some(revised) and rule(round, revised))
+  })
+}
+
+// Tests each guest of `tables` who isn't at the same table in `others`.
+fn all_missing(tables: [LunchTable], others: [LunchTable], rule: fn(Text) -> Bool) -> Bool {
+  for at, table in tables {
+    if not table.guests.all(
+      guest => (at < others.size and others[at].has(guest.id)) or rule(guest.id)
+    ) {
+      return false
+    }
+  }
+
+  true
 }
 
 // ## Answers

@@ -103,9 +103,54 @@ test "the table itself allows only one open round" {
   expect not published().rounds.has_conflict("s", round_with([]))
 }
 
-test "a published round never changes" {
-  expect broken_rule(published(), "olga", db => db.rounds.remove("r"))
-    == "a published round never changes"
+fn revise(edit db: State, change: fn(edit Round)) { _ = db.rounds.update("r", change) }
+
+test "a published round's plan and first tables never change" {
+  for broken in [
+    broken_rule(published(), "olga", db => db.rounds.remove("r")),
+    broken_rule(published(), "olga", db => revise(edit db, it => { it.plan = lunch_on(6) })),
+    broken_rule(published(), "olga", db => revise(edit db, it => { it.day_ends += 1h })),
+    broken_rule(published(), "olga", db => revise(edit db, it => { it.lunches = strangers })),
+  ] {
+    expect broken == "a published round's plan and first tables never change"
+  }
+}
+
+// Reads a seating such as "ann bo, cy".
+fn tables_of(seating: Str) -> List<LunchTable> {
+  seating.split(',').list().map(ids => LunchTable {
+    guests: ids.words().list().map(id => Guest { id, ticket: "first" }),
+    steps: none,
+  })
+}
+
+fn broken_by_seating(user_id: Str, from: Str, to: Str, now: Moment = noon) -> Text? {
+  var before = published()
+  revise(edit before, it => { it.tables = tables_of(from) })
+  broken_rule(before, user_id, now, db => revise(edit db, it => { it.tables = tables_of(to) }))
+}
+
+test "seats don't change once the day is over" {
+  expect broken_by_seating(each("bo", "olga"), "ann bo", "ann", noon + 12h)
+    == "seats don't change once the day is over"
+}
+
+test "only its guest or an organizer gives up a seat" {
+  expect broken_by_seating(each("bo", "olga"), "ann bo", "ann") is none
+  expect broken_by_seating("ann", "ann bo, cy", each("ann, cy", "ann bo"))
+    == "only its guest or an organizer gives up a seat"
+}
+
+test "only the stranded get a new seat, from an organizer" {
+  rule = "only the stranded get a new seat, from an organizer"
+  expect broken_by_seating("olga", "ann bo, cy", "ann bo cy,") is none
+  expect broken_by_seating("cy", "ann bo, cy", "ann bo cy,") == rule
+  expect broken_by_seating("olga", "ann bo, cy", each("ann, cy bo", "ann bo, cy di")) == rule
+}
+
+test "nobody has two seats in a round" {
+  expect broken_by_seating("olga", "ann bo, cy", "ann bo cy, cy")
+    == "nobody has two seats in a round"
 }
 
 test "people sign up for themselves" {

@@ -95,6 +95,12 @@ pub RoundV1 is store.Row
 
 pub fn Round.is_open(self) -> Bool { @lunches.is_empty() }
 
+pub fn Round.has_dropped(self, id: Str) -> Bool { @tables.any(table => table.dropped_ids.has(id)) }
+
+pub fn Round.includes(self, id: Str) -> Bool {
+  @tables.any(table => table.has(id)) or @has_dropped(id)
+}
+
 pub fn Round.partners_of(self, id: Str) -> List<Text> {
   claim if seating.seats_nobody_twice(@tables) {
     every other: Text {
@@ -211,10 +217,31 @@ pub State is saved_state.Stored {
       tx.keeps_rule("only organizers run rounds", rules.run_by_organizers(before, after, tx))
     proved require by_organizers
 
-    is_final =
-      tx.keeps_rule("a published round never changes", rules.published_is_final(before, after))
-    proved require is_final
+    on_record = tx.keeps_rule(
+      "a published round's plan and first tables never change",
+      rules.stays_on_record(before, after),
+    )
+    proved require on_record
 
+    seats_in_time = tx.keeps_rule(
+      "seats don't change once the day is over",
+      rules.seats_change_in_time(before, after, tx),
+    )
+    proved require seats_in_time
+
+    own_seat = tx.keeps_rule(
+      "only its guest or an organizer gives up a seat",
+      rules.own_seat(before, after, tx),
+    )
+    proved require own_seat
+
+    only_stranded = tx.keeps_rule(
+      "only the stranded get a new seat, from an organizer",
+      rules.reseats_only_stranded(before, after, tx),
+    )
+    proved require only_stranded
+
+    tx.guard_rule("nobody has two seats in a round", rules.one_seat_each(before, after))
     tx.guard_rule("a new preview gets a new id", rules.previews_are_new(before, after))
 
     as_previewed = tx.keeps_rule(

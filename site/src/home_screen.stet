@@ -2,11 +2,11 @@
 import icons { Icon }
 import ../../src/account
 import ../../src/colleagues { Colleague }
-import ../../src/lunches
+import ../../src/lunches { MyLunch }
 import ../../src/office_map
 import ../../src/sign_ups
 import ./layout { Shell }
-import ./lunch_cards { LunchCard, PastLunches }
+import ./lunch_cards { LunchCard, PastLunches, has_met }
 import ./next_round_card { NextRoundCard }
 import ./reach_card { ReachCard }
 import ./wording { first_name }
@@ -18,9 +18,9 @@ view HomeScreen() at "/" in Shell {
   live mine = await Server.lunches.mine()
   live office = await Server.office_map.whole()
 
-  // The latest lunch gets a card, and so does any that still needs an answer.
+  // The latest lunch gets a card, and so does any that isn't settled.
   live current =
-    @mine.filter(lunch => lunch == @mine.first() or lunch.partners.any(it => it.my_answer is none))
+    @mine.filter(lunch => lunch == @mine.first() or not is_settled(lunch))
   live earlier = @mine.filter(lunch => not @current.has(lunch))
 
   <header>
@@ -44,6 +44,10 @@ view HomeScreen() at "/" in Shell {
       <ReachCard office={@office}/>
     </div>
   </div>
+}
+
+fn is_settled(lunch: MyLunch) -> Bool {
+  lunch.partners.all(it => it.my_answer is not none) and (lunch.is_over or has_met(lunch))
 }
 
 view Checklist(has_team: Bool, everyone: List<Colleague>) {

@@ -1,11 +1,32 @@
 // A published lunch, as one of its guests sees it.
 import avatar { Avatar }
 import locale
-import ../../src/lunches { Answer, MyLunch, Partner }
+import widgets/dialog
+import ../../src/drop_outs
+import ../../src/lunches { Answer, MyLunch, Partner, Seat }
 import ./parts { PlanHeading }
 import ./wording { first_name }
 
+// Whether the user has said "We met" of a partner who is still coming.
+pub fn has_met(lunch: MyLunch) -> Bool {
+  lunch.partners.any(partner => not partner.has_left and partner.my_answer == :met)
+}
+
+table seat_notice(seat: Seat, is_over: Bool) -> Str? {
+  :shared | _ => none
+  :stranded | false => "Nobody else is coming. An organizer may find you another table."
+  :stranded | true => "Nobody else was left at your table."
+  :dropped_out | _ => "You're out of this round."
+}
+
 pub view LunchCard(lunch: MyLunch) {
+  fn drop_out() {
+    detail = "Anyone still coming at your table will be told by email. You can't rejoin this round."
+    if await dialog.confirm("Drop out of this lunch?", detail: detail, accept: "Drop out", decline: "Keep my seat", is_destructive: true) {
+      await Server.drop_outs.drop_self(lunch.round_id)
+    }
+  }
+
   <div class="card stack lunch">
     <PlanHeading
       label={if lunch.partners.size > 1 { "Your lunch for three" } else { "Your lunch" }}
@@ -39,8 +60,16 @@ pub view LunchCard(lunch: MyLunch) {
         </div>
       }
     }
-    if not lunch.is_due {
-      <p class="muted">"Come back on the day to say whether you met."</p>
+    // A partner who has left may have done so long after the day.
+    if not lunch.is_over or lunch.partners.is_empty() {
+      if seat_notice(lunch.seat, lunch.is_over) is some(notice) {
+        <p class="alert warning" role="status">{notice}</p>
+      } else if not lunch.is_due {
+        <p class="muted">"Come back on the day to say whether you met."</p>
+      }
+    }
+    if lunch.seat is :shared | :stranded and not lunch.is_over and not has_met(lunch) {
+      <div class="row"><button class="end" on.click={await drop_out()}>"I can't come"</button></div>
     }
   </div>
 }
@@ -50,6 +79,9 @@ pub view PastLunches(lunches: List<MyLunch>) {
     <h2>"Earlier lunches"</h2>
     <ul class="list past">
       for lunch in lunches {
+        if lunch.partners.is_empty() and seat_notice(lunch.seat, lunch.is_over) is some(notice) {
+          <li><div><small>"{locale.date(lunch.plan.day)} · {notice}"</small></div></li>
+        }
         for partner in lunch.partners key partner.contact.id {
           <li>
             <Avatar name={partner.contact.name}/>

@@ -36,7 +36,7 @@ view Proposal(preview: Preview, is_over: Bool) {
   live unchained = preview.lunches.count(lunch => lunch.steps is none)
 
   fn publish() {
-    detail = "Everyone will be emailed their partner, and the round can't be changed afterward."
+    detail = "Everyone will be emailed their partner, and the day and meeting point can't be changed afterward."
     if await dialog.confirm("Publish these pairs?", detail: detail, accept: "Publish") {
       await Server.previews.publish(@decision.seen)
       toasts.show("The round has been published.", kind: :success)
