@@ -205,7 +205,7 @@ fn answer_of(db: State, round_id: Str, id: Str, partner_id: Str) -> Answer? {
   stored.read(private_rows.read_as(id)) else panic("a row's key names its owner")
 }
 
-pub type Outcome = met | missed | waiting
+pub type Outcome = met | missed | waiting | broken_up
 
 // Organizers see how a lunch went, but not who said what. A table of three has met if any two have.
 pub fn outcome(db: State, _: Staff, round_id: Str, lunch: LunchTable) -> Outcome {
@@ -213,10 +213,12 @@ pub fn outcome(db: State, _: Staff, round_id: Str, lunch: LunchTable) -> Outcome
     any b in lunch.guests[..i] { have_met(db, round_id, a, b) }
   }
 
-  claim (result is :missed) == every i, a in lunch.guests {
+  claim (result is :broken_up) == (lunch.guests.size < 2)
+  claim (result is :missed) == (lunch.guests.size >= 2 and every i, a in lunch.guests {
     every b in lunch.guests[..i] { have_missed(db, round_id, a, b) }
-  }
+  })
 
+  if lunch.guests.size < 2 { return :broken_up }
   var outcomes = List<Outcome>()
   for i, a in lunch.guests {
     for b in lunch.guests[..i] {

@@ -10,6 +10,12 @@ pub fn is_stranded(db: State, tables: [LunchTable], id: Str) -> Bool {
   db.is_here(id) and tables.any(table => table.has(id) and coming(db, table).size == 1)
 }
 
+// The earliest to sign up come first.
+pub fn stranded(db: State, tables: [LunchTable]) -> List<Guest> {
+  parties = tables.map(table => coming(db, table))
+  parties.filter(party => party.size == 1).map(party => party[0]).sorted_by(guest => guest.ticket)
+}
+
 pub fn dropping(table: LunchTable, is_out: fn(Text) -> Bool) -> LunchTable {
   LunchTable {
     ..table,

@@ -28,5 +28,6 @@
 .party .person { flex: 0 1 15rem }
 .person { display: flex; align-items: center; gap: 0.6rem; white-space: normal; overflow-wrap: anywhere }
 .person small { display: block; color: var(--muted-foreground); font-weight: 400 }
+.person .note { color: var(--foreground); font-weight: 600 }
 .withdrawn strong { text-decoration: line-through }
-.withdrawn small { color: var(--destructive); font-weight: 600 }
+.withdrawn .note { color: var(--destructive) }

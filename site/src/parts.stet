@@ -20,15 +20,14 @@ pub view PlanHeading(label: Str, plan: Plan) {
   </div>
 }
 
-pub view PersonTag(person: Contact, has_withdrawn: Bool = false) {
-  <span class="person" class.withdrawn={has_withdrawn}>
+// A `note` takes the place of their team.
+pub view PersonTag(person: Contact, note: Str? = none, is_gone: Bool = false) {
+  <span class="person" class.withdrawn={is_gone}>
     <Avatar name={person.name}/>
     <span>
       <strong>{person.name}</strong>
       if person.email is some(email) { <span class="address">{email}</span> }
-      <small>
-        if has_withdrawn { "Withdrew" } else { {person.team} }
-      </small>
+      <small class.note={note is not none}>{note else person.team}</small>
     </span>
   </span>
 }
@@ -37,7 +36,8 @@ pub view PersonTag(person: Contact, has_withdrawn: Bool = false) {
 pub view Party(guests: List<Contact>, withdrawn_ids: List<Text> = []) {
   <span class="party">
     for guest in guests {
-      <PersonTag person={guest} has_withdrawn={withdrawn_ids.has(guest.id)}/>
+      is_gone = withdrawn_ids.has(guest.id)
+      <PersonTag person={guest} note={if is_gone { "Withdrew" } else { none }} is_gone={is_gone}/>
     }
   </span>
 }

@@ -1,20 +1,24 @@
 // The published rounds, and how each one's lunches went.
 import fields
+import icons { Icon }
 import locale
 import time
 import extra/data_table
+import widgets/dialog
 import ../../src/access { Outcome }
-import ../../src/results { Summary }
+import ../../src/drop_outs
+import ../../src/results { Attendee, Standing, Summary }
 import ./layout { Shell }
-import ./parts { DistanceBadge, Party }
-import ./wording { day_name }
+import ./parts { DistanceBadge, PersonTag }
+import ./wording { day_name, identify }
 
-data RoundRow { id: Text, day: time.Date, lunches: Int, met: Int, missed: Int, waiting: Int }
+data RoundRow { id: Text, day: time.Date, lunches: Int, met: Int, missed: Int, waiting: Int, broken_up: Int, stranded: Int }
 RoundRow is fields.Fields
 
 fn RoundRow.new(summary: Summary) -> RoundRow {
-  Summary { id, plan, lunches, met, missed } = summary
-  RoundRow { id, day: plan.day, lunches, met, missed, waiting: lunches - met - missed }
+  Summary { id, plan, met, missed, waiting, broken_up, stranded } = summary
+  lunches = met + missed + waiting + broken_up
+  RoundRow { id, day: plan.day, lunches, met, missed, waiting, broken_up, stranded }
 }
 
 pub view History(rounds: List<Summary>) {
@@ -24,6 +28,7 @@ pub view History(rounds: List<Summary>) {
     data_table.column("met", "Met"),
     data_table.column("missed", "Missed"),
     data_table.column("waiting", "Waiting"),
+    data_table.column("broken_up", "Broken up"),
   ]
   live table = data_table.table(rounds.map(it => RoundRow(it)), row => row.id, @columns)
 
@@ -36,7 +41,10 @@ pub view History(rounds: List<Summary>) {
     >
       view cell(row, field) {
         match field {
-          "day" => <a class="row-link" href="/rounds/{row.id}">{locale.date(row.day)}</a>
+          "day" => {
+            <a class="row-link" href="/rounds/{row.id}">{locale.date(row.day)}</a>
+            if row.stranded > 0 { " " <span class="badge warning">"{row.stranded} stranded"</span> }
+          }
           else => "{@table.cell_text(row, field)}"
         }
       }
@@ -52,7 +60,7 @@ view ResultScreen(id: Text) at "/rounds/{id}" in Shell {
   live round = await Server.results.of_round(id)
   live rows = List.filled_by(@round.lunches.size, position => {
     lunch = @round.lunches[position]
-    LunchRow { position, names: lunch.guests.map(it => it.name).join(", "), outcome: lunch.outcome }
+    LunchRow { position, names: lunch.guests.map(it => it.contact.name).join(", "), outcome: lunch.outcome }
   })
 
   live columns = [
@@ -71,7 +79,13 @@ view ResultScreen(id: Text) at "/rounds/{id}" in Shell {
     view cell(row, field) {
       lunch = @round.lunches[row.position]
       match field {
-        "names" => <Party guests={lunch.guests}/>
+        "names" => {
+          <span class="attendees">
+            for guest in lunch.guests key guest.contact.id {
+              <AttendeeTag round_id={id} guest={guest} is_over={@round.is_over}/>
+            }
+          </span>
+        }
         "steps" => <DistanceBadge steps={lunch.steps}/>
         else => <OutcomeStatus outcome={row.outcome}/>
       }
@@ -79,10 +93,40 @@ view ResultScreen(id: Text) at "/rounds/{id}" in Shell {
   </data_table.DataTable>
 }
 
+table label(standing: Standing) -> Str? {
+  :seated => none
+  :has_left => "Has left the office"
+  :stranded => "Stranded"
+  :reseated => "Reseated here"
+  :moved_away => "Reseated elsewhere"
+  :dropped_out => "Dropped out"
+}
+
+view AttendeeTag(round_id: Text, guest: Attendee, is_over: Bool) {
+  live is_gone = guest.standing is :moved_away | :dropped_out
+
+  fn drop_out() {
+    detail = "They and their table will be told by email. They can't rejoin this round."
+    if await dialog.confirm("Drop {identify(guest.contact)} out?", detail: detail, accept: "Drop out", is_destructive: true) {
+      await Server.drop_outs.drop_guest(round_id, guest.contact.id)
+    }
+  }
+
+  <span class="attendee">
+    <PersonTag person={guest.contact} note={label(guest.standing)} is_gone={@is_gone}/>
+    if not @is_gone and not is_over {
+      <button class="ghost icon small" aria-label="Drop {identify(guest.contact)} out" data-tip="Drop them out" on.click={await drop_out()}>
+        <Icon name={icons.user_minus}/>
+      </button>
+    }
+  </span>
+}
+
 view OutcomeStatus(outcome: Outcome) {
   match outcome {
     :met => <span class="status success">"Met"</span>
     :missed => <span class="status warning">"Missed"</span>
     :waiting => <span class="status">"Waiting"</span>
+    :broken_up => <span class="status danger">"Broken up"</span>
   }
 }

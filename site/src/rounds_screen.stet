@@ -11,6 +11,7 @@ import ./parts { PlanHeading }
 import ./plan_forms { NewRoundForm, PlanEditor }
 import ./preview_panel { PreviewPanel }
 import ./results_screen { History }
+import ./wording { identify }
 
 view RoundsScreen() at "/rounds" in Shell {
   live current = await Server.planning.current()
@@ -96,8 +97,4 @@ view SignUps(round: OpenRound) {
       </li>
     }
   </ul>
-}
-
-fn identify(person: Contact) -> Text {
-  if person.email is some(email) { "{person.name} ({email})" } else { person.name }
 }

@@ -1,8 +1,13 @@
 // Words that several screens use.
 import locale
 import time
+import ../../src/access { Contact }
 
 pub fn first_name(name: Str) -> Text { name.trim().cut(' ').0 }
+
+pub fn identify(person: Contact) -> Text {
+  if person.email is some(email) { "{person.name} ({email})" } else { person.name }
+}
 
 // As in "Friday, Mar 5".
 pub fn day_name(day: time.Date) -> Text {
