@@ -41,6 +41,7 @@ test "an employee, a visitor and an organizer who has left can't run a round" wi
       Server.planning.cancel(Seen.of(olga.next_round().notice)),
       Server.planning.take_off(id, olga.id),
       Server.drop_outs.drop_guest(past_id, olga.id),
+      Server.drop_outs.call_off(past_id),
     ]
 
     for i, caller in [ann.client, anonymous(), leaver.client] {
@@ -272,7 +273,7 @@ fn set_up_users(name: Str) -> Customer {
     staff: [copy admin, clerk.client],  // They may see every user's data.
     staff_only: [
       "/_calls/people/*", "/_calls/planning/*", "/_calls/previews/*", "/_calls/results/*",
-      "/_calls/drop_outs/drop_guest",
+      "/_calls/drop_outs/drop_guest", "/_calls/drop_outs/call_off",
     ],
     refused: [(signed_out, "/_calls/account/me"), (clerk.client, only_for_admins)],
     leavers: [(leaver.client, admin.new_call(Server.people.set_disabled(leaver.id, true)))],

@@ -20,6 +20,14 @@ export mutation drop_guest(
   drop(edit db, edit tx, round_id, access.published_round(db, staff, round_id), guest_id)
 }
 
+export mutation call_off(staff: Staff, edit db: State, edit tx: Tx, round_id: Text) {
+  round = access.published_round(db, staff, round_id)
+  access.check_in_time(round, tx.now)
+  tables = round.tables.map(table => seating.dropping(table, _ => true))
+  db.rounds.put(round_id, Round { ..round, tables, is_called_off: true })
+  lunch_mail.tell_of_calling_off(db, edit tx, round_id, round)
+}
+
 fn drop(edit db: State, edit tx: Tx, round_id: Str, take round: Round, id: Str) {
   access.check_in_time(round, tx.now)
   at = round.tables.find_where(table => table.has(id)) else {

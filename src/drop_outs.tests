@@ -6,6 +6,8 @@ import ./colleagues
 import ./lost_lunches { after_mail, begin_outage, end_outage, inbox }
 import ./main { play }
 import ./office { Eight, hire, open_round, publish_eight, publish_round }
+import ./office_map
+import ./previews { pairs_seen_by }
 
 with scenarios, test_tabs
 
@@ -51,6 +53,7 @@ test "a seat is given up only by its guest or an organizer, until the day is ove
     wait(5m)
     expect cy.drop_out(id) fails e and e.message == "This round's day has passed."
     expect olga.drop_guest(id, di) fails e and e.message == "This round's day has passed."
+    expect olga.call_off(id) fails e and e.message == "This round's day has passed."
     tab = ann.client.open_tab("/")
     expect tab.is_visible("Nobody else was left at your table.")
       and not tab.is_visible("I can't come")
@@ -140,5 +143,53 @@ test "a guest and an organizer who give up the same seat at once tell the partne
     since = after_mail()
     _ = tasks.map_index(2, i => if i == 0 { bo.drop_out(id) } else { olga.drop_guest(id, bo) })
     expect inbox("ann", since) == [left_alone_by("bo")]
+  })
+}
+
+// ## Calling off
+
+test "calling off tells each guest who was still coming once, and shows on cards and results" {
+  play(() => {
+    Eight { id, olga, ann, bo, hal, .. } = publish_eight()
+    hal.drop_out(id)
+    (since, tab) = (after_mail(), olga.client.open_tab("/rounds/{id}"))
+    tab.click("Call off round")
+    tab.click("Call it off")
+    olga.call_off(id)
+    ann.drop_out(id)
+    for name in ["ann", "bo", "cy", "di", "ed", "flo", "gus"] {
+      expect inbox(name, since) == ["The lunch on March 4 has been called off."]
+    }
+
+    expect since.outgoing_calls("MAIL").size == 7
+    expect tab.is_visible("This round was called off.") and not tab.is_visible("Call off round")
+    tab.click("All rounds")
+    expect tab.texts(css(".history td")) == ["Mar 4, 2027 Called off", "4", "0", "0", "0", "4"]
+    tab.close()
+    for guest in [ann, hal] {
+      card = guest.client.open_tab("/")
+      expect card.is_visible("This round was called off.") and not card.is_visible("I can't come")
+      card.close()
+    }
+
+    wait(72h)
+    expect ann.mark(id, bo, :met) fails e and e.kind is :not_found
+    expect ann.client.send(Server.office_map.whole()).round_days.is_empty()
+  })
+}
+
+test "those who were dropped out haven't shared a table, but an earlier preview still stands" {
+  play(() => {
+    Eight { id, olga, ann, bo, cy, di, .. } = publish_eight()
+    next_id = open_round(olga, [ann, bo, cy, di], day: 11)
+    publishing = olga.preview(next_id)
+    expect pairs_seen_by(olga) == [("ann+cy", none), ("bo+di", none)]
+    if each(true, false) { olga.call_off(id) } else { bo.drop_out(id) }
+    if each(true, false) {
+      expect olga.client.send(publishing) succeeds
+    } else {
+      _ = olga.preview(next_id)
+      expect pairs_seen_by(olga) == [("ann+bo", none), ("cy+di", none)]
+    }
   })
 }

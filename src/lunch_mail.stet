@@ -22,6 +22,7 @@ table News  | subject: Str {
   returned  | "Your lunch partner is back"
   not_coming | "Your lunch partner can't come"
   dropped | "You're out of a lunch round"
+  called_off | "Lunch is called off"
 }
 
 // The partners are looked up when it's sent, since one may leave while it's held up.
@@ -70,6 +71,14 @@ pub fn tell_of_drop_out(db: State, edit tx: Tx, round_id: Str, round: Round, tab
   opening = "{names(db, [id])} can't come. "
   for reader in table.guests {
     tell_guest(db, edit tx, round_id, round, reader.id, :not_coming, opening)
+  }
+}
+
+// `round` still has the seats that they're losing.
+pub fn tell_of_calling_off(db: State, edit tx: Tx, round_id: Str, round: Round) {
+  text = "The lunch on {day_name(round.plan.day)} has been called off."
+  for guest in round.tables.flat_map(table => table.guests) {
+    queue_if_here(db, edit tx, round_id, guest.id, :called_off, text)
   }
 }
 

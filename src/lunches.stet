@@ -12,7 +12,7 @@ import ./state { Round, State, Tick }
 pub type Answer = state.Answer
 
 pub data Partner { contact: Contact, has_left: Bool, my_answer: Answer?, their_answer: Answer? }
-pub type Seat = shared | stranded | dropped_out
+pub type Seat = shared | stranded | dropped_out | called_off
 
 pub data MyLunch {
   key round_id: Text,
@@ -38,15 +38,16 @@ fn describe_lunch(db: State, user: User, now: Moment, round_id: Str, round: Roun
     plan: round.plan,
     is_due: now >= round.day_begins,
     is_over: now >= round.day_ends,
-    seat: seat_of(round.has_dropped(user.id), partners.all(it => it.has_left)),
+    seat: seat_of(round.is_called_off, round.has_dropped(user.id), partners.all(it => it.has_left)),
     partners,
   }
 }
 
-table seat_of(has_dropped: Bool, is_alone: Bool) -> Seat {
-  true | _    => :dropped_out
-  _    | true => :stranded
-  _    | _    => :shared
+table seat_of(is_called_off: Bool, has_dropped: Bool, is_alone: Bool) -> Seat {
+  true | _ | _ => :called_off
+  _ | true | _ => :dropped_out
+  _ | _ | true => :stranded
+  _ | _ | _ => :shared
 }
 
 fn describe_partner(db: State, user: User, round_id: Str, id: Str) -> Partner {

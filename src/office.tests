@@ -97,6 +97,8 @@ pub fn Worker.drop_guest(self, round_id: Str, guest: Worker) {
   @client.send(Server.drop_outs.drop_guest(round_id, guest.id))
 }
 
+pub fn Worker.call_off(self, round_id: Str) { @client.send(Server.drop_outs.call_off(round_id)) }
+
 pub data Eight { id: Text, olga: Worker, ann: Worker, bo: Worker, cy: Worker, di: Worker, ed: Worker, flo: Worker, gus: Worker, hal: Worker }
 
 // They sign up for March 4, which would be published as Ann+Bo, Cy+Di, Ed+Flo and Gus+Hal.

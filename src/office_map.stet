@@ -30,13 +30,24 @@ export query whole(user: User, db: State, now: Now) -> OfficeMap {
   }
 
   people = access.office(db)
-  rounds = db.published_rounds().filter(((_, round)) => now >= round.day_begins)
-  (positions, round_positions) =
-    (numbered(people.map(it => it.id)), numbered(rounds.map(it => it.0)))
-  links = access.acquaintances(db).map(found => Link {
+  positions = numbered(people.map(it => it.id))
+  acquaintances = access.acquaintances(db)
+
+  // Links are dated before any round is skipped, since a tick may date from one that is.
+  begun = db.published_rounds().filter(((_, round)) => now >= round.day_begins)
+  begun_positions = numbered(begun.map(it => it.0))
+  linked = Set.of(acquaintances.filter_map(found => round_of(found, begun_positions)))
+  rounds = begun.filter(((id, round)) => not round.is_called_off or linked.has(begun_positions[id]))
+  shown = rounds.map(((id, _)) => begun_positions[id])
+
+  links = acquaintances.map(found => Link {
     first: positions[found.first],
     second: positions[found.second],
-    round: round_of(found, round_positions),
+    round: if round_of(found, begun_positions) is some(at) {
+      shown.count(it => it <= at)
+    } else {
+      0
+    },
   })
 
   OfficeMap {
@@ -48,9 +59,9 @@ export query whole(user: User, db: State, now: Now) -> OfficeMap {
 }
 
 // Each tick dates from the earliest of its rounds, and the acquaintance from the later tick.
-fn round_of(acquaintance: Acquaintance, positions: Map<Text, Int>) -> Int {
+fn round_of(acquaintance: Acquaintance, positions: Map<Text, Int>) -> Int? {
   earliest = acquaintance.round_ids.filter_map(ids => ids.filter_map(id => positions.get(id)).min())
-  if earliest.max() is some(position) { position + 1 } else { 0 }
+  earliest.max()
 }
 
 spec fn OfficeMap.joins(self, a: Str, b: Str) -> Bool {

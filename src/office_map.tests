@@ -7,7 +7,7 @@ import ./people
 
 with scenarios
 
-fn links_seen_by(worker: Worker) -> List<Text> {
+pub fn links_seen_by(worker: Worker) -> List<Text> {
   map = worker.client.send(Server.office_map.whole())
   map.links
     .map(link => {
@@ -64,6 +64,32 @@ test "a lunch joins two clusters even if its guests tick each other before they 
     olga.mark(id, ann, :met)
     ann.mark(id, olga, :met)
     expect links_seen_by(olga) == ["ann+olga 1"]
+  })
+}
+
+test "a round that was called off is replayed just while a link belongs to it" {
+  play(() => {
+    (olga, ann) = (hire("olga", :organizer), hire("ann"))
+    olga.call_off(publish_round(olga, [olga, ann]))
+    id = publish_round(olga, [olga, ann])
+    olga.mark(id, ann, :met)
+    ann.mark(id, olga, :met)
+    olga.call_off(id)
+    expect links_seen_by(ann) == ["ann+olga 1"]
+    expect ann.client.send(Server.office_map.whole()).round_days.size == 1
+    ann.tick(olga, false)
+    expect ann.client.send(Server.office_map.whole()).round_days.is_empty()
+  })
+}
+
+test "a tick still dates from a round that the replay skips" {
+  play(() => {
+    (olga, ann) = (hire("olga", :organizer), hire("ann"))
+    ids = List.filled_by(3, _ => publish_round(olga, [olga, ann]))
+    for at in [0, 2] { olga.mark(ids[at], ann, :met) }
+    ann.mark(ids[1], olga, :met)
+    olga.call_off(ids[0])
+    expect links_seen_by(ann) == ["ann+olga 1"]
   })
 }
 

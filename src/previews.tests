@@ -9,7 +9,7 @@ import ./sign_ups
 
 with scenarios
 
-fn pairs_seen_by(organizer: Worker) -> List<(Text, Int?)> {
+pub fn pairs_seen_by(organizer: Worker) -> List<(Text, Int?)> {
   organizer.current_preview().lunches
     .map(lunch => (lunch.guests.map(guest => guest.name).join("+"), lunch.steps))
 }

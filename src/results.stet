@@ -9,6 +9,7 @@ import ./state { State }
 pub data Summary {
   id: Text,
   plan: Plan,
+  is_called_off: Bool,
   met: Int,
   missed: Int,
   waiting: Int,
@@ -19,7 +20,7 @@ pub data Summary {
 pub type Standing = seated | has_left | stranded | reseated | moved_away | dropped_out
 pub data Attendee { contact: Contact, standing: Standing }
 pub data LunchResult { guests: List<Attendee>, steps: Int?, outcome: Outcome }
-pub data RoundResult { plan: Plan, is_over: Bool, lunches: List<LunchResult> }
+pub data RoundResult { plan: Plan, is_over: Bool, is_called_off: Bool, lunches: List<LunchResult> }
 
 // The latest come first.
 export query history(staff: Staff, db: State, now: Now) -> List<Summary> {
@@ -29,6 +30,7 @@ export query history(staff: Staff, db: State, now: Now) -> List<Summary> {
       Summary {
         id,
         plan: round.plan,
+        is_called_off: round.is_called_off,
         met: outcomes.count(it => it is :met),
         missed: outcomes.count(it => it is :missed),
         waiting: outcomes.count(it => it is :waiting),
@@ -60,7 +62,7 @@ export query of_round(staff: Staff, db: State, now: Now, id: Text) -> RoundResul
     LunchResult { guests, steps: table.steps, outcome }
   })
 
-  RoundResult { plan: round.plan, is_over, lunches }
+  RoundResult { plan: round.plan, is_over, is_called_off: round.is_called_off, lunches }
 }
 
 table standing(is_here: Bool, is_alone: Bool, was_moved: Bool) -> Standing {

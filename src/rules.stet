@@ -137,7 +137,9 @@ fn all_published(before: State, after: State, rule: fn(Text, Round) -> Bool) -> 
 // ## Seats
 
 pub fn stays_on_record(before: State, after: State) -> Bool {
-  all_revised(before, after, (was, now) => now == Round { ..was, tables: now.tables })
+  all_revised(before, after, (was, now) => {
+    now == Round { ..was, tables: now.tables, is_called_off: now.is_called_off }
+  })
 }
 
 pub fn seats_change_in_time(before: State, after: State, tx: Tx) -> Bool {

@@ -78,6 +78,7 @@ pub data Round {
   day_ends: Moment,
   lunches: List<Lunch> = [],
   tables: List<LunchTable> = [],
+  is_called_off: Bool = false,
 }
 
 pub Round is store.Row {

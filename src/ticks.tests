@@ -5,7 +5,7 @@ import ./colleagues
 import ./lunches { Answer }
 import ./office { lunch_on }
 import ./office_map
-import ./state { Employee, Guest, Lunch, Profile, Round, State }
+import ./state { Employee, Guest, Lunch, LunchTable, Profile, Round, State }
 
 table Person | partner: Str {
   ann        | "bo"
@@ -45,6 +45,7 @@ fn office_after(history: [Step]) -> State {
       day_begins: midnight(day),
       day_ends: midnight(day) + 24h,
       lunches: [Lunch { guests, steps: none }],
+      tables: [LunchTable { guests, steps: none }],
     })
   }
 

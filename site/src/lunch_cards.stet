@@ -17,6 +17,7 @@ table seat_notice(seat: Seat, is_over: Bool) -> Str? {
   :stranded | false => "Nobody else is coming. An organizer may find you another table."
   :stranded | true => "Nobody else was left at your table."
   :dropped_out | _ => "You're out of this round."
+  :called_off | _ => "This round was called off."
 }
 
 pub view LunchCard(lunch: MyLunch) {

@@ -12,13 +12,14 @@ import ./layout { Shell }
 import ./parts { DistanceBadge, PersonTag }
 import ./wording { day_name, identify }
 
-data RoundRow { id: Text, day: time.Date, lunches: Int, met: Int, missed: Int, waiting: Int, broken_up: Int, stranded: Int }
+data RoundRow { id: Text, day: time.Date, flag: Text?, lunches: Int, met: Int, missed: Int, waiting: Int, broken_up: Int }
 RoundRow is fields.Fields
 
 fn RoundRow.new(summary: Summary) -> RoundRow {
-  Summary { id, plan, met, missed, waiting, broken_up, stranded } = summary
+  Summary { id, plan, is_called_off, met, missed, waiting, broken_up, stranded } = summary
+  flag: Text? = if is_called_off { "Called off" } else if stranded > 0 { "{stranded} stranded" } else { none }
   lunches = met + missed + waiting + broken_up
-  RoundRow { id, day: plan.day, lunches, met, missed, waiting, broken_up, stranded }
+  RoundRow { id, day: plan.day, flag, lunches, met, missed, waiting, broken_up }
 }
 
 pub view History(rounds: List<Summary>) {
@@ -43,7 +44,7 @@ pub view History(rounds: List<Summary>) {
         match field {
           "day" => {
             <a class="row-link" href="/rounds/{row.id}">{locale.date(row.day)}</a>
-            if row.stranded > 0 { " " <span class="badge warning">"{row.stranded} stranded"</span> }
+            if row.flag is some(flag) { " " <span class="badge warning">{flag}</span> }
           }
           else => "{@table.cell_text(row, field)}"
         }
@@ -70,11 +71,24 @@ view ResultScreen(id: Text) at "/rounds/{id}" in Shell {
   ]
   live table = data_table.table(@rows, row => "{row.position}", @columns)
 
+  fn call_off() {
+    detail = "Everyone will be dropped out, and told by email. This can't be undone."
+    if await dialog.confirm("Call this round off?", detail: detail, accept: "Call it off", decline: "Keep it", is_destructive: true) {
+      await Server.drop_outs.call_off(id)
+    }
+  }
+
   <title>{day_name(@round.plan.day)}</title>
   <header>
     <hgroup><h1>{day_name(@round.plan.day)}</h1><p>{@round.plan.meeting_point}</p></hgroup>
-    <a class="button" href="/rounds">"All rounds"</a>
+    <div class="row">
+      <a class="button" href="/rounds">"All rounds"</a>
+      if not @round.is_over and not @round.is_called_off {
+        <button class="ghost" on.click={await call_off()}>"Call off round"</button>
+      }
+    </div>
   </header>
+  if @round.is_called_off { <p class="alert warning" role="status">"This round was called off."</p> }
   <data_table.DataTable table={@table} label="Lunches">
     view cell(row, field) {
       lunch = @round.lunches[row.position]
