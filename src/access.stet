@@ -4,7 +4,7 @@ part proofs/access
 import calls
 import server/backend { Staff, User }
 import server/private_rows
-import ./state { Answer, Guest, LunchTable, Preview, Profile, Round, State, Tick, Ticks }
+import ./state { Answer, Guest, LunchTable, Preview, Profile, Reseating, Round, State, Tick, Ticks }
 
 // ## People
 // Any employee may see every profile, and the addresses of those who work here now.
@@ -175,6 +175,8 @@ pub fn signed_up(db: State, _: Staff, round_id: Str) -> List<Guest> {
 }
 
 pub fn preview(db: State, _: Staff, round_id: Str) -> Preview? { db.previews.get(round_id) }
+
+pub fn reseating(db: State, _: Staff, round_id: Str) -> Reseating? { db.reseatings.get(round_id) }
 
 // ## Lunches
 

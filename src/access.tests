@@ -12,6 +12,7 @@ import ./office_map
 import ./people { invited }
 import ./planning
 import ./previews
+import ./reseatings
 import ./results
 import ./sign_ups
 
@@ -42,6 +43,7 @@ test "an employee, a visitor and an organizer who has left can't run a round" wi
       Server.planning.take_off(id, olga.id),
       Server.drop_outs.drop_guest(past_id, olga.id),
       Server.drop_outs.call_off(past_id),
+      Server.reseatings.make(past_id),
     ]
 
     for i, caller in [ann.client, anonymous(), leaver.client] {
@@ -51,6 +53,7 @@ test "an employee, a visitor and an organizer who has left can't run a round" wi
         caller.post_call(Server.planning.change(id, "UTC", Edit.of(lunch_on(1), lunch_on(5)))),
         caller.post_call(Server.planning.current()),
         caller.post_call(Server.previews.current()),
+        caller.post_call(Server.reseatings.current(past_id)),
         caller.post_call(Server.results.history()),
         caller.post_call(Server.results.of_round(past_id)),
       ] {
@@ -273,7 +276,7 @@ fn set_up_users(name: Str) -> Customer {
     staff: [copy admin, clerk.client],  // They may see every user's data.
     staff_only: [
       "/_calls/people/*", "/_calls/planning/*", "/_calls/previews/*", "/_calls/results/*",
-      "/_calls/drop_outs/drop_guest", "/_calls/drop_outs/call_off",
+      "/_calls/drop_outs/drop_guest", "/_calls/drop_outs/call_off", "/_calls/reseatings/*",
     ],
     refused: [(signed_out, "/_calls/account/me"), (clerk.client, only_for_admins)],
     leavers: [(leaver.client, admin.new_call(Server.people.set_disabled(leaver.id, true)))],

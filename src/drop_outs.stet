@@ -25,6 +25,7 @@ export mutation call_off(staff: Staff, edit db: State, edit tx: Tx, round_id: Te
   access.check_in_time(round, tx.now)
   tables = round.tables.map(table => seating.dropping(table, _ => true))
   db.rounds.put(round_id, Round { ..round, tables, is_called_off: true })
+  db.reseatings.remove(round_id)
   lunch_mail.tell_of_calling_off(db, edit tx, round_id, round)
 }
 

@@ -4,7 +4,7 @@ part proofs/matching
 import ../share/network { Length, Network, Steps }
 import ./access
 import ./access { are_acquainted }
-import ./pairing { Distances, Pair }
+import ./pairing { Distances, Pair, rank }
 import ./state { Guest, Lunch, State }
 
 pub fn lunches_for(db: State, guests: [Guest]) -> List<Lunch> {
@@ -102,6 +102,24 @@ fn in_pairing_order(lunches: [Lunch]) -> List<Text> {
   paired + thirds
 }
 
+// Whether the odd one out, if any, is with a pair whose nearer guest is furthest from them.
+pub fn suits_odd_one(db: State, lunches: [Lunch]) -> Bool {
+  at = lunches.find_where(lunch => lunch.guests.size == 3) else return true
+  gaps = steps_to_nearer(db, lunches[at].guests[2].id, lunches.map(it => [it.guests[0], it.guests[1]]))
+  gaps.all(gap => rank(gap) <= rank(gaps[at]))
+}
+
+// How far someone is from the nearer guest of each pair.
+pub fn steps_to_nearer(db: State, id: Text, pairs: [[Guest; 2]]) -> List<Steps> {
+  everyone = db.employees.all().keys()
+  (office, numbers) = (network_among(db, everyone), numbered(everyone))
+  steps = office.steps_from(numbers[id])
+  pairs.map(pair => {
+    (a, b) = (steps[numbers[pair[0].id]], steps[numbers[pair[1].id]])
+    if rank(a) < rank(b) { a } else { b }
+  })
+}
+
 fn distances_among(db: State, ids: [Text]) -> Distances {
   claim measures(db, ids, result)
 
@@ -142,7 +160,7 @@ fn network_among(db: State, everyone: [Text]) -> Network {
   office
 }
 
-// Those who have shared a table in an earlier round, whether or not they met.
+// Those who have shared a table in an earlier round, whether or not they met, unless one dropped out.
 fn repeats_among(db: State, ids: [Text]) -> Set<Pair> {
   numbers = numbered(ids)
   var repeats = Set<Pair>()

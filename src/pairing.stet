@@ -113,7 +113,7 @@ fn furthest_two(distances: Distances, repeats: Set<Pair>, waiting: [Int]) -> (In
 }
 
 // Sorts from near to far, with no chain last.
-fn rank(steps: Steps) -> (Bool, Int) { (steps is none, steps else 0) }
+pub fn rank(steps: Steps) -> (Bool, Int) { (steps is none, steps else 0) }
 
 // Gives each pair a table. An odd one out is the third at the table whose nearer guest is furthest
 // from them.

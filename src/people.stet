@@ -12,6 +12,7 @@ import ./account { UserName }
 import ./account_mail
 import ./joining
 import ./lunch_mail
+import ./reseatings
 import ./roles
 import ./roles { Role }
 import ./state { database, Employee, Profile, State }
@@ -114,5 +115,6 @@ export mutation set_disabled(
   was_here = db.is_here(id)
   _ = db.employees.update(id, employee => { employee.has_left = is_disabled })
   if is_disabled and db.open_round() is some((round_id, _)) { db.sign_ups.remove((round_id, id)) }
+  if is_disabled { reseatings.note_disabled(edit db, id) }
   if db.is_here(id) != was_here { lunch_mail.tell_of_leaving_or_return(db, edit tx, id) }
 }

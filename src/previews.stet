@@ -90,7 +90,7 @@ fn withdrawn(db: State, round_id: Str, lunches: [Lunch]) -> List<Guest> {
 }
 
 // As in "Ann has", or "Ann and 2 others have".
-fn who_has(db: State, guests: [Guest]) -> Text {
+pub fn who_has(db: State, guests: [Guest]) -> Text {
   (name, others) = (access.profile(db, guests[0].id).name, guests.size - 1)
   if others == 0 { "{name} has" } else { "{name} and {others.with_noun("other", "others")} have" }
 }

@@ -11,6 +11,7 @@ import ./office_map
 import ./people
 import ./planning
 import ./previews
+import ./reseatings
 import ./reset
 import ./results
 import ./sign_ups
@@ -32,6 +33,7 @@ pub fn add(edit router: backend.Router) {
   people.add_routes(edit router)
   planning.add_routes(edit router)
   previews.add_routes(edit router)
+  reseatings.add_routes(edit router)
   reset.add_routes(edit router)
   results.add_routes(edit router)
   sign_ups.add_routes(edit router)

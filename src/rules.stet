@@ -83,7 +83,9 @@ pub fn run_by_organizers(before: State, after: State, tx: Tx) -> Bool {
       and not round.is_open()
       and now is some(revised)
       and revised == Round { ..round, tables: revised.tables }
-  }) and after.previews.all_changes(before.previews, (_, _, _) => false)
+  })
+    and after.previews.all_changes(before.previews, (_, _, _) => false)
+    and after.reseatings.all_changes(before.reseatings, (_, _, _) => false)
 }
 
 // ## Publishing

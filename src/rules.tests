@@ -3,7 +3,9 @@
 import server/members
 import server/private_rows { Private }
 import ./office { lunch_on }
-import ./state { database, Answer, Employee, Guest, Lunch, Preview, Profile, Tick, Ticks }
+import ./state {
+  database, Answer, Employee, Guest, Lunch, Preview, Profile, Reseating, Tick, Ticks,
+}
 
 const midnight = lunch_on(5).day.start_of_day()
 const noon = midnight + 12h
@@ -96,6 +98,12 @@ test "only organizers run rounds" {
     id: "p",
     lunches: [],
   })) == "only organizers run rounds"
+
+  reseating = Reseating { id: "p", seats: :together([]) }
+  expect broken_rule(published(), "ann", db => db.reseatings.put("r", reseating))
+    == "only organizers run rounds"
+  expect broken_rule(published(), "ann", db => revise(edit db, it => { it.is_called_off = true }))
+    == "only organizers run rounds"
 }
 
 test "the table itself allows only one open round" {

@@ -114,6 +114,22 @@ pub fn Round.partners_of(self, id: Str) -> List<Text> {
   table.guests.map(guest => guest.id).filter(other => other != id)
 }
 
+// A single stranded guest joins the two who are still coming at the table in that position. `steps`
+// is how far they are from the nearer one.
+pub data Joining { guest: Guest, position: Int, hosts: [Guest; 2], steps: Int? }
+pub type NewSeats = together(List<Lunch>) | joining(Joining)
+
+// The new or enlarged tables.
+pub fn NewSeats.lunches(self) -> List<Lunch> {
+  match self {
+    :together(lunches) => lunches
+    :joining(it) => [Lunch { guests: [it.hosts[0], it.hosts[1], it.guest], steps: it.steps }]
+  }
+}
+
+// A preview of a reseating. `disabled_ids` has those in it who have been disabled since it was made.
+pub data Reseating { id: Text, seats: NewSeats, disabled_ids: List<Text> = [] }
+
 pub type Answer = met | missed
 
 pub data RoundIndexes { open: store.Index<Text> }
@@ -131,6 +147,7 @@ pub type State {
   pub rounds: store.Table<Text, Round, store.InMemory, RoundIndexes> = store.Table(),
   pub sign_ups: store.Table<(Text, Text), Ticket> = store.Table(),  // by round and person
   pub previews: store.Table<Text, Preview> = store.Table(),         // by round
+  pub reseatings: store.Table<Text, Reseating> = store.Table(),  // by round
 
   // By round, whose answer it is, and their partner.
   pub answers: store.Table<(Text, Text, Text), Private<Answer>> = store.Table(),

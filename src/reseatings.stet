@@ -1,0 +1,118 @@
+// An organizer previews new seats for a round's stranded guests, and then publishes them.
+import calls
+import server/backend { Staff, Tx }
+import ./access
+import ./matching
+import ./pairing { rank }
+import ./planning { Notice }
+import ./previews { Preview, Proposal, ProposedLunch, who_has }
+import ./seating
+import ./state { Guest, Joining, NewSeats, Reseating, Round, State }
+
+export query current(staff: Staff, db: State, id: Text) -> Preview? {
+  round = access.published_round(db, staff, id)
+  saved = try access.reseating(db, staff, id)
+  Preview {
+    proposal: Proposal { notice: Notice { id, plan: round.plan }, preview_id: saved.id },
+    lunches: saved.seats.lunches().map(lunch => ProposedLunch {
+      guests: lunch.guests.map(guest => access.full_contact(db, staff, guest.id)),
+      steps: lunch.steps,
+    }),
+    withdrawn_ids: dropped(round, saved.seats).map(guest => guest.id) + saved.disabled_ids,
+    objection: objection(db, staff, id, round, saved),
+  }
+}
+
+export mutation make(staff: Staff, edit db: State, edit tx: Tx, id: Text) {
+  round = round_to_reseat(db, staff, id, tx.now)
+  db.reseatings.put(id, Reseating { id: tx.new_id(), seats: new_seats(db, staff, id, round) })
+}
+
+// Being enabled again doesn't undo this.
+pub fn note_disabled(edit db: State, id: Str) {
+  for round_id in db.reseatings.all().keys() {
+    var saved = db.reseatings.get(round_id) else panic("it was just listed")
+    if saved.seats.lunches().any(lunch => lunch.has(id)) and not saved.disabled_ids.has(id) {
+      saved.disabled_ids.push(id)
+      db.reseatings.put(round_id, saved)
+    }
+  }
+}
+
+fn round_to_reseat(db: State, staff: Staff, id: Str, now: Moment) -> Round {
+  round = access.published_round(db, staff, id)
+  access.check_in_time(round, now)
+  if round.is_called_off { fail calls.invalid("This round was called off.") }
+  round
+}
+
+fn new_seats(db: State, staff: Staff, id: Str, round: Round) -> NewSeats {
+  stranded = seating.stranded(db, round.tables)
+  if stranded.size >= 2 { return :together(matching.lunches_for(db, stranded)) }
+  guest = stranded.first() else fail calls.invalid("Nobody is stranded.")
+  if best_joinings(db, staff, id, round, guest).first() is some(best) { return :joining(best) }
+
+  needs = "It takes one where exactly two are still coming, and whose lunch is still waiting."
+  fail calls.invalid("No table has room for {access.profile(db, guest.id).name}. {needs}")
+}
+
+// Of the tables that have room, those whose nearer guest is furthest, as they're listed.
+fn best_joinings(db: State, staff: Staff, id: Str, round: Round, guest: Guest) -> List<Joining> {
+  parties = round.tables.map(table => seating.coming(db, table))
+  positions = List
+    .filled_by(parties.size, at => at)
+    .filter(at => parties[at].size == 2)
+    .filter(at => access.outcome(db, staff, id, round.tables[at]) is :waiting)
+  pairs = positions.map(at => [parties[at][0], parties[at][1]])
+  gaps = matching.steps_to_nearer(db, guest.id, pairs)
+  widest = gaps.map(rank).max()
+  joinings = List.filled_by(pairs.size, i => Joining {
+    guest,
+    position: positions[i],
+    hosts: pairs[i],
+    steps: gaps[i],
+  })
+
+  joinings.filter(joining => rank(joining.steps) == widest)
+}
+
+fn objection(db: State, staff: Staff, id: Str, round: Round, saved: Reseating) -> Text? {
+  out = dropped(round, saved.seats)
+  if not out.is_empty() { return "{who_has(db, out)} dropped out since this preview." }
+
+  disabled = everyone_in(saved.seats).filter(guest => saved.disabled_ids.has(guest.id))
+  if not disabled.is_empty() {
+    return "{who_has(db, disabled)} been disabled since this preview."
+  }
+
+  stranded = seating.stranded(db, round.tables)
+  movers: List<Guest> = if saved.seats is :joining(it) {
+    [it.guest]
+  } else {
+    everyone_in(saved.seats)
+  }
+
+  if not (movers.all(it => stranded.has(it)) and stranded.all(it => movers.has(it))) {
+    return "Different people are stranded now."
+  }
+
+  match saved.seats {
+    :together(lunches) => {
+      if matching.is_furthest_first(db, lunches) and matching.suits_odd_one(db, lunches) {
+        return none
+      }
+
+      "The map has changed since this preview, and these seats no longer fit it."
+    }
+    :joining(joining) => {
+      if best_joinings(db, staff, id, round, joining.guest).has(joining) { return none }
+      "The tables or the map have changed since this preview, and this seat no longer fits them."
+    }
+  }
+}
+
+fn everyone_in(seats: NewSeats) -> List<Guest> { seats.lunches().flat_map(lunch => lunch.guests) }
+
+fn dropped(round: Round, seats: NewSeats) -> List<Guest> {
+  everyone_in(seats).filter(guest => round.has_dropped(guest.id))
+}
