@@ -23,6 +23,7 @@ table News  | subject: Str {
   not_coming | "Your lunch partner can't come"
   dropped | "You're out of a lunch round"
   called_off | "Lunch is called off"
+  reseated | "Your lunch table has changed"
 }
 
 // The partners are looked up when it's sent, since one may leave while it's held up.
@@ -39,9 +40,13 @@ Letters is jobs.Queue {
 pub fn tell_partners(db: State, edit tx: Tx, round_id: Str, round: Round) {
   for guest in round.lunches.flat_map(lunch => lunch.guests) {
     partner_ids = round.partners_of(guest.id)
-    text = "You're having lunch with {names(db, partner_ids)} on {describe(round.plan)}"
+    text = introduction(db, partner_ids, round.plan)
     queue(edit tx, round_id, guest.id, :published, text, partner_ids: partner_ids)
   }
+}
+
+fn introduction(db: State, partner_ids: [Text], plan: Plan) -> Text {
+  "You're having lunch with {names(db, partner_ids)} on {describe(plan)}"
 }
 
 pub fn tell_of_change(edit tx: Tx, round_id: Str, guests: [Guest], plan: Plan) {
@@ -71,6 +76,19 @@ pub fn tell_of_drop_out(db: State, edit tx: Tx, round_id: Str, round: Round, tab
   opening = "{names(db, [id])} can't come. "
   for reader in table.guests {
     tell_guest(db, edit tx, round_id, round, reader.id, :not_coming, opening)
+  }
+}
+
+// `guests` are those at a new or enlarged table of `round`, whose tables were as in `before`.
+pub fn tell_of_reseating(db: State, edit tx: Tx, round_id: Str, round: Round, before: [LunchTable], guests: [Guest]) {
+  for guest in guests {
+    partner_ids = round.partners_of(guest.id)
+    text = "Your table has changed. {introduction(db, partner_ids, round.plan)}"
+    queue(edit tx, round_id, guest.id, :reseated, text, partner_ids: partner_ids)
+  }
+
+  for guest in before.flat_map(table => table.guests) {
+    if not db.is_here(guest.id) and round.has_dropped(guest.id) { discard(edit tx, round_id, guest.id) }
   }
 }
 

@@ -9,6 +9,7 @@ import ./lunches { Answer }
 import ./people { invited }
 import ./planning { Plan }
 import ./previews { Preview }
+import ./reseatings
 import ./roles { Role }
 import ./sign_ups { NextRound }
 
@@ -98,6 +99,20 @@ pub fn Worker.drop_guest(self, round_id: Str, guest: Worker) {
 }
 
 pub fn Worker.call_off(self, round_id: Str) { @client.send(Server.drop_outs.call_off(round_id)) }
+
+// Previews a reseating, and returns the call that would publish it.
+pub fn Worker.preview_reseating(self, round_id: Str) -> ExportCall<()> {
+  @client.send(Server.reseatings.make(round_id))
+  made = @client.send(Server.reseatings.current(round_id)) else panic("it was just made")
+  Server.reseatings.publish(Seen.of(made.proposal))
+}
+
+pub fn Worker.reseat(self, round_id: Str) { @client.send(@preview_reseating(round_id)) }
+
+// Those at their table in their latest round.
+pub fn Worker.partners(self) -> List<Text> {
+  @client.send(Server.lunches.mine())[0].partners.map(it => it.contact.name)
+}
 
 pub data Eight { id: Text, olga: Worker, ann: Worker, bo: Worker, cy: Worker, di: Worker, ed: Worker, flo: Worker, gus: Worker, hal: Worker }
 

@@ -8,9 +8,10 @@ import server/saved_state
 import server/scenarios { anonymous, checkpoint, set_peer, start }
 import server/store
 import ./account { mailed_code, signed_in }
-import ./lost_lunches { end_outage, inbox }
+import ./drop_outs { left_alone_by }
+import ./lost_lunches { after_mail, end_outage, inbox }
 import ./main { play_after }
-import ./office { lunch_on }
+import ./office { Worker, lunch_on }
 import ./people { id_of }
 import ./reset
 import ./state { Employee, Guest, Lunch, Profile, RoundV1 }
@@ -126,5 +127,22 @@ test "a first letter that an earlier release queued is replaced like any other" 
     expect inbox("ann", since)
       == ["bo has left the office. Nobody else is coming to lunch on March 4: 12:30 in the lobby"]
     expect inbox("cy", since) == [first_letter("di")] and inbox("di", since) == [first_letter("cy")]
+  })
+}
+
+test "an old round's guests can drop out and be reseated, and it can be called off" with scenarios {
+  play_after(save_old_round, () => {
+    [admin, ann, bo] = ["admin", "ann", "bo"].map(name => Worker {
+      id: id_of(signed_in("admin"), name),
+      client: signed_in(name),
+    }) else panic("there are three")
+
+    since = after_mail()
+    bo.drop_out("old")
+    expect inbox("ann", since) == [left_alone_by("bo")]
+    admin.reseat("old")
+    expect ann.partners() == ["cy", "di"]
+    admin.call_off("old")
+    expect ann.partners().is_empty()
   })
 }

@@ -1,7 +1,8 @@
 // An organizer previews new seats for a round's stranded guests, and then publishes them.
-import calls
+import calls { Seen }
 import server/backend { Staff, Tx }
 import ./access
+import ./lunch_mail
 import ./matching
 import ./pairing { rank }
 import ./planning { Notice }
@@ -26,6 +27,22 @@ export query current(staff: Staff, db: State, id: Text) -> Preview? {
 export mutation make(staff: Staff, edit db: State, edit tx: Tx, id: Text) {
   round = round_to_reseat(db, staff, id, tx.now)
   db.reseatings.put(id, Reseating { id: tx.new_id(), seats: new_seats(db, staff, id, round) })
+}
+
+export mutation publish(staff: Staff, edit db: State, edit tx: Tx, seen: Seen<Proposal>) {
+  id = seen.value.notice.id
+  var round = round_to_reseat(db, staff, id, tx.now)
+  saved = access.reseating(db, staff, id) else fail calls.invalid("Preview the reseating first.")
+  seen.check_unchanged(Proposal { notice: Notice { id, plan: round.plan }, preview_id: saved.id })
+  if objection(db, staff, id, round, saved) is some(reason) {
+    fail calls.invalid("{reason} Preview the reseating again.")
+  }
+
+  before = copy round.tables
+  round.tables = seating.reseated(db, before, saved.seats)
+  db.rounds.put(id, round)
+  db.reseatings.remove(id)
+  lunch_mail.tell_of_reseating(db, edit tx, id, round, before, everyone_in(saved.seats))
 }
 
 // Being enabled again doesn't undo this.

@@ -1,6 +1,16 @@
-import server/scenarios { wait }
+import tasks
+import test_tabs
+import server/scenarios { kill, start, wait }
+import ./account { signed_in }
+import ./drop_outs
+import ./lost_lunches { after_mail, begin_outage, end_outage, inbox }
+import ./lunches
 import ./main { play }
-import ./office { Eight, Worker, acquaint, hire, publish_eight, publish_round }
+import ./office {
+  Eight, Worker, acquaint, hire, open_round, publish_eight, publish_round, sign_up_eight,
+}
+import ./office_map { links_seen_by }
+import ./results
 
 with scenarios
 
@@ -132,5 +142,174 @@ test "a preview is refused, with the reason, if there's nothing to be done" {
       olga.call_off(id)
       expect new_preview(olga, id) fails e and e.message == "This round was called off."
     }
+  })
+}
+
+// ## Publishing
+
+fn now_with(names: Str) -> Text {
+  "Your table has changed. You're having lunch with {names} on March 4: 12:30 in the lobby"
+}
+
+test "new tables are hidden until they're published, and are then lunches like any other" {
+  play(() => {
+    Eight { id, olga, ann, bo, di, flo, gus, hal, .. } = chained_eight()
+    for guest in [bo, di, flo, hal] { guest.drop_out(id) }
+    _ = open_round(olga, [ann, bo], day: 11)
+    (since, cards) = (after_mail(), [ann, bo].map(it => it.client.send(Server.lunches.mine())))
+    publishing = olga.preview_reseating(id)
+    expect [ann, bo].map(it => it.client.send(Server.lunches.mine())) == cards
+
+    olga.client.send(publishing)
+    for (name, partner) in [("ann", "gus"), ("gus", "ann"), ("cy", "ed"), ("ed", "cy")] {
+      expect inbox(name, since) == [now_with(partner)]
+    }
+
+    expect since.outgoing_calls("MAIL").size == 4
+    expect bo.client.send(Server.lunches.mine()) == cards[1]
+
+    wait(72h)
+    ann.mark(id, gus, :met)
+    gus.mark(id, ann, :met)
+    it = olga.client.send(Server.results.history())[0]
+    expect (it.met, it.missed, it.waiting, it.broken_up, it.stranded) == (1, 0, 1, 4, 0)
+    expect links_seen_by(bo) == ["ann+cy 0", "ann+gus 1", "cy+ed 0", "ed+gus 0"]
+    expect bo.client.send(Server.office_map.whole()).round_days.size == 1
+  })
+}
+
+type Upset = dropped | disabled | acquainted | previewed | called_off | late
+
+test "publishing is refused with the reason, even after a restart" {
+  upset = Upset.all[each(0..6)]
+  play(() => {
+    Eight { id, olga, ann, bo, di, flo, gus, hal, .. } = chained_eight()
+    for guest in [bo, di, flo, hal] { guest.drop_out(id) }
+    publishing = olga.preview_reseating(id)
+    match upset {
+      :dropped => gus.drop_out(id)
+      :disabled => {
+        for is_disabled in [true, false] { olga.set_disabled(gus, is_disabled) }
+      }
+      :acquainted => acquaint(ann, gus)
+      :previewed => _ = olga.preview_reseating(id)
+      :called_off => olga.call_off(id)
+      :late => wait(87h)
+    }
+
+    kill()
+    start([])
+    expect olga.client.send(publishing) fails e and e.message.contains(reason_for(upset))
+    expect ann.partners().is_empty()
+  })
+}
+
+table reason_for(upset: Upset) -> Str {
+  :dropped    => "gus has dropped out"
+  :disabled   => "gus has been disabled"
+  :acquainted => "The map has changed"
+  :previewed  => "changed"
+  :called_off => "called off"
+  :late       => "day has passed"
+}
+
+test "a single guest joins a table, and stays when one of its pair drops out" {
+  play(() => {
+    Eight { id, olga, bo, hal, .. } = chained_eight()
+    bo.drop_out(id)
+    since = after_mail()
+    olga.reseat(id)
+    expect ["ann", "gus", "hal"].flat_map(name => inbox(name, since))
+      == [now_with("gus and hal"), now_with("hal and ann"), now_with("gus and ann")]
+
+    later = after_mail()
+    hal.drop_out(id)
+    for (name, other) in [("ann", "gus"), ("gus", "ann")] {
+      expect inbox(name, later)
+        == ["hal can't come. {other} is still coming to lunch on March 4: 12:30 in the lobby"]
+    }
+
+    expect since.outgoing_calls("MAIL").size == 5
+    expect olga.reseat(id) fails e and e.message == "Nobody is stranded."
+  })
+}
+
+test "someone who is enabled before a reseating is published has their seat back" {
+  play(() => {
+    Eight { id, olga, ann, bo, di, .. } = publish_eight()
+    olga.set_disabled(bo, true)
+    di.drop_out(id)
+    (publishing, since) = (olga.preview_reseating(id), after_mail())
+    olga.set_disabled(bo, false)
+    expect inbox("ann", since).map(it => it.starts_with("bo is back")) == [true]
+    expect olga.client.send(publishing) fails e and e.message.starts_with("Different people")
+    expect ann.partners() == ["bo"]
+  })
+}
+
+test "someone who is enabled afterward is out, and nobody is mailed" with test_tabs {
+  play(() => {
+    Eight { id, olga, ann, bo, di, .. } = publish_eight()
+    olga.set_disabled(bo, true)
+    di.drop_out(id)
+    olga.reseat(id)
+    since = after_mail()
+    olga.set_disabled(bo, false)
+    wait(1m)
+    expect since.outgoing_calls("MAIL").is_empty() and ann.partners() == ["cy"]
+    expect signed_in("bo").open_tab("/").is_visible("You're out of this round.")
+  })
+}
+
+test "enabling someone can't make a table of four, or let their held-up letter through" {
+  play(() => {
+    olga = hire("olga", :organizer)
+    (guests, since) = (["ann", "bo", "cy", "di", "ed"].map(name => hire(name)), begin_outage())
+    id = publish_round(olga, guests, day: 4)
+    wait(20m)
+    guests[3].drop_out(id)
+    olga.set_disabled(guests[4], true)
+    olga.reseat(id)
+    olga.set_disabled(guests[4], false)
+    end_outage()
+    expect guests[0].partners() == ["bo", "cy"] and inbox("ed", since).is_empty()
+  })
+}
+
+test "after an outage, each guest gets just the latest letter" {
+  play(() => {
+    Eight { id, olga, bo, di, .. } = sign_up_eight()
+    since = begin_outage()
+    olga.client.send(olga.preview(id))
+    for guest in [bo, di] { guest.drop_out(id) }
+    olga.reseat(id)
+    end_outage()
+    for (name, partner) in [("ann", "cy"), ("cy", "ann")] {
+      expect since.outgoing_calls("MAIL {name}@example.com").map(it => it.body)
+        == ["{now_with(partner)}\n\n{partner}@example.com ({partner})\n\nhttps://app.example\n"]
+    }
+
+    for (name, partner) in [("ed", "flo"), ("flo", "ed"), ("gus", "hal"), ("hal", "gus")] {
+      expect inbox(name, since)
+        == ["You're having lunch with {partner} on March 4: 12:30 in the lobby"]
+    }
+
+    expect since.outgoing_calls("MAIL").size == 6
+  })
+}
+
+test "two publishings and a drop-out at once seat nobody twice, and leave the drop-out out" {
+  set_time_limit(2m)
+  play(() => {
+    (olga, ann, bo, cy) = (hire("olga", :organizer), hire("ann"), hire("bo"), hire("cy"))
+    id = publish_round(olga, [ann, bo, cy, olga], day: 4)
+    bo.drop_out(id)
+    publishing = (olga.client, olga.preview_reseating(id))
+    racing = [publishing, publishing, (ann.client, Server.drop_outs.drop_self(id))]
+    first = each(0..3)
+    failures =
+      tasks.map_index(3, i => racing[(first + i) % 3].0.send(racing[(first + i) % 3].1) fails _)
+    expect failures.has(true) and not failures[2 - first]
+    expect cy.partners() == ["olga"] and ann.partners().is_empty()
   })
 }
