@@ -16,7 +16,8 @@ pub data Preview {
   proposal: Proposal,
   lunches: List<ProposedLunch>,
   withdrawn_ids: List<Text>,
-  objection: Text?,  // why it can't be published
+  objection: Text?,          // why it can't be published
+  is_joining: Bool = false,  // whether it reseats a single guest at a table that's already there
 }
 
 export query current(staff: Staff, db: State) -> Preview? {

@@ -21,6 +21,7 @@ export query current(staff: Staff, db: State, id: Text) -> Preview? {
     }),
     withdrawn_ids: dropped(round, saved.seats).map(guest => guest.id) + saved.disabled_ids,
     objection: objection(db, staff, id, round, saved),
+    is_joining: saved.seats is :joining(_),
   }
 }
 

@@ -1,6 +1,6 @@
 import tasks
-import test_tabs
-import server/scenarios { kill, start, wait }
+import test_tabs { css }
+import server/scenarios { becomes_true, kill, start, wait }
 import ./account { signed_in }
 import ./drop_outs
 import ./lost_lunches { after_mail, begin_outage, end_outage, inbox }
@@ -10,7 +10,7 @@ import ./office {
   Eight, Worker, acquaint, hire, open_round, publish_eight, publish_round, sign_up_eight,
 }
 import ./office_map { links_seen_by }
-import ./results
+import ./results { notes }
 
 with scenarios
 
@@ -311,5 +311,50 @@ test "two publishings and a drop-out at once seat nobody twice, and leave the dr
       tasks.map_index(3, i => racing[(first + i) % 3].0.send(racing[(first + i) % 3].1) fails _)
     expect failures.has(true) and not failures[2 - first]
     expect cy.partners() == ["olga"] and ann.partners().is_empty()
+  })
+}
+
+// ## Through the page
+
+test "an organizer previews and publishes a reseating, as often as it's needed" with test_tabs {
+  play(() => {
+    Eight { id, olga, bo, cy, di, ed, .. } = chained_eight()
+    tab = olga.client.open_tab("/rounds/{id}")
+    expect not tab.is_visible("Preview reseating")
+    bo.drop_out(id)
+    expect becomes_true(15s, () => tab.is_visible("Preview reseating"))
+    tab.click("Preview reseating")
+    expect tab.texts(css(".reseating strong")) == ["gus", "hal", "ann"]
+    expect tab.is_visible("3 steps apart") and tab.has_text(css(".reseating"), "the nearer of them")
+
+    di.drop_out(id)
+    expect becomes_true(15s, () => tab.is_disabled("Publish reseating"))
+    expect tab.is_visible("Different people are stranded now. This can't be published.")
+    for button in ["Preview again", "Publish reseating", "Publish"] { tab.click(button) }
+    first_notes: List<Text> = [
+      "ann Reseated elsewhere",
+      "bo Dropped out",
+      "cy Reseated elsewhere",
+      "di Dropped out",
+    ]
+    expect notes(tab)[..4] == first_notes and tab.count(css(".reseating")) == 0
+    expect notes(tab)[4..] == ["ann Reseated here", "cy Reseated here"]
+
+    cy.drop_out(id)
+    tab.reload()
+    for button in ["Preview reseating", "Publish reseating", "Publish"] { tab.click(button) }
+    expect notes(tab)[4..] == ["ann Reseated here", "ann Reseated elsewhere", "cy Dropped out"]
+    expect ed.partners() == ["flo"]
+  })
+}
+
+test "the page says why there's no preview" with test_tabs {
+  play(() => {
+    (olga, bo) = (hire("olga", :organizer), hire("bo"))
+    id = publish_round(olga, [olga, bo])
+    bo.drop_out(id)
+    tab = olga.client.open_tab("/rounds/{id}")
+    tab.click("Preview reseating")
+    expect tab.screen().contains("No table has room for olga.")
   })
 }

@@ -76,7 +76,7 @@ view Proposal(preview: Preview, is_over: Bool) {
 data PairRow { turn: Int }
 PairRow is fields.Fields
 
-view PairTable(preview: Preview) {
+pub view PairTable(preview: Preview) {
   live columns = [
     data_table.column("turn", "Pair", sortable: false, width: 64),
     data_table.column("guests", "Who", cell_class: "wrap", has_data: false),
@@ -96,7 +96,9 @@ view PairTable(preview: Preview) {
     }
   </data_table.Table>
   if @rows.size > 10 { <data_table.Footer table={@table}/> }
-  if preview.lunches.any(lunch => lunch.guests.size > 2) {
+  if preview.is_joining {
+    <p class="muted">"The last person joins the other two. The distance is to the nearer of them."</p>
+  } else if preview.lunches.any(lunch => lunch.guests.size > 2) {
     <p class="muted">
       "The number is odd, so the last person joins the pair that they're furthest from."
     </p>

@@ -7,9 +7,11 @@ import extra/data_table
 import widgets/dialog
 import ../../src/access { Outcome }
 import ../../src/drop_outs
+import ../../src/reseatings
 import ../../src/results { Attendee, Standing, Summary }
 import ./layout { Shell }
 import ./parts { DistanceBadge, PersonTag }
+import ./reseating_panel { ReseatingPanel }
 import ./wording { day_name, identify }
 
 data RoundRow { id: Text, day: time.Date, flag: Text?, lunches: Int, met: Int, missed: Int, waiting: Int, broken_up: Int }
@@ -59,6 +61,8 @@ LunchRow is fields.Fields
 
 view ResultScreen(id: Text) at "/rounds/{id}" in Shell {
   live round = await Server.results.of_round(id)
+  live preview = await Server.reseatings.current(id)
+  live stranded = @round.lunches.count(lunch => lunch.guests.any(it => it.standing is :stranded))
   live rows = List.filled_by(@round.lunches.size, position => {
     lunch = @round.lunches[position]
     LunchRow { position, names: lunch.guests.map(it => it.contact.name).join(", "), outcome: lunch.outcome }
@@ -89,6 +93,9 @@ view ResultScreen(id: Text) at "/rounds/{id}" in Shell {
     </div>
   </header>
   if @round.is_called_off { <p class="alert warning" role="status">"This round was called off."</p> }
+  if not @round.is_over and (@stranded > 0 or @preview is not none) {
+    <ReseatingPanel round_id={id} stranded={@stranded} preview={@preview}/>
+  }
   <data_table.DataTable table={@table} label="Lunches">
     view cell(row, field) {
       lunch = @round.lunches[row.position]
