@@ -215,3 +215,42 @@ test "picking someone shows the chain to them, as it was in that round" with tes
     expect tab.is_visible("2 steps apart")
   })
 }
+
+type Shape = strangers | teams | line | ring | star
+
+table are_linked(shape: Shape, a: Int, b: Int) -> Bool {
+  :strangers | _ | _ => false
+  :teams     | _ | _ => a / 4 == b / 4
+  :line      | _ | _ => b == a + 1
+  :ring      | _ | _ => b == a + 1 or b == a + 14
+  :star      | _ | _ => a == 0
+}
+
+test "on a phone, 15 people's names are large enough to read, and clear of each other"
+    with test_tabs {
+  set_time_limit(5m)
+  shape = Shape.all[each(0..5)]
+  play(() => {
+    names = "Alexandra Bo Catherine Dimitri Ed Florence Gustavo Hal Isabella Jonathan Kim Mohammed Nadia Oliver"
+    admin = Worker { id: people.id_of(signed_in("admin"), "admin"), client: signed_in("admin") }
+    workers = [admin] + names.words().list().map(name => hire(name.lower_ascii()))
+    for b in 0..15 {
+      for a in 0..b {
+        if are_linked(shape, a, b) { acquaint(workers[a], workers[b]) }
+      }
+    }
+
+    tab = admin.client.open_tab("/map")
+    tab.resize(360, 740)
+    boxes = tab.bounding_boxes(css(".dot text"))
+    expect boxes.size == 15 and not tab.overflows_horizontally(css("html"))
+    for box in boxes {
+      expect box.height >= 14.0  // That's a line of 12 px type.
+      expect boxes.count(
+        it => it.x < box.x + box.width
+          and box.x < it.x + it.width
+          and (it.y - box.y).abs() < box.height
+      ) == 1
+    }
+  })
+}

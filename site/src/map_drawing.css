@@ -35,8 +35,10 @@ path { fill: none; stroke: currentColor; stroke-linecap: round; stroke-linejoin:
   text-anchor: middle;
 }
 
-@media (width < 40rem) {
+/* A phone, whichever way it's held. The padding keeps names from under the zoom buttons. */
+@media (width < 40rem) or (height < 30rem) {
   .sea { margin-inline: -0.9rem }
+  .map { max-height: none; padding-bottom: 2rem }
   .dot text { font-size: 17px }
 }
 

@@ -1,5 +1,6 @@
 // The diagram. Those who knew each other without any lunch share an island, and each lunch is a
 // bridge. People stay where they are from round to round, and clusters that join take one color.
+import viewport
 import extra/zoomable { Zoomable }
 import ../../share/network { Network }
 import ../../src/office_map { Link, OfficeMap }
@@ -51,10 +52,11 @@ pub view MapDrawing(
 ) {
   live before_lunches = network_after(office, 0)
   live islands = @before_lunches.clusters()
-  live points = placement.place(@before_lunches)
+  live is_narrow = viewport.width < 640
+  live points = if @is_narrow { placement.place_narrowly(@before_lunches) } else { placement.place(@before_lunches) }
   live color_of = colors(office.people.size, @islands, clusters)
   live frame = placement.frame(@points)
-  live width = max(@frame.width + 110.0, 520.0)
+  live width = max(@frame.width, if @is_narrow { placement.narrow_width } else { 410.0 }) + 110.0
   live height = max(@frame.height + 110.0, 320.0)
 
   <Zoomable label="Map of the office" class="sea">

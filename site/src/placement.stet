@@ -33,6 +33,59 @@ pub fn place(network: Network) -> List<Point> {
   points
 }
 
+// On a phone, the points of an office of up to about 40 are this close from side to side.
+pub const narrow_width = 280.0
+
+const shores = 90.0  // the room between two islands
+
+// For a phone, which has little width but can scroll down. The islands go in rows.
+pub fn place_narrowly(network: Network) -> List<Point> {
+  width = max(narrow_width, 44.0 * F64(network.size).sqrt())
+  var points = List.filled(network.size, origin), left = 0.0, top = 0.0, bottom = 0.0
+  for cluster in network.clusters() {
+    shape = narrowed(relaxed(network, cluster), width)
+    box = frame(shape)
+    if left > 0.0 and left + box.width > width { (left, top) = (0.0, bottom + shores) }
+    for i, person in cluster {
+      points[person] = Point {
+        x: left + box.width / 2.0 + shape[i].x,
+        y: top + box.height / 2.0 + shape[i].y,
+      }
+    }
+
+    left += box.width + shores
+    bottom = max(bottom, top + box.height)
+  }
+
+  points
+}
+
+// Stands an island on end, and squeezes it if it's still too wide. Names are larger on a phone, so
+// people who are side by side get more room.
+fn narrowed(points: [Point], width: F64) -> List<Point> {
+  widening = 1.35
+  turns = List.filled_by(12, n => turned(points, F64(n) * 0.26))
+  var shape = turns.min_by(it => frame(it).width.to_int() else 0) else panic("there are 12")
+
+  // Separating a crowd widens it again.
+  for _ in 0..6 {
+    squeeze = max(1.0, frame(shape).width * widening / width)
+    shape = separated(scaled(shape, 1.0 / squeeze, squeeze))
+    if frame(shape).width * widening <= width * 1.05 { break }
+  }
+
+  centered(scaled(shape, widening, 1.0))
+}
+
+fn turned(points: [Point], angle: F64) -> List<Point> {
+  (cos, sin) = (angle.cos(), angle.sin())
+  points.map(it => Point { x: it.x * cos - it.y * sin, y: it.x * sin + it.y * cos })
+}
+
+fn scaled(points: [Point], across: F64, down: F64) -> List<Point> {
+  points.map(it => Point { x: it.x * across, y: it.y * down })
+}
+
 // The nth seed of a sunflower, whose seeds are evenly spread however many it has.
 fn seed(n: Int, scale: F64) -> Point {
   (radius, angle) = (scale * F64(n).sqrt(), golden_angle * F64(n))

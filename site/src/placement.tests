@@ -6,6 +6,7 @@ fn is_roomy(points: [Point]) -> Bool {
 
 test "nobody is drawn on top of anyone else" (links: List<(Person, Person)>) {
   expect is_roomy(place(network_of(links)))
+  expect is_roomy(place_narrowly(network_of(links)))
 }
 
 test "there's room for a crowd, whether they all know each other or just one person" {
@@ -14,7 +15,7 @@ test "there's room for a crowd, whether they all know each other or just one per
     for b in a + 1..40 { crowd.link(a, b) }
   }
 
-  expect is_roomy(place(crowd))
+  expect is_roomy(place(crowd)) and is_roomy(place_narrowly(crowd))
 }
 
 test "more steps are drawn as a longer way" {
@@ -22,4 +23,15 @@ test "more steps are drawn as a longer way" {
   expect points[0].distance(points[3])
     < points[0].distance(points[1])
     < points[0].distance(points[2])
+}
+
+type OneOf15 = Int where 0 <= it < 15
+
+test "however 15 people know each other, they fit a phone's width" (
+  links: List<(OneOf15, OneOf15)>,
+) {
+  var office = Network(15)
+  for (a, b) in links { office.link(a, b) }
+  points = place_narrowly(office)
+  expect is_roomy(points) and frame(points).width <= narrow_width * 1.15
 }
