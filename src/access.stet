@@ -216,9 +216,10 @@ pub fn outcome(db: State, _: Staff, round_id: Str, lunch: LunchTable) -> Outcome
   }
 
   claim (result is :broken_up) == (lunch.guests.size < 2)
-  claim (result is :missed) == (lunch.guests.size >= 2 and every i, a in lunch.guests {
-    every b in lunch.guests[..i] { have_missed(db, round_id, a, b) }
-  })
+  claim (result is :missed)
+    == (lunch.guests.size >= 2 and every i, a in lunch.guests {
+      every b in lunch.guests[..i] { have_missed(db, round_id, a, b) }
+    })
 
   if lunch.guests.size < 2 { return :broken_up }
   var outcomes = List<Outcome>()

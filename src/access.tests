@@ -37,6 +37,7 @@ test "an employee, a visitor and an organizer who has left can't run a round" wi
     (past_id, id) = (publish_round(olga, [olga, ann]), office.open_round(olga, [olga, ann]))
     changes = [
       olga.preview(id),
+      Server.reseatings.publish(Seen.of(olga.current_preview().proposal)),
       Server.previews.make(id),
       Server.planning.open("UTC", lunch_on(5)),
       Server.planning.cancel(Seen.of(olga.next_round().notice)),
@@ -242,11 +243,47 @@ test "the third at a table can't tell what the other two said of each other" wit
   })
 }
 
+test "employees can't tell who has dropped out at another table" with scenarios {
+  set_time_limit(5m)
+  two_worlds.run(play, worlds => {
+    (ann, bo, cy, olga) = (hire("ann"), hire("bo"), hire("cy"), hire("olga", :organizer))
+    id = publish_round(olga, [ann, bo, cy, olga])
+    _ = worlds.secretly(
+      owner: ann.client,
+      outsiders: [cy.client],
+      () => ann.client.post_call(Server.drop_outs.drop_self(id)),
+    )
+
+    _ = cy.client.post_call(Server.drop_outs.drop_guest(id, ann.id))
+    pry(cy, id, [ann, bo])
+  })
+}
+
+test "employees can't tell that a reseating was previewed, or one who is out that it was published"
+    with scenarios {
+  set_time_limit(5m)
+  is_published = each(false, true)
+  two_worlds.run(play, worlds => {
+    (ann, bo, cy, olga) = (hire("ann"), hire("bo"), hire("cy"), hire("olga", :organizer))
+    id = publish_round(olga, [ann, bo, cy, olga])
+    bo.drop_out(id)
+    secret = if is_published { olga.preview_reseating(id) } else { Server.reseatings.make(id) }
+    outsider = if is_published { bo } else { ann }
+    _ = worlds.secretly(
+      owner: olga.client,
+      outsiders: [outsider.client],
+      () => olga.client.post_call(secret),
+    )
+    pry(outsider, id, [cy, olga])
+  })
+}
+
 // Makes the calls whose arguments have to agree with each other, which two_worlds can't guess.
 fn pry(outsider: Worker, round_id: Str, insiders: [Worker]) {
   _ = outsider.client.post_call(
     Server.planning.change(round_id, "UTC", Edit.of(lunch_on(1), lunch_on(5)))
   )
+  _ = outsider.client.post_call(Server.reseatings.make(round_id))
   for insider in insiders {
     _ = outsider.client.post_call(Server.planning.take_off(round_id, insider.id))
     _ = outsider.client.post_call(Server.people.withdraw(insider.id))
