@@ -67,15 +67,43 @@ def steps_from(known, start):
     return steps
 
 
-def check_pairs(known, lunches):
-    steps, waiting = {id: steps_from(known, id) for id in known}, set(known)
-    assert sorted(guest["id"] for lunch in lunches for guest in lunch["guests"]) == sorted(known)
+def check_pairs(known, ids, lunches):
+    steps, waiting = {id: steps_from(known, id) for id in ids}, set(ids)
+    assert sorted(guest["id"] for lunch in lunches for guest in lunch["guests"]) == sorted(ids)
     for lunch in lunches:
         first, second = (guest["id"] for guest in lunch["guests"][:2])
         longest = max(steps[a].get(b, math.inf) for a in waiting for b in waiting)
         assert steps[first].get(second, math.inf) == longest, lunch
         assert lunch.get("steps") == steps[first].get(second), lunch
         waiting -= {first, second}
+
+
+def reseat(admin, round_id):
+    started = time.monotonic()
+    admin.call("reseatings/make", id=round_id)
+    preview = admin.call("reseatings/current", id=round_id)
+    admin.call("reseatings/publish", seen=preview["proposal"])
+    print(f"Reseated at {len(preview['lunches'])} table(s) in {time.monotonic() - started:.2f} s.")
+    return preview["lunches"]
+
+
+def break_up(admin, people, known, round_id, pairs):
+    """Strands one guest, then one from each other pair, and then calls the round off."""
+    (leaver, alone), *pairs = pairs
+    people[leaver].call("drop_outs/drop_self", round_id=round_id)
+    steps = steps_from(known, alone)
+    hosts = max(pairs, key=lambda pair: min(steps.get(id, math.inf) for id in pair))
+    assert [guest["id"] for guest in reseat(admin, round_id)[0]["guests"]] == hosts + [alone]
+
+    pairs.remove(hosts)
+    for leaver, _ in pairs:
+        admin.call("drop_outs/drop_guest", round_id=round_id, guest_id=leaver)
+    check_pairs(known, [alone for _, alone in pairs], reseat(admin, round_id))
+    summary = admin.call("results/history")[0]
+    assert (summary["broken_up"], summary["waiting"]) == (len(pairs) + 1, len(pairs) // 2 + 1)
+
+    admin.call("drop_outs/call_off", round_id=round_id)
+    assert all(people[id].call("lunches/mine")[0]["seat"] == "called_off" for id in known)
 
 
 def run_round(log):
@@ -96,7 +124,7 @@ def run_round(log):
     preview = admin.call("previews/current")
     admin.call("previews/publish", seen=preview["proposal"])
     print(f"Previewed and published {SIZE} people in {time.monotonic() - started:.2f} s.")
-    check_pairs(known, preview["lunches"])
+    check_pairs(known, known.keys(), preview["lunches"])
     assert all(len(person.call("lunches/mine")) == 1 for person in people)
 
     addresses = {person.id: f"p{number}@example.com" for number, person in enumerate(people)}
@@ -105,6 +133,10 @@ def run_round(log):
     admin.call("people/set_disabled", id=leaver["id"], is_disabled=True)
     for other in others:
         wait_for(log, rf"{leaver['name']} has left the office\. {other['name']} is still coming")
+
+    known = {id: friends - {leaver["id"]} for id, friends in known.items() if id != leaver["id"]}
+    pairs = [[guest["id"] for guest in lunch["guests"] if guest != leaver] for lunch in preview["lunches"]]
+    break_up(admin, {person.id: person for person in people}, known, notice["id"], pairs)
 
 
 if __name__ == "__main__":
