@@ -44,10 +44,10 @@ fn describe_lunch(db: State, user: User, now: Moment, round_id: Str, round: Roun
 }
 
 table seat_of(is_called_off: Bool, has_dropped: Bool, is_alone: Bool) -> Seat {
-  true | _ | _ => :called_off
-  _ | true | _ => :dropped_out
-  _ | _ | true => :stranded
-  _ | _ | _ => :shared
+  true | _    | _    => :called_off
+  _    | true | _    => :dropped_out
+  _    | _    | true => :stranded
+  _    | _    | _    => :shared
 }
 
 fn describe_partner(db: State, user: User, round_id: Str, id: Str) -> Partner {

@@ -172,10 +172,11 @@ pub fn State.open_round(self) -> (Text, Round)? { @rounds.find(it => it.open, "o
 
 // In the order of their days, each with its id.
 pub fn State.published_rounds(self) -> List<(Text, Round)> {
-  @rounds.all()
-    .to_list()
-    .filter(((_, round)) => not round.is_open())
-    .sorted_by(((_, round)) => round.plan.day)
+  // A round is large, so this works in place.
+  var rounds = @rounds.all().to_list()
+  rounds.retain(((_, round)) => not round.is_open())
+  rounds.sort_by(((_, round)) => round.plan.day)
+  rounds
 }
 
 pub const database = saved_state.Database<State>.new()
