@@ -13,17 +13,17 @@ import ./access
 import ./mail_settings { Mailer }
 import ./state { database, Guest, LunchTable, Plan, Round, State }
 
-table News  | subject: Str {
-  published | "Your lunch partner"
-  moved     | "Lunch has moved"
-  canceled  | "Lunch is canceled"
-  taken_off | "You've been taken off a lunch round"
-  left      | "Your lunch partner has left"
-  returned  | "Your lunch partner is back"
+table News   | subject: Str {
+  published  | "Your lunch partner"
+  moved      | "Lunch has moved"
+  canceled   | "Lunch is canceled"
+  taken_off  | "You've been taken off a lunch round"
+  left       | "Your lunch partner has left"
+  returned   | "Your lunch partner is back"
   not_coming | "Your lunch partner can't come"
-  dropped | "You're out of a lunch round"
+  dropped    | "You're out of a lunch round"
   called_off | "Lunch is called off"
-  reseated | "Your lunch table has changed"
+  reseated   | "Your lunch table has changed"
 }
 
 // The partners are looked up when it's sent, since one may leave while it's held up.
@@ -65,7 +65,18 @@ pub fn tell_of_taking_off(edit tx: Tx, round_id: Str, person_id: Str, plan: Plan
 }
 
 // `round`, and the `table` that they sat at, are already without them.
-pub fn tell_of_drop_out(db: State, edit tx: Tx, round_id: Str, round: Round, table: LunchTable, id: Str) {
+pub fn tell_of_drop_out(
+  db: State,
+  edit tx: Tx,
+  round_id: Str,
+  round: Round,
+  table: LunchTable,
+  id: Str,
+) {
+  claim before queue(_, about, told, _, _, _) {
+    about == round_id and access.works_here(db, told) and (told == id or table.has(told))
+  }
+
   if id == tx.user_id {
     discard(edit tx, round_id, id)
   } else {
@@ -80,7 +91,14 @@ pub fn tell_of_drop_out(db: State, edit tx: Tx, round_id: Str, round: Round, tab
 }
 
 // `guests` are those at a new or enlarged table of `round`, whose tables were as in `before`.
-pub fn tell_of_reseating(db: State, edit tx: Tx, round_id: Str, round: Round, before: [LunchTable], guests: [Guest]) {
+pub fn tell_of_reseating(
+  db: State,
+  edit tx: Tx,
+  round_id: Str,
+  round: Round,
+  before: [LunchTable],
+  guests: [Guest],
+) {
   for guest in guests {
     partner_ids = round.partners_of(guest.id)
     text = "Your table has changed. {introduction(db, partner_ids, round.plan)}"
@@ -88,7 +106,9 @@ pub fn tell_of_reseating(db: State, edit tx: Tx, round_id: Str, round: Round, be
   }
 
   for guest in before.flat_map(table => table.guests) {
-    if not db.is_here(guest.id) and round.has_dropped(guest.id) { discard(edit tx, round_id, guest.id) }
+    if not db.is_here(guest.id) and round.has_dropped(guest.id) {
+      discard(edit tx, round_id, guest.id)
+    }
   }
 }
 
@@ -167,7 +187,15 @@ fn describe(plan: Plan) -> Text {
 
 fn day_name(day: time.Date) -> Text { "{time.month_names[day.month - 1]} {day.day}" }
 
-fn queue_if_here(db: State, edit tx: Tx, round_id: Str, person_id: Str, news: News, text: Str, take partner_ids: List<Text> = []) {
+fn queue_if_here(
+  db: State,
+  edit tx: Tx,
+  round_id: Str,
+  person_id: Str,
+  news: News,
+  text: Str,
+  take partner_ids: List<Text> = [],
+) {
   if db.is_here(person_id) {
     queue(edit tx, round_id, person_id, news, text, partner_ids: partner_ids)
   } else {

@@ -25,13 +25,13 @@ pub data MyLunch {
 
 // The latest come first.
 export query mine(user: User, db: State, now: Now) -> List<MyLunch> {
-  db.published_rounds()
-    .filter_map(((id, round)) => describe_lunch(db, user, now, id, round))
-    .reversed()
+  var rounds = db.published_rounds()
+  rounds.retain(((_, round)) => round.includes(user.id))
+  rounds.reverse()
+  rounds.map(((id, round)) => describe_lunch(db, user, now, id, round))
 }
 
-fn describe_lunch(db: State, user: User, now: Moment, round_id: Str, round: Round) -> MyLunch? {
-  if not round.includes(user.id) { return none }
+fn describe_lunch(db: State, user: User, now: Moment, round_id: Str, round: Round) -> MyLunch {
   partners = round.partners_of(user.id).map(id => describe_partner(db, user, round_id, id))
   MyLunch {
     round_id,

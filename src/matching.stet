@@ -104,20 +104,46 @@ fn in_pairing_order(lunches: [Lunch]) -> List<Text> {
 
 // Whether the odd one out, if any, is with a pair whose nearer guest is furthest from them.
 pub fn suits_odd_one(db: State, lunches: [Lunch]) -> Bool {
+  claim if result and lunches.count(lunch => lunch.guests.size == 3) <= 1 {
+    every lunch in lunches {
+      every other in lunches { suits_third(db, lunch, other) }
+    }
+  }
+
   at = lunches.find_where(lunch => lunch.guests.size == 3) else return true
-  gaps = steps_to_nearer(db, lunches[at].guests[2].id, lunches.map(it => [it.guests[0], it.guests[1]]))
+  gaps =
+    steps_to_nearer(db, lunches[at].guests[2].id, lunches.map(it => [it.guests[0], it.guests[1]]))
   gaps.all(gap => rank(gap) <= rank(gaps[at]))
 }
 
 // How far someone is from the nearer guest of each pair.
 pub fn steps_to_nearer(db: State, id: Text, pairs: [[Guest; 2]]) -> List<Steps> {
-  everyone = db.employees.all().keys()
-  (office, numbers) = (network_among(db, everyone), numbered(everyone))
-  steps = office.steps_from(numbers[id])
+  claim result.size == pairs.size
+  claim every at, pair in pairs { is_nearer_at(db, id, pair, result[at]) }
+
+  steps = steps_from(db, id)
   pairs.map(pair => {
-    (a, b) = (steps[numbers[pair[0].id]], steps[numbers[pair[1].id]])
-    if rank(a) < rank(b) { a } else { b }
+    (a, b) = (steps[pair[0].id], steps[pair[1].id])
+    nearer = if rank(a) < rank(b) { a } else { b }
+    proof nearer_is_least(db, id, pair, a, b, nearer)
+    nearer
   })
+}
+
+fn steps_from(db: State, from: Text) -> Map<Text, Steps> {
+  claim every to, steps in result { is_apart(db, from, to, steps) }
+
+  everyone = db.employees.all().keys()
+  (office, start) = (network_among(db, everyone), numbered(everyone)[from])
+  var found = Map<Text, Steps>()
+  for person, steps in office.steps_from(start) {
+    invariant every to, known in found { is_apart(db, from, to, known) }
+
+    proof apart_alike(db, everyone, office, start, person, steps)
+    found[everyone[person]] = steps
+  }
+
+  found
 }
 
 fn distances_among(db: State, ids: [Text]) -> Distances {
@@ -160,7 +186,8 @@ fn network_among(db: State, everyone: [Text]) -> Network {
   office
 }
 
-// Those who have shared a table in an earlier round, whether or not they met, unless one dropped out.
+// Those who have shared a table in an earlier round, whether or not they met, unless one dropped
+// out.
 fn repeats_among(db: State, ids: [Text]) -> Set<Pair> {
   numbers = numbered(ids)
   var repeats = Set<Pair>()
@@ -213,10 +240,18 @@ spec fn is_unpaired(lunches: [Lunch], turn: Int, id: Str) -> Bool {
 }
 
 // However near a third guest is to either of their pair, someone in the other pair is as near.
-spec fn suits_third(db: State, lunch: Lunch, other: Lunch) -> Bool {
+pub spec fn suits_third(db: State, lunch: Lunch, other: Lunch) -> Bool {
   third = lunch.guests.get(2) else return true
   every count: Int {
     if is_near_pair(db, third.id, lunch, count) { is_near_pair(db, third.id, other, count) }
+  }
+}
+
+// The nearer of the pair is just that far from them.
+pub spec fn is_nearer_at(db: State, id: Str, pair: [Guest; 2], steps: Steps) -> Bool {
+  every count: Int {
+    (is_within(db, id, pair[0].id, count) or is_within(db, id, pair[1].id, count))
+      == (steps is some(least) and least <= count)
   }
 }
 

@@ -114,7 +114,18 @@ pub fn Worker.partners(self) -> List<Text> {
   @client.send(Server.lunches.mine())[0].partners.map(it => it.contact.name)
 }
 
-pub data Eight { id: Text, olga: Worker, ann: Worker, bo: Worker, cy: Worker, di: Worker, ed: Worker, flo: Worker, gus: Worker, hal: Worker }
+pub data Eight {
+  id: Text,
+  olga: Worker,
+  ann: Worker,
+  bo: Worker,
+  cy: Worker,
+  di: Worker,
+  ed: Worker,
+  flo: Worker,
+  gus: Worker,
+  hal: Worker,
+}
 
 // They sign up for March 4, which would be published as Ann+Bo, Cy+Di, Ed+Flo and Gus+Hal.
 pub fn sign_up_eight() -> Eight {

@@ -8,7 +8,7 @@ import ./colleagues
 import ./lunches
 import ./office_map
 import ./sign_ups
-import ./state { Answer, Preview, State, Ticket }
+import ./state { Answer, Preview, Reseating, State, Ticket }
 
 // Every query that an employee may make. Add a case for each new one.
 pub type Query = me | colleagues | lunches | map | next_round
@@ -90,12 +90,14 @@ pub fn hides_preview(
   now: Now,
   query: Query,
   round_id: Text,
-  preview: Preview,
+  preview: Preview?,
+  reseating: Reseating?,
 ) -> ProofOnly<Bool> fails nothing {
   claim result
 
   before = reply(() => ask(user, db, now, query))
-  db.previews.put(round_id, preview)
+  if preview is some(made) { db.previews.put(round_id, made) }
+  if reseating is some(made) { db.reseatings.put(round_id, made) }
   after = reply(() => ask(user, db, now, query))
   proof_only(identical(before, after))
 }

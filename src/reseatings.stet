@@ -8,7 +8,7 @@ import ./pairing { rank }
 import ./planning { Notice }
 import ./previews { Preview, Proposal, ProposedLunch, who_has }
 import ./seating
-import ./state { Guest, Joining, NewSeats, Reseating, Round, State }
+import ./state { Guest, Joining, LunchTable, NewSeats, Reseating, Round, State }
 
 export query current(staff: Staff, db: State, id: Text) -> Preview? {
   round = access.published_round(db, staff, id)
@@ -31,6 +31,8 @@ export mutation make(staff: Staff, edit db: State, edit tx: Tx, id: Text) {
 }
 
 export mutation publish(staff: Staff, edit db: State, edit tx: Tx, seen: Seen<Proposal>) {
+  claim if succeeds { publishes(old db, db, seen.value) }
+
   id = seen.value.notice.id
   var round = round_to_reseat(db, staff, id, tx.now)
   saved = access.reseating(db, staff, id) else fail calls.invalid("Preview the reseating first.")
@@ -76,25 +78,54 @@ fn new_seats(db: State, staff: Staff, id: Str, round: Round) -> NewSeats {
 
 // Of the tables that have room, those whose nearer guest is furthest, as they're listed.
 fn best_joinings(db: State, staff: Staff, id: Str, round: Round, guest: Guest) -> List<Joining> {
-  parties = round.tables.map(table => seating.coming(db, table))
+  claim every joining in result {
+    joining.guest == guest and fits(db, round, :joining(joining))
+  }
+
+  claim every joining in result { is_furthest(db, staff, id, round, joining) }
+
+  choices = joinings(db, staff, id, round, guest)
+  widest = choices.map(it => rank(it.steps)).max()
+  choices.filter(it => rank(it.steps) == widest)
+}
+
+fn joinings(db: State, staff: Staff, id: Str, round: Round, guest: Guest) -> List<Joining> {
+  claim every joining in result {
+    joining.guest == guest
+      and fits(db, round, :joining(joining))
+      and takes_third(db, staff, id, round.tables[joining.position])
+  }
+
+  claim every at, table in round.tables {
+    if takes_third(db, staff, id, table) {
+      any joining in result { joining.position == at }
+    }
+  }
+
   positions = List
-    .filled_by(parties.size, at => at)
-    .filter(at => parties[at].size == 2)
-    .filter(at => access.outcome(db, staff, id, round.tables[at]) is :waiting)
-  pairs = positions.map(at => [parties[at][0], parties[at][1]])
+    .filled_by(round.tables.size, at => at)
+    .filter(at => takes_third(db, staff, id, round.tables[at]))
+  pairs = positions.map(at => {
+    party = seating.coming(db, round.tables[at])
+    [party[0], party[1]]
+  })
+
   gaps = matching.steps_to_nearer(db, guest.id, pairs)
-  widest = gaps.map(rank).max()
-  joinings = List.filled_by(pairs.size, i => Joining {
+  List.filled_by(pairs.size, i => Joining {
     guest,
     position: positions[i],
     hosts: pairs[i],
     steps: gaps[i],
   })
+}
 
-  joinings.filter(joining => rank(joining.steps) == widest)
+fn takes_third(db: State, staff: Staff, id: Str, table: LunchTable) -> Bool {
+  seating.coming(db, table).size == 2 and access.outcome(db, staff, id, table) is :waiting
 }
 
 fn objection(db: State, staff: Staff, id: Str, round: Round, saved: Reseating) -> Text? {
+  claim if result is none { is_publishable(db, round, saved) }
+
   out = dropped(round, saved.seats)
   if not out.is_empty() { return "{who_has(db, out)} dropped out since this preview." }
 
@@ -103,16 +134,7 @@ fn objection(db: State, staff: Staff, id: Str, round: Round, saved: Reseating) -
     return "{who_has(db, disabled)} been disabled since this preview."
   }
 
-  stranded = seating.stranded(db, round.tables)
-  movers: List<Guest> = if saved.seats is :joining(it) {
-    [it.guest]
-  } else {
-    everyone_in(saved.seats)
-  }
-
-  if not (movers.all(it => stranded.has(it)) and stranded.all(it => movers.has(it))) {
-    return "Different people are stranded now."
-  }
+  if not is_for_the_stranded(db, round, saved.seats) { return "Different people are stranded now." }
 
   match saved.seats {
     :together(lunches) => {
@@ -129,8 +151,72 @@ fn objection(db: State, staff: Staff, id: Str, round: Round, saved: Reseating) -
   }
 }
 
-fn everyone_in(seats: NewSeats) -> List<Guest> { seats.lunches().flat_map(lunch => lunch.guests) }
+fn is_for_the_stranded(db: State, round: Round, seats: NewSeats) -> Bool {
+  claim if result { seating.moves_just_stranded(db, round.tables, seats) }
+
+  stranded = seating.stranded(db, round.tables)
+  movers: List<Guest> = if seats is :joining(it) { [it.guest] } else { everyone_in(seats) }
+  movers.all(it => stranded.has(it)) and stranded.all(it => movers.has(it))
+}
+
+fn everyone_in(seats: NewSeats) -> List<Guest> {
+  claim every guest: Guest { result.has(guest) == is_in(seats, guest) }
+
+  seats.lunches().flat_map(lunch => lunch.guests)
+}
 
 fn dropped(round: Round, seats: NewSeats) -> List<Guest> {
   everyone_in(seats).filter(guest => round.has_dropped(guest.id))
+}
+
+// ## What the claims mean
+
+// It's the preview that the organizer was looking at, and costs nobody who is here their lunch.
+spec fn publishes(before: State, after: State, proposal: Proposal) -> Bool {
+  id = proposal.notice.id
+  before.reseatings.row(id) is some(saved)
+    and saved.id == proposal.preview_id
+    and before.rounds.row(id) is some(was)
+    and is_publishable(before, was, saved)
+    and after.rounds.row(id) is some(now)
+    and seating.leaves_nobody_out(before, was.tables, now.tables)
+}
+
+spec fn is_publishable(db: State, round: Round, saved: Reseating) -> Bool {
+  seating.moves_just_stranded(db, round.tables, saved.seats)
+    and fits(db, round, saved.seats)
+    and every guest: Guest {
+      if is_in(saved.seats, guest) {
+        not round.has_dropped(guest.id) and not saved.disabled_ids.has(guest.id)
+      }
+    }
+}
+
+spec fn is_in(seats: NewSeats, guest: Guest) -> Bool {
+  seating.moves(seats, guest) or (seats is :joining(it) and it.hosts.has(guest))
+}
+
+spec fn fits(db: State, round: Round, seats: NewSeats) -> Bool {
+  match seats {
+    :together(lunches) => matching.fits_map(db, lunches) and every lunch in lunches {
+      every other in lunches { matching.suits_third(db, lunch, other) }
+    }
+    :joining(it) => seating.has_room(db, round.tables, it)
+      and matching.is_nearer_at(db, it.guest.id, it.hosts, it.steps)
+  }
+}
+
+// At each table that would take them, the nearer guest is no further from them.
+spec fn is_furthest(db: State, staff: Staff, id: Str, round: Round, chosen: Joining) -> Bool {
+  takes_third(db, staff, id, round.tables[chosen.position]) and every at, table in round.tables {
+    if takes_third(db, staff, id, table) {
+      any other: Joining {
+        other.guest == chosen.guest
+          and other.position == at
+          and fits(db, round, :joining(other))
+          and (chosen.steps is none
+            or (other.steps is some(less) and chosen.steps is some(more) and less <= more))
+      }
+    }
+  }
 }

@@ -1,5 +1,9 @@
 // Who sits where in a published round.
-import ./state { Guest, LunchTable, NewSeats, State }
+part proofs/seating
+
+import ./access { works_here }
+import ./matching
+import ./state { Guest, Joining, Lunch, LunchTable, NewSeats, State }
 
 pub fn coming(db: State, table: LunchTable) -> List<Guest> {
   table.guests.filter(guest => db.is_here(guest.id))
@@ -7,13 +11,27 @@ pub fn coming(db: State, table: LunchTable) -> List<Guest> {
 
 // Whether they're the only one still coming at their table.
 pub fn is_stranded(db: State, tables: [LunchTable], id: Str) -> Bool {
-  db.is_here(id) and tables.any(table => table.has(id) and coming(db, table).size == 1)
+  claim result == any table in tables {
+    any guest in table.guests { guest.id == id and is_alone_at(db, table, guest) }
+  }
+
+  tables.any(table => table.has(id) and lone_guest(db, table)?.id == id)
 }
 
 // The earliest to sign up come first.
 pub fn stranded(db: State, tables: [LunchTable]) -> List<Guest> {
-  parties = tables.map(table => coming(db, table))
-  parties.filter(party => party.size == 1).map(party => party[0]).sorted_by(guest => guest.ticket)
+  claim every guest: Guest {
+    result.has(guest) == any table in tables { is_alone_at(db, table, guest) }
+  }
+
+  tables.filter_map(table => lone_guest(db, table)).sorted_by(guest => guest.ticket)
+}
+
+fn lone_guest(db: State, table: LunchTable) -> Guest? {
+  claim every guest: Guest { (result == guest) == is_alone_at(db, table, guest) }
+
+  [guest] = coming(db, table) else return none
+  guest
 }
 
 pub fn dropping(table: LunchTable, is_out: fn(Text) -> Bool) -> LunchTable {
@@ -24,14 +42,23 @@ pub fn dropping(table: LunchTable, is_out: fn(Text) -> Bool) -> LunchTable {
   }
 }
 
-// Moves every stranded guest, so `seats` has to be for just those.
 pub fn reseated(db: State, tables: [LunchTable], seats: NewSeats) -> List<LunchTable> {
+  proved require moves_just_stranded(db, tables, seats)
+  proved require if seats is :joining(it) { has_room(db, tables, it) }
+  claim if seats_nobody_twice(tables) and lists_nobody_twice(seats) { seats_nobody_twice(result) }
+
+  claim leaves_nobody_out(db, tables, result) and seats_only_stranded(db, tables, result)
+
   var revised = tables.map(table => vacated(db, table))
   match seats {
-    :together(lunches) => revised.append(lunches.map(it => LunchTable(it)))
+    :together(lunches) => {
+      revised.append(lunches.map(it => LunchTable(it)))
+      proof new_tables_are_safe(db, tables, lunches, revised)
+    }
     :joining(it) => {
-      table = without_disabled(db, revised[it.position])
-      revised[it.position] = LunchTable { ..table, guests: table.guests + [it.guest] }
+      table = without_disabled(db, tables[it.position])
+      revised[it.position] = LunchTable { ..table, guests: [it.hosts[0], it.hosts[1], it.guest] }
+      proof joining_is_safe(db, tables, it, revised)
     }
   }
 
@@ -39,7 +66,9 @@ pub fn reseated(db: State, tables: [LunchTable], seats: NewSeats) -> List<LunchT
 }
 
 fn vacated(db: State, table: LunchTable) -> LunchTable {
-  [guest] = coming(db, table) else return table
+  claim is_vacated(db, table, result)
+
+  guest = lone_guest(db, table) else return table
   LunchTable { ..without_disabled(db, table), guests: [], moved_ids: table.moved_ids + [guest.id] }
 }
 
@@ -57,4 +86,61 @@ pub spec fn seats_nobody_twice(tables: [LunchTable]) -> Bool {
       }
     }
   }
+}
+
+pub spec fn has_seat(tables: [LunchTable], id: Str) -> Bool {
+  any table in tables { table.has(id) }
+}
+
+pub spec fn is_alone_at(db: State, table: LunchTable, guest: Guest) -> Bool {
+  table.guests.has(guest)
+    and works_here(db, guest.id)
+    and table.guests.count(it => works_here(db, it.id)) == 1
+}
+
+// Nobody who is still coming loses their lunch.
+pub spec fn leaves_nobody_out(db: State, before: [LunchTable], after: [LunchTable]) -> Bool {
+  every id: Text {
+    if works_here(db, id) and has_seat(before, id) { has_seat(after, id) }
+  }
+}
+
+spec fn seats_only_stranded(db: State, before: [LunchTable], after: [LunchTable]) -> Bool {
+  every at, table in after {
+    every guest in table.guests {
+      (at < before.size and before[at].has(guest.id))
+        or any other in before { is_alone_at(db, other, guest) }
+    }
+  }
+}
+
+spec fn is_vacated(db: State, before: LunchTable, after: LunchTable) -> Bool {
+  if any guest in before.guests { is_alone_at(db, before, guest) } {
+    after.guests.is_empty()
+  } else {
+    after.guests == before.guests
+  }
+}
+
+pub spec fn moves_just_stranded(db: State, tables: [LunchTable], seats: NewSeats) -> Bool {
+  every guest: Guest {
+    moves(seats, guest) == any table in tables { is_alone_at(db, table, guest) }
+  }
+}
+
+pub spec fn moves(seats: NewSeats, guest: Guest) -> Bool {
+  match seats {
+    :together(lunches) => any lunch in lunches { lunch.guests.has(guest) }
+    :joining(it) => it.guest == guest
+  }
+}
+
+pub spec fn lists_nobody_twice(seats: NewSeats) -> Bool {
+  if seats is :together(lunches) { matching.seats_nobody_twice(lunches) }
+}
+
+// Just its two hosts are still coming at that table.
+pub spec fn has_room(db: State, tables: [LunchTable], joining: Joining) -> Bool {
+  tables.get(joining.position) is some(table)
+    and table.guests.filter(it => works_here(db, it.id)) == [joining.hosts[0], joining.hosts[1]]
 }

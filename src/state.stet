@@ -127,7 +127,8 @@ pub fn NewSeats.lunches(self) -> List<Lunch> {
   }
 }
 
-// A preview of a reseating. `disabled_ids` has those in it who have been disabled since it was made.
+// A preview of a reseating. `disabled_ids` has those in it who have been disabled since it was
+// made.
 pub data Reseating { id: Text, seats: NewSeats, disabled_ids: List<Text> = [] }
 
 pub type Answer = met | missed
@@ -147,7 +148,7 @@ pub type State {
   pub rounds: store.Table<Text, Round, store.InMemory, RoundIndexes> = store.Table(),
   pub sign_ups: store.Table<(Text, Text), Ticket> = store.Table(),  // by round and person
   pub previews: store.Table<Text, Preview> = store.Table(),         // by round
-  pub reseatings: store.Table<Text, Reseating> = store.Table(),  // by round
+  pub reseatings: store.Table<Text, Reseating> = store.Table(),     // by round
 
   // By round, whose answer it is, and their partner.
   pub answers: store.Table<(Text, Text, Text), Private<Answer>> = store.Table(),

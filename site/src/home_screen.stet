@@ -19,8 +19,7 @@ view HomeScreen() at "/" in Shell {
   live office = await Server.office_map.whole()
 
   // The latest lunch gets a card, and so does any that isn't settled.
-  live current =
-    @mine.filter(lunch => lunch == @mine.first() or not is_settled(lunch))
+  live current = @mine.filter(lunch => lunch == @mine.first() or not is_settled(lunch))
   live earlier = @mine.filter(lunch => not @current.has(lunch))
 
   <header>

@@ -13,17 +13,23 @@ pub fn has_met(lunch: MyLunch) -> Bool {
 }
 
 table seat_notice(seat: Seat, is_over: Bool) -> Str? {
-  :shared | _ => none
-  :stranded | false => "Nobody else is coming. An organizer may find you another table."
-  :stranded | true => "Nobody else was left at your table."
-  :dropped_out | _ => "You're out of this round."
-  :called_off | _ => "This round was called off."
+  :shared      | _     => none
+  :stranded    | false => "Nobody else is coming. An organizer may find you another table."
+  :stranded    | true  => "Nobody else was left at your table."
+  :dropped_out | _     => "You're out of this round."
+  :called_off  | _     => "This round was called off."
 }
 
 pub view LunchCard(lunch: MyLunch) {
   fn drop_out() {
     detail = "Anyone still coming at your table will be told by email. You can't rejoin this round."
-    if await dialog.confirm("Drop out of this lunch?", detail: detail, accept: "Drop out", decline: "Keep my seat", is_destructive: true) {
+    if await dialog.confirm(
+      "Drop out of this lunch?",
+      detail: detail,
+      accept: "Drop out",
+      decline: "Keep my seat",
+      is_destructive: true,
+    ) {
       await Server.drop_outs.drop_self(lunch.round_id)
     }
   }

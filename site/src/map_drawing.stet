@@ -53,7 +53,12 @@ pub view MapDrawing(
   live before_lunches = network_after(office, 0)
   live islands = @before_lunches.clusters()
   live is_narrow = viewport.width < 640
-  live points = if @is_narrow { placement.place_narrowly(@before_lunches) } else { placement.place(@before_lunches) }
+  live points = if @is_narrow {
+    placement.place_narrowly(@before_lunches)
+  } else {
+    placement.place(@before_lunches)
+  }
+
   live color_of = colors(office.people.size, @islands, clusters)
   live frame = placement.frame(@points)
   live width = max(@frame.width, if @is_narrow { placement.narrow_width } else { 410.0 }) + 110.0

@@ -97,7 +97,9 @@ pub view PairTable(preview: Preview) {
   </data_table.Table>
   if @rows.size > 10 { <data_table.Footer table={@table}/> }
   if preview.is_joining {
-    <p class="muted">"The last person joins the other two. The distance is to the nearer of them."</p>
+    <p class="muted">
+      "The last person joins the other two. The distance is to the nearer of them."
+    </p>
   } else if preview.lunches.any(lunch => lunch.guests.size > 2) {
     <p class="muted">
       "The number is odd, so the last person joins the pair that they're furthest from."

@@ -13,7 +13,9 @@ pub view ReseatingPanel(round_id: Text, stranded: Int, preview: Preview?) {
     <div class="row">
       <hgroup>
         <h2>"Reseating"</h2>
-        <p>"{stranded.with_noun("guest is", "guests are")} stranded. Only organizers see a preview."</p>
+        <p>
+          "{stranded.with_noun("guest is", "guests are")} stranded. Only organizers see a preview."
+        </p>
       </hgroup>
       <div class="row end">
         <button class.primary={not @is_ready} on.click={await Server.reseatings.make(round_id)}>

@@ -14,12 +14,29 @@ import ./parts { DistanceBadge, PersonTag }
 import ./reseating_panel { ReseatingPanel }
 import ./wording { day_name, identify }
 
-data RoundRow { id: Text, day: time.Date, flag: Text?, lunches: Int, met: Int, missed: Int, waiting: Int, broken_up: Int }
+data RoundRow {
+  id: Text,
+  day: time.Date,
+  flag: Text?,
+  lunches: Int,
+  met: Int,
+  missed: Int,
+  waiting: Int,
+  broken_up: Int,
+}
+
 RoundRow is fields.Fields
 
 fn RoundRow.new(summary: Summary) -> RoundRow {
   Summary { id, plan, is_called_off, met, missed, waiting, broken_up, stranded } = summary
-  flag: Text? = if is_called_off { "Called off" } else if stranded > 0 { "{stranded} stranded" } else { none }
+  flag: Text? = if is_called_off {
+    "Called off"
+  } else if stranded > 0 {
+    "{stranded} stranded"
+  } else {
+    none
+  }
+
   lunches = met + missed + waiting + broken_up
   RoundRow { id, day: plan.day, flag, lunches, met, missed, waiting, broken_up }
 }
@@ -65,7 +82,11 @@ view ResultScreen(id: Text) at "/rounds/{id}" in Shell {
   live stranded = @round.lunches.count(lunch => lunch.guests.any(it => it.standing is :stranded))
   live rows = List.filled_by(@round.lunches.size, position => {
     lunch = @round.lunches[position]
-    LunchRow { position, names: lunch.guests.map(it => it.contact.name).join(", "), outcome: lunch.outcome }
+    LunchRow {
+      position,
+      names: lunch.guests.map(it => it.contact.name).join(", "),
+      outcome: lunch.outcome,
+    }
   })
 
   live columns = [
@@ -77,7 +98,13 @@ view ResultScreen(id: Text) at "/rounds/{id}" in Shell {
 
   fn call_off() {
     detail = "Everyone will be dropped out, and told by email. This can't be undone."
-    if await dialog.confirm("Call this round off?", detail: detail, accept: "Call it off", decline: "Keep it", is_destructive: true) {
+    if await dialog.confirm(
+      "Call this round off?",
+      detail: detail,
+      accept: "Call it off",
+      decline: "Keep it",
+      is_destructive: true,
+    ) {
       await Server.drop_outs.call_off(id)
     }
   }
@@ -92,7 +119,9 @@ view ResultScreen(id: Text) at "/rounds/{id}" in Shell {
       }
     </div>
   </header>
-  if @round.is_called_off { <p class="alert warning" role="status">"This round was called off."</p> }
+  if @round.is_called_off {
+    <p class="alert warning" role="status">"This round was called off."</p>
+  }
   if not @round.is_over and (@stranded > 0 or @preview is not none) {
     <ReseatingPanel round_id={id} stranded={@stranded} preview={@preview}/>
   }
@@ -115,11 +144,11 @@ view ResultScreen(id: Text) at "/rounds/{id}" in Shell {
 }
 
 table label(standing: Standing) -> Str? {
-  :seated => none
-  :has_left => "Has left the office"
-  :stranded => "Stranded"
-  :reseated => "Reseated here"
-  :moved_away => "Reseated elsewhere"
+  :seated      => none
+  :has_left    => "Has left the office"
+  :stranded    => "Stranded"
+  :reseated    => "Reseated here"
+  :moved_away  => "Reseated elsewhere"
   :dropped_out => "Dropped out"
 }
 
@@ -128,7 +157,12 @@ view AttendeeTag(round_id: Text, guest: Attendee, is_over: Bool) {
 
   fn drop_out() {
     detail = "They and their table will be told by email. They can't rejoin this round."
-    if await dialog.confirm("Drop {identify(guest.contact)} out?", detail: detail, accept: "Drop out", is_destructive: true) {
+    if await dialog.confirm(
+      "Drop {identify(guest.contact)} out?",
+      detail: detail,
+      accept: "Drop out",
+      is_destructive: true,
+    ) {
       await Server.drop_outs.drop_guest(round_id, guest.contact.id)
     }
   }
@@ -136,7 +170,12 @@ view AttendeeTag(round_id: Text, guest: Attendee, is_over: Bool) {
   <span class="attendee">
     <PersonTag person={guest.contact} note={label(guest.standing)} is_gone={@is_gone}/>
     if not @is_gone and not is_over {
-      <button class="ghost icon small" aria-label="Drop {identify(guest.contact)} out" data-tip="Drop them out" on.click={await drop_out()}>
+      <button
+        class="ghost icon small"
+        aria-label="Drop {identify(guest.contact)} out"
+        data-tip="Drop them out"
+        on.click={await drop_out()}
+      >
         <Icon name={icons.user_minus}/>
       </button>
     }

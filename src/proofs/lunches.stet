@@ -1,4 +1,4 @@
-// A lemma for privacy.stet.
+// Lemmas about what's hidden.
 part of lunches
 
 pub proof fn shows_only_own_answers(user: User, one: State, other: State, now: Now) {
@@ -22,4 +22,40 @@ pub proof fn shows_only_own_answers(user: User, one: State, other: State, now: N
       }
     }
   }
+
+  prove every round_id: Text {
+    every round: Round {
+      if describe_lunch(one, user, now, round_id, round) returns a
+          and describe_lunch(other, user, now, round_id, round) returns b {
+        a == b
+      }
+    }
+  }
+}
+
+// A guest's card is the same whatever happens at a table that they have no part in.
+pub proof fn hides_other_table(
+  user: User,
+  db: State,
+  now: Moment,
+  id: Text,
+  one: Round,
+  other: Round,
+  at: Size,
+) {
+  require other == Round { ..one, tables: other.tables }
+  require at < one.tables.size and one.tables.size == other.tables.size
+  require every i, table in one.tables { i == at or table == other.tables[i] }
+  require every table in [one.tables[at], other.tables[at]] {
+    not table.has(user.id) and not table.dropped_ids.has(user.id)
+  }
+
+  claim one.includes(user.id) == other.includes(user.id)
+  claim if describe_lunch(db, user, now, id, one) returns a
+      and describe_lunch(db, user, now, id, other) returns b {
+    a == b
+  }
+
+  prove one.has_dropped(user.id) == other.has_dropped(user.id)
+  prove one.partners_of(user.id) == other.partners_of(user.id)
 }

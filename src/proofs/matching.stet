@@ -85,6 +85,20 @@ proof fn chain_reverses(db: State, from: Str, to: Str, count: Int) {
   }
 }
 
+proof fn nearer_is_least(db: State, id: Str, pair: [Guest; 2], a: Steps, b: Steps, nearer: Steps) {
+  require is_apart(db, id, pair[0].id, a) and is_apart(db, id, pair[1].id, b)
+  require nearer == if rank(a) < rank(b) { a } else { b }
+  claim is_nearer_at(db, id, pair, nearer)
+
+  prove every count: Int {
+    is_within(db, id, pair[0].id, count) == is_at_most(a, count)
+      and is_within(db, id, pair[1].id, count) == is_at_most(b, count)
+  } by {
+    apart_is_within(db, id, pair[0].id, a, count)
+    apart_is_within(db, id, pair[1].id, b, count)
+  }
+}
+
 // ## The lunches that are made
 
 spec fn are_seated_as(ids: [Text], tables: [List<Int>], lunches: [Lunch]) -> Bool {
