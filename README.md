@@ -4,9 +4,11 @@ A web app that maps who already knows whom, and sends the colleagues who are fur
 
 Employees tick the people that they know, and sign up for the next round. An organizer previews the pairs and publishes them, and everyone is emailed their partner. Once both say that they met, the lunch is a new acquaintance. The map replays the office's clusters joining up, round by round, and traces the chain from you to anyone.
 
-Names needn't be unique, so colleagues see each other's email addresses. People are also emailed if their round moves or is canceled, if they're taken off it, or if a partner leaves or comes back.
+Until a round's day is over, a guest can drop out from their card. In the round's results, an organizer can drop a guest out, reseat those who are left alone, or call the whole round off.
 
-Organizers see whether each lunch met, and not who said what. But they can sometimes work out an answer from that outcome, as when a lunch turns to missed after one of its two guests has left.
+Names needn't be unique, so colleagues see each other's email addresses. People are also emailed if their round moves or is canceled, if they're taken off it or dropped out, if it's called off, or if their table changes.
+
+Organizers see whether each lunch met, and not who said what. But they can sometimes work out an answer from that outcome, as when a lunch turns to missed after one of its two guests has left, or changes when they drop out one of three.
 
 ## Starting it
 
@@ -14,7 +16,7 @@ Organizers see whether each lunch met, and not who said what. But they can somet
 
 Open http://127.0.0.1:8081 and sign in with those. Others can create accounts there, with a code that's printed in place of being mailed. To try a whole round at once, open one for today. An admin makes people organizers under Accounts, and can demote or disable any other admin.
 
-To check a change, run `stet prove --thorough`, and then `stet test --thorough --scripts`. Those need Node 22.15 or later, and Python 3.9 or later.
+To check a change, run `stet prove --thorough`, and then `stet test --thorough --scripts`. Those need Node 22.15 or later, Python 3.9 or later, and Chromium.
 
 ## What's proved, and what's tested
 
@@ -31,32 +33,43 @@ The proofs take Stet's store and sign-in on trust, and say nothing of a call tha
 - Each pair is as far apart as any two who were left, so those with no chain come first. At most one person is left over, and they join a pair whose nearer guest is furthest from them. Settling ties is only tested.
 - Publish saves the preview and the plan that the organizer agreed to. It does so only if everyone in it still holds their sign-up, nobody else has signed up, and the pairs are still right on the map. A preview that meets those is never objected to. That Preview and Publish then go through is only tested.
 - Withdrawing, or being taken off, works until the round is published, and removes that sign-up and no other.
-- Someone's partners are just the others at their table. A lunch has met, or is missed, just as NOTES.md says.
+- Someone's partners are just the others at their table. A lunch has met, is missed or is broken up just as NOTES.md says.
 - News that someone has left, or is back, is queued only for the others at their table who are still in the office, and only before its day is over. That it's sent, to the right mailbox and with the right words, is only tested.
 
+**Proved of dropping out and reseating:**
+- Dropping out works for just those in the round, until its day is over, whatever anyone has answered. It frees that seat and no other, and changes no tick. Calling off leaves nobody a seat.
+- Publishing a reseating takes the preview that the organizer agreed to, and only if it moves just those who are stranded now, and nobody in it has dropped out or is noted as disabled since. Making that note is only tested.
+- Its new tables then fit the map as a round's do, including the odd one out's seat. A single guest joins a table where just two are still coming, with the right steps, and is offered only those that are waiting and whose nearer guest is furthest.
+- Nobody who is still coming loses their lunch to a reseating.
+- Settling ties, that a good reseating goes through, and that its guests then sit as previewed, are only tested.
+
 **Proved whichever mutation is called,** though not of rows that another release saved:
-- A round is previewed and published only by an organizer. It's published before its day is over, with the pairs of its saved preview, and never changes afterward.
+- A round is previewed and published only by an organizer. It's published before its day is over, with the pairs of its saved preview. Its plan and first tables never change afterward, and its seats don't once the day is over.
+- A seat is given up only by its guest or an organizer. A new one is given only by an organizer, to someone who is stranded, so never to anyone who has no seat in that round.
 - It's published only if everyone in it still holds the ticket, or sign-up, that they were previewed with.
 - Nobody ticks, signs up or answers in someone else's name.
-- Nobody joins or leaves a published round, or signs up once its day is over.
+- Nobody signs up for a published round, withdraws from one, or signs up once the day is over.
 - Someone who is marked as having left is taken off the open round, and can't sign up.
-- People answer only about their own partners, and not before the day.
+- People answer only about those who have a seat at their table, and not before the day.
 
-**Proved of what's hidden:** what an employee's five queries send, including a refusal, doesn't depend on which colleagues have signed up (only on how many), on a preview, on the answers that two other people have saved about each other, or on the address of someone who is marked as only invited or as having left. That stops at the queries listed in src/privacy.stet, and leaves out the tick that "We met" makes or gives a round to, which is on the map once it's returned.
+**Proved of what's hidden:** what an employee's five queries send, including a refusal, doesn't depend on which colleagues have signed up (only on how many), on a preview of a round or a reseating, on the answers that two other people have saved about each other, or on the address of someone who is marked as only invited or as having left. That stops at the queries listed in src/privacy.stet, and leaves out the tick that "We met" makes or gives a round to, which is on the map once it's returned. It's also proved that a guest's card doesn't depend on a table where they have no seat, unless they dropped out of it. For that table, and for the other queries, it's only tested.
 
 **Checked at each change,** which isn't saved if it breaks one of these:
-- A new sign-up never gets a ticket that's in the preview, so signing up again can't undo a withdrawal. A preview that changes gets a new id.
+- A new sign-up never gets a ticket that's in the preview, so signing up again can't undo a withdrawal. A round's preview that changes gets a new id.
+- Nobody has two seats in a round, and no table has more than three.
 - A new employee's address has no "+" tag, unless they're the admin from the server's settings.
 - The address that's saved to show for someone is the one that they sign in with. The list of colleagues is proved to send that one.
 - Only one round is open, and only an organizer changes someone else's record.
 - Whatever publishes a round, everyone who signed up has exactly one lunch, and the pairs are furthest first on the map as it is then. That last check is proved to pass just the right pairs.
 
 **Only tested:**
-- The rest of who can see what. src/access.tests plays scenes with and without a secret, and compares what the routes send to outsiders. It has the four secrets above, unreturned ticks, and which partner said "We didn't". The compiler also limits which functions can open the private ticks and answers.
+- The rest of who can see what. src/access.tests plays scenes with and without a secret, and compares what the routes send to outsiders. It has the secrets above, unreturned ticks, and which partner said "We didn't". The compiler also limits which functions can open the private ticks and answers.
 - What a run of ticks and answers adds up to. src/ticks.tests draws two people's histories, and checks from each whether they've ticked each other, and in which round the map links them.
 - Who is mailed when a lunch is lost. src/lost_lunches.tests draws runs of sign-ups, withdrawals, take-offs, leavers and returns, with the relay up or down, and compares everyone's mail with a model.
-- When a day begins and ends in the office's time zone, the rest of the mail, how the queries present the saved lunches, and all that the page draws.
-- Size: test/large_office.py runs a round for 251 people on the built server. Measured by hand, a preview takes about 0.25 s for 500 people and 2 s for 1,000, and other changes wait for it. For 2,000 it's refused after 10 s. The map takes about 3 s to open for 1,000.
+- Who is mailed when seats change. src/seating.tests does the same for drop-outs, leavers and reseatings, and checks everyone's seat too.
+- That a round from an earlier release, and its held-up letters, work like any other.
+- When a day begins and ends in the office's time zone, the rest of the mail, how the queries present the saved lunches, and all that the page draws. The map's names are measured in Chromium, for 15 people on a phone.
+- Size: test/large_office.py runs a round for 251 people on the built server, reseats it and calls it off. Measured by hand, a preview takes about 0.25 s for 500 people and 2 s for 1,000, and other changes wait for it. Reseating 500 stranded guests takes under a second for each step. A preview for 2,000 is refused after 10 s. The map takes about 3 s to open for 1,000.
 
 ## Reading the code
 
@@ -66,6 +79,7 @@ NOTES.md has the rules.
 |-|-|
 | src/state.stet, rules.stet, access.stet | What's saved, how it may change, and who may see it |
 | share/network.stet, src/pairing.stet | Chains and pairs, on plain numbers. src/matching.stet applies them to the office |
+| src/seating.stet | Who sits where once a round is published |
 | src/privacy.stet | The proofs about what's hidden |
 | share/proofs/, src/proofs/ | Lemmas, which you needn't read to know what's claimed |
 | The rest of src/ | The queries and mutations, a file for each job, and the mail |
