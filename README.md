@@ -39,7 +39,7 @@ The proofs take Stet's store and sign-in on trust, and say nothing of a call tha
 **Proved of dropping out and reseating:**
 - Dropping out works for just those in the round, until its day is over, whatever anyone has answered. It frees that seat and no other, and changes no tick. Calling off leaves nobody a seat.
 - Publishing a reseating takes the preview that the organizer agreed to, and only if it moves just those who are stranded now, and nobody in it has dropped out or is noted as disabled since. Making that note is only tested.
-- Its new tables then fit the map as a round's do, including the odd one out's seat. A single guest joins a table where just two are still coming, with the right steps, and is offered only those that are waiting and whose nearer guest is furthest.
+- That preview's new tables fit the map as a round's do, including the odd one out's seat. A single guest joins a table where just two are still coming, and whose lunch is waiting. Its steps are right, and no such table's nearer guest is further.
 - Nobody who is still coming loses their lunch to a reseating.
 - Settling ties, that a good reseating goes through, and that its guests then sit as previewed, are only tested.
 

@@ -31,7 +31,7 @@ export mutation make(staff: Staff, edit db: State, edit tx: Tx, id: Text) {
 }
 
 export mutation publish(staff: Staff, edit db: State, edit tx: Tx, seen: Seen<Proposal>) {
-  claim if succeeds { publishes(old db, db, seen.value) }
+  claim if succeeds { publishes(old db, db, staff, seen.value) }
 
   id = seen.value.notice.id
   var round = round_to_reseat(db, staff, id, tx.now)
@@ -120,11 +120,15 @@ fn joinings(db: State, staff: Staff, id: Str, round: Round, guest: Guest) -> Lis
 }
 
 fn takes_third(db: State, staff: Staff, id: Str, table: LunchTable) -> Bool {
+  claim result
+    == (table.guests.count(it => access.works_here(db, it.id)) == 2
+      and access.outcome(db, staff, id, table) is :waiting)
+
   seating.coming(db, table).size == 2 and access.outcome(db, staff, id, table) is :waiting
 }
 
 fn objection(db: State, staff: Staff, id: Str, round: Round, saved: Reseating) -> Text? {
-  claim if result is none { is_publishable(db, round, saved) }
+  claim if result is none { is_publishable(db, staff, id, round, saved) }
 
   out = dropped(round, saved.seats)
   if not out.is_empty() { return "{who_has(db, out)} dropped out since this preview." }
@@ -172,19 +176,20 @@ fn dropped(round: Round, seats: NewSeats) -> List<Guest> {
 // ## What the claims mean
 
 // It's the preview that the organizer was looking at, and costs nobody who is here their lunch.
-spec fn publishes(before: State, after: State, proposal: Proposal) -> Bool {
+spec fn publishes(before: State, after: State, staff: Staff, proposal: Proposal) -> Bool {
   id = proposal.notice.id
   before.reseatings.row(id) is some(saved)
     and saved.id == proposal.preview_id
     and before.rounds.row(id) is some(was)
-    and is_publishable(before, was, saved)
+    and is_publishable(before, staff, id, was, saved)
     and after.rounds.row(id) is some(now)
     and seating.leaves_nobody_out(before, was.tables, now.tables)
 }
 
-spec fn is_publishable(db: State, round: Round, saved: Reseating) -> Bool {
+spec fn is_publishable(db: State, staff: Staff, id: Str, round: Round, saved: Reseating) -> Bool {
   seating.moves_just_stranded(db, round.tables, saved.seats)
     and fits(db, round, saved.seats)
+    and (if saved.seats is :joining(it) { is_furthest(db, staff, id, round, it) })
     and every guest: Guest {
       if is_in(saved.seats, guest) {
         not round.has_dropped(guest.id) and not saved.disabled_ids.has(guest.id)
