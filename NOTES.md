@@ -1,15 +1,14 @@
 # Notes
 
 ## Open questions
-- Should a lunch that has already met be left alone? As the ticket is worded it isn't: dropping one of a pair out, calling the round off, or reseating one after the other is disabled, turns it from met to broken up. Their link stays on the map.
-- Is a disabled partner a "current" one? It's taken that they aren't, so "I can't come" returns for someone who has met only them. They may now be reseated, and need a way to decline.
+- May a swap overrule "furthest apart first"? The ticket doesn't say so, and none of its cases needs it, so the first two rules under Rounds stand, and a swap that would break either is refused. Say that Ann and Bo have no chain, nor do Cy and Di, but Ann knows Cy and Bo knows Di. Bo and Di can be swapped, but Bo and Cy can't. In a well-connected office this refuses many swaps, and some pairs can't be split by any. Allowing them would also change SPEC.md's "always paired ahead".
 
 ## Rules that always hold
 Who may see and do what:
 
 - A visitor sees nothing about the office.
 - An employee sees their colleagues, the map, the next round and their own lunches. They see how many have signed up, but not who. They tick, sign up, withdraw, drop out and answer only for themselves.
-- Beyond the map, employees learn nothing of other tables, or of a reseating's preview.
+- Beyond the map, employees learn nothing of other tables, or of a reseating's preview. They learn nothing of a swap before the round is published.
 - An organizer is an employee who also opens, changes, cancels, previews, publishes, reseats and calls off rounds. They see who has signed up and how each lunch went, can take someone off a round or drop them out of one, and invite and disable employees.
 - An admin is an organizer who also gives out roles.
 - Nobody gets a new account by adding a "+" tag to an address.
@@ -26,6 +25,7 @@ Rounds:
 
 - Each pair is the two people, of those still unpaired, with the longest chain of acquaintances between them. A chain is measured by the shortest way.
 - Two people with no chain between them are always paired ahead of two who have one.
+- Only an organizer can swap two people in a preview. After any swaps it has the same people as before, each with exactly one seat, and both of the rules above still hold.
 - A preview can't be published if anyone in it has since withdrawn.
 - Everyone who is signed up when a round is published gets exactly one lunch, and nobody else gets one.
 - Only organizers see a preview, and what's published is the preview that they saw.
@@ -38,7 +38,7 @@ Rounds:
 - Only one round is open at a time.
 - Nobody signs up for a round, or publishes it, once its day is over.
 - Only those who have seats at the same table can say whether they met, and not before its day.
-- What someone says about a lunch is seen only by them and their partner. Organizers see whether it was met, missed or broken up, or is still waiting.
+- What someone says about a lunch is seen only by them and their partner. Organizers see whether it was met, missed or broken up, or is still waiting. It's accepted that they can sometimes work out an answer from that, as by dropping out one of three.
 - News that a partner has dropped out, has left or is back goes only to the others at that table.
 
 ## Other rules
@@ -48,14 +48,17 @@ Rounds:
 - A chain may pass through people who haven't signed up.
 - Of equally distant pairs, the first choice is one with someone from the cluster that has the most people still unpaired, then two who haven't shared a table before, and then the earliest to sign up. Someone who dropped out didn't share that table.
 - The last pair may already know each other. They still get a lunch, and the preview points it out. They may also repeat, since ties are settled one pair at a time.
-- The odd one out joins, as a third, the pair that they're furthest from.
+- The odd one out joins, as a third, the pair that they're furthest from. A swap may change that, but they still count as unpaired at every pair's turn.
+- In a swap, two people at different tables of the open round's preview take each other's seats, and either may be a third. The new pairs are measured, and the tables are listed furthest first, and otherwise in the order that they had. A swap may repeat a pair, and mails nobody.
+- Swaps add up, are saved for every organizer, and are published as they stand. "Preview again" forgets them. A reseating's preview has none.
+- A swap is refused, with the reason, for one person twice, two at one table, someone who isn't in the preview, a preview or a plan that has changed since the organizer saw it, and a round that's published or whose day is over. A preview that can no longer be published takes no swaps either, so a swap never revives one.
 - A preview also can't be published after a later sign-up, or a change to the map that makes its pairs or their steps wrong. Someone who withdraws, is taken off or is disabled has withdrawn since the preview, even if they sign up again.
 - Two rounds may be on the same day, and someone who signs up for both gets two lunches.
 - Rounds have to work for up to 1,000 people. There's no cap on sign-ups.
 - A round's day is from today to 366 days ahead, and runs from midnight to midnight in the time zone of the organizer who last set it.
 - Those who have signed up stay in when a round is changed. They're emailed when it's changed or canceled. Nobody is emailed when one opens.
 - Someone whom an organizer takes off the open round is mailed its day, and that they can sign up again while it's open. Nothing goes to someone who wasn't signed up, who withdraws, or who is disabled.
-- "I can't come" is on a guest's card until the day is over, except while they've said "We met" of a partner who is still coming. No answer stops a drop-out, and its tick stays. Repeating a drop-out or a calling off does nothing.
+- "I can't come" is on a guest's card until the day is over, except while they've said "We met" of a partner who is still coming, which a disabled one isn't. No answer stops a drop-out, and its tick stays. Repeating a drop-out or a calling off does nothing.
 - The card of someone who has dropped out says so, and names nobody. Those still coming at their table are mailed. So are they, unless they did it themselves, even as an organizer.
 - A stranded guest's card and mail say that an organizer may find them another table. The card stops saying so when the day is over.
 - Two or more stranded guests are seated among themselves as a round is, on the current map. A single one joins a table where exactly two are still coming and whose lunch is waiting: the one whose nearer guest is furthest, and then the first listed. If there's none, or nobody is stranded, the preview is refused with the reason.
@@ -69,7 +72,7 @@ Rounds:
 - A held-up mail about a move or a cancellation is replaced by that person's next about a move, a cancellation or a round being published, in any round. Being taken off also replaces news of a move.
 - A mail that's already being handed to the relay is never replaced.
 - Saying "We met" ticks that partner. Changing it to "We didn't" takes that tick back, unless, since last unticking them, that person has also ticked them by hand or said "We met" of another lunch.
-- A lunch has met when two of its guests have each said so of the other. It's missed when, for every two of them, one has said that it didn't happen. Those who have dropped out don't count, and a table that's left with fewer than two seats is broken up. A disabled guest still has a seat.
+- A lunch has met when two of its guests have each said so of the other. It's missed when, for every two of them, one has said that it didn't happen. Those who have dropped out don't count, and a table that's left with fewer than two seats is broken up, even if it had met. Its link then stays on the map. A disabled guest still has a seat.
 - Either person can untick the other at any time, which ends the acquaintance.
 - The map's replay uses today's people and acquaintances. Each person's tick dates from the first lunch that they've marked "We met" since last unticking, unless they had ticked by hand before its day. An acquaintance belongs to the later of its two ticks' rounds, and if neither has one, it's there from the start. A round appears on its day, but one that was called off only while a link belongs to it.
 - A link that came from "We met" is drawn with its round, so the office can tell that at least one of those two said it. That includes a disputed lunch if each has ticked the other, though organizers see it as missed.
