@@ -39,6 +39,7 @@ test "an employee, a visitor and an organizer who has left can't run a round" wi
       olga.preview(id),
       Server.reseatings.publish(Seen.of(olga.current_preview().proposal)),
       Server.previews.make(id),
+      olga.swapping(olga, ann),
       Server.planning.open("UTC", lunch_on(5)),
       Server.planning.cancel(Seen.of(olga.next_round().notice)),
       Server.planning.take_off(id, olga.id),

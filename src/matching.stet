@@ -130,6 +130,8 @@ pub fn steps_to_nearer(db: State, id: Text, pairs: [[Guest; 2]]) -> List<Steps> 
   })
 }
 
+pub fn steps_between(db: State, from: Text, to: Text) -> Steps { steps_from(db, from)[to] }
+
 fn steps_from(db: State, from: Text) -> Map<Text, Steps> {
   claim every to, steps in result { is_apart(db, from, to, steps) }
 

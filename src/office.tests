@@ -61,8 +61,20 @@ pub fn Worker.current_preview(self) -> Preview {
 // Makes a preview, and returns the call that would publish it.
 pub fn Worker.preview(self, round_id: Str) -> ExportCall<()> {
   @client.send(Server.previews.make(round_id))
+  @publishing()
+}
+
+// The call that would publish the preview as it is now.
+pub fn Worker.publishing(self) -> ExportCall<()> {
   Server.previews.publish(Seen.of(@current_preview().proposal))
 }
+
+// The call that would swap two people in the preview as it is now.
+pub fn Worker.swapping(self, one: Worker, other: Worker) -> ExportCall<()> {
+  Server.previews.swap(Seen.of(@current_preview().proposal), one.id, other.id)
+}
+
+pub fn Worker.swap(self, one: Worker, other: Worker) { @client.send(@swapping(one, other)) }
 
 pub fn publish_round(organizer: Worker, guests: [Worker], day: time.Day = 1) -> Text {
   id = open_round(organizer, guests, day)

@@ -1,4 +1,4 @@
-// An organizer previews a round's pairs, and then publishes them.
+// An organizer previews a round's pairs, may swap people between them, and then publishes them.
 import calls { Seen }
 import server/backend { Staff, Tx }
 import ./access
@@ -6,7 +6,8 @@ import ./access { Contact }
 import ./lunch_mail
 import ./matching
 import ./planning { Notice }
-import ./state { Guest, Lunch, LunchTable, State }
+import ./state { Guest, Lunch, LunchTable, Plan, State }
+import ./swapping
 
 // What an organizer agrees to by publishing.
 pub data Proposal { notice: Notice, preview_id: Text }
@@ -50,22 +51,42 @@ export mutation make(staff: Staff, edit db: State, edit tx: Tx, id: Text) {
   db.previews.put(id, state.Preview { id: tx.new_id(), lunches: matching.lunches_for(db, guests) })
 }
 
+export mutation swap(
+  staff: Staff,
+  edit db: State,
+  edit tx: Tx,
+  seen: Seen<Proposal>,
+  one_id: Text,
+  other_id: Text,
+) {
+  id = seen.value.notice.id
+  round = access.upcoming_round(db, id, tx.now)
+  lunches = swapping.swapped(db, lunches_seen(db, staff, round.plan, seen), one_id, other_id)
+  db.previews.put(id, state.Preview { id: tx.new_id(), lunches })
+}
+
 export mutation publish(staff: Staff, edit db: State, edit tx: Tx, seen: Seen<Proposal>) {
   claim if succeeds { publishes(old db, db, seen.value) }
 
   id = seen.value.notice.id
   var round = access.upcoming_round(db, id, tx.now)
+  round.lunches = lunches_seen(db, staff, round.plan, seen)
+  round.tables = round.lunches.map(it => LunchTable(it))
+  db.rounds.put(id, round)
+  db.previews.remove(id)
+  lunch_mail.tell_partners(db, edit tx, id, round)
+}
+
+// The saved preview's lunches, if it's the one that the organizer saw, and can still be published.
+fn lunches_seen(db: State, staff: Staff, plan: Plan, seen: Seen<Proposal>) -> List<Lunch> {
+  id = seen.value.notice.id
   saved = access.preview(db, staff, id) else fail calls.invalid("Preview the pairs first.")
-  seen.check_unchanged(Proposal { notice: Notice { id, plan: round.plan }, preview_id: saved.id })
+  seen.check_unchanged(Proposal { notice: Notice { id, plan }, preview_id: saved.id })
   if objection(db, staff, id, saved.lunches) is some(reason) {
     fail calls.invalid("{reason} Preview the pairs again.")
   }
 
-  round.lunches = saved.lunches
-  round.tables = saved.lunches.map(it => LunchTable(it))
-  db.rounds.put(id, round)
-  db.previews.remove(id)
-  lunch_mail.tell_partners(db, edit tx, id, round)
+  saved.lunches
 }
 
 fn objection(db: State, staff: Staff, round_id: Str, lunches: [Lunch]) -> Text? {

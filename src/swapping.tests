@@ -1,0 +1,229 @@
+import calls { Seen }
+import tasks
+import test_tabs
+import server/scenarios { kill, start, wait }
+import ./lost_lunches { after_mail, inbox }
+import ./main { play }
+import ./office { Worker, acquaint, hire, open_round, publish_eight, publish_round }
+import ./previews { pairs_seen_by }
+import ./sign_ups
+import ./reseatings
+
+with scenarios, test_tabs
+
+data Six { olga: Worker, ann: Worker, bo: Worker, cy: Worker, di: Worker, ed: Worker, flo: Worker }
+
+fn hire_six() -> Six {
+  olga = hire("olga", :organizer)
+  (ann, bo, cy) = (hire("ann"), hire("bo"), hire("cy"))
+  Six { olga, ann, bo, cy, di: hire("di"), ed: hire("ed"), flo: hire("flo") }
+}
+
+fn Six.guests(self) -> List<Worker> { [@ann, @bo, @cy, @di, @ed, @flo] }
+
+// The first `count` of them sign up for March 4. It returns the round's id.
+fn Six.preview(self, count: Int = 6) -> Text {
+  id = open_round(@olga, @guests()[..count], day: 4)
+  _ = @olga.preview(id)
+  id
+}
+
+fn unchained(tables: [Str]) -> List<(Text, Int?)> { tables.map(it => (Text(it), none)) }
+
+const unswapped = unchained(["ann+bo", "cy+di", "ed+flo"])
+
+test "a swap shows nobody anything until it's published, even if it repeats a pair" {
+  play(() => {
+    six = hire_six()
+    Six { olga, ann, bo, ed, .. } = six
+    if each(false, true) { _ = publish_round(olga, [ann, ed]) }
+    _ = six.preview()
+    expect pairs_seen_by(olga) == unswapped
+
+    (since, pages) = (after_mail(), six.guests().map(it => it.client.open_tab("/").screen()))
+    olga.swap(bo, ed)
+    expect pairs_seen_by(olga) == unchained(["ann+ed", "cy+di", "bo+flo"])
+    wait(1m)
+    expect since.outgoing_calls("MAIL").is_empty()
+    expect six.guests().map(it => it.client.open_tab("/").screen()) == pages
+
+    olga.client.send(olga.publishing())
+    partners = ["ed", "flo", "di", "cy", "ann", "bo"]
+    for i, name in ["ann", "bo", "cy", "di", "ed", "flo"] {
+      expect inbox(name, since)
+        == ["You're having lunch with {partners[i]} on March 4: 12:30 in the lobby"]
+      expect six.guests()[i].partners() == [partners[i]]
+    }
+  })
+}
+
+test "swaps add up for every organizer, outlast a restart, and are forgotten by a new preview" {
+  play(() => {
+    (six, pia) = (hire_six(), hire("pia", :organizer))
+    (id, olga) = (six.preview(), six.olga)
+    olga.swap(six.bo, six.ed)
+    olga.swap(six.ann, six.di)
+    expect pairs_seen_by(pia) == unchained(["di+ed", "cy+ann", "bo+flo"])
+    kill()
+    start([])
+    expect pairs_seen_by(pia) == unchained(["di+ed", "cy+ann", "bo+flo"])
+    _ = pia.preview(id)
+    expect pairs_seen_by(olga) == unswapped
+  })
+}
+
+test "the third at a table can be swapped" {
+  play(() => {
+    six = hire_six()
+    Six { olga, cy, ed, .. } = six
+    _ = six.preview(5)
+    expect pairs_seen_by(olga) == unchained(["ann+bo+ed", "cy+di"])
+    if each(true, false) { olga.swap(ed, cy) } else { olga.swap(cy, ed) }
+    expect pairs_seen_by(olga) == unchained(["ann+bo+cy", "ed+di"])
+    olga.client.send(olga.publishing())
+    expect cy.partners() == ["ann", "bo"] and ed.partners() == ["di"]
+  })
+}
+
+test "a swap may leave the third with a pair that they aren't furthest from" {
+  play(() => {
+    six = hire_six()
+    Six { olga, ann, cy, ed, .. } = six
+    _ = six.preview(5)
+    acquaint(ann, cy)
+    olga.swap(ed, cy)
+    olga.client.send(olga.publishing())
+    expect cy.partners() == ["ann", "bo"]
+  })
+}
+
+test "the new pairs are measured, and listed furthest first" {
+  play(() => {
+    six = hire_six()
+    Six { olga, ann, bo, cy, di, ed, .. } = six
+    for guest in [ann, bo, cy, di] { acquaint(guest, ed) }
+    acquaint(ann, cy)
+    _ = six.preview(4)
+    expect pairs_seen_by(olga) == [("ann+bo", 2), ("cy+di", 2)]
+    olga.swap(bo, cy)
+    expect pairs_seen_by(olga) == [("bo+di", 2), ("ann+cy", 1)]
+    olga.client.send(olga.publishing())
+    expect ann.partners() == ["cy"]
+  })
+}
+
+test "a swap that's refused says why, and changes nothing" {
+  play(() => {
+    (six, gus) = (hire_six(), hire("gus"))
+    Six { olga, ann, bo, ed, .. } = six
+    _ = six.preview()
+    (before, swapping) = (olga.current_preview(), olga.swapping(bo, ed))
+    outsider = "Only people who are in this preview can be swapped."
+    expect olga.swap(ann, bo) fails e and e.message == "Those two are already at the same table."
+    expect olga.swap(ann, ann) fails e and e.message == "Pick two different people."
+    expect olga.swap(ann, gus) fails e and e.message == outsider
+    expect olga.swap(Worker { ..gus, id: "nobody" }, ann) fails e and e.message == outsider
+    expect ann.client.send(swapping) fails e and e.kind is :forbidden
+    expect olga.current_preview() == before
+
+    if each(true, false) {
+      olga.client.send(olga.publishing())
+      expect olga.client.send(swapping) fails e and e.message.starts_with("It's too late")
+      expect ann.partners() == ["bo"]
+    } else {
+      wait(87h)  // It's midnight, and March 5 has begun.
+      expect olga.client.send(swapping) fails e and e.message == "This round's day has passed."
+      expect olga.current_preview() == before
+    }
+  })
+}
+
+test "a swap can't pair two people ahead of two who are further apart" {
+  play(() => {
+    six = hire_six()
+    Six { olga, ann, bo, cy, di, ed, .. } = six
+    acquaint(ann, cy)
+    acquaint(bo, di)
+    has_chain = each(false, true)
+    if has_chain {
+      for guest in [ann, bo, cy, di] { acquaint(guest, ed) }
+    }
+
+    _ = six.preview(4)
+    (before, steps) = (olga.current_preview(), if has_chain { some(2) } else { none })
+    expect pairs_seen_by(olga) == [("ann+bo", steps), ("cy+di", steps)]
+    expect olga.swap(bo, cy) fails e and e.message.contains("ahead of two who are further apart")
+    expect olga.current_preview() == before
+    olga.swap(bo, di)
+    expect pairs_seen_by(olga) == [("ann+di", steps), ("cy+bo", steps)]
+  })
+}
+
+test "neither a swap nor Publish goes through on a preview from before another swap" {
+  play(() => {
+    (six, pia) = (hire_six(), hire("pia", :organizer))
+    Six { olga, bo, cy, ed, flo, .. } = six
+    _ = six.preview()
+    stale = [pia.swapping(cy, flo), pia.publishing()]
+    olga.swap(bo, ed)
+    for call in stale {
+      expect pia.client.send(call) fails e and e.code == "changed_elsewhere"
+    }
+
+    pia.swap(cy, flo)
+    expect pairs_seen_by(olga) == unchained(["ann+ed", "flo+di", "bo+cy"])
+  })
+}
+
+test "when a swap races another, or the publishing, exactly one of them succeeds" {
+  play(() => {
+    (six, pia) = (hire_six(), hire("pia", :organizer))
+    Six { olga, ann, bo, cy, ed, .. } = six
+    (_, is_publishing) = (six.preview(), each(false, true))
+    rival = if is_publishing { pia.publishing() } else { pia.swapping(bo, cy) }
+    racers = [(olga.client, olga.swapping(bo, ed)), (pia.client, rival)]
+    simulate(only: [], () => {
+      won = tasks.map_index(2, i => racers[i].0.post_call(racers[i].1).status() == 200)
+      expect won[0] != won[1]
+      if won[0] or not is_publishing { olga.client.send(olga.publishing()) }
+      expect ann.partners() == [if won[0] { "ed" } else if is_publishing { "bo" } else { "cy" }]
+    })
+  })
+}
+
+test "a withdrawal, a late sign-up or a change to the map stops a preview, with or without swaps" {
+  play(() => {
+    six = hire_six()
+    Six { olga, bo, cy, di, ed, flo, .. } = six
+    id = six.preview(5)
+    if each(false, true) { olga.swap(bo, cy) }
+    reason = ["bo has withdrawn", "flo has signed up", "The map has changed"][each(0..3)]
+    if reason.starts_with("bo") {
+      bo.client.send(Server.sign_ups.withdraw(id))
+      bo.sign_up()
+    } else if reason.starts_with("flo") {
+      flo.sign_up()
+    } else {
+      for other in [bo, cy] { acquaint(di, other) }
+    }
+
+    for call in [olga.swapping(di, ed), olga.publishing()] {
+      expect olga.client.send(call) fails e and e.message.starts_with(reason)
+    }
+  })
+}
+
+test "a reseating's preview has no swaps" {
+  play(() => {
+    eight = publish_eight()
+    (id, olga) = (eight.id, eight.olga)
+    for guest in [eight.bo, eight.di, eight.flo, eight.hal] { guest.drop_out(id) }
+    publishing = olga.preview_reseating(id)
+    made = olga.client.send(Server.reseatings.current(id)) else panic("it was just made")
+    swapping = Server.previews.swap(Seen.of(made.proposal), eight.cy.id, eight.ed.id)
+    expect olga.client.send(swapping) fails e and e.message.starts_with("It's too late")
+    expect not olga.client.open_tab("/rounds/{id}").is_visible("Swap")
+    olga.client.send(publishing)
+    expect eight.ann.partners() == ["cy"]
+  })
+}
