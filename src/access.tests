@@ -10,8 +10,8 @@ import ./main { play }
 import ./office { Worker, acquaint, hire, lunch_on, publish_round }
 import ./office_map
 import ./people { invited }
-import ./planning
-import ./previews
+import ./planning { Notice }
+import ./previews { Proposal }
 import ./reseatings
 import ./results
 import ./sign_ups
@@ -133,7 +133,10 @@ test "nobody else can tell that a tick hasn't been returned" with scenarios {
     )
 
     _ = publish_round(olga, [ann, bo, cy, olga])
-    pry(olga, office.open_round(olga, [ann, bo, cy, olga]), [ann, bo])
+    id = office.open_round(olga, [ann, bo, cy, olga])
+    _ = olga.preview(id)
+    olga.swap(bo, cy)  // This measures Ann and Bo.
+    pry(olga, id, [ann, bo])
   })
 }
 
@@ -159,6 +162,26 @@ test "employees can't tell that a preview has been made" with scenarios {
       outsiders: [ann.client],
       () => olga.client.post_call(Server.previews.make(id)),
     )
+
+    pry(ann, id, [olga])
+  })
+}
+
+test "employees can't tell that they've been swapped in a preview" with scenarios {
+  set_time_limit(5m)
+  two_worlds.run(play, worlds => {
+    (ann, bo, cy, olga) = (hire("ann"), hire("bo"), hire("cy"), hire("olga", :organizer))
+    id = office.open_round(olga, [ann, bo, cy, olga])
+    _ = olga.preview(id)
+    swapping = olga.swapping(bo, cy)
+    _ = worlds.secretly(
+      owner: olga.client,
+      outsiders: [ann.client, bo.client],
+      () => olga.client.post_call(swapping),
+    )
+
+    _ = bo.client.post_call(swapping)
+    pry(bo, id, [ann, cy])
   })
 }
 
@@ -216,7 +239,8 @@ test "an organizer can't tell which partner said that they didn't meet" with sce
     )
 
     pry(olga, id, [ann, bo])
-    _ = olga.preview(office.open_round(olga, [ann, bo, olga]))
+    _ = olga.preview(office.open_round(olga, [ann, bo, olga, hire("cy")]))
+    olga.swap(bo, olga)
   })
 }
 
@@ -285,7 +309,9 @@ fn pry(outsider: Worker, round_id: Str, insiders: [Worker]) {
     Server.planning.change(round_id, "UTC", Edit.of(lunch_on(1), lunch_on(5)))
   )
   _ = outsider.client.post_call(Server.reseatings.make(round_id))
+  proposal = Proposal { notice: Notice { id: round_id, plan: lunch_on(1) }, preview_id: "a guess" }
   for insider in insiders {
+    _ = outsider.client.post_call(Server.previews.swap(Seen.of(proposal), outsider.id, insider.id))
     _ = outsider.client.post_call(Server.planning.take_off(round_id, insider.id))
     _ = outsider.client.post_call(Server.people.withdraw(insider.id))
     for answer in Answer.all {

@@ -2,7 +2,7 @@ import server/private_rows { Private }
 import ../share/network { Person, network_of, office_size }
 import ./state { Employee, Profile, Tick, Ticks }
 
-fn office_with(links: [(Person, Person)]) -> State {
+pub fn office_with(links: [(Person, Person)]) -> State {
   var db = State {}
   for person in 0..office_size {
     var ticks = Ticks()
@@ -18,7 +18,7 @@ fn office_with(links: [(Person, Person)]) -> State {
   db
 }
 
-fn guest_numbered(person: Int) -> Guest { Guest { id: "{person}", ticket: "" } }
+pub fn guest_numbered(person: Int) -> Guest { Guest { id: "{person}", ticket: "" } }
 
 test "a fresh preview always fits the map" (links: List<(Person, Person)>, last: Person) {
   db = office_with(links)

@@ -2,8 +2,10 @@ import calls { Seen }
 import tasks
 import test_tabs
 import server/scenarios { kill, start, wait }
+import ../share/network { Person, network_of, office_size }
 import ./lost_lunches { after_mail, inbox }
 import ./main { play }
+import ./matching { guest_numbered, office_with }
 import ./office { Worker, acquaint, hire, open_round, publish_eight, publish_round }
 import ./previews { pairs_seen_by }
 import ./sign_ups
@@ -226,4 +228,50 @@ test "a reseating's preview has no swaps" {
     olga.client.send(publishing)
     expect eight.ann.partners() == ["cy"]
   })
+}
+
+// ## Against a model
+
+const no_chain = 99
+
+// A slow model, from the ticket and NOTES.md. It's none if the swap is refused.
+fn model_swap(gaps: [List<Int>], tables: [List<Int>], one: Int, other: Int) -> List<List<Int>>? {
+  (t, u) = (try tables.find_where(it => it.has(one)), try tables.find_where(it => it.has(other)))
+  if t == u { return none }
+  var traded: List<List<Int>> = tables
+  traded[t][try tables[t].find(one)] = other
+  traded[u][try tables[u].find(other)] = one
+
+  var listed = List<List<Int>>(), unpaired = tables.flat_map(it => it)
+  while not traded.is_empty() {
+    longest = try unpaired.flat_map(a => unpaired.map(b => gaps[a][b])).max()
+    next = traded.remove(try traded.find_where(it => gaps[it[0]][it[1]] == longest))
+    unpaired.retain(person => not next[..2].has(person))
+    listed.push(next)
+  }
+
+  listed
+}
+
+test "any run of swaps gives the model's tables, and is refused just where the model is" (
+  links: List<(Person, Person)>,
+  absent: Person,
+  swaps: List<(Person, Person)>,
+) {
+  db = office_with(links)
+  gaps =
+    List.filled_by(office_size, a => network_of(links).steps_from(a).map(it => it else no_chain))
+  guests = List.filled_by(max(4, office_size - absent), n => guest_numbered(n))
+  var lunches = matching.lunches_for(db, guests)
+  var tables = lunches.map(lunch => lunch.guests.filter_map(guest => guest.id.to_int()))
+  for (one, other) in swaps {
+    if model_swap(gaps, tables, one, other) is some(expected) {
+      (lunches, tables) = (swapped(db, lunches, "{one}", "{other}"), expected)
+    } else {
+      expect swapped(db, lunches, "{one}", "{other}") fails e and e.kind is :invalid
+    }
+
+    expect lunches.map(it => (it.guests, it.steps else no_chain))
+      == tables.map(it => (it.map(guest_numbered), gaps[it[0]][it[1]]))
+  }
 }
