@@ -22,6 +22,9 @@ fieldset[name=code] { display: contents }
 .address, dialog h2 { overflow-wrap: anywhere }
 span.address { display: block; color: var(--muted-foreground); font-size: 0.8125rem; font-weight: 400 }
 
+.guest-field input { width: 100% }
+.guest-field [role=option] { white-space: normal; overflow-wrap: anywhere }
+
 .eyebrow {
   color: var(--primary-text);
   font-size: 0.75rem;

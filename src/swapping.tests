@@ -1,8 +1,9 @@
 import calls { Seen }
 import tasks
-import test_tabs
-import server/scenarios { kill, start, wait }
+import test_tabs { BrowserTab, css }
+import server/scenarios { becomes_true, kill, start, wait }
 import ../share/network { Person, network_of, office_size }
+import ./account { Profile }
 import ./lost_lunches { after_mail, inbox }
 import ./main { play }
 import ./matching { guest_numbered, office_with }
@@ -227,6 +228,106 @@ test "a reseating's preview has no swaps" {
     expect not olga.client.open_tab("/rounds/{id}").is_visible("Swap")
     olga.client.send(publishing)
     expect eight.ann.partners() == ["cy"]
+  })
+}
+
+// ## Through the page
+
+fn swap_on(tab: BrowserTab, one: Str, other: Str) {
+  for (field, name) in [("Swap this person", one), ("With this person", other)] {
+    tab.type(field, name)
+    tab.click(css("[role=option]", text: "{name} ({name}@example.com)"))
+  }
+
+  tab.click("Swap")
+}
+
+fn seats_on(tab: BrowserTab) -> Text { tab.texts(css("td strong")).join(" ") }
+
+test "an organizer swaps on the page, is told why one is refused, and publishes" {
+  play(() => {
+    six = hire_six()
+    Six { olga, ann, bo, cy, di, ed, .. } = six
+    for guest in [ann, bo, cy, di] { acquaint(guest, ed) }
+    acquaint(ann, cy)
+    _ = six.preview(4)
+    tab = olga.client.open_tab("/rounds")
+    swap_on(tab, "ann", "bo")
+    expect tab.is_visible("Those two are already at the same table.")
+    expect seats_on(tab) == "ann bo cy di"
+
+    // A swap that's sent twice would undo itself.
+    tab.set_network(:lost_reply(1))
+    swap_on(tab, "bo", "cy")
+    expect becomes_true(45s, () => tab.is_visible("They've been swapped."))
+    expect seats_on(tab) == "bo di ann cy"
+    expect tab.texts(css(".distance")) == ["2 steps apart", "Already acquainted"]
+    expect tab.value("Swap this person") == "" and tab.value("With this person") == ""
+    tab.click("Swap this person")
+    expect tab.count(css("[role=option]")) == 4
+
+    swap_on(tab, "ann", "bo")
+    expect seats_on(tab) == "ann di bo cy"
+    tab.click("Publish round")
+    tab.click("Publish")
+    expect ann.partners() == ["di"]
+  })
+}
+
+test "a second organizer who was picking from the older preview is stopped, and can try again" {
+  play(() => {
+    (six, pia) = (hire_six(), hire("pia", :organizer))
+    _ = six.preview()
+    tab = pia.client.open_tab("/rounds")
+    six.olga.swap(six.bo, six.ed)
+    expect becomes_true(15s, () => seats_on(tab) == "ann ed cy di bo flo")
+    swap_on(tab, "cy", "flo")
+    expect tab.has_text(css("form"), "changed") and seats_on(tab) == "ann ed cy di bo flo"
+    tab.click("Swap")
+    expect seats_on(tab) == "ann ed flo di bo cy"
+    tab.click("Preview again")
+    expect seats_on(tab) == "ann bo cy di ed flo"
+  })
+}
+
+test "two people with the same name are told apart by address, whatever is in the name" {
+  set_time_limit(2m)
+  name = each("Sam Lee", " Sam\r\n  Lee ")
+  play(() => {
+    six = hire_six()
+    for guest in [six.bo, six.ed] { guest.set_profile(Profile { name }) }
+    _ = six.preview()
+    tab = six.olga.client.open_tab("/rounds")
+    tab.resize(360, 740)
+    for (field, address) in [("Swap this person", "ed@"), ("With this person", "cy@")] {
+      tab.type(field, address)
+      tab.click(css("[role=option]"))
+    }
+
+    tab.click("Swap")
+    expect tab.texts(css("td .address")).map(it => Text(it.cut('@').0)).join(" ")
+      == "ann bo ed di cy flo"
+    expect not tab.overflows_horizontally(css("html"))
+  })
+}
+
+test "a swap can be made by touch on a phone, with no typing" {
+  set_time_limit(2m)
+  play(() => {
+    six = hire_six()
+    _ = six.preview(5)
+    tab = six.olga.client.open_tab("/rounds")
+    tab.resize(360, 740)
+    tab.scroll_by(css("html"), 0.0, 500.0)  // The fields start out behind the bottom bar.
+    for (field, name) in [("Swap this person", "ed"), ("With this person", "cy")] {
+      expect tab.bounding_box(field).width > 280.0
+      tab.tap(field)
+      expect tab.count(css("[role=option]")) == 5 and not tab.overflows_horizontally(css("html"))
+      tab.tap(css("[role=option]", text: "{name} ({name}@example.com)"))
+    }
+
+    tab.tap("Swap")
+    expect seats_on(tab) == "ann bo cy ed di"
   })
 }
 

@@ -7,6 +7,7 @@ import widgets/toasts
 import ../../src/planning { OpenRound }
 import ../../src/previews { Preview }
 import ./parts { DistanceBadge, Party }
+import ./swap_form { SwapForm }
 
 pub view PreviewPanel(round: OpenRound, preview: Preview?) {
   <div class="card stack">
@@ -69,14 +70,22 @@ view Proposal(preview: Preview, is_over: Bool) {
   </div>
   if preview.objection is some(reason) {
     <p class="alert danger" role="alert">"{reason} Preview again to publish."</p>
+  } else if preview.lunches.size > 1 and not is_over {
+    <SwapForm
+      guests={preview.lunches.flat_map(lunch => lunch.guests)}
+      on.swap={
+        await Server.previews.swap(@decision.seen, value.one_id, value.other_id)
+        toasts.show("They've been swapped.", kind: :success)
+      }
+    />
   }
-  <PairTable preview={preview}/>
+  <PairTable preview={preview} may_be_swapped={true}/>
 }
 
 data PairRow { turn: Int }
 PairRow is fields.Fields
 
-pub view PairTable(preview: Preview) {
+pub view PairTable(preview: Preview, may_be_swapped: Bool = false) {
   live columns = [
     data_table.column("turn", "Pair", sortable: false, width: 64),
     data_table.column("guests", "Who", cell_class: "wrap", has_data: false),
@@ -103,6 +112,7 @@ pub view PairTable(preview: Preview) {
   } else if preview.lunches.any(lunch => lunch.guests.size > 2) {
     <p class="muted">
       "The number is odd, so the last person joins the pair that they're furthest from."
+      if may_be_swapped { " A swap can change that." }
     </p>
   }
 }
