@@ -78,6 +78,24 @@ def check_pairs(known, ids, lunches):
         waiting -= {first, second}
 
 
+def seats_of(preview):
+    return [[guest["id"] for guest in lunch["guests"]] for lunch in preview["lunches"]]
+
+
+def swap(admin, known, preview):
+    """Swaps two people whose new pairs have no chain either, and returns the new preview."""
+    first, *others = seats = seats_of(preview)
+    reached = steps_from(known, first[0]).keys(), steps_from(known, first[1]).keys()
+    other = next(ids for ids in others if ids[1] not in reached[0] and ids[0] not in reached[1])
+    started = time.monotonic()
+    admin.call("previews/swap", seen=preview["proposal"], one_id=first[1], other_id=other[1])
+    print(f"Swapped two people in {time.monotonic() - started:.2f} s.")
+    first[1], other[1] = other[1], first[1]
+    swapped = admin.call("previews/current")
+    assert seats_of(swapped) == seats
+    return swapped
+
+
 def reseat(admin, round_id):
     started = time.monotonic()
     admin.call("reseatings/make", id=round_id)
@@ -122,8 +140,10 @@ def run_round(log):
     started = time.monotonic()
     admin.call("previews/make", id=notice["id"])
     preview = admin.call("previews/current")
+    print(f"Previewed {SIZE} people in {time.monotonic() - started:.2f} s.")
+    check_pairs(known, known.keys(), preview["lunches"])
+    preview = swap(admin, known, preview)
     admin.call("previews/publish", seen=preview["proposal"])
-    print(f"Previewed and published {SIZE} people in {time.monotonic() - started:.2f} s.")
     check_pairs(known, known.keys(), preview["lunches"])
     assert all(len(person.call("lunches/mine")) == 1 for person in people)
 
