@@ -1,4 +1,6 @@
 // An organizer previews a round's pairs, may swap people between them, and then publishes them.
+part proofs/previews
+
 import calls { Seen }
 import server/backend { Staff, Tx }
 import ./access
@@ -59,9 +61,21 @@ export mutation swap(
   one_id: Text,
   other_id: Text,
 ) {
+  claim if succeeds { swaps(old db, db, seen.value, one_id, other_id) }
+  claim if succeeds {
+    db.rounds.row(seen.value.notice.id) is some(saved)
+      and saved.is_open()
+      and (old tx).now < saved.day_ends
+  }
+
+  claim identical(db, State { ..old db, previews: db.previews })
+  claim if fails { identical(db, old db) }
+
   id = seen.value.notice.id
   round = access.upcoming_round(db, id, tx.now)
-  lunches = swapping.swapped(db, lunches_seen(db, staff, round.plan, seen), one_id, other_id)
+  before = lunches_seen(db, staff, round.plan, seen)
+  lunches = swapping.swapped(db, before, one_id, other_id)
+  proof same_guests_leave_nobody_out(db, id, before, lunches)
   db.previews.put(id, state.Preview { id: tx.new_id(), lunches })
 }
 
@@ -128,6 +142,22 @@ spec fn publishes(before: State, after: State, proposal: Proposal) -> Bool {
     and after.rounds.row(id) is some(round)
     and round.plan == proposal.notice.plan
     and round.lunches == saved.lunches
+}
+
+// It's the preview that the organizer was looking at, and it can be published both before and
+// after.
+spec fn swaps(before: State, after: State, proposal: Proposal, one_id: Str, other_id: Str) -> Bool {
+  id = proposal.notice.id
+  before.previews.row(id) is some(was)
+    and was.id == proposal.preview_id
+    and is_publishable(before, id, was.lunches)
+    and after.previews.row(id) is some(now)
+    and is_publishable(before, id, now.lunches)
+    and swapping.has_same_guests(was.lunches, now.lunches)
+    and if matching.seats_nobody_twice(was.lunches) {
+      matching.seats_nobody_twice(now.lunches)
+        and swapping.trades_seats(was.lunches, now.lunches, one_id, other_id)
+    }
 }
 
 spec fn is_publishable(db: State, round_id: Text, lunches: [Lunch]) -> Bool {

@@ -11,6 +11,7 @@ pub view SwapForm(guests: List<Contact>, on.swap: Picks) {
     .map(guest => combobox.Option { value: guest.id, label: identify(guest) })
     .sorted_by(option => text_search.fold(option.label))
 
+  // allow(unchecked-edit): Both fields start blank, and the caller sends the preview that was seen.
   <form
     aria-label="Swap two people"
     on.submit={
