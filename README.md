@@ -4,6 +4,8 @@ A web app that maps who already knows whom, and sends the colleagues who are fur
 
 Employees tick the people that they know, and sign up for the next round. An organizer previews the pairs and publishes them, and everyone is emailed their partner. Once both say that they met, the lunch is a new acquaintance. The map replays the office's clusters joining up, round by round, and traces the chain from you to anyone.
 
+Before publishing, an organizer can swap two people in the preview, so long as the furthest apart are still paired first.
+
 Until a round's day is over, a guest can drop out from their card. In the round's results, an organizer can drop a guest out, reseat those who are left alone, or call the whole round off.
 
 Names needn't be unique, so colleagues see each other's email addresses. People are also emailed if their round moves or is canceled, if they're taken off it or dropped out, if it's called off, or if their table changes.
@@ -29,8 +31,10 @@ The proofs take Stet's store and sign-in on trust, and say nothing of a call tha
 - Everyone is in one cluster, and two people share one just when there's a chain between them. That holds at each round of the replay, but which round a link belongs to is only tested.
 
 **Proved of a round,** from the saved ticks and sign-ups to the saved lunches:
-- A preview gives everyone who has signed up exactly one lunch, and nobody else any.
-- Each pair is as far apart as any two who were left, so those with no chain come first. At most one person is left over, and they join a pair whose nearer guest is furthest from them. Settling ties is only tested.
+- A new preview gives everyone who has signed up exactly one lunch, and nobody else any.
+- Each pair is as far apart as any two who were left, so those with no chain come first. At most one person is left over, and until a swap they're with a pair whose nearer guest is furthest from them. Settling ties is only tested.
+- A swap leaves the preview with the same people, each with one seat and the sign-up that they had. The two take each other's seats, and everyone else keeps theirs. It works only on the preview that the organizer saw, while that can be published and the round's day isn't over. It changes none of the app's tables but the previews, and nothing if it's refused.
+- After a swap, the steps are right and the furthest apart still come first, because that's checked on every call and the swap is otherwise refused. That a good swap goes through, that tied tables stay in order, that two at one table are refused, and that nobody is mailed, are only tested.
 - Publish saves the preview and the plan that the organizer agreed to. It does so only if everyone in it still holds their sign-up, nobody else has signed up, and the pairs are still right on the map. A preview that meets those is never objected to. That Preview and Publish then go through is only tested.
 - Withdrawing, or being taken off, works until the round is published, and removes that sign-up and no other.
 - Someone's partners are just the others at their table. A lunch has met, is missed or is broken up just as NOTES.md says.
@@ -44,7 +48,7 @@ The proofs take Stet's store and sign-in on trust, and say nothing of a call tha
 - Settling ties, that a good reseating goes through, and that its guests then sit as previewed, are only tested.
 
 **Proved whichever mutation is called,** though not of rows that another release saved:
-- A round is previewed and published only by an organizer. It's published before its day is over, with the pairs of its saved preview. Its plan and first tables never change afterward, and its seats don't once the day is over.
+- Only an organizer makes a preview, swaps people in one, or publishes a round. A round is published before its day is over, with the pairs of its saved preview. Its plan and first tables never change afterward, and its seats don't once the day is over.
 - A seat is given up only by its guest or an organizer. A new one is given only by an organizer, to someone who is stranded, so never to anyone who has no seat in that round.
 - It's published only if everyone in it still holds the ticket, or sign-up, that they were previewed with.
 - Nobody ticks, signs up or answers in someone else's name.
@@ -52,7 +56,7 @@ The proofs take Stet's store and sign-in on trust, and say nothing of a call tha
 - Someone who is marked as having left is taken off the open round, and can't sign up.
 - People answer only about those who have a seat at their table, and not before the day.
 
-**Proved of what's hidden:** what an employee's five queries send, including a refusal, doesn't depend on which colleagues have signed up (only on how many), on a preview of a round or a reseating, on the answers that two other people have saved about each other, or on the address of someone who is marked as only invited or as having left. That stops at the queries listed in src/privacy.stet, and leaves out the tick that "We met" makes or gives a round to, which is on the map once it's returned. It's also proved that a guest's card doesn't depend on a table where they have no seat, unless they dropped out of it. For that table, and for the other queries, it's only tested.
+**Proved of what's hidden:** what an employee's five queries send, including a refusal, doesn't depend on which colleagues have signed up (only on how many), on a preview of a round or a reseating, with any swaps, on the answers that two other people have saved about each other, or on the address of someone who is marked as only invited or as having left. That stops at the queries listed in src/privacy.stet, and leaves out the tick that "We met" makes or gives a round to, which is on the map once it's returned. It's also proved that a guest's card doesn't depend on a table where they have no seat, unless they dropped out of it. For that table, and for the other queries, it's only tested.
 
 **Checked at each change,** which isn't saved if it breaks one of these:
 - A new sign-up never gets a ticket that's in the preview, so signing up again can't undo a withdrawal. A round's preview that changes gets a new id.
@@ -65,11 +69,12 @@ The proofs take Stet's store and sign-in on trust, and say nothing of a call tha
 **Only tested:**
 - The rest of who can see what. src/access.tests plays scenes with and without a secret, and compares what the routes send to outsiders. It has the secrets above, unreturned ticks, and which partner said "We didn't". The compiler also limits which functions can open the private ticks and answers.
 - What a run of ticks and answers adds up to. src/ticks.tests draws two people's histories, and checks from each whether they've ticked each other, and in which round the map links them.
+- What a run of swaps adds up to. src/swapping.tests draws maps and swaps, and compares the tables and the refusals with a model. It also makes a swap by touch, at a phone's size in Chromium.
 - Who is mailed when a lunch is lost. src/lost_lunches.tests draws runs of sign-ups, withdrawals, take-offs, leavers and returns, with the relay up or down, and compares everyone's mail with a model.
 - Who is mailed when seats change. src/seating.tests does the same for drop-outs, leavers and reseatings, and checks everyone's seat too.
 - That a round from an earlier release, and its held-up letters, work like any other.
 - When a day begins and ends in the office's time zone, the rest of the mail, how the queries present the saved lunches, and all that the page draws. The map's names are measured in Chromium, for 15 people on a phone.
-- Size: test/large_office.py runs a round for 251 people on the built server, reseats it and calls it off. Measured by hand, a preview takes about 0.25 s for 500 people and 2 s for 1,000, and other changes wait for it. Reseating 500 stranded guests takes under a second for each step. A preview for 2,000 is refused after 10 s. The map takes about 3 s to open for 1,000.
+- Size: test/large_office.py runs a round for 251 people on the built server, with a swap, and then reseats it and calls it off. Measured by hand, a preview takes about 0.25 s for 500 people and 2 s for 1,000, and other changes wait for it. A swap takes about 1 s for 1,000. Reseating 500 stranded guests takes under a second for each step. A preview for 2,000 is refused after 10 s. The map takes about 3 s to open for 1,000.
 
 ## Reading the code
 
@@ -79,13 +84,14 @@ NOTES.md has the rules.
 |-|-|
 | src/state.stet, rules.stet, access.stet | What's saved, how it may change, and who may see it |
 | share/network.stet, src/pairing.stet | Chains and pairs, on plain numbers. src/matching.stet applies them to the office |
+| src/swapping.stet | Swapping two people in a preview |
 | src/seating.stet | Who sits where once a round is published |
 | src/privacy.stet | The proofs about what's hidden |
 | share/proofs/, src/proofs/ | Lemmas, which you needn't read to know what's claimed |
 | The rest of src/ | The queries and mutations, a file for each job, and the mail |
 | site/src/ | The screens. placement.stet lays out the map, and map_drawing.stet draws it |
 
-The page uses Stet's look, data tables, zoomable frame, combobox, dialogs, menus, toasts and tooltips. Colleagues are ticked with checkboxes and not a MultiSelect, since people need to look through everyone and see where each tick stands. A team is free text with the browser's own suggestions, since the combobox's field for a draft only takes listed options. The screens have addresses, so they're links and not tabs.
+The page uses Stet's look, data tables, zoomable frame, combobox, dialogs, menus, toasts and tooltips. Colleagues are ticked with checkboxes and not a MultiSelect, since people need to look through everyone and see where each tick stands. A team is free text with the browser's own suggestions, since the combobox's field for a draft only takes listed options. A swap's two people are picked in comboboxes and not dragged with extra/sortable, which moves one row and doesn't trade two, and they may be on different pages of the table. The screens have addresses, so they're links and not tabs.
 
 ## Putting it online
 Stet's pages are experimental, and `stet doc KNOWN.pages` lists their known bugs.
