@@ -22,44 +22,57 @@ To check a change, run `stet prove --thorough`, and then `stet test --thorough -
 
 ## What's proved, and what's tested
 
-The proofs take Stet's store and sign-in on trust, and say nothing of a call that panics.
+The proofs take Stet's store and sign-in on trust, and say nothing of a call that panics. They go by the app's own record of who works here. That inviting, joining and disabling keep that record right is only tested.
 
 **Proved of the map:**
 - Two people are acquainted just when both work here and each has ticked the other. The pairing and the map get every such acquaintance, both ways round, and no other.
-- Ticking or unticking someone changes that tick and no other. "We met" ticks that partner alone, and "We didn't" never adds a tick. It takes the tick back just when no other confirmation is saved with it. Saving the right confirmations is only tested.
+- Ticking or unticking someone changes that tick and no other. "We met" ticks that partner alone, and "We didn't" never adds a tick. It takes the tick back, unless that's also on record as given by hand or for another lunch. Keeping that record is only tested.
 - The steps between two people are those of their shortest chain, and "no chain" means that there's none. The chain that the map traces is a real one, and as short as any.
-- Everyone is in one cluster, and two people share one just when there's a chain between them. That holds at each round of the replay, but which round a link belongs to is only tested.
+- Everyone is in exactly one cluster, and two people share one just when there's a chain between them. That holds at each round of the replay, but which round a link belongs to is only tested. The colors aren't proved, and separate clusters can get the same one.
 
 **Proved of a round,** from the saved ticks and sign-ups to the saved lunches:
 - A new preview gives everyone who has signed up exactly one lunch, and nobody else any.
-- Each pair is as far apart as any two who were left, so those with no chain come first. At most one person is left over, and until a swap they're with a pair whose nearer guest is furthest from them. Settling ties is only tested.
-- A swap leaves the preview with the same people, each with one seat and the sign-up that they had. The two take each other's seats, and everyone else keeps theirs. It works only on the preview that the organizer saw, while that can be published and the round's day isn't over. It changes none of the app's tables but the previews, and nothing if it's refused.
-- After a swap, the steps are right and the furthest apart still come first, because that's checked on every call and the swap is otherwise refused. That a good swap goes through, that tied tables stay in order, that two at one table are refused, and that nobody is mailed, are only tested.
-- Publish saves the preview and the plan that the organizer agreed to. It does so only if everyone in it still holds their sign-up, nobody else has signed up, and the pairs are still right on the map. A preview that meets those is never objected to. That Preview and Publish then go through is only tested.
+- Each pair is as far apart as any two who were left, so those with no chain come first. Settling ties is only tested.
+- At most one person is left over. A new preview seats them with a pair whose nearer guest is furthest from them. That isn't checked again, so after a swap or a change to the map they may be published with a nearer pair.
+- Publish saves the preview, the day and the meeting point that the organizer agreed to. It does so only if nobody in it has withdrawn, nobody else has signed up, and the pairs are still right on the map. A preview that meets those is never called out of date. That Preview and Publish then go through is only tested.
 - Withdrawing, or being taken off, works until the round is published, and removes that sign-up and no other.
 - Someone's partners are just the others at their table. A lunch has met, is missed or is broken up just as NOTES.md says.
 - News that someone has left, or is back, is queued only for the others at their table who are still in the office, and only before its day is over. That it's sent, to the right mailbox and with the right words, is only tested.
 
+**Proved of a swap:**
+- The two take each other's seats, and everyone else keeps theirs. So the preview has the same people, each with one seat.
+- It works only on the preview that the organizer saw, while that can be published and the round's day isn't over.
+- It changes no sign-up, tick or round. A refused swap changes nothing.
+- Afterward the steps are right, and the furthest apart still come first. That's checked on every call, and a swap that fails the check is refused.
+- The rest is only tested: a good swap goes through, tied tables stay in order, two people at one table are refused, and nobody is mailed.
+
 **Proved of dropping out and reseating:**
 - Dropping out works for just those in the round, until its day is over, whatever anyone has answered. It frees that seat and no other, and changes no tick. Calling off leaves nobody a seat.
-- Publishing a reseating takes the preview that the organizer agreed to, and only if it moves just those who are stranded now, and nobody in it has dropped out or is noted as disabled since. Making that note is only tested.
-- That preview's new tables fit the map as a round's do, including the odd one out's seat. A single guest joins a table where just two are still coming, and whose lunch is waiting. Its steps are right, and no such table's nearer guest is further.
-- Nobody who is still coming loses their lunch to a reseating.
+- A reseating is published only from the preview that the organizer agreed to. That has to move just those who are stranded now, and nobody in it may have dropped out. It's also refused if anyone in it was disabled meanwhile, even briefly, but noticing that is only tested.
+- That preview's new tables are furthest first on the map, and the odd one out is with the furthest pair. A single guest joins a table where just two are still coming, and whose lunch is waiting. Of those tables, it's one whose nearer guest is furthest, and the steps are right.
+- A reseating leaves a seat for everyone who had one, unless they're disabled.
 - Settling ties, that a good reseating goes through, and that its guests then sit as previewed, are only tested.
 
-**Proved whichever mutation is called,** though not of rows that another release saved:
-- Only an organizer makes a preview, swaps people in one, or publishes a round. A round is published before its day is over, with the pairs of its saved preview. Its plan and first tables never change afterward, and its seats don't once the day is over.
+**Proved whatever request is sent,** though not of data that another release saved:
+- Only an organizer makes a preview, swaps people in one, or publishes a round. A round is published before its day is over, with the pairs of its saved preview. Its day, meeting point and first tables never change afterward, and its seats don't once the day is over.
 - A seat is given up only by its guest or an organizer. A new one is given only by an organizer, to someone who is stranded, so never to anyone who has no seat in that round.
-- It's published only if everyone in it still holds the ticket, or sign-up, that they were previewed with.
+- A round is published only if everyone in it still has the sign-up that they were previewed with.
 - Nobody ticks, signs up or answers in someone else's name.
-- Nobody signs up for a published round, withdraws from one, or signs up once the day is over.
-- Someone who is marked as having left is taken off the open round, and can't sign up.
+- A published round's sign-ups never change, and nobody signs up once the day is over.
+- Someone who has left is taken off the open round, and can't sign up.
 - People answer only about those who have a seat at their table, and not before the day.
 
-**Proved of what's hidden:** what an employee's five queries send, including a refusal, doesn't depend on which colleagues have signed up (only on how many), on a preview of a round or a reseating, with any swaps, on the answers that two other people have saved about each other, or on the address of someone who is marked as only invited or as having left. That stops at the queries listed in src/privacy.stet, and leaves out the tick that "We met" makes or gives a round to, which is on the map once it's returned. It's also proved that a guest's card doesn't depend on a table where they have no seat, unless they dropped out of it. For that table, and for the other queries, it's only tested.
+**Proved of what's hidden.** An employee's screens read from five queries, which src/privacy.stet lists. What those send, even in a refusal, doesn't depend on:
+- Which colleagues have signed up, only how many.
+- A preview of a round or a reseating, or any swap in one.
+- What two other people have answered about each other. But "We met" also makes a tick, and once that's returned the map shows the link and its round.
+- The address of someone who is only invited, or has left.
+
+It's also proved that a guest's card doesn't depend on a table where they have no seat, unless they dropped out of it. That the rest of the app hides other tables is only tested. So is what the reply to a change gives away.
 
 **Checked at each change,** which isn't saved if it breaks one of these:
-- A new sign-up never gets a ticket that's in the preview, so signing up again can't undo a withdrawal. A round's preview that changes gets a new id.
+- Signing up again makes a new sign-up, so it can't undo a withdrawal from a preview.
+- A round's preview that changes counts as a new one, so agreeing to the old one can't publish it.
 - Nobody has two seats in a round, and no table has more than three.
 - A new employee's address has no "+" tag, unless they're the admin from the server's settings.
 - The address that's saved to show for someone is the one that they sign in with. The list of colleagues is proved to send that one.
@@ -74,7 +87,7 @@ The proofs take Stet's store and sign-in on trust, and say nothing of a call tha
 - Who is mailed when seats change. src/seating.tests does the same for drop-outs, leavers and reseatings, and checks everyone's seat too.
 - That a round from an earlier release, and its held-up letters, work like any other.
 - When a day begins and ends in the office's time zone, the rest of the mail, how the queries present the saved lunches, and all that the page draws. The map's names are measured in Chromium, for 15 people on a phone.
-- Size: test/large_office.py runs a round for 251 people on the built server, with a swap, and then reseats it and calls it off. Measured by hand, a preview takes about 0.25 s for 500 people and 2 s for 1,000, and other changes wait for it. A swap takes about 1 s for 1,000. Reseating 500 stranded guests takes under a second for each step. A preview for 2,000 is refused after 10 s. The map takes about 3 s to open for 1,000.
+- Size: test/large_office.py runs a round for 251 people on the built server, with a swap, and then reseats it and calls it off. Measured by hand, a preview takes about 0.25 s for 500 people and 2 s for 1,000, and other changes wait for it. A swap takes about 1 s for 1,000. Reseating 500 stranded guests takes under a second for each step. A preview for 2,000 is refused after 10 s. The map takes 2 to 6 s to open for 1,000 who know their teams. If few have ticked anyone, it takes about 30 s on a wide screen (see REVIEWS.md).
 
 ## Reading the code
 
