@@ -40,3 +40,49 @@ I saw each of these. They may be deliberate, but could hurt someone.
 - A relay that refuses one guest and defers another, with a restart just after publishing. The others each got one mail. Markup and control characters in names did no harm there.
 
 I didn't try upgrading an earlier release's data, or a day's end on the built server.
+
+## 2027-01-08, a second look, at 618c9b1
+
+The code is as it was above, so I didn't try those bugs again. I found four more. The first can cost people their lunch, and the rest are small. I found no wrong pair or seat, no leak and no lost data.
+
+### Bugs, worst first
+
+**1. After a short mail outage, everyone's last mail can say that their lunch is called off when it's on.**
+- Input: Ann, Bo, Cy and Di have a published round for January 11, at "Noon, lobby", and have been mailed. The relay starts answering 421, and an organizer calls the round off. Two minutes later the relay is back. The organizer then opens a round for the same day, at "1pm, roof", and the four sign up and it's published. That's the only way to correct a published meeting point.
+- Right answer: someone who reads their mail can tell that they have a lunch on January 11. NOTES.md says that the older mail isn't replaced, but not that it may come last and read as if it were about the new round.
+- What it did: all four got "You're having lunch with … on January 11: 1pm, roof". From 2 to 73 s later, each got "Lunch is called off", whose only sentence is "The lunch on January 11 has been called off." Its Date header is the later one too, and nothing in it says which round. Their seats in the new round stood. With the relay still down at publishing, six of six got the two in that order.
+
+**2. The map's "Find a colleague" can't find someone with a short name.**
+- Input: Anna Berg, Hannah Cole, Joanne Diaz, Annika Eze, Marianne Fox, Danny Gray, Susanna Hill and Giovanni Ito join, and then someone whose name is just "Ann". The admin opens /map and types "Ann".
+- Right answer: Ann is offered, since that's her whole name. README.md says that the map traces the chain to anyone, and with a keyboard this field is the only way on the map to pick someone.
+- What it did: it offered the other eight, and not her. There's nothing more of her name to type, and her address matches nobody.
+
+**3. The map's query panics if its caller is being disabled.**
+- Input: Bo calls `office_map/whole` over and over, while an admin disables him. The home screen and the map both use that query.
+- Right answer: the map, or a 401.
+- What it did: a 500, in 2 of 40 tries. With six calls at a time it was 33 in 60 tries, and the log says "stopped by a panic (MissingKey at src/office_map.stet:55)". The server carried on. An idle tab didn't hit it in 8 tries.
+
+**4. A link as the meeting point runs off a round's results on a phone.**
+- Input: the meeting point is `https://maps.example.com/place/ChIJN1t_tDeuEmsRUsoyG83frY4ChIJN1t_tDeuEmsRUsoyG83frY4xyz`. An organizer opens that round's results at 360 px.
+- Right answer: it wraps, as it does on a guest's card.
+- What it did: the page became 708 px wide, with the link cut off and the bottom bar of links out of sight.
+
+### For the owner to decide
+I saw each of these. They may be deliberate, but could hurt someone.
+
+- **A large office slows down with age.** 1,000 people had 156 rounds, or three years of weekly ones, and all met. A preview then took 5 to 8 s, where README.md says 2 s, and other changes wait for it. Twenty home screens that were just left showing kept four cores busy. With 50, on the same eight-core machine, a preview took 17 s, the server logged 503s, and four tabs said that they couldn't be brought up to date. After 52 rounds of 600, a preview took 4 s.
+- **A stranded guest can be sent to a lunch that both hosts say didn't happen.** The tables are Ann–Bo–Ed and Cy–Di. Ed is disabled, Ann and Bo each say "We didn't" of the other, and Di drops out. Ed's seat keeps that lunch "waiting", so the reseating puts Cy there.
+- **A round's results can't be searched by address,** though they show it. Searching for ann@example gives "No results", while Accounts finds her.
+- **Cards and mail give no year.** On January 8, 2027, a round for January 9, 2028 is allowed. Its mail says "January 9" and its card "Sunday, Jan 9", so a mistyped year reads as tomorrow.
+
+### What I tried
+- Upgrading data that four earlier releases had saved, each built from its commit, with answers, a leaver, an invitation, an open preview and held-up mail. Links, cards, results and accounts came through unchanged, the mail went out, and a drop-out and a reseating then worked.
+- A real midnight, in Sydney and in Adelaide. Publishing, swapping, signing up, reseating, calling off and dropping out were refused just after it, and the next day's answers were taken. Open tabs changed by themselves, and the overdue round could be moved and published.
+- 800 random steps under six open screens, at two widths. Each screen matched a freshly loaded one at all 80 checks.
+- 150 previews against my own model of the tie-breaks, with no difference.
+- Joining and accepting an invitation through the page, used and deleted links, 15 odd addresses, a demotion with the preview open, and two admins demoting or disabling each other at once, 60 times. One admin was always left.
+- Two organizers changing one round, a take-off dialog over a changing list, ticking on a slow or dead network, and whether a swap wakes an employee's live connection. It doesn't.
+- Rounds of 1,000 who each know 19 to 70 others. The slowest step took 5 s.
+- A second server on the same data, a missing data folder and a journal cut short. The first two were refused, and the third was reported in the log.
+
+I didn't try a backup or the Dockerfile, since `stet deploy docker` needs a tool that this machine lacks.
