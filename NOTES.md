@@ -1,7 +1,7 @@
 # Notes
 
 ## Open questions
-- May a swap overrule "furthest apart first"? The ticket doesn't say so, and none of its cases needs it, so the first two rules under Rounds stand, and a swap that would break either is refused. Say that Ann and Bo have no chain, nor do Cy and Di, but Ann knows Cy and Bo knows Di. Bo and Di can be swapped, but Bo and Cy can't. In a well-connected office this refuses many swaps, and some pairs can't be split by any. Allowing them would also change SPEC.md's "always paired ahead".
+None.
 
 ## Rules that always hold
 Who may see and do what:
@@ -25,7 +25,7 @@ Rounds:
 
 - Each pair is the two people, of those still unpaired, with the longest chain of acquaintances between them. A chain is measured by the shortest way.
 - Two people with no chain between them are always paired ahead of two who have one.
-- Only an organizer can swap two people in a preview. After any swaps it has the same people as before, each with exactly one seat, and both of the rules above still hold.
+- Only an organizer can swap two people in a preview. After any swaps it has the same people as before, each with exactly one seat, and both of the rules above still hold. A swap that would break either is refused, even where no swap can split a pair.
 - A preview can't be published if anyone in it has since withdrawn.
 - Everyone who is signed up when a round is published gets exactly one lunch, and nobody else gets one.
 - Only organizers see a preview, and what's published is the preview that they saw.
