@@ -34,14 +34,16 @@ pub fn acquaint(a: Worker, b: Worker) {
   b.tick(a)
 }
 
+const usual_place = "12:30 in the lobby"
+
 // A day in March 2027. Scenes start on Monday the 1st, at 09:00 UTC.
-pub fn lunch_on(day: time.Day) -> Plan {
-  Plan { day: time.Date { year: 2027, month: 3, day }, meeting_point: "12:30 in the lobby" }
+pub fn lunch_on(day: time.Day, at: Str = usual_place) -> Plan {
+  Plan { day: time.Date { year: 2027, month: 3, day }, meeting_point: at }
 }
 
 // Opens a round, has `guests` sign up, and returns its id.
-pub fn open_round(organizer: Worker, guests: [Worker], day: time.Day = 1) -> Text {
-  organizer.client.send(Server.planning.open("UTC", lunch_on(day)))
+pub fn open_round(organizer: Worker, guests: [Worker], day: time.Day = 1, at: Str = usual_place) -> Text {
+  organizer.client.send(Server.planning.open("UTC", lunch_on(day, at)))
   for guest in guests { guest.sign_up() }
   organizer.next_round().notice.id
 }
@@ -76,8 +78,8 @@ pub fn Worker.swapping(self, one: Worker, other: Worker) -> ExportCall<()> {
 
 pub fn Worker.swap(self, one: Worker, other: Worker) { @client.send(@swapping(one, other)) }
 
-pub fn publish_round(organizer: Worker, guests: [Worker], day: time.Day = 1) -> Text {
-  id = open_round(organizer, guests, day)
+pub fn publish_round(organizer: Worker, guests: [Worker], day: time.Day = 1, at: Str = usual_place) -> Text {
+  id = open_round(organizer, guests, day, at)
   organizer.client.send(organizer.preview(id))
   id
 }
@@ -102,6 +104,10 @@ pub fn Worker.take_off(self, round_id: Str, guest: Worker) {
 pub fn Worker.move_round(self, day: time.Day) {
   notice = @next_round().notice
   _ = @client.send(Server.planning.change(notice.id, "UTC", Edit.of(notice.plan, lunch_on(day))))
+}
+
+pub fn Worker.cancel_round(self) {
+  @client.send(Server.planning.cancel(Seen.of(@next_round().notice)))
 }
 
 pub fn Worker.drop_out(self, round_id: Str) { @client.send(Server.drop_outs.drop_self(round_id)) }
