@@ -40,6 +40,7 @@ Rounds:
 - Only those who have seats at the same table can say whether they met, and not before its day.
 - What someone says about a lunch is seen only by them and their partner. Organizers see whether it was met, missed or broken up, or is still waiting. It's accepted that they can sometimes work out an answer from that, as by dropping out one of three.
 - News that a partner has dropped out, has left or is back goes only to the others at that table.
+- A mail that says that someone's lunch is off also tells them of any other seat that they have on that day.
 
 ## Other rules
 - An employee is anyone who is invited, or who shows that they have an address at the office's domain. With no domain set and mail only printed, it's whoever can read the printed code.
@@ -57,7 +58,7 @@ Rounds:
 - Rounds have to work for up to 1,000 people. There's no cap on sign-ups.
 - A round's day is from today to 366 days ahead, and runs from midnight to midnight in the time zone of the organizer who last set it.
 - Those who have signed up stay in when a round is changed. They're emailed when it's changed or canceled. Nobody is emailed when one opens.
-- Someone whom an organizer takes off the open round is mailed its day, and that they can sign up again while it's open. Nothing goes to someone who wasn't signed up, who withdraws, or who is disabled.
+- Someone whom an organizer takes off the open round is mailed, and told that they can sign up again while it's open. Nothing goes to someone who wasn't signed up, who withdraws, or who is disabled.
 - "I can't come" is on a guest's card until the day is over, except while they've said "We met" of a partner who is still coming, which a disabled one isn't. No answer stops a drop-out, and its tick stays. Repeating a drop-out or a calling off does nothing.
 - The card of someone who has dropped out says so, and names nobody. Those still coming at their table are mailed. So are they, unless they did it themselves, even as an organizer.
 - A stranded guest's card and mail say that an organizer may find them another table. The card stops saying so when the day is over.
@@ -68,6 +69,7 @@ Rounds:
 - Results show who has dropped out, is stranded or was reseated. Once the day is over, a guest whose lunch met isn't shown as stranded. The list of rounds points out any where someone is stranded and the day isn't over.
 - When someone who has a seat is disabled or enabled again, each of their partners who is in the office is mailed, for each lunch whose day isn't over. The mail says who is back and who has left. Repeating either sends nothing.
 - Each mail about a published round gives the day and, to someone still coming, the meeting point and who else is coming.
+- A mail that says that a round is called off or canceled, or that its reader was dropped out or taken off, gives that round's day and meeting point. It then gives the meeting point of each other round on that day in which they have a seat when it's sent, even if they're stranded there. A sign-up isn't a seat. Mail that an earlier release left waiting keeps its words.
 - A held-up mail about being taken off, or about a published round, is replaced by a newer mail to that person about the same round, and not by one about another. It's discarded if they drop themselves out, or if their table changes while they're disabled.
 - A held-up mail about a move or a cancellation is replaced by that person's next about a move, a cancellation or a round being published, in any round. Being taken off also replaces news of a move.
 - A mail that's already being handed to the relay is never replaced.

@@ -38,6 +38,7 @@ The proofs take Stet's store and sign-in on trust, and say nothing of a call tha
 - Withdrawing, or being taken off, works until the round is published, and removes that sign-up and no other.
 - Someone's partners are just the others at their table. A lunch has met, is missed or is broken up just as NOTES.md says.
 - News that someone has left, or is back, is queued only for the others at their table who are still in the office, and only before its day is over. That it's sent, to the right mailbox and with the right words, is only tested.
+- For a mail that says that lunch is off, the meeting points that are looked up are just those where its reader has a seat on the given day. That it's the right day, and that the mail then gives them, are only tested.
 
 **Proved of a swap:**
 - The two take each other's seats, and everyone else keeps theirs. So the preview has the same people, each with one seat.
@@ -85,6 +86,7 @@ It's also proved that a guest's card doesn't depend on a table where they have n
 - What a run of swaps adds up to. src/swapping.tests draws maps and swaps, and compares the tables and the refusals with a model. It also makes a swap by touch, at a phone's size in Chromium.
 - Who is mailed when a lunch is lost. src/lost_lunches.tests draws runs of sign-ups, withdrawals, take-offs, leavers and returns, with the relay up or down, and compares everyone's mail with a model.
 - Who is mailed when seats change. src/seating.tests does the same for drop-outs, leavers and reseatings, and checks everyone's seat too.
+- What a mail says when a lunch is off. src/other_seats.tests draws runs of rounds on two days, with the relay down for some of them, and compares each such mail with a model of its reader's seats.
 - That a round from an earlier release, and its held-up letters, work like any other.
 - When a day begins and ends in the office's time zone, the rest of the mail, how the queries present the saved lunches, and all that the page draws. The map's names are measured in Chromium, for 15 people on a phone.
 - Size: test/large_office.py runs a round for 251 people on the built server, with a swap, and then reseats it and calls it off. Measured by hand, a preview takes about 0.25 s for 500 people and 2 s for 1,000, and other changes wait for it. A swap takes about 1 s for 1,000. Reseating 500 stranded guests takes under a second for each step. A preview for 2,000 is refused after 10 s. The map takes 2 to 6 s to open for 1,000 who know their teams. If few have ticked anyone, it takes about 30 s on a wide screen (see REVIEWS.md).

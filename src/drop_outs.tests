@@ -16,7 +16,9 @@ pub fn left_alone_by(name: Str) -> Text {
 }
 
 const stranded = "Nobody else is coming. An organizer may find you another table."
-const dropped = "An organizer has dropped you out of the lunch on March 4."
+
+const dropped =
+  "An organizer has dropped you out of the lunch on March 4 at \"12:30 in the lobby\"."
 
 test "a guest drops out on their card, and only their partner is told, once" {
   play(() => {
@@ -158,7 +160,8 @@ test "calling off tells each guest who was still coming once, and shows on cards
     olga.call_off(id)
     ann.drop_out(id)
     for name in ["ann", "bo", "cy", "di", "ed", "flo", "gus"] {
-      expect inbox(name, since) == ["The lunch on March 4 has been called off."]
+      expect inbox(name, since)
+        == ["The lunch on March 4 at \"12:30 in the lobby\" has been called off."]
     }
 
     expect since.outgoing_calls("MAIL").size == 7

@@ -40,7 +40,7 @@ const bo_is_back =
   "bo is back in the office. bo is still coming to lunch on March 4: 12:30 in the lobby"
 
 fn taken_off(day: Int) -> Text {
-  "An organizer has taken you off the round on March {day}. You can sign up again while it's open."
+  "An organizer has taken you off the round on March {day} at \"12:30 in the lobby\". You can sign up again while it's open."
 }
 
 test "a partner hears once that someone has left, and once that they're back" {
@@ -140,7 +140,8 @@ test "being taken off doesn't replace news that another round was canceled" {
     olga.client.send(Server.planning.cancel(Seen.of(olga.next_round().notice)))
     olga.take_off(open_round(olga, [cy], day: 11), cy)
     end_outage()
-    expect inbox("cy", since).sorted() == [taken_off(11), "The lunch on March 4 has been canceled."]
+    expect inbox("cy", since).sorted()
+      == [taken_off(11), "The lunch on March 4 at \"12:30 in the lobby\" has been canceled."]
   })
 }
 

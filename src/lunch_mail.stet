@@ -11,23 +11,32 @@ import server/rules { no_caller }
 import server/saved_state { Tx }
 import ./access
 import ./mail_settings { Mailer }
+import ./seating
 import ./state { database, Guest, LunchTable, Plan, Round, State }
 
-table News   | subject: Str {
-  published  | "Your lunch partner"
-  moved      | "Lunch has moved"
-  canceled   | "Lunch is canceled"
-  taken_off  | "You've been taken off a lunch round"
-  left       | "Your lunch partner has left"
-  returned   | "Your lunch partner is back"
-  not_coming | "Your lunch partner can't come"
-  dropped    | "You're out of a lunch round"
-  called_off | "Lunch is called off"
-  reseated   | "Your lunch table has changed"
+table News   | subject: Str                          | says_lunch_is_off: Bool {
+  published  | "Your lunch partner"                  | false
+  moved      | "Lunch has moved"                     | false
+  canceled   | "Lunch is canceled"                   | true
+  taken_off  | "You've been taken off a lunch round" | true
+  left       | "Your lunch partner has left"         | false
+  returned   | "Your lunch partner is back"          | false
+  not_coming | "Your lunch partner can't come"       | false
+  dropped    | "You're out of a lunch round"         | true
+  called_off | "Lunch is called off"                 | true
+  reseated   | "Your lunch table has changed"        | false
 }
 
-// The partners are looked up when it's sent, since one may leave while it's held up.
-data Letter { person_id: Text, subject: Text, text: Text, partner_ids: List<Text> = [] }
+// The partners, and any other seats on the day of a lunch that's off, are looked up when it's sent,
+// since they may change while it's held up.
+data Letter {
+  person_id: Text,
+  subject: Text,
+  text: Text,
+  partner_ids: List<Text> = [],
+  lost_day: time.Date? = none,
+}
+
 Letter is Json { is_saved = true }
 
 data Letters {}
@@ -41,7 +50,7 @@ pub fn tell_partners(db: State, edit tx: Tx, round_id: Str, round: Round) {
   for guest in round.lunches.flat_map(lunch => lunch.guests) {
     partner_ids = round.partners_of(guest.id)
     text = introduction(db, partner_ids, round.plan)
-    queue(edit tx, round_id, guest.id, :published, text, partner_ids: partner_ids)
+    queue(edit tx, round_id, round.plan.day, guest.id, :published, text, partner_ids: partner_ids)
   }
 }
 
@@ -51,17 +60,19 @@ fn introduction(db: State, partner_ids: [Text], plan: Plan) -> Text {
 
 pub fn tell_of_change(edit tx: Tx, round_id: Str, guests: [Guest], plan: Plan) {
   text = "The lunch that you signed up for is now on {describe(plan)}\n\nIf you can't come, please withdraw."
-  for guest in guests { queue(edit tx, round_id, guest.id, :moved, text) }
+  for guest in guests { queue(edit tx, round_id, plan.day, guest.id, :moved, text) }
 }
 
 pub fn tell_of_cancellation(edit tx: Tx, round_id: Str, guests: [Guest], plan: Plan) {
-  text = "The lunch on {day_name(plan.day)} has been canceled."
-  for guest in guests { queue(edit tx, round_id, guest.id, :canceled, text) }
+  text = "The lunch on {identify(plan)} has been canceled."
+  for guest in guests {
+    queue(edit tx, round_id, plan.day, guest.id, :canceled, text)
+  }
 }
 
 pub fn tell_of_taking_off(edit tx: Tx, round_id: Str, person_id: Str, plan: Plan) {
-  text = "An organizer has taken you off the round on {day_name(plan.day)}. You can sign up again while it's open."
-  queue(edit tx, round_id, person_id, :taken_off, text)
+  text = "An organizer has taken you off the round on {identify(plan)}. You can sign up again while it's open."
+  queue(edit tx, round_id, plan.day, person_id, :taken_off, text)
 }
 
 // `round`, and the `table` that they sat at, are already without them.
@@ -73,15 +84,15 @@ pub fn tell_of_drop_out(
   table: LunchTable,
   id: Str,
 ) {
-  claim before queue(_, about, told, _, _, _) {
+  claim before queue(_, about, _, told, _, _, _) {
     about == round_id and access.works_here(db, told) and (told == id or table.has(told))
   }
 
   if id == tx.user_id {
     discard(edit tx, round_id, id)
   } else {
-    text = "An organizer has dropped you out of the lunch on {day_name(round.plan.day)}."
-    queue_if_here(db, edit tx, round_id, id, :dropped, text)
+    text = "An organizer has dropped you out of the lunch on {identify(round.plan)}."
+    queue_if_here(db, edit tx, round_id, round.plan.day, id, :dropped, text)
   }
 
   opening = "{names(db, [id])} can't come. "
@@ -102,7 +113,7 @@ pub fn tell_of_reseating(
   for guest in guests {
     partner_ids = round.partners_of(guest.id)
     text = "Your table has changed. {introduction(db, partner_ids, round.plan)}"
-    queue(edit tx, round_id, guest.id, :reseated, text, partner_ids: partner_ids)
+    queue(edit tx, round_id, round.plan.day, guest.id, :reseated, text, partner_ids: partner_ids)
   }
 
   for guest in before.flat_map(table => table.guests) {
@@ -114,16 +125,16 @@ pub fn tell_of_reseating(
 
 // `round` still has the seats that they're losing.
 pub fn tell_of_calling_off(db: State, edit tx: Tx, round_id: Str, round: Round) {
-  text = "The lunch on {day_name(round.plan.day)} has been called off."
+  text = "The lunch on {identify(round.plan)} has been called off."
   for guest in round.tables.flat_map(table => table.guests) {
-    queue_if_here(db, edit tx, round_id, guest.id, :called_off, text)
+    queue_if_here(db, edit tx, round_id, round.plan.day, guest.id, :called_off, text)
   }
 }
 
 // `db` already says that this person has left, or that they're back.
 pub fn tell_of_leaving_or_return(db: State, edit tx: Tx, id: Str) {
   // Only the others at one of their tables are told, if they're here and its day isn't over.
-  claim before queue(_, about, told, _, _, _) {
+  claim before queue(_, about, _, told, _, _, _) {
     told != id
       and access.works_here(db, told)
       and db.rounds.row(about) is some(saved)
@@ -157,7 +168,7 @@ fn tell_guest(
   gone = partner_ids.filter(it => not db.is_here(it))
   here = partner_ids.filter(it => db.is_here(it))
   text = "{opening}{attendance(db, gone, here, round.plan)}"
-  queue_if_here(db, edit tx, round_id, reader_id, news, text, partner_ids: here)
+  queue_if_here(db, edit tx, round_id, round.plan.day, reader_id, news, text, partner_ids: here)
 }
 
 fn attendance(db: State, gone: [Text], here: [Text], plan: Plan) -> Text {
@@ -185,19 +196,25 @@ fn describe(plan: Plan) -> Text {
   "{day_name(plan.day)}: {replace_control_chars(plan.meeting_point)}"
 }
 
+// Two rounds may be on one day.
+fn identify(plan: Plan) -> Text { "{day_name(plan.day)} at {quoted(plan.meeting_point)}" }
+
+fn quoted(meeting_point: Str) -> Text { "\"{replace_control_chars(meeting_point)}\"" }
+
 fn day_name(day: time.Date) -> Text { "{time.month_names[day.month - 1]} {day.day}" }
 
 fn queue_if_here(
   db: State,
   edit tx: Tx,
   round_id: Str,
+  day: time.Date,
   person_id: Str,
   news: News,
   text: Str,
   take partner_ids: List<Text> = [],
 ) {
   if db.is_here(person_id) {
-    queue(edit tx, round_id, person_id, news, text, partner_ids: partner_ids)
+    queue(edit tx, round_id, day, person_id, news, text, partner_ids: partner_ids)
   } else {
     // They may be back in time to get a held-up letter that's no longer true.
     discard(edit tx, round_id, person_id)
@@ -207,6 +224,7 @@ fn queue_if_here(
 fn queue(
   edit tx: Tx,
   round_id: Str,
+  day: time.Date,
   person_id: Str,
   news: News,
   text: Str,
@@ -219,7 +237,8 @@ fn queue(
     Letters {}.remove_for(edit tx, owner(held, round_id, person_id))
   }
 
-  letter = Letter { person_id, subject: news.subject, text, partner_ids }
+  lost_day = if news.says_lunch_is_off { some(day) } else { none }
+  letter = Letter { person_id, subject: news.subject, text, partner_ids, lost_day }
   Letters {}.add(edit tx, owner(news, round_id, person_id), letter)
 }
 
@@ -293,15 +312,37 @@ fn send(mailer: Mailer, site_url: Href, job: jobs.Job<Letter>) {
 }
 
 fn Letter.body(self, db: State) -> Text {
-  if @partner_ids.is_empty() { return @text }
-
   // The address comes first, where a name can't imitate it.
-  lines = @partner_ids.map(id => {
+  var lines = @partner_ids.map(id => {
     partner = access.contact(db, id)
     name = replace_control_chars(partner.name)
     email = partner.email else return "Since this was written, {name} has left the office."
     "{email} ({name})"
   })
 
-  "{@text}\n\n{lines.join("\n")}"
+  if @lost_day is some(day) {
+    for place in places_with_seat(db, @person_id, day) {
+      lines.push("You have a seat in another round that day, at {quoted(place)}.")
+    }
+  }
+
+  if lines.is_empty() { @text } else { "{@text}\n\n{lines.join("\n")}" }
+}
+
+// The meeting point of each round on that day in which they have a seat, even a stranded one.
+fn places_with_seat(db: State, person_id: Str, day: time.Date) -> List<Text> {
+  claim every place: Text {
+    result.has(place) == any id: Text {
+      db.rounds.row(id) is some(round)
+        and round.plan.day == day
+        and round.plan.meeting_point == place
+        and seating.has_seat(round.tables, person_id)
+    }
+  }
+
+  // A round is large, and everyone in one may be mailed at once, so this copies none.
+  db.rounds.all().keys().filter_map(id => try db.rounds.read(id, round => {
+    has_seat = round.plan.day == day and round.tables.any(table => table.has(person_id))
+    if has_seat { some(Text(round.plan.meeting_point)) } else { none }
+  }))
 }

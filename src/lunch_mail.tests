@@ -38,7 +38,8 @@ test "only those who signed up hear that a round has moved, or is off" {
 
     moved = checkpoint()
     olga.client.send(Server.planning.cancel(Seen.of(olga.next_round().notice)))
-    expect first_mailed_line("ann", moved) == "The lunch on March 9 has been canceled."
+    expect first_mailed_line("ann", moved)
+      == "The lunch on March 9 at \"12:30 in the lobby\" has been canceled."
     wait(1m)
     expect opened.outgoing_calls("MAIL olga@example.com").is_empty()
   })
@@ -118,7 +119,8 @@ test "news of a move that was held up doesn't arrive after the cancellation" {
     set_peer("smtp", :ok)
     olga.client.send(Server.planning.cancel(Seen.of(olga.next_round().notice)))
     wait(20m)
-    expect first_mailed_line("ann", since) == "The lunch on March 9 has been canceled."
+    expect first_mailed_line("ann", since)
+      == "The lunch on March 9 at \"12:30 in the lobby\" has been canceled."
   })
 }
 
@@ -172,7 +174,7 @@ fn make_news(organizer: Worker, guest: Worker, news: RoundNews, day: Int) -> Tex
     }
     :canceled => {
       organizer.client.send(Server.planning.cancel(Seen.of(notice)))
-      "The lunch on March {notice.plan.day.day} has been canceled."
+      "The lunch on March {notice.plan.day.day} at \"12:30 in the lobby\" has been canceled."
     }
     :published => {
       organizer.client.send(organizer.preview(notice.id))

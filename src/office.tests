@@ -42,7 +42,12 @@ pub fn lunch_on(day: time.Day, at: Str = usual_place) -> Plan {
 }
 
 // Opens a round, has `guests` sign up, and returns its id.
-pub fn open_round(organizer: Worker, guests: [Worker], day: time.Day = 1, at: Str = usual_place) -> Text {
+pub fn open_round(
+  organizer: Worker,
+  guests: [Worker],
+  day: time.Day = 1,
+  at: Str = usual_place,
+) -> Text {
   organizer.client.send(Server.planning.open("UTC", lunch_on(day, at)))
   for guest in guests { guest.sign_up() }
   organizer.next_round().notice.id
@@ -78,7 +83,12 @@ pub fn Worker.swapping(self, one: Worker, other: Worker) -> ExportCall<()> {
 
 pub fn Worker.swap(self, one: Worker, other: Worker) { @client.send(@swapping(one, other)) }
 
-pub fn publish_round(organizer: Worker, guests: [Worker], day: time.Day = 1, at: Str = usual_place) -> Text {
+pub fn publish_round(
+  organizer: Worker,
+  guests: [Worker],
+  day: time.Day = 1,
+  at: Str = usual_place,
+) -> Text {
   id = open_round(organizer, guests, day, at)
   organizer.client.send(organizer.preview(id))
   id
