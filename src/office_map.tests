@@ -1,6 +1,7 @@
 import test_tabs { BrowserTab, css }
 import server/scenarios { wait }
 import ./account { signed_in }
+import ./lunches
 import ./main { play }
 import ./office { Worker, acquaint, hire, publish_round }
 import ./people
@@ -216,6 +217,60 @@ test "picking someone shows the chain to them, as it was in that round" with tes
   })
 }
 
+// The names on the dots of each color but gray.
+fn color_groups(tab: BrowserTab) -> List<Text> {
+  List.filled_by(8, n => tab.texts(css(".dot.color-{n + 1}")).join(" "))
+}
+
+fn all_meet(organizer: Worker, guests: [Worker]) {
+  id = publish_round(organizer, guests)
+  for guest in guests {
+    lunch = guest.client.send(Server.lunches.mine()).first_where(it => it.round_id == id)
+      else panic("they signed up")
+    guest.client.send(Server.lunches.mark(id, lunch.partners[0].contact.id, :met))
+  }
+}
+
+fn admin_worker() -> Worker {
+  Worker { id: people.id_of(signed_in("admin"), "admin"), client: signed_in("admin") }
+}
+
+test "separate clusters have separate colors, and one that joins no other keeps its own"
+    with test_tabs {
+  play(() => {
+    admin = admin_worker()
+    ten = [admin] + "ann bo cy di ed flo gus hal ida".words().list().map(name => hire(name))
+    for count in [10, 8, 8] { all_meet(admin, ten[..count]) }
+    tab = admin.client.open_tab("/map")
+    expect color_groups(tab).filter(it => it != "").sorted()
+      == ["You ann bo cy di ed flo gus", "hal ida"]
+
+    theirs = color_groups(tab).find("hal ida")
+    for (round, colors) in [(1, 5), (2, 3), (3, 2)] {
+      tab.type("Round", "{round}")
+      expect color_groups(tab).count(it => it != "") == colors
+      expect color_groups(tab).find("hal ida") == theirs
+    }
+
+    tab.type("Round", "0")
+    expect tab.count(css(".dot.color-0")) == 10
+  })
+}
+
+test "the page says that colors repeat just while there are over eight clusters" with test_tabs {
+  play(() => {
+    pairs = List.filled_by(9, n => (hire("a{n}"), hire("b{n}")))
+    for (a, b) in pairs { acquaint(a, b) }
+    tab = signed_in("admin").open_tab("/map")
+    expect tab.texts(css(".dot.color-0")) == ["You"] and tab.has_text(css("main"), "colors repeat")
+
+    acquaint(pairs[0].0, pairs[1].0)
+    wait(15s)
+    expect color_groups(tab).all(it => it != "") and tab.texts(css(".dot.color-0")) == ["You"]
+    expect not tab.has_text(css("main"), "repeat")
+  })
+}
+
 type Shape = strangers | teams | line | ring | star
 
 table are_linked(shape: Shape, a: Int, b: Int) -> Bool {
@@ -232,7 +287,7 @@ test "on a phone, 15 people's names are large enough to read, and clear of each 
   shape = Shape.all[each(0..5)]
   play(() => {
     names = "Alexandra Bo Catherine Dimitri Ed Florence Gustavo Hal Isabella Jonathan Kim Mohammed Nadia Oliver"
-    admin = Worker { id: people.id_of(signed_in("admin"), "admin"), client: signed_in("admin") }
+    admin = admin_worker()
     workers = [admin] + names.words().list().map(name => hire(name.lower_ascii()))
     for b in 0..15 {
       for a in 0..b {
