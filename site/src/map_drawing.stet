@@ -3,6 +3,7 @@
 import viewport
 import extra/zoomable { Zoomable }
 import ../../share/network { Network }
+import ../../src/access { Contact }
 import ../../src/office_map { Link, OfficeMap }
 import ./placement { Point }
 import ./wording { first_name }
