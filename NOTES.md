@@ -20,6 +20,7 @@ Acquaintances:
 - An acquaintance counts only when both people have confirmed it.
 - Nobody can tick a colleague, or say that a lunch happened, in someone else's name.
 - A tick that hasn't been returned is seen only by those two people, and not by an organizer.
+- On the map, people in one cluster share a color. With up to eight clusters of two or more, no two of those do, at any round of the replay.
 
 Rounds:
 
@@ -45,6 +46,8 @@ Rounds:
 ## Other rules
 - An employee is anyone who is invited, or who shows that they have an address at the office's domain. With no domain set and mail only printed, it's whoever can read the printed code.
 - The map names everyone, so it also shows who knows nobody yet.
+- Someone alone is gray. With more than eight clusters of two or more, colors repeat, and the page says so for that round. From one round of the replay to the next, a cluster that joins no other keeps its color, unless it was sharing one. Clusters that join take the color of the largest, on the same terms.
+- If rounds are called off while the map is wound back, and its round is no longer there, it shows the last.
 - On a phone the map is laid out tall and narrow, and scrolls with the page, so that names can be read without zooming. They begin to shrink past about 40 people.
 - A chain may pass through people who haven't signed up.
 - Of equally distant pairs, the first choice is one with someone from the cluster that has the most people still unpaired, then two who haven't shared a table before, and then the earliest to sign up. Someone who dropped out didn't share that table.

@@ -28,7 +28,8 @@ The proofs take Stet's store and sign-in on trust, and say nothing of a call tha
 - Two people are acquainted just when both work here and each has ticked the other. The pairing and the map get every such acquaintance, both ways round, and no other.
 - Ticking or unticking someone changes that tick and no other. "We met" ticks that partner alone, and "We didn't" never adds a tick. It takes the tick back, unless that's also on record as given by hand or for another lunch. Keeping that record is only tested.
 - The steps between two people are those of their shortest chain, and "no chain" means that there's none. The chain that the map traces is a real one, and as short as any.
-- Everyone is in exactly one cluster, and two people share one just when there's a chain between them. That holds at each round of the replay, but which round a link belongs to is only tested. The colors aren't proved, and separate clusters can get the same one.
+- Everyone is in exactly one cluster, and two people share one just when there's a chain between them. That holds at each round of the replay, but which round a link belongs to is only tested.
+- At each round of the replay, just those who are alone are gray, and people in one cluster share a color. Two clusters share one only if there are more than eight of two or more. A cluster that joins no other keeps its color in the next round, unless it was sharing it. That the page draws those colors, and says when they repeat, is only tested.
 
 **Proved of a round,** from the saved ticks and sign-ups to the saved lunches:
 - A new preview gives everyone who has signed up exactly one lunch, and nobody else any.
@@ -102,9 +103,9 @@ NOTES.md has the rules.
 | src/swapping.stet | Swapping two people in a preview |
 | src/seating.stet | Who sits where once a round is published |
 | src/privacy.stet | The proofs about what's hidden |
-| share/proofs/, src/proofs/ | Lemmas, which you needn't read to know what's claimed |
+| share/proofs/, src/proofs/, site/src/proofs/ | Lemmas, which you needn't read to know what's claimed |
 | The rest of src/ | The queries and mutations, a file for each job, and the mail |
-| site/src/ | The screens. placement.stet lays out the map, and map_drawing.stet draws it |
+| site/src/ | The screens. placement.stet lays out the map, coloring.stet colors it, and map_drawing.stet draws it |
 
 The page uses Stet's look, data tables, zoomable frame, combobox, dialogs, menus, toasts and tooltips. Colleagues are ticked with checkboxes and not a MultiSelect, since people need to look through everyone and see where each tick stands. A team is free text with the browser's own suggestions, since the combobox's field for a draft only takes listed options. A swap's two people are picked in comboboxes and not dragged with extra/sortable, which moves one row and doesn't trade two, and they may be on different pages of the table. The screens have addresses, so they're links and not tabs.
 

@@ -162,6 +162,19 @@ test "a map that has been replayed goes on to show a new round" with test_tabs {
   })
 }
 
+test "a map that's wound back to a round that's then called off shows the last that's left"
+    with test_tabs {
+  play(() => {
+    (olga, ann) = (hire("olga", :organizer), hire("ann"))
+    ids = List.filled_by(3, _ => publish_round(olga, [olga, ann]))
+    tab = ann.client.open_tab("/map")
+    tab.type("Round", "2")
+    for id in ids[1..] { olga.call_off(id) }
+    wait(15s)
+    expect tab.has_text(css(".timeline"), "After round 1,") and tab.count(css(".dot.color-0")) == 3
+  })
+}
+
 type Move = replay | slide_to_start | slide_to_end | publish
 
 test "the map is at the latest round unless it was left wound back" with test_tabs {
@@ -246,7 +259,7 @@ test "separate clusters have separate colors, and one that joins no other keeps 
       == ["You ann bo cy di ed flo gus", "hal ida"]
 
     theirs = color_groups(tab).find("hal ida")
-    for (round, colors) in [(1, 5), (2, 3), (3, 2)] {
+    for (round, colors) in [(1, 5), (2, 2), (3, 2)] {
       tab.type("Round", "{round}")
       expect color_groups(tab).count(it => it != "") == colors
       expect color_groups(tab).find("hal ida") == theirs

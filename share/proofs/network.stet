@@ -135,3 +135,27 @@ proof fn reached_is_cluster(network: Network, start: Int, people: [Int]) {
     chains_meet(network, start, a, start)
   }
 }
+
+pub proof fn chains_connect(network: Network) {
+  claim every a: Int { network.has_chain(a, a) } by {
+    prove network.is_within(a, a, Length { count: 0 }.count)
+  }
+
+  claim every a in 0..network.size {
+    every b: Int {
+      if network.knows(a, b) { network.has_chain(a, b) }
+    }
+  } by {
+    prove if network.knows(a, b) { network.is_within(a, b, Length { count: 1 }.count) }
+  }
+
+  claim every middle: Int {
+    every a: Int {
+      every b: Int {
+        if network.has_chain(middle, a) and network.has_chain(middle, b) { network.has_chain(a, b) }
+      }
+    }
+  } by {
+    chains_meet(network, middle, a, b)
+  }
+}

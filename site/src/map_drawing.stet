@@ -3,22 +3,14 @@
 import viewport
 import extra/zoomable { Zoomable }
 import ../../share/network { Network }
-import ../../src/access { Contact }
 import ../../src/office_map { Link, OfficeMap }
+import ./coloring
 import ./placement { Point }
 import ./wording { first_name }
 
 // The office with just the acquaintances that it had after `round` rounds.
 pub fn network_after(office: OfficeMap, round: Int) -> Network {
-  claim result.size == office.people.size
-  claim every a: Int {
-    every b: Int {
-      result.knows(a, b) == any link in office.links {
-        link.round <= round
-          and ((link.first, link.second) == (a, b) or (link.first, link.second) == (b, a))
-      }
-    }
-  }
+  claim is_network_after(result, office, round)
 
   var then = Network(office.people.size)
   for link in office.links {
@@ -28,19 +20,15 @@ pub fn network_after(office: OfficeMap, round: Int) -> Network {
   then
 }
 
-const color_count = 8
-
-// Each person gets the color of the largest island in their cluster. Someone alone gets 0, or gray.
-fn colors(size: Size, islands: [List<Int>], clusters: [List<Int>]) -> List<Int> {
-  var chosen = List.filled(size, 0)
-  for cluster in clusters {
-    if cluster.size == 1 { continue }
-    largest = islands.find_where(island => cluster.has(island[0]))
-      else panic("a cluster is made of islands")
-    for person in cluster { chosen[person] = largest % color_count + 1 }
+pub spec fn is_network_after(network: Network, office: OfficeMap, round: Int) -> Bool {
+  network.size == office.people.size and every a: Int {
+    every b: Int {
+      network.knows(a, b) == any link in office.links {
+        link.round <= round
+          and ((link.first, link.second) == (a, b) or (link.first, link.second) == (b, a))
+      }
+    }
   }
-
-  chosen
 }
 
 pub view MapDrawing(
@@ -60,7 +48,8 @@ pub view MapDrawing(
     placement.place(@before_lunches)
   }
 
-  live color_of = colors(office.people.size, @islands, clusters)
+  live colors_by_round = coloring.colors_by_round(office)
+  live color_of = @colors_by_round[round]
   live frame = placement.frame(@points)
   live width = max(@frame.width, if @is_narrow { placement.narrow_width } else { 410.0 }) + 110.0
   live height = max(@frame.height + 110.0, 320.0)

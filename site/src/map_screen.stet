@@ -3,6 +3,7 @@ import icons { Icon }
 import locale
 import ../../src/office_map { OfficeMap }
 import ./chain_finder { ChainFinder }
+import ./coloring { color_count }
 import ./layout { Shell }
 import ./map_drawing { MapDrawing, network_after }
 
@@ -11,7 +12,8 @@ view MapScreen(edit person: Text = "") at "/map" in Shell {
 
   // Except while it's wound back, the map follows the latest round.
   var chosen_round: Int? = none
-  live round = @chosen_round else @office.round_days.size
+  live last = @office.round_days.size
+  live round = min(@chosen_round else @last, @last)  // Rounds that are called off may leave it.
   live network = network_after(@office, @round)
   live clusters = @network.clusters()
   live others_id = if @person == @office.people[@office.me].id { "" } else { @person }
@@ -22,7 +24,12 @@ view MapScreen(edit person: Text = "") at "/map" in Shell {
   <header>
     <hgroup>
       <h1>"Office map"</h1>
-      <p>"Each color is a cluster: people who can reach each other through those they know."</p>
+      // These are about as long as each other, so that the slider stays put during a replay.
+      if @clusters.count(it => it.size > 1) > color_count {
+        <p>"A cluster is people who can reach each other. There are so many that colors repeat."</p>
+      } else {
+        <p>"Each color is a cluster: people who can reach each other through those they know."</p>
+      }
     </hgroup>
   </header>
   <Figures office={@office} round={@round} clusters={@clusters}/>
@@ -31,7 +38,7 @@ view MapScreen(edit person: Text = "") at "/map" in Shell {
       <Timeline
         office={@office}
         round={@round}
-        on.move={@chosen_round = if value < @office.round_days.size { value } else { none }}
+        on.move={@chosen_round = if value < @last { value } else { none }}
       />
       <MapDrawing
         office={@office}

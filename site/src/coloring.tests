@@ -1,4 +1,5 @@
 import time
+import ./map_drawing { network_after }
 
 type Person = Int where 0 <= it < 24
 type Round = Int where 0 <= it <= 3
@@ -14,17 +15,14 @@ fn office_of(pairs: [Round; 12], others: [(Person, Person, Round)]) -> OfficeMap
   }
 }
 
-fn colors_after(office: OfficeMap, round: Int) -> List<Int> {
-  colors(24, network_after(office, 0).clusters(), network_after(office, round).clusters())
-}
-
 test "at every round, colors tell the clusters apart, and stay with those that join no other" (
   pairs: [Round; 12],
   others: List<(Person, Person, Round)>,
 ) {
   office = office_of(pairs, others)
+  by_round = colors_by_round(office)
   for round in 0..=3 {
-    (clusters, now) = (network_after(office, round).clusters(), colors_after(office, round))
+    (clusters, now) = (network_after(office, round).clusters(), by_round[round])
     for cluster in clusters {
       color = now[cluster[0]]
       expect cluster.all(person => now[person] == color)
@@ -34,8 +32,14 @@ test "at every round, colors tell the clusters apart, and stay with those that j
       is_unshared = now.count(it => it == color) == cluster.size
       expect is_unshared or clusters.count(it => it.size > 1) > 8
       if round < 3 and is_unshared and network_after(office, round + 1).clusters().has(cluster) {
-        expect colors_after(office, round + 1)[cluster[0]] == color
+        expect by_round[round + 1][cluster[0]] == color
       }
     }
   }
+}
+
+test "a cluster that takes in people who were alone keeps its color" {
+  office = office_of([3, 3, 0, 0, 3, 3, 3, 3, 3, 3, 3, 3], [(0, 1, 1), (1, 2, 1), (2, 6, 1)])
+  by_round = colors_by_round(office)
+  expect by_round[1][0] == by_round[0][6]
 }
