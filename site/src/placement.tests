@@ -35,3 +35,12 @@ test "however 15 people know each other, they fit a phone's width" (
   points = place_narrowly(office)
   expect is_roomy(points) and frame(points).width <= narrow_width * 1.15
 }
+
+test "there's room for 1,001 people on launch day, and it's found within a test's time" {
+  var office = Network(1001)
+  for b in 0..each(0, 200) {
+    for a in b / 5 * 5..b { office.link(a, b) }
+  }
+
+  expect is_roomy(place(office))
+}
