@@ -159,7 +159,8 @@ def run_round(log):
     break_up(admin, {person.id: person for person in people}, known, notice["id"], pairs)
 
 
-if __name__ == "__main__":
+def serve(run):
+    """Starts the built server, and calls `run` with its log."""
     settings = dict(SMTP="log", ADMIN_EMAIL="admin@example.com", ADMIN_PASSWORD=PASSWORD)
     with tempfile.TemporaryDirectory() as folder:
         log = pathlib.Path(folder, "log")
@@ -168,7 +169,11 @@ if __name__ == "__main__":
             server = subprocess.Popen(program, cwd=folder, env=env, stdout=output, stderr=output)
         try:
             wait_for(log, r"ready \d+")
-            run_round(log)
+            run(log)
         finally:
             server.kill()
             server.wait()
+
+
+if __name__ == "__main__":
+    serve(run_round)

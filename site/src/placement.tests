@@ -44,3 +44,38 @@ test "there's room for 1,001 people on launch day, and it's found within a test'
 
   expect is_roomy(place(office))
 }
+
+type Headcount = Int where 0 <= it <= 1000
+type TeamSize = Int where 1 <= it <= 12
+
+// Those in a team know each other, or else just the one before them.
+test "however few of 1,001 people know anyone, their islands are apart, and are found in time" (
+  in_teams: Headcount,
+  teams: [(TeamSize, Bool); 5],
+) {
+  var office = Network(1001), first = 0, count = 0
+  while first < in_teams {
+    (size, is_close) = teams[count % 5]
+    for b in first + 1..min(first + size, in_teams) {
+      for a in first..b {
+        if is_close or a == b - 1 { office.link(a, b) }
+      }
+    }
+
+    first += size
+    count += 1
+  }
+
+  points = place(office)
+  islands = office.clusters().map(cluster => cluster.map(person => points[person])).map(shape => {
+    middle = frame(shape).middle
+    Island { middle, radius: (shape.map(it => it.distance(middle)).max() else 0.0) + shore }
+  })
+
+  for i, island in islands {
+    expect islands[..i].all(it => it.middle.distance(island.middle) > it.radius + island.radius)
+  }
+}
+
+// How far an island is drawn beyond its people, which is half of its stroke in map_drawing.css.
+const shore = 38.0
