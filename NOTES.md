@@ -48,6 +48,7 @@ Rounds:
 - The map names everyone, so it also shows who knows nobody yet.
 - Someone alone is gray. With more than eight clusters of two or more, colors repeat, and the page says so for that round. From one round of the replay to the next, a cluster that joins no other keeps its color, unless it was sharing one. Clusters that join take the color of the largest, on the same terms.
 - If rounds are called off while the map is wound back, and its round is no longer there, it shows the last.
+- The map opens and redraws about as fast on a wide screen as on a phone, however few have ticked anyone. Its islands don't overlap, and people stay where they are through the replay.
 - On a phone the map is laid out tall and narrow, and scrolls with the page, so that names can be read without zooming. They begin to shrink past about 40 people.
 - A chain may pass through people who haven't signed up.
 - Of equally distant pairs, the first choice is one with someone from the cluster that has the most people still unpaired, then two who haven't shared a table before, and then the earliest to sign up. Someone who dropped out didn't share that table.
@@ -58,7 +59,7 @@ Rounds:
 - A swap is refused, with the reason, for one person twice, two at one table, someone who isn't in the preview, a preview or a plan that has changed since the organizer saw it, and a round that's published or whose day is over. A preview that can no longer be published takes no swaps either, so a swap never revives one.
 - A preview also can't be published after a later sign-up, or a change to the map that makes its pairs or their steps wrong. Someone who withdraws, is taken off or is disabled has withdrawn since the preview, even if they sign up again.
 - Two rounds may be on the same day, and someone who signs up for both gets two lunches.
-- Rounds have to work for up to 1,000 people. There's no cap on sign-ups.
+- Rounds and the map have to work for up to 1,000 people. There's no cap on sign-ups.
 - A round's day is from today to 366 days ahead, and runs from midnight to midnight in the time zone of the organizer who last set it.
 - Those who have signed up stay in when a round is changed. They're emailed when it's changed or canceled. Nobody is emailed when one opens.
 - Someone whom an organizer takes off the open round is mailed, and told that they can sign up again while it's open. Nothing goes to someone who wasn't signed up, who withdraws, or who is disabled.

@@ -5,7 +5,9 @@
 part proofs/coloring
 
 import ../../share/network { Length, Network, chains_connect }
-import ../../src/access { Contact }  // so that the tests have the page's copy of this type
+
+// allow(unread): The tests can only get the page's copy of this type from here.
+import ../../src/access { Contact }
 import ../../src/office_map { Link, OfficeMap }
 import ./map_drawing { is_network_after }
 

@@ -15,7 +15,8 @@ const origin = Point { x: 0.0, y: 0.0 }
 const golden_angle = 2.399963
 const passes = 40
 
-data Island { middle: Point, radius: F64 }
+// `tries` is how far along the spiral it is.
+data Island { middle: Point, radius: F64, tries: Int }
 
 pub fn place(network: Network) -> List<Point> {
   var points = List.filled(network.size, origin), islands = List<Island>()
@@ -147,12 +148,13 @@ fn centered(points: [Point]) -> List<Point> {
 
 // The first place with room, along a spiral that's stretched to suit a wide screen.
 fn free_spot(taken: [Island], radius: F64) -> Island {
-  var tries = 0
+  // Wherever an island didn't fit, one that's at least as large won't either.
+  var tries = taken.filter(it => it.radius <= radius).map(it => it.tries).max() else 0
   loop {
     spot = seed(tries, 8.0)
     middle = Point { x: spot.x * 1.4, y: spot.y }
     if taken.all(other => middle.distance(other.middle) >= radius + other.radius) {
-      return Island { middle, radius }
+      return Island { middle, radius, tries }
     }
 
     tries += 1

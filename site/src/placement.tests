@@ -69,11 +69,12 @@ test "however few of 1,001 people know anyone, their islands are apart, and are 
   points = place(office)
   islands = office.clusters().map(cluster => cluster.map(person => points[person])).map(shape => {
     middle = frame(shape).middle
-    Island { middle, radius: (shape.map(it => it.distance(middle)).max() else 0.0) + shore }
+    (middle, (shape.map(it => it.distance(middle)).max() else 0.0) + shore)
   })
 
   for i, island in islands {
-    expect islands[..i].all(it => it.middle.distance(island.middle) > it.radius + island.radius)
+    (middle, radius) = island
+    expect islands[..i].all(((other, reach)) => other.distance(middle) > reach + radius)
   }
 }
 
