@@ -1,6 +1,6 @@
 import test_tabs { BrowserTab, css }
 import server/scenarios { wait }
-import ./account { signed_in }
+import ./account { Profile, signed_in }
 import ./lunches
 import ./main { play }
 import ./office { Worker, acquaint, hire, publish_round }
@@ -281,6 +281,30 @@ test "the page says that colors repeat just while there are over eight clusters"
     wait(15s)
     expect color_groups(tab).all(it => it != "") and tab.texts(css(".dot.color-0")) == ["You"]
     expect not tab.has_text(css("main"), "repeat")
+  })
+}
+
+// The part of each suggestion's address that's before the "@".
+fn suggested(tab: BrowserTab, typed: Str) -> Text {
+  tab.type("Find a colleague", typed)
+  tab.texts(css("[role=option] .address")).map(it => Text(it.cut('@').0)).join(" ")
+}
+
+test "a colleague is found by a short name or by their address" with test_tabs {
+  play(() => {
+    anns = "Anna Berg,Hannah Cole,Joanne Diaz,Annika Eze,Marianne Fox,Danny Gray,Susanna Hill,Giovanni Ito"
+    for i, name in anns.split(',').list() { hire("a{i + 1}").set_profile(Profile { name }) }
+    for (mailbox, name) in [("ann", "Ann"), ("a9", "Amy")] {
+      hire(mailbox).set_profile(Profile { name })
+    }
+
+    tab = signed_in("admin").open_tab("/map")
+    for typed in ["Ann", "ann"] { expect suggested(tab, typed) == "ann a1 a2 a3 a4 a5 a6 a7" }
+    expect suggested(tab, "am") == "a9 a1 a2 a3 a4 a5 a6 a7"
+    expect suggested(tab, "a8@") == "a8" and suggested(tab, "admin@example.com") == ""
+    expect suggested(tab, "ann@example.com") == "ann"
+    tab.press("enter")
+    expect tab.is_visible("No chain") and tab.texts(css(".person strong")) == ["Ann"]
   })
 }
 
