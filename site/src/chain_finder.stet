@@ -7,11 +7,26 @@ import ./parts { DistanceBadge, PersonTag }
 
 const most_suggestions = 8
 
+fn suggestions(people: [Contact], typed: Str) -> List<Contact> {
+  claim result.size <= most_suggestions and every person in result { people.has(person) }
+
+  // Nobody is out of reach. No two addresses differ only in case, so this is that colleague.
+  claim if people.any(it => has_address(it, typed)) {
+    result.first() is some(first) and has_address(first, typed)
+  }
+
+  matches = people.filter(it => text_search.contains(it.name, typed))
+  matches[..min(matches.size, most_suggestions)]
+}
+
+fn has_address(person: Contact, typed: Str) -> Bool {
+  person.email is some(email) and text_search.equals_no_case(email, typed)
+}
+
 // `on.pick` is given someone's id, or "" for nobody.
 pub view ChainFinder(office: OfficeMap, picked: Int?, chain: List<Int>, on.pick: Text) {
   var typed = ""
   live others = office.people.filter(it => it.id != office.people[office.me].id)
-  live matches = @others.filter(it => text_search.contains(it.name, @typed.trim()))
 
   <div class="card stack">
     <h2>"How far apart are you?"</h2>
@@ -20,7 +35,7 @@ pub view ChainFinder(office: OfficeMap, picked: Int?, chain: List<Int>, on.pick:
       placeholder="Find a colleague"
       mode={:auto_highlight}
       text={@typed}
-      options={@matches[..min(@matches.size, most_suggestions)]}
+      options={suggestions(@others, @typed.trim())}
       on.input={@typed = value}
       on.pick={
         @typed = ""
