@@ -21,6 +21,7 @@ Acquaintances:
 - Nobody can tick a colleague, or say that a lunch happened, in someone else's name.
 - A tick that hasn't been returned is seen only by those two people, and not by an organizer.
 - On the map, people in one cluster share a color. With up to eight clusters of two or more, no two of those do, at any round of the replay.
+- Typing a colleague's whole address on the map always offers them.
 
 Rounds:
 
@@ -49,6 +50,7 @@ Rounds:
 - Someone alone is gray. With more than eight clusters of two or more, colors repeat, and the page says so for that round. From one round of the replay to the next, a cluster that joins no other keeps its color, unless it was sharing one. Clusters that join take the color of the largest, on the same terms.
 - If rounds are called off while the map is wound back, and its round is no longer there, it shows the last.
 - The map opens and redraws about as fast on a wide screen as on a phone, however few have ticked anyone. Its islands don't overlap, and people stay where they are through the replay.
+- The map's "Find a colleague" searches names and addresses, ignoring case and accents, and offers eight at most. First comes whoever has what was typed as their whole address, ahead of any whose address differs only in accents. Then come those who have it as their whole name, other matches by name, and those by address alone. Each group is in the order that their accounts were made.
 - On a phone the map is laid out tall and narrow, and scrolls with the page, so that names can be read without zooming. They begin to shrink past about 40 people.
 - A chain may pass through people who haven't signed up.
 - Of equally distant pairs, the first choice is one with someone from the cluster that has the most people still unpaired, then two who haven't shared a table before, and then the earliest to sign up. Someone who dropped out didn't share that table.

@@ -30,6 +30,7 @@ The proofs take Stet's store and sign-in on trust, and say nothing of a call tha
 - The steps between two people are those of their shortest chain, and "no chain" means that there's none. The chain that the map traces is a real one, and as short as any.
 - Everyone is in exactly one cluster, and two people share one just when there's a chain between them. That holds at each round of the replay, but which round a link belongs to is only tested.
 - At each round of the replay, just those who are alone are gray, and people in one cluster share a color. Two clusters share one only if there are more than eight of two or more. A cluster that joins no other keeps its color in the next round, unless it was sharing it. That the page draws those colors, and says when they repeat, is only tested.
+- "Find a colleague" offers eight at most. If what's typed is a colleague's whole address, the first has that address. The rest of the order, and that the field searches everyone else and shows the answer, are only tested.
 
 **Proved of a round,** from the saved ticks and sign-ups to the saved lunches:
 - A new preview gives everyone who has signed up exactly one lunch, and nobody else any.

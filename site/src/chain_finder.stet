@@ -7,6 +7,9 @@ import ./parts { DistanceBadge, PersonTag }
 
 const most_suggestions = 8
 
+// The best comes first.
+type Fit = address | address_but_for_accents | name | part_of_name | part_of_address | neither
+
 fn suggestions(people: [Contact], typed: Str) -> List<Contact> {
   claim result.size <= most_suggestions and every person in result { people.has(person) }
 
@@ -15,8 +18,22 @@ fn suggestions(people: [Contact], typed: Str) -> List<Contact> {
     result.first() is some(first) and has_address(first, typed)
   }
 
-  matches = people.filter(it => text_search.contains(it.name, typed))
-  matches[..min(matches.size, most_suggestions)]
+  fits = people.map(person => (fit(person, typed), person))
+  matches = fits.filter(it => it.0 is not :neither).sorted_by(it => Int(it.0))
+  matches[..min(matches.size, most_suggestions)].map(it => it.1)
+}
+
+fn fit(person: Contact, typed: Str) -> Fit {
+  claim (result is :address) == has_address(person, typed)
+
+  if has_address(person, typed) { return :address }
+  wanted = text_search.fold(typed)
+  (name, address) =
+    (text_search.fold(person.name.trim()), person.email.map(it => text_search.fold(it)))
+  if address == wanted { return :address_but_for_accents }
+  if name == wanted { return :name }
+  if name.contains(wanted) { return :part_of_name }
+  if address?.contains(wanted) == true { :part_of_address } else { :neither }
 }
 
 fn has_address(person: Contact, typed: Str) -> Bool {
