@@ -51,6 +51,7 @@ Rounds:
 - If rounds are called off while the map is wound back, and its round is no longer there, it shows the last.
 - The map opens and redraws about as fast on a wide screen as on a phone, however few have ticked anyone. Its islands don't overlap, and people stay where they are through the replay.
 - The map's "Find a colleague" searches names and addresses, ignoring case and accents, and offers eight at most. First comes whoever has what was typed as their whole address, ahead of any whose address differs only in accents. Then come those who have it as their whole name, other matches by name, and those by address alone. Each group is in the order that their accounts were made.
+- Nothing that people can type makes a screen wider than a phone, since long words wrap. A name in the map's drawing stays on one line, and is cut off at the drawing's edge.
 - On a phone the map is laid out tall and narrow, and scrolls with the page, so that names can be read without zooming. They begin to shrink past about 40 people.
 - A chain may pass through people who haven't signed up.
 - Of equally distant pairs, the first choice is one with someone from the cluster that has the most people still unpaired, then two who haven't shared a table before, and then the earliest to sign up. Someone who dropped out didn't share that table.

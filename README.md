@@ -90,7 +90,7 @@ It's also proved that a guest's card doesn't depend on a table where they have n
 - Who is mailed when seats change. src/seating.tests does the same for drop-outs, leavers and reseatings, and checks everyone's seat too.
 - What a mail says when a lunch is off. src/other_seats.tests draws runs of rounds on two days, with the relay down for some of them, and compares each such mail with a model of its reader's seats.
 - That a round from an earlier release, and its held-up letters, work like any other.
-- When a day begins and ends in the office's time zone, the rest of the mail, how the queries present the saved lunches, and all that the page draws. The map's names are measured in Chromium, for 15 people on a phone.
+- When a day begins and ends in the office's time zone, the rest of the mail, how the queries present the saved lunches, and all that the page draws. The map's names are measured in Chromium, for 15 people on a phone. src/long_text.tests measures each signed-in screen there too, with every field as long as it may be.
 - Size: test/large_office.py runs a round for 251 people on the built server, with a swap, and then reseats it and calls it off. Measured by hand, a preview takes about 0.25 s for 500 people and 2 s for 1,000, and other changes wait for it. A swap takes about 1 s for 1,000. Reseating 500 stranded guests takes under a second for each step. A preview for 2,000 is refused after 10 s.
 - The map's size: site/src/placement.tests draws offices of 1,001, and checks that their islands are apart. slow/large_map.py times them in Chromium, and the gate doesn't run it. On a wide screen or a phone, the map opens in about 0.3 s if they know nobody, or just their teams of five. A wide screen then redraws in about 0.1 s when someone joins or two confirm each other. Measured by hand, it opens in about 3 s once their teams have joined into one island.
 

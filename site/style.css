@@ -8,6 +8,9 @@
   --font-heading: "Iowan Old Style", Charter, "Bitstream Charter", Georgia, serif;
 }
 
+/* Anything that people type may be one long word. */
+body { overflow-wrap: anywhere }
+
 .sign-in { width: 100%; max-width: 24rem; margin-inline: auto }
 .signed-out { visibility: hidden }
 .sign-in-again { width: 26rem; border: 0; background: none; box-shadow: none }
@@ -19,11 +22,10 @@ fieldset[name=code] { display: contents }
 .alert, .shell form.card { max-width: none }
 .panels { --gap: 1.25rem; align-items: start }
 
-.address, dialog h2 { overflow-wrap: anywhere }
 span.address { display: block; color: var(--muted-foreground); font-size: 0.8125rem; font-weight: 400 }
 
 .guest-field input { width: 100% }
-.guest-field [role=option] { white-space: normal; overflow-wrap: anywhere }
+.guest-field [role=option] { white-space: normal }
 
 .eyebrow {
   color: var(--primary-text);

@@ -61,9 +61,7 @@ fn hire_long(mailbox: Str, role: Role = :employee) -> Worker {
 
 // Neither the page nor any text in it goes past the edge, even inside a box that scrolls.
 fn fits(tab: BrowserTab) -> Bool {
-  words = css(
-    ":is(main, dialog, [role=tooltip], [role=listbox]) :is(h1, h2, h3, p, a, span, strong, small)"
-  )
+  words = css(":is(main, dialog, [role=listbox]) :is(h1, h2, h3, p, a, span, strong, small)")
   not tab.overflows_horizontally(css("html"))
     and tab.bounding_boxes(words).all(it => it.x + it.width <= 360.0)
 }
@@ -99,20 +97,26 @@ test "no screen runs off a phone, whatever has been typed" {
     for (path, target) in [
       ("/map", "Find a colleague"),
       ("/map", css("summary", text: "4 on their own")),
-      ("/map", css(".dot.me circle")),
       ("/rounds", "Swap this person"),
       ("/rounds", "Change"),
       ("/rounds", css(".guests li:first-child button")),
       ("/rounds/{ids[0]}", css(".attendee:first-child button")),
     ] {
       tab.visit(path)
-      tab.hover(target)
-      wait(2s)
-      if not fits(tab) { spilled.push("over {target}") }
       tab.click(target)
       if not fits(tab) { spilled.push(target) }
     }
 
     expect spilled == []
+
+    // The first of these scrolls the page, which hides a tooltip.
+    tab.visit("/map")
+    for part in ["circle", "text"] {
+      tab.hover(css(".dot.me {part}"))
+      wait(1s)
+    }
+
+    tip = css("[role=tooltip]")
+    expect tab.texts(tip) == [long(100)] and not tab.overflows_horizontally(tip) and fits(tab)
   })
 }

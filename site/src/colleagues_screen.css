@@ -19,5 +19,5 @@
 .colleague.confirmed { background: color-mix(in oklab, var(--success) 10%, var(--card)) }
 .colleague.asking { border-color: var(--primary) }
 .colleague.asking small { color: var(--primary-text); font-weight: 600 }
-.words { display: grid; flex: 1; min-width: 0; overflow-wrap: anywhere }
+.words { display: grid; flex: 1; min-width: 0 }
 .words small { color: var(--muted-foreground) }

@@ -13,7 +13,7 @@
 }
 
 .large { margin: 0; width: 4rem; height: 4rem; font-size: 1.4rem }
-.about { flex: 1 1 10rem; overflow-wrap: anywhere }
+.about { flex: 1 1 10rem }
 .about > * { margin: 0 }
 .about h3 { font: 700 1.9rem/1.25 var(--font-heading) }
 .past li { flex-wrap: wrap }

@@ -1,4 +1,4 @@
-.plan { display: flex; align-items: center; gap: 1rem; min-width: 0; overflow-wrap: anywhere }
+.plan { display: flex; align-items: center; gap: 1rem; min-width: 0 }
 .plan h2, .plan p { margin: 0 }
 .plan h2 { font: 700 1.45rem/1.25 var(--font-heading) }
 
@@ -26,7 +26,7 @@
 
 .party { display: flex; flex-wrap: wrap; gap: 0.5rem 1rem; padding-block: 0.25rem }
 .party .person { flex: 0 1 15rem }
-.person { display: flex; align-items: center; gap: 0.6rem; white-space: normal; overflow-wrap: anywhere }
+.person { display: flex; align-items: center; gap: 0.6rem; white-space: normal }
 .person small { display: block; color: var(--muted-foreground); font-weight: 400 }
 .person .note { color: var(--foreground); font-weight: 600 }
 .withdrawn strong { text-decoration: line-through }

@@ -11,5 +11,4 @@
   border-radius: 1rem;
   background: var(--muted);
   font-size: 0.875rem;
-  overflow-wrap: anywhere;
 }
