@@ -47,7 +47,7 @@ Rounds:
 ## Other rules
 - An employee is anyone who is invited, or who shows that they have an address at the office's domain. With no domain set and mail only printed, it's whoever can read the printed code.
 - The map names everyone, so it also shows who knows nobody yet.
-- Someone alone is gray. With more than eight clusters of two or more, colors repeat, and the page says so for that round. From one round of the replay to the next, a cluster that joins no other keeps its color, unless it was sharing one. Clusters that join take the color of the largest, on the same terms.
+- Someone alone is gray. With more than eight clusters of two or more, colors repeat, and the page says so for that round. From one round of the replay to the next, a cluster that joins no other keeps its color, unless it was sharing one. Clusters that join take the color of the largest, unless that one was gray or sharing its color.
 - If rounds are called off while the map is wound back, and its round is no longer there, it shows the last.
 - The map opens and redraws about as fast on a wide screen as on a phone, however few have ticked anyone. Its islands don't overlap, and people stay where they are through the replay.
 - The map's "Find a colleague" searches names and addresses, ignoring case and accents, and offers eight at most. First comes whoever has what was typed as their whole address, ahead of any whose address differs only in accents. Then come those who have it as their whole name, other matches by name, and those by address alone. Each group is in the order that their accounts were made.
