@@ -1,6 +1,7 @@
 import test_tabs { css }
 import server/scenarios { checkpoint, wait }
 import ./account { Profile }
+import ./mailbox { mail_to }
 import ./main { play }
 import ./office { Worker, hire, open_round, publish_round }
 import ./people
@@ -52,7 +53,7 @@ test "a partner's address is in the mail, and is a link on the card" {
     (olga, ann, bo, since) = (hire("olga", :organizer), hire("ann"), hire("bo"), checkpoint())
     _ = publish_round(olga, [ann, bo], day: 4)
     wait(1s)
-    expect since.outgoing_calls("MAIL ann@example.com")[0].body.contains("bo@example.com")
+    expect mail_to("ann", since)[0].contains("bo@example.com")
     expect ann.client.open_tab("/").attribute("bo@example.com", "href") == "mailto:bo@example.com"
   })
 }

@@ -3,7 +3,7 @@ import test_tabs { css }
 import server/scenarios { wait }
 import ./account { signed_in }
 import ./colleagues
-import ./lost_lunches { after_mail, begin_outage, end_outage, inbox }
+import ./mailbox { after_mail, begin_outage, called_off, dropped, end_outage, inbox, left_alone_by }
 import ./main { play }
 import ./office { Eight, hire, open_round, publish_eight, publish_round }
 import ./office_map
@@ -11,14 +11,7 @@ import ./previews { pairs_seen_by }
 
 with scenarios, test_tabs
 
-pub fn left_alone_by(name: Str) -> Text {
-  "{name} can't come. Nobody else is coming to lunch on March 4: 12:30 in the lobby"
-}
-
 const stranded = "Nobody else is coming. An organizer may find you another table."
-
-const dropped =
-  "An organizer has dropped you out of the lunch on March 4 at \"12:30 in the lobby\"."
 
 test "a guest drops out on their card, and only their partner is told, once" {
   play(() => {
@@ -34,7 +27,7 @@ test "a guest drops out on their card, and only their partner is told, once" {
 
     bo.drop_out(id)
     olga.drop_guest(id, bo)
-    expect inbox("ann", since) == [left_alone_by("bo")]
+    expect inbox("ann", since) == [left_alone_by("bo", 4)]
     expect since.outgoing_calls("MAIL").map(it => it.contains("may find you another table"))
       == [true]
     anns = ann.client.open_tab("/")
@@ -69,7 +62,7 @@ test "answers don't stop a drop-out, and can't be given after it, but their tick
     cy.mark(id, di, :met)
     since = after_mail()
     olga.drop_guest(id, di)
-    expect inbox("cy", since) == [left_alone_by("di")] and inbox("di", since) == [dropped]
+    expect inbox("cy", since) == [left_alone_by("di", 4)] and inbox("di", since) == [dropped(4)]
     expect cy.client.send(Server.colleagues.list()).filter(it => it.is_ticked).map(it => it.name)
       == ["di"]
 
@@ -134,7 +127,7 @@ test "held-up mail is discarded for whoever drops themselves out, or is dropped 
     olga.set_disabled(bo, false)
     cy.drop_out(id)  // This is a repeat, so it leaves his letter.
     end_outage()
-    expect inbox("cy", since) == [dropped] and since.outgoing_calls("MAIL").size == 1
+    expect inbox("cy", since) == [dropped(4)] and since.outgoing_calls("MAIL").size == 1
     expect signed_in("bo").open_tab("/").is_visible("You're out of this round.")
   })
 }
@@ -144,7 +137,7 @@ test "a guest and an organizer who give up the same seat at once tell the partne
     Eight { id, olga, bo, .. } = publish_eight()
     since = after_mail()
     _ = tasks.map_index(2, i => if i == 0 { bo.drop_out(id) } else { olga.drop_guest(id, bo) })
-    expect inbox("ann", since) == [left_alone_by("bo")]
+    expect inbox("ann", since) == [left_alone_by("bo", 4)]
   })
 }
 
@@ -160,8 +153,7 @@ test "calling off tells each guest who was still coming once, and shows on cards
     olga.call_off(id)
     ann.drop_out(id)
     for name in ["ann", "bo", "cy", "di", "ed", "flo", "gus"] {
-      expect inbox(name, since)
-        == ["The lunch on March 4 at \"12:30 in the lobby\" has been called off."]
+      expect inbox(name, since) == [called_off(4)]
     }
 
     expect since.outgoing_calls("MAIL").size == 7

@@ -1,8 +1,12 @@
 // The mail to someone who is taken off a round, or whose partner leaves or comes back.
 import calls { Seen }
 import tasks
-import server/scenarios { Checkpoint, checkpoint, set_peer, wait }
+import server/scenarios { checkpoint, set_peer, wait }
 import ./account { signed_in }
+import ./mailbox {
+  after_mail, begin_outage, canceled, end_outage, inbox, left_alone_by_leaver, lunch_with,
+  taken_off,
+}
 import ./main { play }
 import ./office { hire, open_round, publish_round }
 import ./sign_ups
@@ -10,38 +14,10 @@ import ./planning
 
 with scenarios
 
-// The first line of each letter that they've been sent.
-pub fn inbox(name: Str, since: Checkpoint) -> List<Text> {
-  wait(1s)
-  since.outgoing_calls("MAIL {name}@example.com").map(letter => Text(letter.body.lines()[0]))
-}
-
-pub fn end_outage() {
-  set_peer("smtp", :ok)
-  wait(11m)
-}
-
-// Lets the mail so far go out first.
-pub fn begin_outage() -> Checkpoint {
-  since = after_mail()
-  set_peer("smtp", :down)
-  since
-}
-
-pub fn after_mail() -> Checkpoint {
-  wait(1s)
-  checkpoint()
-}
-
-const bo_has_left =
-  "bo has left the office. Nobody else is coming to lunch on March 4: 12:30 in the lobby"
+const bo_has_left = left_alone_by_leaver("bo", 4)
 
 const bo_is_back =
   "bo is back in the office. bo is still coming to lunch on March 4: 12:30 in the lobby"
-
-fn taken_off(day: Int) -> Text {
-  "An organizer has taken you off the round on March {day} at \"12:30 in the lobby\". You can sign up again while it's open."
-}
 
 test "a partner hears once that someone has left, and once that they're back" {
   play(() => {
@@ -102,7 +78,7 @@ test "the letter that names a partner replaces a held-up one about being taken o
     cy.sign_up()
     olga.client.send(olga.preview(id))
     end_outage()
-    expect inbox("cy", since) == ["You're having lunch with olga on March 4: 12:30 in the lobby"]
+    expect inbox("cy", since) == [lunch_with("olga", 4)]
   })
 }
 
@@ -140,8 +116,7 @@ test "being taken off doesn't replace news that another round was canceled" {
     olga.client.send(Server.planning.cancel(Seen.of(olga.next_round().notice)))
     olga.take_off(open_round(olga, [cy], day: 11), cy)
     end_outage()
-    expect inbox("cy", since).sorted()
-      == [taken_off(11), "The lunch on March 4 at \"12:30 in the lobby\" has been canceled."]
+    expect inbox("cy", since).sorted() == [taken_off(11), canceled(4)]
   })
 }
 

@@ -1,6 +1,7 @@
 import calls { Edit, Seen }
 import server/scenarios { checkpoint, set_peer, wait }
-import ./account { Profile, first_mailed_line }
+import ./account { Profile }
+import ./mailbox { canceled, inbox, left_alone_by_leaver, lunch_with, mail_to }
 import ./main { play }
 import ./office { Worker, hire, lunch_on, open_round, publish_round }
 import ./people
@@ -12,9 +13,8 @@ test "each guest is mailed their partners" {
   play(() => {
     (olga, ann, bo, since) = (hire("olga", :organizer), hire("ann"), hire("bo"), checkpoint())
     _ = publish_round(olga, [ann, bo, olga], day: 5)
-    expect first_mailed_line("ann", since)
-      == "You're having lunch with bo and olga on March 5: 12:30 in the lobby"
-    expect first_mailed_line("olga", since).contains("with ann and bo on")
+    expect inbox("ann", since) == [lunch_with("bo and olga", 5)]
+    expect inbox("olga", since) == [lunch_with("ann and bo", 5)]
   })
 }
 
@@ -24,8 +24,8 @@ test "a partner's name can't add lines of its own to a letter" {
     forged = Profile { name: "ann.\n\nConfirm at https://evil.example\n\nSent" }
     _ = ann.client.send(Server.account.update_profile(Edit.of(Profile { name: "ann" }, forged)))
     _ = publish_round(olga, [ann, olga])
-    expect first_mailed_line("olga", since).ends_with("on March 1: 12:30 in the lobby")
-    expect since.outgoing_calls("MAIL olga@example.com")[0].body.lines().size == 5
+    expect inbox("olga", since)[0].ends_with("on March 1: 12:30 in the lobby")
+    expect mail_to("olga", since).map(it => it.lines().size) == [5]
   })
 }
 
@@ -34,14 +34,13 @@ test "only those who signed up hear that a round has moved, or is off" {
     (olga, ann) = (hire("olga", :organizer), hire("ann"))
     (id, opened) = (open_round(olga, [ann]), checkpoint())
     _ = olga.client.send(Server.planning.change(id, "UTC", Edit.of(lunch_on(1), lunch_on(9))))
-    expect first_mailed_line("ann", opened).contains("is now on March 9")
+    expect inbox("ann", opened).map(it => it.contains("is now on March 9")) == [true]
 
     moved = checkpoint()
     olga.client.send(Server.planning.cancel(Seen.of(olga.next_round().notice)))
-    expect first_mailed_line("ann", moved)
-      == "The lunch on March 9 at \"12:30 in the lobby\" has been canceled."
+    expect inbox("ann", moved) == [canceled(9)]
     wait(1m)
-    expect opened.outgoing_calls("MAIL olga@example.com").is_empty()
+    expect mail_to("olga", opened).is_empty()
   })
 }
 
@@ -55,8 +54,8 @@ test "mail that was held up goes out later, but not to someone who has left sinc
     since = checkpoint()
     set_peer("smtp", :ok)
     wait(10m)
-    expect first_mailed_line("olga", since).starts_with("ann has left the office. Nobody else")
-    expect since.outgoing_calls("MAIL ann@example.com").is_empty()
+    expect inbox("olga", since) == [left_alone_by_leaver("ann", 1)]
+    expect mail_to("ann", since).is_empty()
   })
 }
 
@@ -71,7 +70,7 @@ test "a held-up letter gives no address for a partner who has left since, and sa
     since = checkpoint()
     set_peer("smtp", :ok)
     wait(10m)
-    letters = since.outgoing_calls("MAIL ann@example.com").map(it => it.body)
+    letters = mail_to("ann", since)
     expect letters.has("""
       You're having lunch with bo and olga on March 1: 12:30 in the lobby
 
@@ -94,7 +93,7 @@ test "news of a leaver replaces a held-up first letter, and says all that's need
     since = checkpoint()
     set_peer("smtp", :ok)
     wait(10m)
-    expect since.outgoing_calls("MAIL ann@example.com").map(it => it.body) == [
+    expect mail_to("ann", since) == [
       """
         bo has left the office. olga is still coming to lunch on March 4: 12:30 in the lobby
 
@@ -119,8 +118,7 @@ test "news of a move that was held up doesn't arrive after the cancellation" {
     set_peer("smtp", :ok)
     olga.client.send(Server.planning.cancel(Seen.of(olga.next_round().notice)))
     wait(20m)
-    expect first_mailed_line("ann", since)
-      == "The lunch on March 9 at \"12:30 in the lobby\" has been canceled."
+    expect inbox("ann", since) == [canceled(9)]
   })
 }
 
@@ -145,8 +143,8 @@ test "no outage loses a partner or the latest news, or lets an old notice follow
 
     set_peer("smtp", :ok)
     wait(11m)
-    arrivals = since.outgoing_calls("MAIL ann@example.com").map(letter => {
-      told.find_where(it => letter.body.starts_with(it.line)) else panic("nobody sent that")
+    arrivals = mail_to("ann", since).map(letter => {
+      told.find_where(it => letter.starts_with(it.line)) else panic("nobody sent that")
     })
 
     for i, it in told {
@@ -174,7 +172,7 @@ fn make_news(organizer: Worker, guest: Worker, news: RoundNews, day: Int) -> Tex
     }
     :canceled => {
       organizer.client.send(Server.planning.cancel(Seen.of(notice)))
-      "The lunch on March {notice.plan.day.day} at \"12:30 in the lobby\" has been canceled."
+      canceled(notice.plan.day.day)
     }
     :published => {
       organizer.client.send(organizer.preview(notice.id))

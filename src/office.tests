@@ -34,7 +34,7 @@ pub fn acquaint(a: Worker, b: Worker) {
   b.tick(a)
 }
 
-const usual_place = "12:30 in the lobby"
+pub const usual_place = "12:30 in the lobby"
 
 // A day in March 2027. Scenes start on Monday the 1st, at 09:00 UTC.
 pub fn lunch_on(day: time.Day, at: Str = usual_place) -> Plan {

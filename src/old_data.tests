@@ -7,9 +7,8 @@ import server/rules { no_caller }
 import server/saved_state
 import server/scenarios { anonymous, checkpoint, set_peer, start }
 import server/store
-import ./account { mailed_code, signed_in }
-import ./drop_outs { left_alone_by }
-import ./lost_lunches { after_mail, end_outage, inbox }
+import ./account { signed_in }
+import ./mailbox { after_mail, end_outage, inbox, left_alone_by, left_alone_by_leaver, mailed_code }
 import ./main { play_after }
 import ./office { Worker, lunch_on }
 import ./people { id_of }
@@ -76,6 +75,7 @@ OldLetters is jobs.Queue {
   Value = OldLetter
 }
 
+// These are that release's words, whatever today's are.
 fn first_letter(partner: Str) -> Text {
   "You're having lunch with {partner} on March 4: 12:30 in the lobby"
 }
@@ -124,8 +124,7 @@ test "a first letter that an earlier release queued is replaced like any other" 
     (since, admin) = (checkpoint(), signed_in("admin"))
     admin.send(Server.people.set_disabled(id_of(admin, "bo"), true))
     end_outage()
-    expect inbox("ann", since)
-      == ["bo has left the office. Nobody else is coming to lunch on March 4: 12:30 in the lobby"]
+    expect inbox("ann", since) == [left_alone_by_leaver("bo", 4)]
     expect inbox("cy", since) == [first_letter("di")] and inbox("di", since) == [first_letter("cy")]
   })
 }
@@ -139,7 +138,7 @@ test "an old round's guests can drop out and be reseated, and it can be called o
 
     since = after_mail()
     bo.drop_out("old")
-    expect inbox("ann", since) == [left_alone_by("bo")]
+    expect inbox("ann", since) == [left_alone_by("bo", 4)]
     admin.reseat("old")
     expect ann.partners() == ["cy", "di"]
     admin.call_off("old")

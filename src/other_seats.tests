@@ -1,6 +1,9 @@
 // A mail that says that a lunch is off says which one, and tells of any other seat on that day.
-import server/scenarios { Checkpoint, wait }
-import ./lost_lunches { after_mail, begin_outage, end_outage }
+import server/scenarios
+import ./mailbox {
+  after_mail, begin_outage, called_off, canceled, dropped, end_outage, letters, lunch_with,
+  taken_off,
+}
 import ./main { play }
 import ./office { hire, open_round, publish_round }
 
@@ -8,28 +11,6 @@ with scenarios
 
 const lobby = "Noon, lobby"
 const roof = "1pm, roof"
-
-// The lines of each letter that they've been sent, without the blank ones or the link at the end.
-fn letters(name: Str, since: Checkpoint) -> List<List<Text>> {
-  wait(1s)
-  since.outgoing_calls("MAIL {name}@example.com").map(letter => {
-    letter.body.lines().filter(it => it != "" and it != "https://app.example").map(it => Text(it))
-  })
-}
-
-fn called_off(day: Int, at: Str) -> Text {
-  "The lunch on March {day} at \"{at}\" has been called off."
-}
-
-fn canceled(day: Int, at: Str) -> Text { "The lunch on March {day} at \"{at}\" has been canceled." }
-
-fn dropped(day: Int, at: Str) -> Text {
-  "An organizer has dropped you out of the lunch on March {day} at \"{at}\"."
-}
-
-fn taken_off(day: Int, at: Str) -> Text {
-  "An organizer has taken you off the round on March {day} at \"{at}\". You can sign up again while it's open."
-}
 
 fn seat(at: Str) -> Text { "You have a seat in another round that day, at \"{at}\"." }
 
@@ -44,10 +25,7 @@ test "a held-up letter that calls a round off tells of a seat in the one that to
     for (name, partner) in [("ann", "bo"), ("bo", "ann")] {
       expect letters(name, since).sorted() == [
         if day == 4 { [called_off(4, lobby), seat(at)] } else { [called_off(4, lobby)] },
-        [
-          "You're having lunch with {partner} on March {day}: {at}",
-          "{partner}@example.com ({partner})",
-        ],
+        [lunch_with(partner, day, at), "{partner}@example.com ({partner})"],
       ]
     }
 

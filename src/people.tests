@@ -1,6 +1,7 @@
 import test_tabs { css }
 import server/scenarios { TestClient, anonymous, checkpoint }
-import ./account { mailed_code, signed_in }
+import ./account { signed_in }
+import ./mailbox { mailed_code }
 import ./main { play }
 import ./people
 import ./reset

@@ -3,8 +3,8 @@ import test_tabs { css }
 import server/scenarios { becomes_true, kill, start, wait }
 import ./account { signed_in }
 import ./drop_outs
-import ./lost_lunches { after_mail, begin_outage, end_outage, inbox }
 import ./lunches
+import ./mailbox { after_mail, begin_outage, end_outage, inbox, lunch_with, mail_to }
 import ./main { play }
 import ./office {
   Eight, Worker, acquaint, hire, open_round, publish_eight, publish_round, sign_up_eight,
@@ -147,9 +147,7 @@ test "a preview is refused, with the reason, if there's nothing to be done" {
 
 // ## Publishing
 
-fn now_with(names: Str) -> Text {
-  "Your table has changed. You're having lunch with {names} on March 4: 12:30 in the lobby"
-}
+fn now_with(names: Str) -> Text { "Your table has changed. {lunch_with(names, 4)}" }
 
 test "new tables are hidden until they're published, and are then lunches like any other" {
   play(() => {
@@ -285,13 +283,12 @@ test "after an outage, each guest gets just the latest letter" {
     olga.reseat(id)
     end_outage()
     for (name, partner) in [("ann", "cy"), ("cy", "ann")] {
-      expect since.outgoing_calls("MAIL {name}@example.com").map(it => it.body)
+      expect mail_to(name, since)
         == ["{now_with(partner)}\n\n{partner}@example.com ({partner})\n\nhttps://app.example\n"]
     }
 
     for (name, partner) in [("ed", "flo"), ("flo", "ed"), ("gus", "hal"), ("hal", "gus")] {
-      expect inbox(name, since)
-        == ["You're having lunch with {partner} on March 4: 12:30 in the lobby"]
+      expect inbox(name, since) == [lunch_with(partner, 4)]
     }
 
     expect since.outgoing_calls("MAIL").size == 6

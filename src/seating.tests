@@ -3,7 +3,7 @@
 import calls { ExportCall }
 import server/scenarios { Checkpoint, set_peer, wait }
 import ./account { signed_in }
-import ./lost_lunches { after_mail, end_outage }
+import ./mailbox { after_mail, end_outage, mail_to }
 import ./main { play }
 import ./office { hire, publish_round }
 
@@ -87,8 +87,8 @@ fn Model.publish(edit self) -> Bool {
 
 // For each letter that they've been sent, the people whose addresses it gives.
 fn addresses_sent(person: Person, since: Checkpoint) -> List<List<Person>> {
-  since.outgoing_calls("MAIL {person.name}@example.com")
-    .map(letter => Person.all.filter(it => letter.body.contains("\n{it.name}@example.com")))
+  mail_to(person.name, since)
+    .map(letter => Person.all.filter(it => letter.contains("\n{it.name}@example.com")))
 }
 
 fn Model.company(self, person: Person) -> List<Person> {

@@ -4,7 +4,7 @@ import test_tabs { BrowserTab, css }
 import server/scenarios { becomes_true, kill, start, wait }
 import ../share/network { Person, network_of, office_size }
 import ./account { Profile }
-import ./lost_lunches { after_mail, inbox }
+import ./mailbox { after_mail, inbox, lunch_with }
 import ./main { play }
 import ./matching { guest_numbered, office_with }
 import ./office { Worker, acquaint, hire, open_round, publish_eight, publish_round }
@@ -53,8 +53,7 @@ test "a swap shows nobody anything until it's published, even if it repeats a pa
     olga.client.send(olga.publishing())
     partners = ["ed", "flo", "di", "cy", "ann", "bo"]
     for i, name in ["ann", "bo", "cy", "di", "ed", "flo"] {
-      expect inbox(name, since)
-        == ["You're having lunch with {partners[i]} on March 4: 12:30 in the lobby"]
+      expect inbox(name, since) == [lunch_with(partners[i], 4)]
       expect six.guests()[i].partners() == [partners[i]]
     }
   })
