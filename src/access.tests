@@ -7,7 +7,7 @@ import ./colleagues
 import ./drop_outs
 import ./lunches
 import ./main { play }
-import ./office { Worker, acquaint, hire, lunch_on, publish_round }
+import ./office { Worker, acquaint, hire, lunch_on, publish_round, worker_named }
 import ./office_map
 import ./people { invited }
 import ./planning { Notice }
@@ -33,7 +33,7 @@ test "each route keeps users apart" with scenarios {
 test "an employee, a visitor and an organizer who has left can't run a round" with scenarios {
   play(() => {
     (olga, ann, leaver) = (hire("olga", :organizer), hire("ann"), hire("lee", :organizer))
-    signed_in("admin").send(Server.people.set_disabled(leaver.id, true))
+    worker_named("admin").set_disabled(leaver, true)
     (past_id, id) = (publish_round(olga, [olga, ann]), office.open_round(olga, [olga, ann]))
     changes = [
       olga.preview(id),
@@ -69,7 +69,7 @@ test "an employee, a visitor and an organizer who has left can't run a round" wi
 test "a visitor, or someone who has left, sees nothing of the office" with scenarios {
   play(() => {
     (olga, leaver) = (hire("olga", :organizer), hire("lee"))
-    olga.client.send(Server.people.set_disabled(leaver.id, true))
+    olga.set_disabled(leaver, true)
     for caller in [anonymous(), leaver.client] {
       expect caller.post_call(Server.colleagues.list()).status() == 401
       expect caller.post_call(Server.office_map.whole()).status() == 401

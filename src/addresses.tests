@@ -4,7 +4,6 @@ import ./account { Profile }
 import ./mailbox { mail_to }
 import ./main { play }
 import ./office { Worker, hire, open_round, publish_round }
-import ./people
 import ./lunches
 import ./colleagues
 import ./office_map
@@ -96,7 +95,7 @@ test "once someone has left, only organizers are sent their address" {
     (olga, ann, bo) = (hire("olga", :organizer), hire("ann"), hire("bo"))
     id = publish_round(olga, [ann, bo], day: 4)
     _ = olga.preview(open_round(olga, [ann, bo], day: 11))
-    olga.client.send(Server.people.set_disabled(bo.id, true))
+    olga.set_disabled(bo, true)
     expect ann.client.open_tab("/").texts(css(".about")) == ["bo Has left the office"]
     for reply in [
       ann.client.post_call(Server.lunches.mine()),

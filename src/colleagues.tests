@@ -1,15 +1,15 @@
 import test_tabs { css, open_tab }
 import server/scenarios { anonymous, becomes_true, wait }
-import ./account { join_by_form, signed_in }
+import ./account { join_by_form }
 import ./main { play }
-import ./office { hire }
-import ./people { invited }
+import ./office { hire, worker_named }
+import ./people
 
 test "the directory has those who have joined and haven't left" with scenarios, test_tabs {
   play(() => {
-    (admin, _, (_, leaver_id)) = (signed_in("admin"), invited("bo"), invited("cy"))
-    admin.send(Server.people.invite("di", "di@example.com", :employee))
-    admin.send(Server.people.set_disabled(leaver_id, true))
+    (admin, _, leaver) = (worker_named("admin"), hire("bo"), hire("cy"))
+    admin.client.send(Server.people.invite("di", "di@example.com", :employee))
+    admin.set_disabled(leaver, true)
 
     tab = open_tab("/colleagues")
     join_by_form(tab, "ann")
@@ -55,7 +55,7 @@ test "a tick shows at once, and goes back if it can't be saved" with scenarios, 
 test "nobody ticks themselves, or someone who has left" with scenarios {
   play(() => {
     (ann, bo) = (hire("ann"), hire("bo"))
-    signed_in("admin").send(Server.people.set_disabled(bo.id, true))
+    worker_named("admin").set_disabled(bo, true)
     expect ann.tick(ann) fails e and e.message == "You can't tick yourself."
     expect ann.tick(bo) fails e and e.message == "That person isn't in the office now."
   })

@@ -5,7 +5,9 @@ import ./account { signed_in }
 import ./colleagues
 import ./mailbox { after_mail, begin_outage, called_off, dropped, end_outage, inbox, left_alone_by }
 import ./main { play }
-import ./office { Eight, hire, open_round, publish_eight, publish_round }
+import ./office {
+  Eight, end_of, hire, open_round, publish_eight, publish_round, start_of, wait_until,
+}
 import ./office_map
 import ./previews { pairs_seen_by }
 
@@ -43,7 +45,7 @@ test "a seat is given up only by its guest or an organizer, until the day is ove
     expect olga.drop_guest(id, olga) fails e and e.kind is :not_found
     expect cy.drop_out(open_round(olga, [cy], day: 11)) fails e and e.kind is :not_found
 
-    wait(86h + 55m)  // It's five to midnight on March 4.
+    wait_until(end_of(4) - 5m)
     bo.drop_out(id)
     wait(5m)
     expect cy.drop_out(id) fails e and e.message == "This round's day has passed."
@@ -58,7 +60,7 @@ test "a seat is given up only by its guest or an organizer, until the day is ove
 test "answers don't stop a drop-out, and can't be given after it, but their ticks stay" {
   play(() => {
     Eight { id, olga, ann, bo, cy, di, .. } = publish_eight()
-    wait(72h)
+    wait_until(start_of(4))
     cy.mark(id, di, :met)
     since = after_mail()
     olga.drop_guest(id, di)
@@ -107,7 +109,7 @@ test "a lost lunch is then listed with the earlier ones" {
     Eight { id, olga, ann, bo, .. } = publish_eight()
     _ = publish_round(olga, [ann, bo], day: 11)
     bo.drop_out(id)
-    wait(96h)
+    wait_until(end_of(4))
     expect [ann, bo].flat_map(it => it.client.open_tab("/").texts(css(".past small"))) == [
       "Mar 4, 2027 · Nobody else was left at your table.",
       "Mar 4, 2027 · You're out of this round.",
@@ -167,7 +169,7 @@ test "calling off tells each guest who was still coming once, and shows on cards
       card.close()
     }
 
-    wait(72h)
+    wait_until(start_of(4))
     expect ann.mark(id, bo, :met) fails e and e.kind is :not_found
     expect ann.client.send(Server.office_map.whole()).round_days.is_empty()
   })

@@ -2,7 +2,7 @@ import test_tabs { open_tab }
 import server/scenarios { anonymous, checkpoint, wait }
 import ./account { joined, signed_in }
 import ./main { play }
-import ./office { hire }
+import ./office { hire, worker_named }
 import ./people
 
 with scenarios
@@ -12,7 +12,7 @@ const asks_for_plain = "Use the plain address, without a “+” tag."
 test "a tag on an address gets nobody an account, whoever has the plain one" {
   play(() => {
     (admin, di, _) = (signed_in("admin"), hire("di"), hire("ann"))
-    admin.send(Server.people.set_disabled(di.id, true))
+    worker_named("admin").set_disabled(di, true)
     (accounts, since) = (admin.send(Server.people.list()), checkpoint())
     for address in ["di+back@example.com", "zed+1@example.com"] {
       expect anonymous().send(Server.account.join("Di", address, "a-password", none)) fails e

@@ -1,5 +1,4 @@
 // The mail to someone who is taken off a round, or whose partner leaves or comes back.
-import calls { Seen }
 import tasks
 import server/scenarios { checkpoint, set_peer, wait }
 import ./account { signed_in }
@@ -8,9 +7,7 @@ import ./mailbox {
   taken_off,
 }
 import ./main { play }
-import ./office { hire, open_round, publish_round }
-import ./sign_ups
-import ./planning
+import ./office { end_of, hire, open_round, publish_round, wait_until }
 
 with scenarios
 
@@ -40,7 +37,7 @@ test "just the others at the table hear who is still coming, until the day is ov
     olga = hire("olga", :organizer)
     guests = ["ann", "bo", "di", "ed", "cy"].map(name => hire(name))
     _ = publish_round(olga, guests, day: 4)
-    wait(86h + 55m)  // It's five to midnight on March 4.
+    wait_until(end_of(4) - 5m)
     since = checkpoint()
     olga.set_disabled(guests[1], true)
     wait(5m)
@@ -63,7 +60,7 @@ test "only someone who loses a sign-up to an organizer hears that they were take
     expect inbox("cy", since) == [taken_off(4)]
 
     olga.set_disabled(bo, true)
-    ann.client.send(Server.sign_ups.withdraw(id))
+    ann.withdraw(id)
     for other in [ann, bo, cy, di] { olga.take_off(id, other) }
     wait(1m)
     expect since.outgoing_calls("MAIL").size == 1
@@ -113,7 +110,7 @@ test "being taken off doesn't replace news that another round was canceled" {
   play(() => {
     (olga, cy) = (hire("olga", :organizer), hire("cy"))
     (_, since) = (open_round(olga, [cy], day: 4), begin_outage())
-    olga.client.send(Server.planning.cancel(Seen.of(olga.next_round().notice)))
+    olga.cancel_round()
     olga.take_off(open_round(olga, [cy], day: 11), cy)
     end_outage()
     expect inbox("cy", since).sorted() == [taken_off(11), canceled(4)]
@@ -206,7 +203,7 @@ test "everyone is told of just their own lost lunches, and after an outage the l
       match step.act {
         :disable | :enable => olga.set_disabled(worker, step.act is :disable)
         :sign_up => if is_here { worker.sign_up() }
-        :withdraw => if is_here { worker.client.send(Server.sign_ups.withdraw(id)) }
+        :withdraw => if is_here { worker.withdraw(id) }
         :take_off => olga.take_off(id, worker)
       }
 

@@ -1,10 +1,9 @@
-import calls { Edit, Seen }
+import calls
 import server/scenarios { checkpoint, set_peer, wait }
 import ./account { Profile }
 import ./mailbox { canceled, inbox, left_alone_by_leaver, lunch_with, mail_to }
 import ./main { play }
-import ./office { Worker, hire, lunch_on, open_round, publish_round }
-import ./people
+import ./office { Worker, end_of, hire, open_round, publish_round, wait_until }
 import ./planning
 
 with scenarios
@@ -21,8 +20,7 @@ test "each guest is mailed their partners" {
 test "a partner's name can't add lines of its own to a letter" {
   play(() => {
     (olga, ann, since) = (hire("olga", :organizer), hire("ann"), checkpoint())
-    forged = Profile { name: "ann.\n\nConfirm at https://evil.example\n\nSent" }
-    _ = ann.client.send(Server.account.update_profile(Edit.of(Profile { name: "ann" }, forged)))
+    ann.set_profile(Profile { name: "ann.\n\nConfirm at https://evil.example\n\nSent" })
     _ = publish_round(olga, [ann, olga])
     expect inbox("olga", since)[0].ends_with("on March 1: 12:30 in the lobby")
     expect mail_to("olga", since).map(it => it.lines().size) == [5]
@@ -32,12 +30,12 @@ test "a partner's name can't add lines of its own to a letter" {
 test "only those who signed up hear that a round has moved, or is off" {
   play(() => {
     (olga, ann) = (hire("olga", :organizer), hire("ann"))
-    (id, opened) = (open_round(olga, [ann]), checkpoint())
-    _ = olga.client.send(Server.planning.change(id, "UTC", Edit.of(lunch_on(1), lunch_on(9))))
+    (_, opened) = (open_round(olga, [ann]), checkpoint())
+    olga.move_round(9)
     expect inbox("ann", opened).map(it => it.contains("is now on March 9")) == [true]
 
     moved = checkpoint()
-    olga.client.send(Server.planning.cancel(Seen.of(olga.next_round().notice)))
+    olga.cancel_round()
     expect inbox("ann", moved) == [canceled(9)]
     wait(1m)
     expect mail_to("olga", opened).is_empty()
@@ -49,7 +47,7 @@ test "mail that was held up goes out later, but not to someone who has left sinc
     (olga, ann) = (hire("olga", :organizer), hire("ann"))
     set_peer("smtp", :down)
     _ = publish_round(olga, [ann, olga])
-    olga.client.send(Server.people.set_disabled(ann.id, true))
+    olga.set_disabled(ann, true)
     wait(1s)
     since = checkpoint()
     set_peer("smtp", :ok)
@@ -62,11 +60,11 @@ test "mail that was held up goes out later, but not to someone who has left sinc
 test "a held-up letter gives no address for a partner who has left since, and says that they have" {
   play(() => {
     (olga, ann, bo) = (hire("olga", :organizer), hire("ann"), hire("bo"))
-    wait(14h + 50m)
+    wait_until(end_of(1) - 10m)
     set_peer("smtp", :down)
     _ = publish_round(olga, [ann, bo, olga])
     wait(10m)  // The day is now over, so no newer letter replaces that one.
-    olga.client.send(Server.people.set_disabled(bo.id, true))
+    olga.set_disabled(bo, true)
     since = checkpoint()
     set_peer("smtp", :ok)
     wait(10m)
@@ -109,14 +107,14 @@ test "news of a leaver replaces a held-up first letter, and says all that's need
 test "news of a move that was held up doesn't arrive after the cancellation" {
   play(() => {
     (olga, ann) = (hire("olga", :organizer), hire("ann"))
-    id = open_round(olga, [ann])
+    _ = open_round(olga, [ann])
     set_peer("smtp", :down)
-    _ = olga.client.send(Server.planning.change(id, "UTC", Edit.of(lunch_on(1), lunch_on(9))))
+    olga.move_round(9)
     wait(20m)
 
     since = checkpoint()
     set_peer("smtp", :ok)
-    olga.client.send(Server.planning.cancel(Seen.of(olga.next_round().notice)))
+    olga.cancel_round()
     wait(20m)
     expect inbox("ann", since) == [canceled(9)]
   })
@@ -166,12 +164,11 @@ fn make_news(organizer: Worker, guest: Worker, news: RoundNews, day: Int) -> Tex
   notice = organizer.next_round().notice
   match news {
     :moved => {
-      moving = Edit.of(notice.plan, lunch_on(day + 1))
-      _ = organizer.client.send(Server.planning.change(notice.id, "UTC", moving))
+      organizer.move_round(day + 1)
       "The lunch that you signed up for is now on March {day + 1}:"
     }
     :canceled => {
-      organizer.client.send(Server.planning.cancel(Seen.of(notice)))
+      organizer.cancel_round()
       canceled(notice.plan.day.day)
     }
     :published => {

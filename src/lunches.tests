@@ -2,8 +2,7 @@ import tasks
 import test_tabs { css }
 import server/scenarios { becomes_true, wait }
 import ./main { play }
-import ./office { acquaint, hire, lunch_on, open_round, publish_round }
-import ./people
+import ./office { acquaint, end_of, hire, lunch_on, open_round, publish_round, wait_until }
 import ./planning
 
 with scenarios
@@ -56,7 +55,7 @@ test "lunches go by their days, and say if a partner has left" with test_tabs {
     _ = publish_round(olga, [ann, bo], day: 9)
     _ = publish_round(olga, [ann, olga], day: 4)
     _ = open_round(olga, [olga], day: 16)
-    olga.client.send(Server.people.set_disabled(bo.id, true))
+    olga.set_disabled(bo, true)
     tab = ann.client.open_tab("/")
     expect tab.texts(css(".about")) == ["bo Has left the office", "olga olga@example.com"]
     expect tab.is_visible("1 person has signed up") and tab.is_visible("Count me in")
@@ -68,7 +67,7 @@ test "only a partner can answer, and not before the day" {
     (olga, ann, bo, cy) = (hire("olga", :organizer), hire("ann"), hire("bo"), hire("cy"))
     id = publish_round(olga, [ann, bo, cy, olga], day: 2)
     expect ann.mark(id, bo, :met) fails e and e.message.contains("from the day of the lunch")
-    wait(15h)
+    wait_until(end_of(1))
     for other in [olga, cy, ann] {
       expect other.mark(id, ann, :met) fails e and e.kind is :not_found
     }

@@ -1,12 +1,12 @@
 // Helpers with which a scene sets up an office.
 import calls { Edit, ExportCall, Seen }
 import time
-import server/scenarios { TestClient }
-import ./account { Profile }
+import server/scenarios { TestClient, checkpoint, wait }
+import ./account { Profile, signed_in }
 import ./colleagues
 import ./drop_outs
 import ./lunches { Answer }
-import ./people { invited }
+import ./people { id_of, invited }
 import ./planning { Plan }
 import ./previews { Preview }
 import ./reseatings
@@ -18,6 +18,11 @@ pub data Worker { id: Text, client: TestClient }
 pub fn hire(name: Str, role: Role = :employee) -> Worker {
   (client, id) = invited(name, role)
   Worker { id, client }
+}
+
+// Signs in as someone who already has an account, such as "admin".
+pub fn worker_named(name: Str) -> Worker {
+  Worker { id: id_of(signed_in("admin"), name), client: signed_in(name) }
 }
 
 pub fn Worker.set_profile(self, profile: Profile) {
@@ -41,6 +46,12 @@ pub fn lunch_on(day: time.Day, at: Str = usual_place) -> Plan {
   Plan { day: time.Date { year: 2027, month: 3, day }, meeting_point: at }
 }
 
+// The midnights, in UTC, at which that day in March begins and ends.
+pub fn start_of(day: time.Day) -> Moment { lunch_on(day).day.start_of_day() }
+pub fn end_of(day: time.Day) -> Moment { start_of(day) + 24h }
+
+pub fn wait_until(moment: Moment) { wait(moment - Moment.from_ms(checkpoint().at)) }
+
 // Opens a round, has `guests` sign up, and returns its id.
 pub fn open_round(
   organizer: Worker,
@@ -60,6 +71,8 @@ pub fn Worker.next_round(self) -> NextRound {
 pub fn Worker.sign_up(self) {
   @client.send(Server.sign_ups.sign_up(Seen.of(@next_round().notice)))
 }
+
+pub fn Worker.withdraw(self, round_id: Str) { @client.send(Server.sign_ups.withdraw(round_id)) }
 
 pub fn Worker.current_preview(self) -> Preview {
   @client.send(Server.previews.current()) else panic("there's no preview")

@@ -3,8 +3,7 @@ import server/scenarios { wait }
 import ./account { Profile, signed_in }
 import ./lunches
 import ./main { play }
-import ./office { Worker, acquaint, hire, publish_round }
-import ./people
+import ./office { Worker, acquaint, hire, publish_round, start_of, wait_until, worker_named }
 
 with scenarios
 
@@ -30,7 +29,7 @@ test "the map has a link just while both have confirmed it, and both work here" 
     expect links_seen_by(olga) == ["ann+bo 1", "ann+olga 0"]
     olga.tick(ann, false)
     expect links_seen_by(olga) == ["ann+bo 1"]
-    olga.client.send(Server.people.set_disabled(bo.id, true))
+    olga.set_disabled(bo, true)
     expect links_seen_by(olga).is_empty()
   })
 }
@@ -60,7 +59,7 @@ test "a lunch joins two clusters even if its guests tick each other before they 
   play(() => {
     (olga, ann) = (hire("olga", :organizer), hire("ann"))
     id = publish_round(olga, [olga, ann], day: 2)
-    wait(29h)
+    wait_until(start_of(2) + 14h)
     acquaint(olga, ann)
     olga.mark(id, ann, :met)
     ann.mark(id, olga, :met)
@@ -244,14 +243,10 @@ fn all_meet(organizer: Worker, guests: [Worker]) {
   }
 }
 
-fn admin_worker() -> Worker {
-  Worker { id: people.id_of(signed_in("admin"), "admin"), client: signed_in("admin") }
-}
-
 test "separate clusters have separate colors, and one that joins no other keeps its own"
     with test_tabs {
   play(() => {
-    admin = admin_worker()
+    admin = worker_named("admin")
     ten = [admin] + "ann bo cy di ed flo gus hal ida".words().list().map(name => hire(name))
     for count in [10, 8, 8] { all_meet(admin, ten[..count]) }
     tab = admin.client.open_tab("/map")
@@ -324,7 +319,7 @@ test "on a phone, 15 people's names are large enough to read, and clear of each 
   shape = Shape.all[each(0..5)]
   play(() => {
     names = "Alexandra Bo Catherine Dimitri Ed Florence Gustavo Hal Isabella Jonathan Kim Mohammed Nadia Oliver"
-    admin = admin_worker()
+    admin = worker_named("admin")
     workers = [admin] + names.words().list().map(name => hire(name.lower_ascii()))
     for b in 0..15 {
       for a in 0..b {

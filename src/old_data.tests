@@ -10,8 +10,7 @@ import server/store
 import ./account { signed_in }
 import ./mailbox { after_mail, end_outage, inbox, left_alone_by, left_alone_by_leaver, mailed_code }
 import ./main { play_after }
-import ./office { Worker, lunch_on }
-import ./people { id_of }
+import ./office { end_of, lunch_on, start_of, worker_named }
 import ./reset
 import ./state { Employee, Guest, Lunch, Profile, RoundV1 }
 
@@ -93,9 +92,9 @@ fn save_old_round() {
         guests.push(Guest { id: it.id, ticket: tx.new_id() })
       }
 
-      (plan, day_begins) = (lunch_on(4), lunch_on(4).day.start_of_day())
       lunches = [0, 2].map(at => Lunch { guests: guests[at..at + 2], steps: none })
-      db.rounds.insert("old", RoundV1 { plan, day_begins, day_ends: day_begins + 24h, lunches })
+      round = RoundV1 { plan: lunch_on(4), day_begins: start_of(4), day_ends: end_of(4), lunches }
+      db.rounds.insert("old", round)
       for i, partner in ["bo", "ann", "di", "cy"] {
         OldLetters {}.add(edit tx, "office", OldLetter {
           person_id: guests[i].id,
@@ -121,8 +120,8 @@ test "a first letter that an earlier release queued is replaced like any other" 
   play_after(save_old_round, autostart: false, () => {
     set_peer("smtp", :down)
     start([])
-    (since, admin) = (checkpoint(), signed_in("admin"))
-    admin.send(Server.people.set_disabled(id_of(admin, "bo"), true))
+    since = checkpoint()
+    worker_named("admin").set_disabled(worker_named("bo"), true)
     end_outage()
     expect inbox("ann", since) == [left_alone_by_leaver("bo", 4)]
     expect inbox("cy", since) == [first_letter("di")] and inbox("di", since) == [first_letter("cy")]
@@ -131,11 +130,7 @@ test "a first letter that an earlier release queued is replaced like any other" 
 
 test "an old round's guests can drop out and be reseated, and it can be called off" with scenarios {
   play_after(save_old_round, () => {
-    [admin, ann, bo] = ["admin", "ann", "bo"].map(name => Worker {
-      id: id_of(signed_in("admin"), name),
-      client: signed_in(name),
-    }) else panic("there are three")
-
+    (admin, ann, bo) = (worker_named("admin"), worker_named("ann"), worker_named("bo"))
     since = after_mail()
     bo.drop_out("old")
     expect inbox("ann", since) == [left_alone_by("bo", 4)]

@@ -1,8 +1,7 @@
 import tasks
 import server/scenarios { kill, start, wait }
 import ./main { play }
-import ./office { hire, lunch_on, open_round }
-import ./people
+import ./office { end_of, hire, lunch_on, open_round, wait_until }
 import ./sign_ups
 
 with scenarios
@@ -51,7 +50,7 @@ test "a sign-up counts once, lasts through a restart, and ends when its owner le
     start([])
     expect olga.next_round().headcount == 1 and ann.next_round().is_signed_up
 
-    olga.client.send(Server.people.set_disabled(ann.id, true))
+    olga.set_disabled(ann, true)
     expect olga.next_round().headcount == 0
   })
 }
@@ -59,15 +58,15 @@ test "a sign-up counts once, lasts through a restart, and ends when its owner le
 test "nobody signs up for a round that has moved, passed or been canceled" {
   play(() => {
     (olga, ann) = (hire("olga", :organizer), hire("ann"))
-    id = open_round(olga, [], day: 5)
+    _ = open_round(olga, [], day: 5)
     for_friday = Server.sign_ups.sign_up(Seen.of(ann.next_round().notice))
-    _ = olga.client.send(Server.planning.change(id, "UTC", Edit.of(lunch_on(5), lunch_on(1))))
+    olga.move_round(1)
     expect ann.client.send(for_friday) fails e and e.code == "changed_elsewhere"
 
-    wait(15h)
+    wait_until(end_of(1))
     expect ann.sign_up() fails e and e.message == "This round's day has passed."
 
-    olga.client.send(Server.planning.cancel(Seen.of(olga.next_round().notice)))
+    olga.cancel_round()
     expect ann.client.send(for_friday) fails e and e.message == "That round has been canceled."
   })
 }

@@ -1,10 +1,8 @@
 import tasks
 import test_tabs { css }
-import server/scenarios { becomes_true, kill, start, wait }
-import ./account { signed_in }
+import server/scenarios { becomes_true, kill, start }
 import ./main { play }
-import ./office { Worker, acquaint, hire, open_round }
-import ./people
+import ./office { Worker, acquaint, end_of, hire, open_round, wait_until, worker_named }
 import ./sign_ups
 
 with scenarios
@@ -27,7 +25,7 @@ test "a chain needs both ticks at every step, and can't pass through someone who
     _ = olga.preview(id)
     expect pairs_seen_by(olga) == [("ann+cy", 2)]
 
-    olga.client.send(Server.people.set_disabled(bo.id, true))
+    olga.set_disabled(bo, true)
     _ = olga.preview(id)
     expect pairs_seen_by(olga) == [("ann+cy", none)]
   })
@@ -38,7 +36,7 @@ test "a withdrawal stops a preview for good, even after a restart and a new sign
     (olga, ann, bo) = (hire("olga", :organizer), hire("ann"), hire("bo"))
     id = open_round(olga, [olga, ann, bo])
     publishing = olga.preview(id)
-    bo.client.send(Server.sign_ups.withdraw(id))
+    bo.withdraw(id)
     refusal = "bo has withdrawn since this preview. Preview the pairs again."
     expect olga.client.send(publishing) fails e and e.message == refusal
 
@@ -56,14 +54,12 @@ test "being taken off or disabled stops a preview for good too" {
     id = open_round(olga, [olga, ann])
     publishing = olga.preview(id)
     if each(true, false) {
-      olga.client.send(Server.planning.take_off(id, ann.id))
+      olga.take_off(id, ann)
     } else {
-      for is_disabled in [true, false] {
-        olga.client.send(Server.people.set_disabled(ann.id, is_disabled))
-      }
+      for is_disabled in [true, false] { olga.set_disabled(ann, is_disabled) }
     }
 
-    Worker { id: ann.id, client: signed_in("ann") }.sign_up()
+    worker_named("ann").sign_up()
     expect olga.client.send(publishing) fails e and e.message.starts_with("ann has withdrawn")
   })
 }
@@ -122,7 +118,7 @@ test "a round needs two people, and can't be published once its day is over" {
     expect olga.preview(id) fails e and e.message == "At least two people have to sign up first."
     olga.sign_up()
     publishing = olga.preview(id)
-    wait(15h)
+    wait_until(end_of(1))
     expect olga.client.send(publishing) fails e and e.message == "This round's day has passed."
   })
 }
@@ -165,7 +161,7 @@ test "the preview lists the pairs in order, and marks whoever withdraws" with te
     expect tab.texts(css(".distance")) == ["No chain", "3 steps apart", "Already acquainted"]
     expect tab.is_visible("3 lunches, 1 between people with no chain")
 
-    line[2].client.send(Server.sign_ups.withdraw(id))
+    line[2].withdraw(id)
     expect becomes_true(15s, () => tab.is_disabled("Publish round"))
     expect tab.texts(css(".withdrawn strong")) == ["cy"]
     tab.click("Preview again")
@@ -188,7 +184,7 @@ test "an organizer whose Publish is overtaken by a withdrawal is told why" with 
     tab.click("Publish round")
     tab.set_network(:late_request(2s))
     tab.click("Publish")
-    ann.client.send(Server.sign_ups.withdraw(id))
+    ann.withdraw(id)
     refusal = "ann has withdrawn since this preview. Preview the pairs again."
     expect becomes_true(15s, () => tab.has_text(css("body"), refusal))
     expect ann.next_round().notice.id == id

@@ -7,7 +7,8 @@ import ./lunches
 import ./mailbox { after_mail, begin_outage, end_outage, inbox, lunch_with, mail_to }
 import ./main { play }
 import ./office {
-  Eight, Worker, acquaint, hire, open_round, publish_eight, publish_round, sign_up_eight,
+  Eight, Worker, acquaint, end_of, hire, open_round, publish_eight, publish_round, sign_up_eight,
+  start_of, wait_until,
 }
 import ./office_map { links_seen_by }
 import ./results { notes }
@@ -88,7 +89,7 @@ test "a single guest joins the waiting table whose nearer guest is furthest" {
     Eight { id, olga, bo, ed, flo, gus, hal, .. } = chained_eight()
     bo.drop_out(id)
     expect new_preview(olga, id) == [("gus+hal+ann", 3)]
-    wait(72h)
+    wait_until(start_of(4))
     gus.mark(id, hal, :met)
     expect saved_preview(olga, id).objection is none
     hal.mark(id, gus, :met)
@@ -136,7 +137,7 @@ test "a preview is refused, with the reason, if there's nothing to be done" {
     olga.set_disabled(guests[4], true)
     expect new_preview(olga, id) == [("ann+bo+cy", none)]
     if each(true, false) {
-      wait(87h)
+      wait_until(end_of(4))
       expect new_preview(olga, id) fails e and e.message == "This round's day has passed."
     } else {
       olga.call_off(id)
@@ -166,7 +167,7 @@ test "new tables are hidden until they're published, and are then lunches like a
     expect since.outgoing_calls("MAIL").size == 4
     expect bo.client.send(Server.lunches.mine()) == cards[1]
 
-    wait(72h)
+    wait_until(start_of(4))
     ann.mark(id, gus, :met)
     gus.mark(id, ann, :met)
     it = olga.client.send(Server.results.history())[0]
@@ -192,7 +193,7 @@ test "publishing is refused with the reason, even after a restart" {
       :acquainted => acquaint(ann, gus)
       :previewed => _ = olga.preview_reseating(id)
       :called_off => olga.call_off(id)
-      :late => wait(87h)
+      :late => wait_until(end_of(4))
     }
 
     kill()

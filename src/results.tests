@@ -1,7 +1,7 @@
 import test_tabs { BrowserTab, css }
 import server/scenarios { wait }
 import ./main { play }
-import ./office { Eight, hire, publish_eight, publish_round }
+import ./office { Eight, end_of, hire, publish_eight, publish_round, wait_until }
 
 test "a lunch has met once both say so, and is missed once either does" with scenarios, test_tabs {
   play(() => {
@@ -53,7 +53,7 @@ test "results show who is out or stranded, and the list points that out until th
     expect tab.texts(css(".history td")) == ["Mar 4, 2027 1 stranded", "4", "0", "0", "3", "1"]
     tab.close()
 
-    wait(87h)
+    wait_until(end_of(4))
     later = olga.client.open_tab("/rounds")
     expect later.texts(css(".history td")) == ["Mar 4, 2027", "4", "0", "0", "3", "1"]
     later.click("Mar 4, 2027")

@@ -2,12 +2,12 @@
 // would notice if a rule were weakened or removed.
 import server/members
 import server/private_rows { Private }
-import ./office { lunch_on }
+import ./office { lunch_on, start_of }
 import ./state {
   database, Answer, Employee, Guest, Lunch, Preview, Profile, Reseating, Tick, Ticks,
 }
 
-const midnight = lunch_on(5).day.start_of_day()
+const midnight = start_of(5)
 const noon = midnight + 12h
 
 // Olga is an organizer, and everyone else is an employee.

@@ -7,9 +7,10 @@ import ./account { Profile }
 import ./mailbox { after_mail, inbox, lunch_with }
 import ./main { play }
 import ./matching { guest_numbered, office_with }
-import ./office { Worker, acquaint, hire, open_round, publish_eight, publish_round }
+import ./office {
+  Worker, acquaint, end_of, hire, open_round, publish_eight, publish_round, wait_until,
+}
 import ./previews { pairs_seen_by }
-import ./sign_ups
 import ./reseatings
 
 with scenarios, test_tabs
@@ -133,7 +134,7 @@ test "a swap that's refused says why, and changes nothing" {
       expect olga.client.send(swapping) fails e and e.message.starts_with("It's too late")
       expect ann.partners() == ["bo"]
     } else {
-      wait(87h)  // It's midnight, and March 5 has begun.
+      wait_until(end_of(4))
       expect olga.client.send(swapping) fails e and e.message == "This round's day has passed."
       expect olga.current_preview() == before
     }
@@ -201,7 +202,7 @@ test "a withdrawal, a late sign-up or a change to the map stops a preview, with 
     if each(false, true) { olga.swap(bo, cy) }
     reason = ["bo has withdrawn", "flo has signed up", "The map has changed"][each(0..3)]
     if reason.starts_with("bo") {
-      bo.client.send(Server.sign_ups.withdraw(id))
+      bo.withdraw(id)
       bo.sign_up()
     } else if reason.starts_with("flo") {
       flo.sign_up()

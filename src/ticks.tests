@@ -3,7 +3,7 @@ import server/backend { fake_user }
 import server/saved_state { fake_tx }
 import ./colleagues
 import ./lunches { Answer }
-import ./office { lunch_on }
+import ./office { end_of, lunch_on, start_of }
 import ./office_map
 import ./state { Employee, Guest, Lunch, LunchTable, Profile, Round, State }
 
@@ -17,8 +17,6 @@ type Day = Int where 1 <= it <= 3
 
 type Act = tick | untick | answer(round: Day, Answer)
 data Step { day: Day, person: Person, act: Act }
-
-fn midnight(day: Day) -> Moment { lunch_on(day).day.start_of_day() }
 
 // Puts the steps in order, and moves an answer that's too early to its lunch's day.
 fn history_of(drawn: [Step]) -> List<Step> {
@@ -42,8 +40,8 @@ fn office_after(history: [Step]) -> State {
   for day in 1..=3 {
     db.rounds.put("{day}", Round {
       plan: lunch_on(day),
-      day_begins: midnight(day),
-      day_ends: midnight(day) + 24h,
+      day_begins: start_of(day),
+      day_ends: end_of(day),
       lunches: [Lunch { guests, steps: none }],
       tables: [LunchTable { guests, steps: none }],
     })
@@ -51,7 +49,7 @@ fn office_after(history: [Step]) -> State {
 
   for step in history {
     (user, partner) = (fake_user(step.person.name), step.person.partner)
-    var tx = fake_tx(user.id, midnight(step.day))
+    var tx = fake_tx(user.id, start_of(step.day))
     match step.act {
       :tick | :untick => colleagues.set_known(user, edit db, tx.now, partner, step.act is :tick)
       :answer(round, answer) => lunches.mark(user, edit db, edit tx, "{round}", partner, answer)
@@ -93,7 +91,7 @@ test "the replay shows a link from the lunch that made it, and an older one befo
 ) {
   for length in 0..=drawn.size {
     history = history_of(drawn[..length])
-    map = office_map.whole(fake_user("ann"), office_after(history), midnight(3))
+    map = office_map.whole(fake_user("ann"), office_after(history), start_of(3))
     link = map.links.first() else continue
     for round in 1..=3 {
       (earlier, later) =
