@@ -3,9 +3,9 @@ import server/scenarios { checkpoint, wait }
 import ./account { Profile }
 import ./mailbox { mail_to }
 import ./main { play }
-import ./office { Worker, hire, open_round, publish_round }
 import ./lunches
 import ./colleagues
+import ./office { Worker, hire, open_round, publish_round }
 import ./office_map
 
 with scenarios, test_tabs

@@ -6,10 +6,10 @@ import ./colleagues
 import ./mailbox { after_mail, begin_outage, called_off, dropped, end_outage, inbox, left_alone_by }
 import ./main { play }
 import ./office {
-  Eight, end_of, hire, open_round, publish_eight, publish_round, start_of, wait_until,
+  Eight, end_of, hire, open_round, pairs_seen_by, publish_eight, publish_round, start_of,
+  wait_until,
 }
 import ./office_map
-import ./previews { pairs_seen_by }
 
 with scenarios, test_tabs
 

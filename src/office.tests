@@ -1,11 +1,14 @@
-// Helpers with which a scene sets up an office.
+// Helpers with which a scene sets up an office, and reads back what people see. Those for mail are
+// in mailbox.tests.
 import calls { Edit, ExportCall, Seen }
+import test_tabs { BrowserTab, css }
 import time
 import server/scenarios { TestClient, checkpoint, wait }
 import ./account { Profile, signed_in }
 import ./colleagues
 import ./drop_outs
 import ./lunches { Answer }
+import ./office_map
 import ./people { id_of, invited }
 import ./planning { Plan }
 import ./previews { Preview }
@@ -141,19 +144,52 @@ pub fn Worker.drop_guest(self, round_id: Str, guest: Worker) {
 
 pub fn Worker.call_off(self, round_id: Str) { @client.send(Server.drop_outs.call_off(round_id)) }
 
+pub fn Worker.current_reseating(self, round_id: Str) -> Preview {
+  @client.send(Server.reseatings.current(round_id)) else panic("there's no preview")
+}
+
 // Previews a reseating, and returns the call that would publish it.
 pub fn Worker.preview_reseating(self, round_id: Str) -> ExportCall<()> {
   @client.send(Server.reseatings.make(round_id))
-  made = @client.send(Server.reseatings.current(round_id)) else panic("it was just made")
-  Server.reseatings.publish(Seen.of(made.proposal))
+  Server.reseatings.publish(Seen.of(@current_reseating(round_id).proposal))
 }
 
 pub fn Worker.reseat(self, round_id: Str) { @client.send(@preview_reseating(round_id)) }
+
+// ## What people see
 
 // Those at their table in their latest round.
 pub fn Worker.partners(self) -> List<Text> {
   @client.send(Server.lunches.mine())[0].partners.map(it => it.contact.name)
 }
+
+// Each lunch's guests, as in "ann+bo", and its steps.
+pub fn pairs_in(preview: Preview) -> List<(Text, Int?)> {
+  preview.lunches.map(lunch => (lunch.guests.map(guest => guest.name).join("+"), lunch.steps))
+}
+
+pub fn pairs_seen_by(organizer: Worker) -> List<(Text, Int?)> { pairs_in(organizer.current_preview()) }
+
+// Each link on the map with its round, as in "ann+bo 1".
+pub fn links_seen_by(worker: Worker) -> List<Text> {
+  map = worker.client.send(Server.office_map.whole())
+  map.links
+    .map(link => {
+      names = [link.first, link.second].map(at => map.people[at].name).sorted()
+      "{names.join("+")} {link.round}"
+    })
+    .sorted()
+}
+
+// Each guest in a round's results who has a note, as in "ann Stranded".
+pub fn notes(tab: BrowserTab) -> List<Text> {
+  tab.texts(css(".attendee .person")).filter_map(text => {
+    note = try text.cut_text("@example.com ").1
+    some(Text("{text.cut('@').0.cut_last(' ').1 else ""} {note}"))
+  })
+}
+
+// ## An office of eight, and its organizer
 
 pub data Eight {
   id: Text,
@@ -168,17 +204,24 @@ pub data Eight {
   hal: Worker,
 }
 
-// They sign up for March 4, which would be published as Ann+Bo, Cy+Di, Ed+Flo and Gus+Hal.
-pub fn sign_up_eight() -> Eight {
+// They sign up for March 4, or just the `first` few do. All eight would be paired as Ann+Bo, Cy+Di,
+// Ed+Flo and Gus+Hal.
+pub fn sign_up_eight(first: Int = 8) -> Eight {
   olga = hire("olga", :organizer)
   (ann, bo, cy, di) = (hire("ann"), hire("bo"), hire("cy"), hire("di"))
   (ed, flo, gus, hal) = (hire("ed"), hire("flo"), hire("gus"), hire("hal"))
-  id = open_round(olga, [ann, bo, cy, di, ed, flo, gus, hal], day: 4)
+  id = open_round(olga, [ann, bo, cy, di, ed, flo, gus, hal][..first], day: 4)
   Eight { id, olga, ann, bo, cy, di, ed, flo, gus, hal }
 }
 
+pub fn preview_eight(first: Int = 8) -> Eight {
+  eight = sign_up_eight(first)
+  _ = eight.olga.preview(eight.id)
+  eight
+}
+
 pub fn publish_eight() -> Eight {
-  eight = sign_up_eight()
-  eight.olga.client.send(eight.olga.preview(eight.id))
+  eight = preview_eight()
+  eight.olga.client.send(eight.olga.publishing())
   eight
 }

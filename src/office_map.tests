@@ -3,19 +3,11 @@ import server/scenarios { wait }
 import ./account { Profile, signed_in }
 import ./lunches
 import ./main { play }
-import ./office { Worker, acquaint, hire, publish_round, start_of, wait_until, worker_named }
+import ./office {
+  Worker, acquaint, hire, links_seen_by, publish_round, start_of, wait_until, worker_named,
+}
 
 with scenarios
-
-pub fn links_seen_by(worker: Worker) -> List<Text> {
-  map = worker.client.send(Server.office_map.whole())
-  map.links
-    .map(link => {
-      names = [link.first, link.second].map(at => map.people[at].name).sorted()
-      "{names.join("+")} {link.round}"
-    })
-    .sorted()
-}
 
 test "the map has a link just while both have confirmed it, and both work here" {
   play(() => {

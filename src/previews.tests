@@ -2,15 +2,10 @@ import tasks
 import test_tabs { css }
 import server/scenarios { becomes_true, kill, start }
 import ./main { play }
-import ./office { Worker, acquaint, end_of, hire, open_round, wait_until, worker_named }
+import ./office { acquaint, end_of, hire, open_round, pairs_seen_by, wait_until, worker_named }
 import ./sign_ups
 
 with scenarios
-
-pub fn pairs_seen_by(organizer: Worker) -> List<(Text, Int?)> {
-  organizer.current_preview().lunches
-    .map(lunch => (lunch.guests.map(guest => guest.name).join("+"), lunch.steps))
-}
 
 test "a chain needs both ticks at every step, and can't pass through someone who has left" {
   play(() => {

@@ -7,11 +7,11 @@ import ./lunches
 import ./mailbox { after_mail, begin_outage, end_outage, inbox, lunch_with, mail_to }
 import ./main { play }
 import ./office {
-  Eight, Worker, acquaint, end_of, hire, open_round, publish_eight, publish_round, sign_up_eight,
-  start_of, wait_until,
+  Eight, Worker, acquaint, end_of, hire, links_seen_by, notes, open_round, pairs_in, publish_eight,
+  publish_round, sign_up_eight, start_of, wait_until,
 }
-import ./office_map { links_seen_by }
-import ./results { notes }
+import ./office_map
+import ./results
 
 with scenarios
 
@@ -22,18 +22,13 @@ fn chained_eight() -> Eight {
   it
 }
 
-fn saved_preview(organizer: Worker, id: Str) -> Preview {
-  organizer.client.send(Server.reseatings.current(id)) else panic("there's no preview")
-}
-
 fn new_preview(organizer: Worker, id: Str) -> List<(Text, Int?)> {
-  organizer.client.send(Server.reseatings.make(id))
-  saved_preview(organizer, id).lunches
-    .map(lunch => (lunch.guests.map(it => it.name).join("+"), lunch.steps))
+  _ = organizer.preview_reseating(id)
+  pairs_in(organizer.current_reseating(id))
 }
 
 fn objects(organizer: Worker, id: Str, reason: Str) -> Bool {
-  saved_preview(organizer, id).objection?.contains(reason) == true
+  organizer.current_reseating(id).objection?.contains(reason) == true
 }
 
 test "the stranded are paired furthest first, and a later drop-out stops that preview" {
@@ -41,7 +36,7 @@ test "the stranded are paired furthest first, and a later drop-out stops that pr
     Eight { id, olga, bo, di, flo, gus, hal, .. } = chained_eight()
     for guest in [hal, bo, flo, di] { guest.drop_out(id) }
     expect new_preview(olga, id) == [("ann+gus", 3), ("cy+ed", 1)]
-    expect saved_preview(olga, id).objection is none
+    expect olga.current_reseating(id).objection is none
     gus.drop_out(id)
     expect objects(olga, id, "gus has dropped out since this preview.")
     expect new_preview(olga, id) == [("ann+ed+cy", 2)]
@@ -54,7 +49,7 @@ test "a preview is stopped for good if one of its guests is disabled, even a hos
     for guest in [bo, di, flo, hal][..each(1, 4)] { guest.drop_out(id) }
     _ = new_preview(olga, id)
     for is_disabled in [true, false] { olga.set_disabled(di, is_disabled) }
-    expect saved_preview(olga, id).objection is none
+    expect olga.current_reseating(id).objection is none
     for is_disabled in [true, false] { olga.set_disabled(gus, is_disabled) }
     expect objects(olga, id, "gus has been disabled since this preview.")
   })
@@ -80,7 +75,7 @@ test "a preview is stopped if the odd one out is now further from another pair" 
     acquaint(guests[8], guests[0])
     expect objects(olga, id, "no longer fit")
     acquaint(guests[8], guests[4])  // It's now a tie.
-    expect saved_preview(olga, id).objection is none
+    expect olga.current_reseating(id).objection is none
   })
 }
 
@@ -91,7 +86,7 @@ test "a single guest joins the waiting table whose nearer guest is furthest" {
     expect new_preview(olga, id) == [("gus+hal+ann", 3)]
     wait_until(start_of(4))
     gus.mark(id, hal, :met)
-    expect saved_preview(olga, id).objection is none
+    expect olga.current_reseating(id).objection is none
     hal.mark(id, gus, :met)
     expect objects(olga, id, "no longer fits")
     expect new_preview(olga, id) == [("ed+flo+ann", 2)]
@@ -111,7 +106,7 @@ test "of tables that tie, a single guest joins the first, however far its other 
     ann.tick(gus, false)
     expect new_preview(olga, id) == [("gus+hal+ann", none)]
     ann.tick(ed, false)
-    expect saved_preview(olga, id).objection is none
+    expect olga.current_reseating(id).objection is none
   })
 }
 

@@ -1,7 +1,7 @@
-import test_tabs { BrowserTab, css }
+import test_tabs { css }
 import server/scenarios { wait }
 import ./main { play }
-import ./office { Eight, end_of, hire, publish_eight, publish_round, wait_until }
+import ./office { Eight, end_of, hire, notes, publish_eight, publish_round, wait_until }
 
 test "a lunch has met once both say so, and is missed once either does" with scenarios, test_tabs {
   play(() => {
@@ -27,14 +27,6 @@ test "a lunch has met once both say so, and is missed once either does" with sce
     expect tab.texts(css("td .status")) == ["Waiting", "Met", "Waiting", "Missed"]
     tab.click("All rounds")
     expect tab.texts(css(".history td")) == ["Mar 1, 2027", "4", "1", "1", "2", "0"]
-  })
-}
-
-// Each guest in a round's results who has a note, as in "ann Stranded".
-pub fn notes(tab: BrowserTab) -> List<Text> {
-  tab.texts(css(".attendee .person")).filter_map(text => {
-    note = try text.cut_text("@example.com ").1
-    some(Text("{text.cut('@').0.cut_last(' ').1 else ""} {note}"))
   })
 }
 

@@ -8,29 +8,13 @@ import ./mailbox { after_mail, inbox, lunch_with }
 import ./main { play }
 import ./matching { guest_numbered, office_with }
 import ./office {
-  Worker, acquaint, end_of, hire, open_round, publish_eight, publish_round, wait_until,
+  Eight, Worker, acquaint, end_of, hire, open_round, pairs_seen_by, preview_eight, publish_eight,
+  publish_round, sign_up_eight, wait_until,
 }
-import ./previews { pairs_seen_by }
+import ./previews
 import ./reseatings
 
 with scenarios, test_tabs
-
-data Six { olga: Worker, ann: Worker, bo: Worker, cy: Worker, di: Worker, ed: Worker, flo: Worker }
-
-fn hire_six() -> Six {
-  olga = hire("olga", :organizer)
-  (ann, bo, cy) = (hire("ann"), hire("bo"), hire("cy"))
-  Six { olga, ann, bo, cy, di: hire("di"), ed: hire("ed"), flo: hire("flo") }
-}
-
-fn Six.guests(self) -> List<Worker> { [@ann, @bo, @cy, @di, @ed, @flo] }
-
-// The first `count` of them sign up for March 4. It returns the round's id.
-fn Six.preview(self, count: Int = 6) -> Text {
-  id = open_round(@olga, @guests()[..count], day: 4)
-  _ = @olga.preview(id)
-  id
-}
 
 fn unchained(tables: [Str]) -> List<(Text, Int?)> { tables.map(it => (Text(it), none)) }
 
@@ -38,34 +22,35 @@ const unswapped = unchained(["ann+bo", "cy+di", "ed+flo"])
 
 test "a swap shows nobody anything until it's published, even if it repeats a pair" {
   play(() => {
-    six = hire_six()
-    Six { olga, ann, bo, ed, .. } = six
+    names = ["ann", "bo", "cy", "di", "ed", "flo"]
+    (olga, guests) = (hire("olga", :organizer), names.map(name => hire(name)))
+    (ann, bo, ed) = (guests[0], guests[1], guests[4])
     if each(false, true) { _ = publish_round(olga, [ann, ed]) }
-    _ = six.preview()
+    _ = olga.preview(open_round(olga, guests, day: 4))
     expect pairs_seen_by(olga) == unswapped
 
-    (since, pages) = (after_mail(), six.guests().map(it => it.client.open_tab("/").screen()))
+    (since, pages) = (after_mail(), guests.map(it => it.client.open_tab("/").screen()))
     olga.swap(bo, ed)
     expect pairs_seen_by(olga) == unchained(["ann+ed", "cy+di", "bo+flo"])
     wait(1m)
     expect since.outgoing_calls("MAIL").is_empty()
-    expect six.guests().map(it => it.client.open_tab("/").screen()) == pages
+    expect guests.map(it => it.client.open_tab("/").screen()) == pages
 
     olga.client.send(olga.publishing())
     partners = ["ed", "flo", "di", "cy", "ann", "bo"]
-    for i, name in ["ann", "bo", "cy", "di", "ed", "flo"] {
+    for i, name in names {
       expect inbox(name, since) == [lunch_with(partners[i], 4)]
-      expect six.guests()[i].partners() == [partners[i]]
+      expect guests[i].partners() == [partners[i]]
     }
   })
 }
 
 test "swaps add up for every organizer, outlast a restart, and are forgotten by a new preview" {
   play(() => {
-    (six, pia) = (hire_six(), hire("pia", :organizer))
-    (id, olga) = (six.preview(), six.olga)
-    olga.swap(six.bo, six.ed)
-    olga.swap(six.ann, six.di)
+    Eight { id, olga, ann, bo, di, ed, .. } = preview_eight(first: 6)
+    pia = hire("pia", :organizer)
+    olga.swap(bo, ed)
+    olga.swap(ann, di)
     expect pairs_seen_by(pia) == unchained(["di+ed", "cy+ann", "bo+flo"])
     kill()
     start([])
@@ -77,9 +62,7 @@ test "swaps add up for every organizer, outlast a restart, and are forgotten by 
 
 test "the third at a table can be swapped" {
   play(() => {
-    six = hire_six()
-    Six { olga, cy, ed, .. } = six
-    _ = six.preview(5)
+    Eight { olga, cy, ed, .. } = preview_eight(first: 5)
     expect pairs_seen_by(olga) == unchained(["ann+bo+ed", "cy+di"])
     if each(true, false) { olga.swap(ed, cy) } else { olga.swap(cy, ed) }
     expect pairs_seen_by(olga) == unchained(["ann+bo+cy", "ed+di"])
@@ -90,9 +73,7 @@ test "the third at a table can be swapped" {
 
 test "a swap may leave the third with a pair that they aren't furthest from" {
   play(() => {
-    six = hire_six()
-    Six { olga, ann, cy, ed, .. } = six
-    _ = six.preview(5)
+    Eight { olga, ann, cy, ed, .. } = preview_eight(first: 5)
     acquaint(ann, cy)
     olga.swap(ed, cy)
     olga.client.send(olga.publishing())
@@ -102,11 +83,10 @@ test "a swap may leave the third with a pair that they aren't furthest from" {
 
 test "the new pairs are measured, and listed furthest first" {
   play(() => {
-    six = hire_six()
-    Six { olga, ann, bo, cy, di, ed, .. } = six
+    Eight { id, olga, ann, bo, cy, di, ed, .. } = sign_up_eight(first: 4)
     for guest in [ann, bo, cy, di] { acquaint(guest, ed) }
     acquaint(ann, cy)
-    _ = six.preview(4)
+    _ = olga.preview(id)
     expect pairs_seen_by(olga) == [("ann+bo", 2), ("cy+di", 2)]
     olga.swap(bo, cy)
     expect pairs_seen_by(olga) == [("bo+di", 2), ("ann+cy", 1)]
@@ -117,9 +97,7 @@ test "the new pairs are measured, and listed furthest first" {
 
 test "a swap that's refused says why, and changes nothing" {
   play(() => {
-    (six, gus) = (hire_six(), hire("gus"))
-    Six { olga, ann, bo, ed, .. } = six
-    _ = six.preview()
+    Eight { olga, ann, bo, ed, gus, .. } = preview_eight(first: 6)
     (before, swapping) = (olga.current_preview(), olga.swapping(bo, ed))
     outsider = "Only people who are in this preview can be swapped."
     expect olga.swap(ann, bo) fails e and e.message == "Those two are already at the same table."
@@ -143,8 +121,7 @@ test "a swap that's refused says why, and changes nothing" {
 
 test "a swap can't pair two people ahead of two who are further apart" {
   play(() => {
-    six = hire_six()
-    Six { olga, ann, bo, cy, di, ed, .. } = six
+    Eight { id, olga, ann, bo, cy, di, ed, .. } = sign_up_eight(first: 4)
     acquaint(ann, cy)
     acquaint(bo, di)
     has_chain = each(false, true)
@@ -152,7 +129,7 @@ test "a swap can't pair two people ahead of two who are further apart" {
       for guest in [ann, bo, cy, di] { acquaint(guest, ed) }
     }
 
-    _ = six.preview(4)
+    _ = olga.preview(id)
     (before, steps) = (olga.current_preview(), if has_chain { some(2) } else { none })
     expect pairs_seen_by(olga) == [("ann+bo", steps), ("cy+di", steps)]
     expect olga.swap(bo, cy) fails e and e.message.contains("ahead of two who are further apart")
@@ -164,9 +141,8 @@ test "a swap can't pair two people ahead of two who are further apart" {
 
 test "neither a swap nor Publish goes through on a preview from before another swap" {
   play(() => {
-    (six, pia) = (hire_six(), hire("pia", :organizer))
-    Six { olga, bo, cy, ed, flo, .. } = six
-    _ = six.preview()
+    Eight { olga, bo, cy, ed, flo, .. } = preview_eight(first: 6)
+    pia = hire("pia", :organizer)
     stale = [pia.swapping(cy, flo), pia.publishing()]
     olga.swap(bo, ed)
     for call in stale {
@@ -180,9 +156,8 @@ test "neither a swap nor Publish goes through on a preview from before another s
 
 test "when a swap races another, or the publishing, exactly one of them succeeds" {
   play(() => {
-    (six, pia) = (hire_six(), hire("pia", :organizer))
-    Six { olga, ann, bo, cy, ed, .. } = six
-    (_, is_publishing) = (six.preview(), each(false, true))
+    Eight { olga, ann, bo, cy, ed, .. } = preview_eight(first: 6)
+    (pia, is_publishing) = (hire("pia", :organizer), each(false, true))
     rival = if is_publishing { pia.publishing() } else { pia.swapping(bo, cy) }
     racers = [(olga.client, olga.swapping(bo, ed)), (pia.client, rival)]
     simulate(only: [], () => {
@@ -196,9 +171,7 @@ test "when a swap races another, or the publishing, exactly one of them succeeds
 
 test "a withdrawal, a late sign-up or a change to the map stops a preview, with or without swaps" {
   play(() => {
-    six = hire_six()
-    Six { olga, bo, cy, di, ed, flo, .. } = six
-    id = six.preview(5)
+    Eight { id, olga, bo, cy, di, ed, flo, .. } = preview_eight(first: 5)
     if each(false, true) { olga.swap(bo, cy) }
     reason = ["bo has withdrawn", "flo has signed up", "The map has changed"][each(0..3)]
     if reason.starts_with("bo") {
@@ -218,16 +191,15 @@ test "a withdrawal, a late sign-up or a change to the map stops a preview, with 
 
 test "a reseating's preview has no swaps" {
   play(() => {
-    eight = publish_eight()
-    (id, olga) = (eight.id, eight.olga)
-    for guest in [eight.bo, eight.di, eight.flo, eight.hal] { guest.drop_out(id) }
+    Eight { id, olga, ann, bo, cy, di, ed, flo, hal, .. } = publish_eight()
+    for guest in [bo, di, flo, hal] { guest.drop_out(id) }
     publishing = olga.preview_reseating(id)
-    made = olga.client.send(Server.reseatings.current(id)) else panic("it was just made")
-    swapping = Server.previews.swap(Seen.of(made.proposal), eight.cy.id, eight.ed.id)
+    made = olga.current_reseating(id)
+    swapping = Server.previews.swap(Seen.of(made.proposal), cy.id, ed.id)
     expect olga.client.send(swapping) fails e and e.message.starts_with("It's too late")
     expect not olga.client.open_tab("/rounds/{id}").is_visible("Swap")
     olga.client.send(publishing)
-    expect eight.ann.partners() == ["cy"]
+    expect ann.partners() == ["cy"]
   })
 }
 
@@ -246,11 +218,10 @@ fn seats_on(tab: BrowserTab) -> Text { tab.texts(css("td strong")).join(" ") }
 
 test "an organizer swaps on the page, is told why one is refused, and publishes" {
   play(() => {
-    six = hire_six()
-    Six { olga, ann, bo, cy, di, ed, .. } = six
+    Eight { id, olga, ann, bo, cy, di, ed, .. } = sign_up_eight(first: 4)
     for guest in [ann, bo, cy, di] { acquaint(guest, ed) }
     acquaint(ann, cy)
-    _ = six.preview(4)
+    _ = olga.preview(id)
     tab = olga.client.open_tab("/rounds")
     swap_on(tab, "ann", "bo")
     expect tab.is_visible("Those two are already at the same table.")
@@ -276,10 +247,10 @@ test "an organizer swaps on the page, is told why one is refused, and publishes"
 
 test "a second organizer who was picking from the older preview is stopped, and can try again" {
   play(() => {
-    (six, pia) = (hire_six(), hire("pia", :organizer))
-    _ = six.preview()
+    Eight { olga, bo, ed, .. } = preview_eight(first: 6)
+    pia = hire("pia", :organizer)
     tab = pia.client.open_tab("/rounds")
-    six.olga.swap(six.bo, six.ed)
+    olga.swap(bo, ed)
     expect becomes_true(15s, () => seats_on(tab) == "ann ed cy di bo flo")
     swap_on(tab, "cy", "flo")
     expect tab.has_text(css("form"), "changed") and seats_on(tab) == "ann ed cy di bo flo"
@@ -294,10 +265,9 @@ test "two people with the same name are told apart by address, whatever is in th
   set_time_limit(2m)
   name = each("Sam Lee", " Sam\r\n  Lee ")
   play(() => {
-    six = hire_six()
-    for guest in [six.bo, six.ed] { guest.set_profile(Profile { name }) }
-    _ = six.preview()
-    tab = six.olga.client.open_tab("/rounds")
+    Eight { olga, bo, ed, .. } = preview_eight(first: 6)
+    for guest in [bo, ed] { guest.set_profile(Profile { name }) }
+    tab = olga.client.open_tab("/rounds")
     tab.resize(360, 740)
     for (field, address) in [("Swap this person", "ed@"), ("With this person", "cy@")] {
       tab.type(field, address)
@@ -314,9 +284,7 @@ test "two people with the same name are told apart by address, whatever is in th
 test "a swap can be made by touch on a phone, with no typing" {
   set_time_limit(2m)
   play(() => {
-    six = hire_six()
-    _ = six.preview(5)
-    tab = six.olga.client.open_tab("/rounds")
+    tab = preview_eight(first: 5).olga.client.open_tab("/rounds")
     tab.resize(360, 740)
     tab.scroll_by(css("html"), 0.0, 500.0)  // The fields start out behind the bottom bar.
     for (field, name) in [("Swap this person", "ed"), ("With this person", "cy")] {
