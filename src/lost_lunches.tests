@@ -2,7 +2,10 @@
 import tasks
 import server/scenarios { checkpoint, set_peer, wait }
 import ./account { signed_in }
-import ./mailbox { after_mail, begin_outage, canceled, end_outage, inbox, left_alone_by_leaver, lunch_with, taken_off }
+import ./mailbox {
+  after_mail, begin_outage, canceled, end_outage, inbox, left_alone_by_leaver, lunch_with,
+  taken_off,
+}
 import ./main { play }
 import ./office { end_of, hire, open_round, publish_round, wait_until }
 

@@ -1,9 +1,13 @@
 import calls
 import server/scenarios { checkpoint, set_peer, wait }
 import ./account { Profile }
-import ./mailbox { canceled, inbox, left_alone_by_leaver, lunch_with, mail_to }
+import ./mailbox {
+  after_mail, canceled, inbox, left_alone_by_leaver, lunch_with, mail_to, subjects,
+}
 import ./main { play }
-import ./office { Worker, end_of, hire, open_round, publish_round, wait_until }
+import ./office {
+  Eight, Worker, end_of, hire, open_round, publish_round, sign_up_eight, wait_until,
+}
 import ./planning
 
 with scenarios
@@ -14,6 +18,38 @@ test "each guest is mailed their partners" {
     _ = publish_round(olga, [ann, bo, olga], day: 5)
     expect inbox("ann", since) == [lunch_with("bo and olga", 5)]
     expect inbox("olga", since) == [lunch_with("ann and bo", 5)]
+  })
+}
+
+// Expects the step to send Ann one mail, with that subject.
+fn expect_subject(subject: Str, step: fn()) {
+  since = after_mail()
+  step()
+  expect subjects("ann", since) == [subject]
+}
+
+test "each kind of news has its own subject, and saving a round unchanged mails nobody" {
+  play(() => {
+    Eight { id, olga, ann, bo, cy, di, .. } = sign_up_eight(first: 1)
+    since = after_mail()
+    olga.move_round(4)
+    expect inbox("ann", since).is_empty() and since.outgoing_calls("MAIL").is_empty()
+    expect_subject("Lunch has moved", () => olga.move_round(5))
+    expect_subject("You've been taken off a lunch round", () => olga.take_off(id, ann))
+    ann.sign_up()
+    expect_subject("Lunch is canceled", () => olga.cancel_round())
+
+    second = open_round(olga, [ann, bo, cy, di], day: 4)
+    expect_subject("Your lunch partner", () => olga.client.send(olga.preview(second)))
+    expect_subject("Your lunch partner has left", () => olga.set_disabled(bo, true))
+    expect_subject("Your lunch partner is back", () => olga.set_disabled(bo, false))
+    expect_subject("Your lunch partner can't come", () => olga.drop_guest(second, bo))
+    expect_subject("Your lunch table has changed", () => olga.reseat(second))
+    expect_subject("You're out of a lunch round", () => olga.drop_guest(second, ann))
+
+    third = open_round(olga, [ann, cy], day: 11)
+    expect_subject("Your lunch partner", () => olga.client.send(olga.preview(third)))
+    expect_subject("Lunch is called off", () => olga.call_off(third))
   })
 }
 

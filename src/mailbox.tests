@@ -1,12 +1,21 @@
 // Helpers with which a scene reads people's mail, and takes the relay down.
-import server/scenarios { Checkpoint, becomes_true, checkpoint, set_peer, wait }
+import server/scenarios { Checkpoint, OutgoingCall, becomes_true, checkpoint, set_peer, wait }
 import ./office { usual_place }
 
 // ## Reading
 
 // The whole text of each mail that has reached them so far.
 pub fn mail_to(name: Str, since: Checkpoint) -> List<Text> {
-  since.outgoing_calls("MAIL {name.lower_ascii()}@example.com").map(it => it.body)
+  sent_to(name, since).map(it => it.body)
+}
+
+fn sent_to(name: Str, since: Checkpoint) -> List<OutgoingCall> {
+  since.outgoing_calls("MAIL {name.lower_ascii()}@example.com")
+}
+
+pub fn subjects(name: Str, since: Checkpoint) -> List<Text> {
+  wait(1s)
+  sent_to(name, since).map(it => it.header("subject"))
 }
 
 // The lines of each mail to them, once any that's on its way has come.

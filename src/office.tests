@@ -168,7 +168,9 @@ pub fn pairs_in(preview: Preview) -> List<(Text, Int?)> {
   preview.lunches.map(lunch => (lunch.guests.map(guest => guest.name).join("+"), lunch.steps))
 }
 
-pub fn pairs_seen_by(organizer: Worker) -> List<(Text, Int?)> { pairs_in(organizer.current_preview()) }
+pub fn pairs_seen_by(organizer: Worker) -> List<(Text, Int?)> {
+  pairs_in(organizer.current_preview())
+}
 
 // Each link on the map with its round, as in "ann+bo 1".
 pub fn links_seen_by(worker: Worker) -> List<Text> {

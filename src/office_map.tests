@@ -166,6 +166,26 @@ test "a map that's wound back to a round that's then called off shows the last t
   })
 }
 
+test "the replay numbers just the rounds that it shows" with test_tabs {
+  play(() => {
+    (olga, ann, bo) = (hire("olga", :organizer), hire("ann"), hire("bo"))
+    ids = [1, 2, 3].map(day => publish_round(olga, [ann, bo], day))
+    olga.call_off(ids[0])
+    wait_until(start_of(2))
+    ann.mark(ids[1], bo, :met)
+    bo.mark(ids[1], ann, :met)
+    olga.call_off(ids[1])
+
+    wait_until(start_of(3))
+    tab = ann.client.open_tab("/map")
+    expect tab.is_visible("After round 2, Mar 3") and tab.count(css(".bridge.fresh")) == 0
+    tab.type("Round", "1")
+    expect tab.is_visible("After round 1, Mar 2") and tab.count(css(".bridge.fresh")) == 1
+    ann.tick(bo, false)
+    expect ann.client.open_tab("/map").is_visible("After round 1, Mar 3")
+  })
+}
+
 type Move = replay | slide_to_start | slide_to_end | publish
 
 test "the map is at the latest round unless it was left wound back" with test_tabs {

@@ -1,6 +1,9 @@
 // A mail that says that a lunch is off says which one, and tells of any other seat on that day.
 import server/scenarios
-import ./mailbox { after_mail, begin_outage, called_off, canceled, dropped, end_outage, letters, lunch_with, taken_off }
+import ./mailbox {
+  after_mail, begin_outage, called_off, canceled, dropped, end_outage, letters, lunch_with,
+  taken_off,
+}
 import ./main { play }
 import ./office { hire, open_round, publish_round }
 

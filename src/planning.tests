@@ -1,4 +1,5 @@
 import tasks
+import test_tabs
 import server/scenarios { kill, start, wait }
 import ./main { play }
 import ./office { end_of, hire, lunch_on, open_round, wait_until }
@@ -18,6 +19,20 @@ test "a round needs a day in the coming year, by the organizer's own calendar" {
     expect olga.send(Server.planning.open("Mars/Olympus", lunch_on(5))) fails e
       and e.message.contains("time zone")
     expect olga.send(Server.planning.open("Pacific/Honolulu", sunday)) succeeds
+  })
+}
+
+test "a round can be 366 days ahead, and no more" with test_tabs {
+  play(() => {
+    tab = hire("olga", :organizer).client.open_tab("/rounds")
+    tab.type("When and where to meet", "Noon")
+    tab.type("Day", "2028-03-02")
+    tab.click("Open sign-ups")
+    expect tab.is_visible("Choose a day in the coming year.")
+    expect tab.attribute("Day", "aria-invalid") == "true"
+    tab.type("Day", "2028-03-01")
+    tab.click("Open sign-ups")
+    expect tab.is_visible("Wednesday, Mar 1")
   })
 }
 

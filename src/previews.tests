@@ -2,7 +2,9 @@ import tasks
 import test_tabs { css }
 import server/scenarios { becomes_true, kill, start }
 import ./main { play }
-import ./office { acquaint, end_of, hire, open_round, pairs_seen_by, wait_until, worker_named }
+import ./office {
+  Eight, acquaint, end_of, hire, open_round, pairs_seen_by, preview_eight, wait_until, worker_named,
+}
 import ./sign_ups
 
 with scenarios
@@ -155,6 +157,7 @@ test "the preview lists the pairs in order, and marks whoever withdraws" with te
     expect tab.texts(css("td strong")) == ["ann", "olga", "bo", "ed", "cy", "di"]
     expect tab.texts(css(".distance")) == ["No chain", "3 steps apart", "Already acquainted"]
     expect tab.is_visible("3 lunches, 1 between people with no chain")
+    expect not tab.has_text(css("main"), "the last person joins")
 
     line[2].withdraw(id)
     expect becomes_true(15s, () => tab.is_disabled("Publish round"))
@@ -167,6 +170,24 @@ test "the preview lists the pairs in order, and marks whoever withdraws" with te
     tab.click("Publish")
     expect becomes_true(45s, () => tab.is_visible("The round has been published."))
     expect tab.is_visible("Open sign-ups")
+  })
+}
+
+test "a stale preview names the first listed of those who withdrew, and offers no swap"
+    with test_tabs {
+  play(() => {
+    Eight { id, olga, cy, di, gus, .. } = preview_eight(first: 7)
+    expect pairs_seen_by(olga) == [("ann+bo+gus", none), ("cy+di", none), ("ed+flo", none)]
+    for guest in [di, cy, gus] { guest.withdraw(id) }
+
+    tab = olga.client.open_tab("/rounds")
+    expect tab.texts(css(".withdrawn strong")) == ["gus", "cy", "di"] and not tab.is_visible("Swap")
+    expect tab.is_visible(
+      "gus and 2 others have withdrawn since this preview. Preview again to publish."
+    )
+    expect tab.is_visible(
+      "The number is odd, so the last person joins the pair that they're furthest from. A swap can change that."
+    )
   })
 }
 

@@ -318,7 +318,9 @@ test "an organizer previews and publishes a reseating, as often as it's needed" 
     expect becomes_true(15s, () => tab.is_visible("Preview reseating"))
     tab.click("Preview reseating")
     expect tab.texts(css(".reseating strong")) == ["gus", "hal", "ann"]
-    expect tab.is_visible("3 steps apart") and tab.has_text(css(".reseating"), "the nearer of them")
+    expect tab.is_visible("3 steps apart")
+    expect tab.texts(css(".reseating > p.muted"))
+      == ["The last person joins the other two. The distance is to the nearer of them."]
 
     di.drop_out(id)
     expect becomes_true(15s, () => tab.is_disabled("Publish reseating"))
@@ -338,6 +340,24 @@ test "an organizer previews and publishes a reseating, as often as it's needed" 
     for button in ["Preview reseating", "Publish reseating", "Publish"] { tab.click(button) }
     expect notes(tab)[4..] == ["ann Reseated here", "ann Reseated elsewhere", "cy Dropped out"]
     expect ed.partners() == ["flo"]
+  })
+}
+
+test "a stale preview marks whoever has dropped out or been disabled" with test_tabs {
+  play(() => {
+    Eight { id, olga, bo, cy, di, ed, flo, .. } = publish_eight()
+    for guest in [bo, di, flo] { guest.drop_out(id) }
+    expect new_preview(olga, id) == [("ann+cy+ed", none)]
+    cy.drop_out(id)
+    olga.set_disabled(ed, true)
+
+    tab = olga.client.open_tab("/rounds/{id}")
+    expect tab.texts(css(".reseating .withdrawn strong")) == ["cy", "ed"]
+    expect tab.texts(css(".reseating .note")) == ["Withdrew", "Withdrew"]
+    expect tab.is_visible("cy has dropped out since this preview. This can't be published.")
+    expect tab.is_disabled("Publish reseating")
+    expect tab.texts(css(".reseating > p.muted"))
+      == ["The number is odd, so the last person joins the pair that they're furthest from."]
   })
 }
 

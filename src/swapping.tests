@@ -12,7 +12,6 @@ import ./office {
   publish_round, sign_up_eight, wait_until,
 }
 import ./previews
-import ./reseatings
 
 with scenarios, test_tabs
 
