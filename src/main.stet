@@ -13,7 +13,7 @@ import server/http
 import server/private_rows
 import server/saved_state
 import ./access
-import ./lunch_mail
+import ./letters/upgrade
 import ./people
 import ./privacy  // so that its claims are proved
 import ./routes
@@ -38,7 +38,7 @@ fn main() {
     // After a deploy, a returning visitor then downloads only what has changed in the scripts.
     earlier_pages.remember(edit page, database.upload_folder().path)
     people.copy_missing_addresses()
-    lunch_mail.refile_old_letters()
+    upgrade.refile_old_letters()
     people.add_first_admin()
 
     // Up to four cores serve requests. They share what's provided above, and each has its own

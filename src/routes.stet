@@ -5,7 +5,7 @@ import ./account
 import ./account_mail
 import ./colleagues
 import ./drop_outs
-import ./lunch_mail
+import ./letters/sending
 import ./lunches
 import ./office_map
 import ./people
@@ -40,7 +40,7 @@ pub fn add(edit router: backend.Router) {
   backend.add_sign_out(edit router, database)
   router.background(() => account_mail.send_codes(database))
   router.background(() => account_mail.send_links(database))
-  router.background(() => lunch_mail.send_letters())
+  router.background(() => sending.send_letters())
 }
 
 // Says who sent each request.
