@@ -10,8 +10,9 @@ import ./main { play }
 import ./office { Worker, acquaint, hire, lunch_on, publish_round, worker_named }
 import ./office_map
 import ./people { invited }
-import ./planning { Notice }
-import ./previews { Proposal }
+import ./planning
+import ./previews
+import ./proposals { Proposal }
 import ./reseatings
 import ./results
 import ./sign_ups
@@ -309,7 +310,7 @@ fn pry(outsider: Worker, round_id: Str, insiders: [Worker]) {
     Server.planning.change(round_id, "UTC", Edit.of(lunch_on(1), lunch_on(5)))
   )
   _ = outsider.client.post_call(Server.reseatings.make(round_id))
-  proposal = Proposal { notice: Notice { id: round_id, plan: lunch_on(1) }, preview_id: "a guess" }
+  proposal = Proposal(round_id, lunch_on(1), "a guess")
   for insider in insiders {
     _ = outsider.client.post_call(Server.previews.swap(Seen.of(proposal), outsider.id, insider.id))
     _ = outsider.client.post_call(Server.planning.take_off(round_id, insider.id))

@@ -11,7 +11,8 @@ import ./lunches { Answer }
 import ./office_map
 import ./people { id_of, invited }
 import ./planning { Plan }
-import ./previews { Preview }
+import ./previews
+import ./proposals { ShownPreview }
 import ./reseatings
 import ./roles { Role }
 import ./sign_ups { NextRound }
@@ -77,7 +78,7 @@ pub fn Worker.sign_up(self) {
 
 pub fn Worker.withdraw(self, round_id: Str) { @client.send(Server.sign_ups.withdraw(round_id)) }
 
-pub fn Worker.current_preview(self) -> Preview {
+pub fn Worker.current_preview(self) -> ShownPreview {
   @client.send(Server.previews.current()) else panic("there's no preview")
 }
 
@@ -144,7 +145,7 @@ pub fn Worker.drop_guest(self, round_id: Str, guest: Worker) {
 
 pub fn Worker.call_off(self, round_id: Str) { @client.send(Server.drop_outs.call_off(round_id)) }
 
-pub fn Worker.current_reseating(self, round_id: Str) -> Preview {
+pub fn Worker.current_reseating(self, round_id: Str) -> ShownPreview {
   @client.send(Server.reseatings.current(round_id)) else panic("there's no preview")
 }
 
@@ -164,7 +165,7 @@ pub fn Worker.partners(self) -> List<Text> {
 }
 
 // Each lunch's guests, as in "ann+bo", and its steps.
-pub fn pairs_in(preview: Preview) -> List<(Text, Int?)> {
+pub fn pairs_in(preview: ShownPreview) -> List<(Text, Int?)> {
   preview.lunches.map(lunch => (lunch.guests.map(guest => guest.name).join("+"), lunch.steps))
 }
 

@@ -4,37 +4,18 @@ part proofs/previews
 import calls { Seen }
 import server/backend { Staff, Tx }
 import ./access
-import ./access { Contact }
 import ./lunch_mail
 import ./matching
-import ./planning { Notice }
-import ./state { Guest, Lunch, LunchTable, Plan, State }
+import ./proposals { Proposal, ShownPreview, who_has }
+import ./state { Guest, Lunch, LunchTable, Plan, Preview, State }
 import ./swapping
 
-// What an organizer agrees to by publishing.
-pub data Proposal { notice: Notice, preview_id: Text }
-pub data ProposedLunch { guests: List<Contact>, steps: Int? }
-
-pub data Preview {
-  proposal: Proposal,
-  lunches: List<ProposedLunch>,
-  withdrawn_ids: List<Text>,
-  objection: Text?,          // why it can't be published
-  is_joining: Bool = false,  // whether it reseats a single guest at a table that's already there
-}
-
-export query current(staff: Staff, db: State) -> Preview? {
+export query current(staff: Staff, db: State) -> ShownPreview? {
   (id, round) = try db.open_round()
   saved = try access.preview(db, staff, id)
-  Preview {
-    proposal: Proposal { notice: Notice { id, plan: round.plan }, preview_id: saved.id },
-    lunches: saved.lunches.map(lunch => ProposedLunch {
-      guests: lunch.guests.map(guest => access.full_contact(db, staff, guest.id)),
-      steps: lunch.steps,
-    }),
-    withdrawn_ids: withdrawn(db, id, saved.lunches).map(guest => guest.id),
-    objection: objection(db, staff, id, saved.lunches),
-  }
+  out_ids = withdrawn(db, id, saved.lunches).map(guest => guest.id)
+  reason = objection(db, staff, id, saved.lunches)
+  proposals.show(db, staff, Proposal(id, round.plan, saved.id), saved.lunches, out_ids, reason)
 }
 
 export mutation make(staff: Staff, edit db: State, edit tx: Tx, id: Text) {
@@ -50,7 +31,7 @@ export mutation make(staff: Staff, edit db: State, edit tx: Tx, id: Text) {
     fail calls.invalid("At least two people have to sign up first.")
   }
 
-  db.previews.put(id, state.Preview { id: tx.new_id(), lunches: matching.lunches_for(db, guests) })
+  db.previews.put(id, Preview { id: tx.new_id(), lunches: matching.lunches_for(db, guests) })
 }
 
 export mutation swap(
@@ -76,7 +57,7 @@ export mutation swap(
   before = lunches_seen(db, staff, round.plan, seen)
   lunches = swapping.swapped(db, before, one_id, other_id)
   proof same_guests_leave_nobody_out(db, id, before, lunches)
-  db.previews.put(id, state.Preview { id: tx.new_id(), lunches })
+  db.previews.put(id, Preview { id: tx.new_id(), lunches })
 }
 
 export mutation publish(staff: Staff, edit db: State, edit tx: Tx, seen: Seen<Proposal>) {
@@ -95,7 +76,7 @@ export mutation publish(staff: Staff, edit db: State, edit tx: Tx, seen: Seen<Pr
 fn lunches_seen(db: State, staff: Staff, plan: Plan, seen: Seen<Proposal>) -> List<Lunch> {
   id = seen.value.notice.id
   saved = access.preview(db, staff, id) else fail calls.invalid("Preview the pairs first.")
-  seen.check_unchanged(Proposal { notice: Notice { id, plan }, preview_id: saved.id })
+  seen.check_unchanged(Proposal(id, plan, saved.id))
   if objection(db, staff, id, saved.lunches) is some(reason) {
     fail calls.invalid("{reason} Preview the pairs again.")
   }
@@ -123,12 +104,6 @@ fn withdrawn(db: State, round_id: Str, lunches: [Lunch]) -> List<Guest> {
   lunches
     .flat_map(lunch => lunch.guests)
     .filter(guest => db.sign_ups.get((round_id, guest.id)) != guest.ticket)
-}
-
-// As in "Ann has", or "Ann and 2 others have".
-pub fn who_has(db: State, guests: [Guest]) -> Text {
-  (name, others) = (access.profile(db, guests[0].id).name, guests.size - 1)
-  if others == 0 { "{name} has" } else { "{name} and {others.with_noun("other", "others")} have" }
 }
 
 // ## What the claims mean

@@ -6,6 +6,7 @@ import ./office {
   Eight, acquaint, end_of, hire, open_round, pairs_seen_by, preview_eight, wait_until, worker_named,
 }
 import ./sign_ups
+import ./planning
 
 with scenarios
 
@@ -140,6 +141,15 @@ test "a published round is final, and the next one avoids its pairs" {
 
     _ = olga.preview(open_round(olga, guests))
     expect pairs_seen_by(olga) == [("ann+cy", none), ("bo+di", none)]
+  })
+}
+
+test "a preview is sent with the names that earlier releases' tabs expect" {
+  play(() => {
+    Eight { id, olga, bo, .. } = preview_eight(first: 2)
+    bo.withdraw(id)
+    reply = olga.client.post_call(Server.previews.current())
+    expect reply.text_at("withdrawn_ids.0") == bo.id and reply.contains(`"is_joining":false`)
   })
 }
 

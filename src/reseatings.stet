@@ -5,24 +5,17 @@ import ./access
 import ./lunch_mail
 import ./matching
 import ./pairing { rank }
-import ./planning { Notice }
-import ./previews { Preview, Proposal, ProposedLunch, who_has }
+import ./proposals { Proposal, ShownPreview, who_has }
 import ./seating
 import ./state { Guest, Joining, LunchTable, NewSeats, Reseating, Round, State }
 
-export query current(staff: Staff, db: State, id: Text) -> Preview? {
+export query current(staff: Staff, db: State, id: Text) -> ShownPreview? {
   round = access.published_round(db, staff, id)
   saved = try access.reseating(db, staff, id)
-  Preview {
-    proposal: Proposal { notice: Notice { id, plan: round.plan }, preview_id: saved.id },
-    lunches: saved.seats.lunches().map(lunch => ProposedLunch {
-      guests: lunch.guests.map(guest => access.full_contact(db, staff, guest.id)),
-      steps: lunch.steps,
-    }),
-    withdrawn_ids: dropped(round, saved.seats).map(guest => guest.id) + saved.disabled_ids,
-    objection: objection(db, staff, id, round, saved),
-    is_joining: saved.seats is :joining(_),
-  }
+  out_ids = dropped(round, saved.seats).map(guest => guest.id) + saved.disabled_ids
+  reason = objection(db, staff, id, round, saved)
+  (proposal, is_joining) = (Proposal(id, round.plan, saved.id), saved.seats is :joining(_))
+  proposals.show(db, staff, proposal, saved.seats.lunches(), out_ids, reason, is_joining)
 }
 
 export mutation make(staff: Staff, edit db: State, edit tx: Tx, id: Text) {
@@ -36,7 +29,7 @@ export mutation publish(staff: Staff, edit db: State, edit tx: Tx, seen: Seen<Pr
   id = seen.value.notice.id
   var round = round_to_reseat(db, staff, id, tx.now)
   saved = access.reseating(db, staff, id) else fail calls.invalid("Preview the reseating first.")
-  seen.check_unchanged(Proposal { notice: Notice { id, plan: round.plan }, preview_id: saved.id })
+  seen.check_unchanged(Proposal(id, round.plan, saved.id))
   if objection(db, staff, id, round, saved) is some(reason) {
     fail calls.invalid("{reason} Preview the reseating again.")
   }

@@ -32,11 +32,11 @@ pub view PersonTag(person: Contact, note: Str? = none, is_gone: Bool = false) {
   </span>
 }
 
-// The people at one lunch, side by side.
-pub view Party(guests: List<Contact>, withdrawn_ids: List<Text> = []) {
+// The people at one lunch, side by side. Those who are out are struck through.
+pub view Party(guests: List<Contact>, out_ids: List<Text> = []) {
   <span class="party">
     for guest in guests {
-      is_gone = withdrawn_ids.has(guest.id)
+      is_gone = out_ids.has(guest.id)
       <PersonTag person={guest} note={if is_gone { "Withdrew" } else { none }} is_gone={is_gone}/>
     }
   </span>

@@ -1,18 +1,17 @@
 // The pairs that an organizer looks over before publishing them.
 import calls
-import fields
-import extra/data_table
 import widgets/dialog
 import widgets/toasts
 import ../../src/planning { OpenRound }
-import ../../src/previews { Preview }
-import ./parts { DistanceBadge, Party }
+import ../../src/previews
+import ../../src/proposals { ShownPreview }
+import ./pair_table { PairTable, about_the_third, has_third }
 import ./swap_form { SwapForm }
 
-pub view PreviewPanel(round: OpenRound, preview: Preview?) {
+pub view PreviewPanel(round: OpenRound, preview: ShownPreview?) {
   <div class="card stack">
     if preview is some(made) {
-      <Proposal preview={made} is_over={round.is_over}/>
+      <RoundPreview preview={made} is_over={round.is_over}/>
     } else {
       <h2>"Pairs"</h2>
       <p class="muted">
@@ -31,7 +30,7 @@ pub view PreviewPanel(round: OpenRound, preview: Preview?) {
   </div>
 }
 
-view Proposal(preview: Preview, is_over: Bool) {
+view RoundPreview(preview: ShownPreview, is_over: Bool) {
   live decision = calls.deciding_on(preview.proposal)
   live is_stale = preview.objection is not none
   live unchained = preview.lunches.count(lunch => lunch.steps is none)
@@ -79,40 +78,8 @@ view Proposal(preview: Preview, is_over: Bool) {
       }
     />
   }
-  <PairTable preview={preview} may_be_swapped={true}/>
-}
-
-data PairRow { turn: Int }
-PairRow is fields.Fields
-
-pub view PairTable(preview: Preview, may_be_swapped: Bool = false) {
-  live columns = [
-    data_table.column("turn", "Pair", sortable: false, width: 64),
-    data_table.column("guests", "Who", cell_class: "wrap", has_data: false),
-    data_table.column("steps", "Distance", has_data: false),
-  ]
-  live rows = List.filled_by(preview.lunches.size, i => PairRow { turn: i + 1 })
-  live table = data_table.table(@rows, row => "{row.turn}", @columns)
-
-  <data_table.Table table={@table} label="Pairs">
-    view cell(row, field) {
-      lunch = preview.lunches.get(row.turn - 1) else return
-      match field {
-        "guests" => <Party guests={lunch.guests} withdrawn_ids={preview.withdrawn_ids}/>
-        "steps" => <DistanceBadge steps={lunch.steps}/>
-        else => "{row.turn}"
-      }
-    }
-  </data_table.Table>
-  if @rows.size > 10 { <data_table.Footer table={@table}/> }
-  if preview.is_joining {
-    <p class="muted">
-      "The last person joins the other two. The distance is to the nearer of them."
-    </p>
-  } else if preview.lunches.any(lunch => lunch.guests.size > 2) {
-    <p class="muted">
-      "The number is odd, so the last person joins the pair that they're furthest from."
-      if may_be_swapped { " A swap can change that." }
-    </p>
+  <PairTable preview={preview}/>
+  if has_third(preview) {
+    <p class="muted">"{about_the_third} A swap can change that."</p>
   }
 }

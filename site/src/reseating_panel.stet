@@ -2,11 +2,11 @@
 import calls
 import widgets/dialog
 import widgets/toasts
-import ../../src/previews { Preview }
+import ../../src/proposals { ShownPreview }
 import ../../src/reseatings
-import ./preview_panel { PairTable }
+import ./pair_table { PairTable, about_the_third, has_third }
 
-pub view ReseatingPanel(round_id: Text, stranded: Int, preview: Preview?) {
+pub view ReseatingPanel(round_id: Text, stranded: Int, preview: ShownPreview?) {
   live is_ready = preview is some(made) and made.objection is none
 
   <div class="card stack reseating">
@@ -29,11 +29,18 @@ pub view ReseatingPanel(round_id: Text, stranded: Int, preview: Preview?) {
         <p class="alert danger" role="alert">"{reason} This can't be published."</p>
       }
       <PairTable preview={made}/>
+      if made.is_joining {
+        <p class="muted">
+          "The last person joins the other two. The distance is to the nearer of them."
+        </p>
+      } else if has_third(made) {
+        <p class="muted">{about_the_third}</p>
+      }
     }
   </div>
 }
 
-view PublishButton(preview: Preview) {
+view PublishButton(preview: ShownPreview) {
   live decision = calls.deciding_on(preview.proposal)
   live is_stale = preview.objection is not none
 
