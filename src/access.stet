@@ -170,8 +170,7 @@ pub fn signed_up(db: State, _: Staff, round_id: Str) -> List<Guest> {
   }
 
   rows = db.sign_ups.all().under(round_id).to_list()
-  guests = rows.map(((key, ticket)) => Guest { id: key.1, ticket })
-  guests.sorted_by(guest => guest.ticket)
+  state.earliest_first(rows.map(((key, ticket)) => Guest { id: key.1, ticket }))
 }
 
 pub fn preview(db: State, _: Staff, round_id: Str) -> Preview? { db.previews.get(round_id) }
@@ -209,22 +208,22 @@ fn answer_of(db: State, round_id: Str, id: Str, partner_id: Str) -> Answer? {
 
 pub type Outcome = met | missed | waiting | broken_up
 
-// Organizers see how a lunch went, but not who said what. A table of three has met if any two have.
-pub fn outcome(db: State, _: Staff, round_id: Str, lunch: LunchTable) -> Outcome {
-  claim (result is :met) == any i, a in lunch.guests {
-    any b in lunch.guests[..i] { have_met(db, round_id, a, b) }
+// Organizers see how lunch went at a table, but not who said what. Three have met if any two have.
+pub fn outcome(db: State, _: Staff, round_id: Str, table: LunchTable) -> Outcome {
+  claim (result is :met) == any i, a in table.guests {
+    any b in table.guests[..i] { have_met(db, round_id, a, b) }
   }
 
-  claim (result is :broken_up) == (lunch.guests.size < 2)
+  claim (result is :broken_up) == (table.guests.size < 2)
   claim (result is :missed)
-    == (lunch.guests.size >= 2 and every i, a in lunch.guests {
-      every b in lunch.guests[..i] { have_missed(db, round_id, a, b) }
+    == (table.guests.size >= 2 and every i, a in table.guests {
+      every b in table.guests[..i] { have_missed(db, round_id, a, b) }
     })
 
-  if lunch.guests.size < 2 { return :broken_up }
+  if table.guests.size < 2 { return :broken_up }
   var outcomes = List<Outcome>()
-  for i, a in lunch.guests {
-    for b in lunch.guests[..i] {
+  for i, a in table.guests {
+    for b in table.guests[..i] {
       outcomes.push(
         agreed(answer_of(db, round_id, a.id, b.id), answer_of(db, round_id, b.id, a.id))
       )

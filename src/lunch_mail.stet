@@ -7,7 +7,7 @@ import ./letters/words { Message }
 import ./state { Guest, LunchTable, Plan, Round, State }
 
 pub fn tell_partners(db: State, edit tx: Tx, round_id: Str, round: Round) {
-  for guest in round.lunches.flat_map(lunch => lunch.guests) {
+  for guest in round.tables.flat_map(table => table.guests) {
     queue(edit tx, round_id, guest.id, words.published(db, round.partners_of(guest.id), round.plan))
   }
 }

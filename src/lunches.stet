@@ -33,12 +33,16 @@ export query mine(user: User, db: State, now: Now) -> List<MyLunch> {
 
 fn describe_lunch(db: State, user: User, now: Moment, round_id: Str, round: Round) -> MyLunch {
   partners = round.partners_of(user.id).map(id => describe_partner(db, user, round_id, id))
+
+  // `seating.is_stranded` also asks whether the guest still works here, and looks through every
+  // table. A card takes its reader to be here, and goes by just the partners that it shows.
+  is_alone = partners.all(it => it.has_left)
   MyLunch {
     round_id,
     plan: round.plan,
     is_due: now >= round.day_begins,
     is_over: now >= round.day_ends,
-    seat: seat_of(round.is_called_off, round.has_dropped(user.id), partners.all(it => it.has_left)),
+    seat: seat_of(round.is_called_off, round.has_dropped(user.id), is_alone),
     partners,
   }
 }

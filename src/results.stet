@@ -4,7 +4,7 @@ import ./access
 import ./access { Contact, Outcome }
 import ./planning { Plan }
 import ./seating
-import ./state { State }
+import ./state { LunchTable, State }
 
 pub data Summary {
   id: Text,
@@ -19,8 +19,10 @@ pub data Summary {
 
 pub type Standing = seated | has_left | stranded | reseated | moved_away | dropped_out
 pub data Attendee { contact: Contact, standing: Standing }
-pub data LunchResult { guests: List<Attendee>, steps: Int?, outcome: Outcome }
-pub data RoundResult { plan: Plan, is_over: Bool, is_called_off: Bool, lunches: List<LunchResult> }
+pub data TableResult { guests: List<Attendee>, steps: Int?, outcome: Outcome }
+
+// The page lists the round's tables, as they are now, under the word "lunches".
+pub data RoundResult { plan: Plan, is_over: Bool, is_called_off: Bool, lunches: List<TableResult> }
 
 // The latest come first.
 export query history(staff: Staff, db: State, now: Now) -> List<Summary> {
@@ -43,29 +45,49 @@ export query history(staff: Staff, db: State, now: Now) -> List<Summary> {
 
 export query of_round(staff: Staff, db: State, now: Now, id: Text) -> RoundResult {
   round = access.published_round(db, staff, id)
-  (is_over, moved) = (now >= round.day_ends, Set.of(round.tables.flat_map(it => it.moved_ids)))
-  lunches = round.tables.map(table => {
+  is_over = now >= round.day_ends
+  moved_ids = Set.of(round.tables.flat_map(table => table.moved_ids))
+  tables = round.tables.map(table => {
     outcome = access.outcome(db, staff, id, table)
-
-    // A partner who leaves some time after they met hasn't stranded anyone.
-    is_alone = seating.coming(db, table).size == 1 and not (is_over and outcome is :met)
-    standings = table.guests.map(
-      it => (it.id, standing(db.is_here(it.id), is_alone, moved.has(it.id)))
-    )
-      + table.moved_ids.map(it => (it, Standing.moved_away))
-      + table.dropped_ids.map(it => (it, Standing.dropped_out))
-    guests = standings.map(it => Attendee {
-      contact: access.full_contact(db, staff, it.0),
-      standing: it.1,
-    })
-
-    LunchResult { guests, steps: table.steps, outcome }
+    stranded_id = shown_as_stranded(db, table, outcome, is_over)
+    guests = attendees(db, staff, table, stranded_id, moved_ids)
+    TableResult { guests, steps: table.steps, outcome }
   })
 
-  RoundResult { plan: round.plan, is_over, is_called_off: round.is_called_off, lunches }
+  RoundResult { plan: round.plan, is_over, is_called_off: round.is_called_off, lunches: tables }
 }
 
-table standing(is_here: Bool, is_alone: Bool, was_moved: Bool) -> Standing {
+// Seats only matter until the day is over, but results are read long afterward. A partner who
+// leaves some time after they met hasn't stranded anyone.
+fn shown_as_stranded(db: State, table: LunchTable, outcome: Outcome, is_over: Bool) -> Text? {
+  if is_over and outcome is :met { return none }
+  seating.lone_guest(db, table)?.id
+}
+
+// Everyone who has a seat at this table, and then those who had one. `moved_ids` are those who were
+// reseated from any table of the round.
+fn attendees(
+  db: State,
+  staff: Staff,
+  table: LunchTable,
+  stranded_id: Text?,
+  moved_ids: Set<Text>,
+) -> List<Attendee> {
+  seated = table.guests.map(guest => {
+    id = guest.id
+    attendee(db, staff, id, standing_of(db.is_here(id), stranded_id == id, moved_ids.has(id)))
+  })
+
+  moved_away = table.moved_ids.map(id => attendee(db, staff, id, :moved_away))
+  dropped_out = table.dropped_ids.map(id => attendee(db, staff, id, :dropped_out))
+  seated + moved_away + dropped_out
+}
+
+fn attendee(db: State, staff: Staff, id: Str, standing: Standing) -> Attendee {
+  Attendee { contact: access.full_contact(db, staff, id), standing }
+}
+
+table standing_of(is_here: Bool, is_stranded: Bool, was_moved: Bool) -> Standing {
   false | _    | _    => :has_left
   _     | true | _    => :stranded
   _     | _    | true => :reseated

@@ -9,7 +9,7 @@ pub fn coming(db: State, table: LunchTable) -> List<Guest> {
   table.guests.filter(guest => db.is_here(guest.id))
 }
 
-// Whether they're the only one still coming at their table.
+// Someone is stranded if they're the only one still coming at their table.
 pub fn is_stranded(db: State, tables: [LunchTable], id: Str) -> Bool {
   claim result == any table in tables {
     any guest in table.guests { guest.id == id and is_alone_at(db, table, guest) }
@@ -24,10 +24,11 @@ pub fn stranded(db: State, tables: [LunchTable]) -> List<Guest> {
     result.has(guest) == any table in tables { is_alone_at(db, table, guest) }
   }
 
-  tables.filter_map(table => lone_guest(db, table)).sorted_by(guest => guest.ticket)
+  state.earliest_first(tables.filter_map(table => lone_guest(db, table)))
 }
 
-fn lone_guest(db: State, table: LunchTable) -> Guest? {
+// Whoever is stranded at this table.
+pub fn lone_guest(db: State, table: LunchTable) -> Guest? {
   claim every guest: Guest { (result == guest) == is_alone_at(db, table, guest) }
 
   [guest] = coming(db, table) else return none

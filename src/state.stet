@@ -47,8 +47,12 @@ pub data Plan { day: time.Date, meeting_point: MeetingPoint }
 pub type Ticket = Text
 pub data Guest { id: Text, ticket: Ticket }
 
-// The first two guests are the pair, and `steps` is how far apart they were. A third is the round's
-// odd one out.
+// In the order that they signed up. A ticket comes from `tx.new_id()`, and each of those sorts
+// after all the earlier ones.
+pub fn earliest_first(guests: [Guest]) -> List<Guest> { guests.sorted_by(guest => guest.ticket) }
+
+// A lunch as it was planned, in a preview or when its round was published. The first two guests are
+// the pair, and `steps` is how far apart they were. A third is the round's odd one out.
 pub data Lunch { guests: List<Guest>, steps: Int? } where 2 <= guests.size <= 3
 
 pub fn Lunch.has(self, id: Str) -> Bool { @guests.any(guest => guest.id == id) }
