@@ -4,17 +4,17 @@ import server/backend { Now, User }
 import ./access
 import ./access { Acquaintance, Contact }
 import ./matching { numbered }
-import ./state { State }
+import ./state { Round, State }
 
-// `first` and `second` are positions in the map's `people`. `round` counts from 1, and is 0 for an
-// acquaintance that didn't come from a lunch.
+// `first` and `second` are positions in the map's `people`. `round` counts the replayed rounds from
+// 1, and is 0 for an acquaintance that didn't come from a lunch.
 pub data Link { first: Int, second: Int, round: Int }
 
 pub data OfficeMap {
   people: List<Contact>,
   me: Int,
   links: List<Link>,
-  round_days: List<time.Date>,
+  round_days: List<time.Date>,  // of the replayed rounds
 }
 
 export query whole(user: User, db: State, now: Now) -> OfficeMap {
@@ -33,21 +33,19 @@ export query whole(user: User, db: State, now: Now) -> OfficeMap {
   positions = numbered(people.map(it => it.id))
   acquaintances = access.acquaintances(db)
 
-  // Links are dated before any round is skipped, since a tick may date from one that is.
-  begun = db.published_rounds().filter(((_, round)) => now >= round.day_begins)
-  begun_positions = numbered(begun.map(it => it.0))
-  linked = Set.of(acquaintances.filter_map(found => round_of(found, begun_positions)))
-  rounds = begun.filter(((id, round)) => not round.is_called_off or linked.has(begun_positions[id]))
-  shown = rounds.map(((id, _)) => begun_positions[id])
+  var rounds = db.published_rounds()
+  rounds.retain(((_, round)) => now >= round.day_begins)
 
-  links = acquaintances.map(found => Link {
-    first: positions[found.first],
-    second: positions[found.second],
-    round: if round_of(found, begun_positions) is some(at) {
-      shown.count(it => it <= at)
-    } else {
-      0
-    },
+  // Links are dated before any round is skipped, since a tick may date from one that is.
+  origins = origins_of(acquaintances, rounds.map(((id, _)) => id))
+  linked_ids = Set.of(origins.filter_map(id => id))
+  rounds.retain(((id, round)) => is_replayed(round, linked_ids.has(id)))
+
+  in_replay = numbered(rounds.map(((id, _)) => id))
+  links = List.filled_by(acquaintances.size, i => Link {
+    first: positions[acquaintances[i].first],
+    second: positions[acquaintances[i].second],
+    round: if origins[i] is some(id) { in_replay[id] + 1 } else { 0 },
   })
 
   OfficeMap {
@@ -58,10 +56,17 @@ export query whole(user: User, db: State, now: Now) -> OfficeMap {
   }
 }
 
-// Each tick dates from the earliest of its rounds, and the acquaintance from the later tick.
-fn round_of(acquaintance: Acquaintance, positions: Map<Text, Int>) -> Int? {
-  earliest = acquaintance.round_ids.filter_map(ids => ids.filter_map(id => positions.get(id)).min())
-  earliest.max()
+// Once its day has begun, a round is replayed, unless it was called off and no link belongs to it.
+fn is_replayed(round: Round, has_link: Bool) -> Bool { has_link or not round.is_called_off }
+
+// For each acquaintance, the id of the round that it belongs to, if any. Each tick dates from the
+// earliest of its rounds, and the acquaintance from the later tick. `round_ids` are in order.
+fn origins_of(acquaintances: [Acquaintance], round_ids: [Text]) -> List<Text?> {
+  order = numbered(round_ids)
+  acquaintances.map(found => {
+    ticked = found.round_ids.filter_map(ids => ids.filter_map(id => order.get(id)).min())
+    ticked.max().map(latest => round_ids[latest])
+  })
 }
 
 spec fn OfficeMap.joins(self, a: Str, b: Str) -> Bool {
