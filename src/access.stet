@@ -4,12 +4,11 @@ part proofs/access
 import calls
 import server/backend { Staff, User }
 import server/private_rows
+import ../share/contact { Contact }
 import ./state { Answer, Guest, LunchTable, Preview, Profile, Reseating, Round, State, Tick, Ticks }
 
 // ## People
 // Any employee may see every profile, and the addresses of those who work here now.
-
-pub data Contact { key id: Text, name: Text, email: Text?, team: Text, topics: Text }
 
 // Everyone who works here now.
 pub fn office(db: State) -> List<Contact> {

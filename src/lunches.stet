@@ -4,8 +4,8 @@ part proofs/lunches
 import calls
 import server/backend { Now, Tx, User }
 import server/private_rows { Private }
+import ../share/contact { Contact }
 import ./access
-import ./access { Contact }
 import ./planning { Plan }
 import ./state { Round, State, Tick }
 

@@ -1,8 +1,9 @@
 // The map of who knows whom, with the round that made each acquaintance.
 import time
 import server/backend { Now, User }
+import ../share/contact { Contact }
 import ./access
-import ./access { Acquaintance, Contact }
+import ./access { Acquaintance }
 import ./matching { numbered }
 import ./state { Round, State }
 

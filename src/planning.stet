@@ -3,8 +3,8 @@ import calls { Edit, Seen }
 import time
 import tzdata
 import server/backend { Now, Staff, Tx }
+import ../share/contact { Contact }
 import ./access
-import ./access { Contact }
 import ./lunch_mail
 import ./state { Round, State }
 

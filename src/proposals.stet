@@ -2,8 +2,8 @@
 // they agree to by publishing it.
 import json { Json }
 import server/backend { Staff }
+import ../share/contact { Contact }
 import ./access
-import ./access { Contact }
 import ./planning { Notice }
 import ./state { Guest, Lunch, Plan, State }
 

@@ -1,7 +1,8 @@
 // How the published rounds went, for organizers.
 import server/backend { Now, Staff }
+import ../share/contact { Contact }
 import ./access
-import ./access { Contact, Outcome }
+import ./access { Outcome }
 import ./planning { Plan }
 import ./seating
 import ./state { LunchTable, State }

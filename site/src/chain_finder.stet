@@ -1,7 +1,7 @@
 // Beside the map: the chain of acquaintances from the user to someone that they pick.
 import text_search
 import widgets/combobox
-import ../../src/access { Contact }
+import ../../share/contact { Contact }
 import ../../src/office_map { OfficeMap }
 import ./parts { DistanceBadge, PersonTag }
 

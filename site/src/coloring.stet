@@ -5,11 +5,8 @@
 part proofs/coloring
 
 import ../../share/network { Length, Network, chains_connect }
-
-// allow(unread): The tests can only get the page's copy of this type from here.
-import ../../src/access { Contact }
 import ../../src/office_map { Link, OfficeMap }
-import ./map_drawing { is_network_after }
+import ./replay { is_network_after }
 
 // The colors are numbered from 1.
 pub const color_count = 8

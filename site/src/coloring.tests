@@ -1,5 +1,6 @@
 import time
-import ./map_drawing { network_after }
+import ../../share/contact { Contact }
+import ./replay { network_after }
 
 type Person = Int where 0 <= it < 24
 type Round = Int where 0 <= it <= 3

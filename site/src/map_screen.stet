@@ -5,7 +5,8 @@ import ../../src/office_map { OfficeMap }
 import ./chain_finder { ChainFinder }
 import ./coloring { color_count }
 import ./layout { Shell }
-import ./map_drawing { MapDrawing, network_after }
+import ./map_drawing { MapDrawing }
+import ./replay { network_after }
 
 view MapScreen(edit person: Text = "") at "/map" in Shell {
   live office = await Server.office_map.whole()

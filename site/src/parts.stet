@@ -1,7 +1,7 @@
 // Small views that several screens draw.
 import avatar { Avatar }
 import locale
-import ../../src/access { Contact }
+import ../../share/contact { Contact }
 import ../../src/planning { Plan }
 import ./wording { day_name, distance }
 

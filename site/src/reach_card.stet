@@ -1,6 +1,6 @@
 // How many colleagues are at each distance from the user.
 import ../../src/office_map { OfficeMap }
-import ./map_drawing { network_after }
+import ./replay { network_after }
 
 table Ring | label: Str {
   known    | "You know"

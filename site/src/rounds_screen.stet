@@ -2,7 +2,7 @@
 import calls
 import icons { Icon }
 import widgets/dialog
-import ../../src/access { Contact }
+import ../../share/contact { Contact }
 import ../../src/planning { OpenRound }
 import ../../src/previews
 import ../../src/results

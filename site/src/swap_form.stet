@@ -1,7 +1,7 @@
 // Above the open round's preview: where an organizer picks two people to swap.
 import text_search
 import widgets/combobox
-import ../../src/access { Contact }
+import ../../share/contact { Contact }
 import ./wording { identify }
 
 pub data Picks { one_id: Text, other_id: Text }

@@ -1,7 +1,7 @@
 // Words that several screens use.
 import locale
 import time
-import ../../src/access { Contact }
+import ../../share/contact { Contact }
 
 pub fn first_name(name: Str) -> Text { name.trim().cut(' ').0 }
 

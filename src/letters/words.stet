@@ -1,8 +1,8 @@
 // What each letter says.
 import printf { replace_control_chars }
 import time
+import ../../share/contact { Contact }
 import ../access
-import ../access { Contact }
 import ../state { Plan, State }
 
 pub table News | subject: Str {
