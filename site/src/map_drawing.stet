@@ -8,6 +8,25 @@ import ./placement { Point }
 import ./replay { network_after }
 import ./wording { first_name }
 
+// A screen that's narrower than this many pixels is a phone's. It's the 40rem in map_drawing.css.
+const phone_limit = 640
+
+// The other sizes are in the drawing's own units, which are scaled to fit the screen.
+const dot_radius = 10
+const name_offset = 25  // from a dot's middle down to the foot of its name
+
+// The room around the outermost people, for their names and shores. Half of it is on each side.
+const margin = 110.0
+
+// A small office gets more sea around it, and not giant dots. On a wide screen, its drawing is this
+// wide before the margin is added. On any screen, it's this tall afterward.
+const least_width = 410.0
+const least_height = 320.0
+
+// A bridge bends aside, so that it's told from a straight tie. Its length is this many times the
+// distance from its middle to the point that it bends toward.
+const bridge_flatness = 7.0
+
 pub view MapDrawing(
   office: OfficeMap,
   round: Int,
@@ -18,7 +37,7 @@ pub view MapDrawing(
 ) {
   live before_lunches = network_after(office, 0)
   live islands = @before_lunches.clusters()
-  live is_narrow = viewport.width < 640
+  live is_narrow = viewport.width < phone_limit
   live points = if @is_narrow {
     placement.place_narrowly(@before_lunches)
   } else {
@@ -28,8 +47,9 @@ pub view MapDrawing(
   live colors_by_round = coloring.colors_by_round(office)
   live color_of = @colors_by_round[round]
   live frame = placement.frame(@points)
-  live width = max(@frame.width, if @is_narrow { placement.narrow_width } else { 410.0 }) + 110.0
-  live height = max(@frame.height + 110.0, 320.0)
+  live width =
+    max(@frame.width, if @is_narrow { placement.narrow_width } else { least_width }) + margin
+  live height = max(@frame.height + margin, least_height)
 
   <Zoomable label="Map of the office" class="sea">
     <svg
@@ -72,8 +92,8 @@ pub view MapDrawing(
           on.click={on.pick(person.id)}
           transform="translate({at(@points[i])})"
         >
-          <circle r="10"/>
-          <text y="25">
+          <circle r={dot_radius}/>
+          <text y={name_offset}>
             {if i == office.me { "You" } else { first_name(person.name) }}
           </text>
         </g>
@@ -99,8 +119,8 @@ fn line(from: Point, to: Point) -> Text { "M{at(from)} L{at(to)}" }
 
 fn arc(from: Point, to: Point) -> Text {
   bend = Point {
-    x: (from.x + to.x) / 2.0 + (to.y - from.y) / 7.0,
-    y: (from.y + to.y) / 2.0 - (to.x - from.x) / 7.0,
+    x: (from.x + to.x) / 2.0 + (to.y - from.y) / bridge_flatness,
+    y: (from.y + to.y) / 2.0 - (to.x - from.x) / bridge_flatness,
   }
 
   "M{at(from)} Q{at(bend)} {at(to)}"

@@ -12,8 +12,20 @@ pub fn Point.distance(self, other: Point) -> F64 {
 pub const spacing = 62.0
 
 const origin = Point { x: 0.0, y: 0.0 }
-const golden_angle = 2.399963
+const golden_angle = 2.399963  // in radians
+
+// How many times people are nudged, first toward their distances and then off each other.
 const passes = 40
+
+// ## On a wide screen
+
+// The room around an island's outermost people, which is more than its shore is drawn with.
+const island_margin = spacing * 0.85
+
+// Islands are tried along a spiral, at points that are about this far apart. It's stretched
+// sideways to suit the screen.
+const spiral_scale = 8.0
+const spiral_stretch = 1.4
 
 // `tries` is how far along the spiral it is.
 data Island { middle: Point, radius: F64, tries: Int }
@@ -23,7 +35,7 @@ pub fn place(network: Network) -> List<Point> {
   for cluster in network.clusters() {
     shape = centered(separated(relaxed(network, cluster)))
     reach = shape.map(point => point.distance(origin)).max() else 0.0
-    island = free_spot(islands, reach + spacing * 0.85)
+    island = free_spot(islands, reach + island_margin)
     for i, person in cluster {
       points[person] = Point { x: island.middle.x + shape[i].x, y: island.middle.y + shape[i].y }
     }
@@ -34,14 +46,48 @@ pub fn place(network: Network) -> List<Point> {
   points
 }
 
-// On a phone, the points of an office of up to about 40 are this close from side to side.
+// The first place with room along the spiral.
+fn free_spot(taken: [Island], radius: F64) -> Island {
+  // Wherever an island didn't fit, one that's at least as large won't either.
+  var tries = taken.filter(it => it.radius <= radius).map(it => it.tries).max() else 0
+  loop {
+    spot = seed(tries, spiral_scale)
+    middle = Point { x: spot.x * spiral_stretch, y: spot.y }
+    if taken.all(other => middle.distance(other.middle) >= radius + other.radius) {
+      return Island { middle, radius, tries }
+    }
+
+    tries += 1
+  }
+}
+
+// ## On a phone
+
+// The points of an office of up to about 40 are this close from side to side.
 pub const narrow_width = 280.0
+
+// A larger office is this wide for each of the people along one side of a square of them all.
+// That's less than `spacing`, so it comes out taller than it's wide.
+const width_per_column = 44.0
 
 const shores = 90.0  // the room between two islands
 
-// For a phone, which has little width but can scroll down. The islands go in rows.
+// Names are larger on a phone, so people who are side by side get this much more room.
+const widening = 1.35
+
+// An island is tried at this many angles, about 15 degrees apart. That makes half a turn, after
+// which its widths repeat.
+const turn_count = 12
+const turn_angle = 0.26  // in radians
+
+// Separating a crowd widens it again, so it's squeezed up to this many times, until it's at most 5%
+// too wide.
+const most_squeezes = 6
+const width_tolerance = 1.05
+
+// A phone has little width but can scroll down. The islands go in rows.
 pub fn place_narrowly(network: Network) -> List<Point> {
-  width = max(narrow_width, 44.0 * F64(network.size).sqrt())
+  width = max(narrow_width, width_per_column * F64(network.size).sqrt())
   var points = List.filled(network.size, origin), left = 0.0, top = 0.0, bottom = 0.0
   for cluster in network.clusters() {
     shape = narrowed(relaxed(network, cluster), width)
@@ -61,18 +107,14 @@ pub fn place_narrowly(network: Network) -> List<Point> {
   points
 }
 
-// Stands an island on end, and squeezes it if it's still too wide. Names are larger on a phone, so
-// people who are side by side get more room.
+// Stands an island on end, and squeezes it if it's still too wide.
 fn narrowed(points: [Point], width: F64) -> List<Point> {
-  widening = 1.35
-  turns = List.filled_by(12, n => turned(points, F64(n) * 0.26))
-  var shape = turns.min_by(it => frame(it).width.to_int() else 0) else panic("there are 12")
-
-  // Separating a crowd widens it again.
-  for _ in 0..6 {
+  turns = List.filled_by(turn_count, n => turned(points, F64(n) * turn_angle))
+  var shape = turns.min_by(it => frame(it).width.to_int() else 0) else panic("there are several")
+  for _ in 0..most_squeezes {
     squeeze = max(1.0, frame(shape).width * widening / width)
     shape = separated(scaled(shape, 1.0 / squeeze, squeeze))
-    if frame(shape).width * widening <= width * 1.05 { break }
+    if frame(shape).width * widening <= width * width_tolerance { break }
   }
 
   centered(scaled(shape, widening, 1.0))
@@ -86,6 +128,25 @@ fn turned(points: [Point], angle: F64) -> List<Point> {
 fn scaled(points: [Point], across: F64, down: F64) -> List<Point> {
   points.map(it => Point { x: it.x * across, y: it.y * down })
 }
+
+// ## An island's shape
+
+// A step is at least this many times `spacing`, so that acquaintances don't crowd each other.
+const least_step = 1.1
+
+// Two people in a round crowd are, on average, about this many spacings apart for each person along
+// one side of a square of them all.
+const crowd_spread = 0.6
+
+// At first, people up to four steps apart are moved all the way to their distance. Each pass keeps
+// this share of the last one's strength, so the last few barely move anyone.
+const first_strength = 16.0
+const cooling = 0.82
+
+// Those who are too close are pushed a little further than they need, so that they stay apart.
+const clearance = spacing * 1.02
+
+const least_distance = 0.01  // so that two people on one spot don't cause a division by zero
 
 // The nth seed of a sunflower, whose seeds are evenly spread however many it has.
 fn seed(n: Int, scale: F64) -> Point {
@@ -103,9 +164,9 @@ fn relaxed(network: Network, cluster: [Int]) -> List<Point> {
   // In a close-knit cluster a step has to be longer, for everyone to fit.
   count = F64(cluster.size)
   mean_steps = max(1.0, steps.sum(row => row.sum()) / (count * count))
-  step_length = spacing * max(1.1, 0.6 * count.sqrt() / mean_steps)
+  step_length = spacing * max(least_step, crowd_spread * count.sqrt() / mean_steps)
 
-  var points = List.filled_by(cluster.size, n => seed(n, spacing)), strength = 16.0
+  var points = List.filled_by(cluster.size, n => seed(n, spacing)), strength = first_strength
   for _ in 0..passes {
     for a in 0..points.size {
       for b in 0..a {
@@ -114,7 +175,7 @@ fn relaxed(network: Network, cluster: [Int]) -> List<Point> {
       }
     }
 
-    strength *= 0.82
+    strength *= cooling
   }
 
   points
@@ -124,7 +185,7 @@ fn separated(take points: List<Point>) -> List<Point> {
   for _ in 0..passes {
     for a in 0..points.size {
       for b in 0..a {
-        if points[a].distance(points[b]) < spacing { nudge(edit points, a, b, spacing * 1.02, 1.0) }
+        if points[a].distance(points[b]) < spacing { nudge(edit points, a, b, clearance, 1.0) }
       }
     }
   }
@@ -134,7 +195,7 @@ fn separated(take points: List<Point>) -> List<Point> {
 
 // Moves two points along the line between them, `share` of the way to being `wanted` apart.
 fn nudge(edit points: List<Point>, a: Int, b: Int, wanted: F64, share: F64) {
-  actual = max(points[a].distance(points[b]), 0.01)
+  actual = max(points[a].distance(points[b]), least_distance)
   pull = share * (actual - wanted) / actual / 2.0
   (dx, dy) = ((points[b].x - points[a].x) * pull, (points[b].y - points[a].y) * pull)
   points[a] = Point { x: points[a].x + dx, y: points[a].y + dy }
@@ -144,21 +205,6 @@ fn nudge(edit points: List<Point>, a: Int, b: Int, wanted: F64, share: F64) {
 fn centered(points: [Point]) -> List<Point> {
   middle = frame(points).middle
   points.map(point => Point { x: point.x - middle.x, y: point.y - middle.y })
-}
-
-// The first place with room, along a spiral that's stretched to suit a wide screen.
-fn free_spot(taken: [Island], radius: F64) -> Island {
-  // Wherever an island didn't fit, one that's at least as large won't either.
-  var tries = taken.filter(it => it.radius <= radius).map(it => it.tries).max() else 0
-  loop {
-    spot = seed(tries, 8.0)
-    middle = Point { x: spot.x * 1.4, y: spot.y }
-    if taken.all(other => middle.distance(other.middle) >= radius + other.radius) {
-      return Island { middle, radius, tries }
-    }
-
-    tries += 1
-  }
 }
 
 pub data Frame { middle: Point, width: F64, height: F64 }
