@@ -1,113 +1,97 @@
 # Lunch Across the Office
 
-A web app that maps who already knows whom, and sends the colleagues who are furthest apart to lunch together.
+This is a web app that helps an office's separate groups get to know each other. It maps who already knows whom, and sends the colleagues who are furthest apart to lunch together.
 
-Employees tick the people that they know, and sign up for the next round. An organizer previews the pairs and publishes them, and everyone is emailed their partner. Once both say that they met, the lunch is a new acquaintance. The map replays the office's clusters joining up, round by round, and traces the chain from you to anyone.
+Employees tick the people that they know, and sign up for the next round. An organizer previews the pairs, may swap people between them, and publishes them. Everyone is then emailed their partner. Once both say that they met, the lunch is a new acquaintance, and the map replays the office's clusters joining up, round by round.
 
-Before publishing, an organizer can swap two people in the preview, so long as the furthest apart are still paired first.
+If plans change, a guest can drop out until the day is over. From a round's results, an organizer can drop a guest out, reseat those who are left alone, or call the round off.
 
-Until a round's day is over, a guest can drop out from their card. In the round's results, an organizer can drop a guest out, reseat those who are left alone, or call the whole round off.
+## Running a round
 
-Names needn't be unique, so colleagues see each other's email addresses. People are also emailed if their round moves or is canceled, if they're taken off it or dropped out, if it's called off, or if their table changes.
+Start the server from this folder. It saves its data in data/, and prints each mail in place of sending it.
 
-Organizers see whether each lunch met, and not who said what. But they can sometimes work out an answer from that outcome, as when a lunch turns to missed after one of its two guests has left, or changes when they drop out one of three.
+    ADMIN_EMAIL=admin@example.com ADMIN_PASSWORD=choose-a-long-one stet run --watch
 
-## Starting it
+Once it's built, open http://127.0.0.1:8081. In this example you play six people, so sign out between them, with the button at the top right.
 
-    ADMIN_EMAIL=you@example.com ADMIN_PASSWORD=choose-a-long-one stet run --watch
+1. Choose "Create an account" for each of Olga, Ann, Bo, Cy and Di, with addresses such as olga@example.com. Each needs a code, which the server prints under "Your code to join".
+2. Sign in as admin@example.com, with the password above. Under Accounts, choose "Make organizer" from the menu in Olga's row.
+3. As Olga, go to Rounds. Enter today's date and "12:30 in the lobby", and press "Open sign-ups".
+4. As Ann, Bo, Cy and Di in turn, press "Count me in", and then tick whom they know under Colleagues. Ann ticks Bo, Bo ticks Ann and Cy, Cy ticks Bo and Di, and Di ticks Cy.
+5. As Olga, press "Preview pairs" under Rounds. Ann and Di come first, 3 steps apart, and then Bo and Cy, who are already acquainted. Press "Publish round", and confirm it.
+6. As Di and then as Ann, press "We met" on the lunch's card.
+7. Still as Ann, open Map. A new link curves from her to Di. There are 3 separate clusters, since Olga and the admin are on their own, and 4 acquaintances, 1 of them made over lunch.
+8. Pick Di, and it says "Already acquainted". Drag the slider back to "Before any lunch", and she's "3 steps apart" again.
 
-Open http://127.0.0.1:8081 and sign in with those. Others can create accounts there, with a code that's printed in place of being mailed. To try a whole round at once, open one for today. An admin makes people organizers under Accounts, and can demote or disable any other admin.
+## What's proved
+
+The proofs take Stet's store and sign-in on trust, and go by the app's own record of who works here. They say nothing of a call that panics, or of data that another release saved.
+
+- **Acquaintances.** Two people are acquainted just when both work here and each has ticked the other. The pairing and the map get exactly those acquaintances. Nobody ticks, signs up or answers in someone else's name, and "We didn't" never adds a tick.
+- **The map.** Steps are counted along the shortest chain, and two people share a cluster just when there's a chain between them. In the colors that are worked out for each round, a cluster of two or more has one color, and shares it only if there are more than eight such clusters.
+- **Pairs.** A new preview gives everyone who signed up exactly one lunch, and nobody else any. Each pair is as far apart as any two who were left, so those with no chain come first. A swap trades just those two people's seats.
+- **Publishing.** Only an organizer publishes a round, and only before its day is over. What's saved is the preview, the day and the meeting point that they agreed to. It's refused if anyone in it has withdrawn, anyone else has signed up, or the pairs no longer fit the map.
+- **Seats.** A published round's day, meeting point and first tables never change. A seat is given up only by its guest or an organizer, before the day is over, and a drop-out frees no other. Only the stranded get a new seat, and only from an organizer. A reseating costs nobody who works here their lunch.
+- **Mail.** News that someone has left, or is back, is queued only for the others at their table who still work here.
+- **What's hidden.** An employee's screens read from the five queries in src/privacy.stet. What those send doesn't depend on which colleagues have signed up, on any preview, on two other people's answers about each other, or on the address of someone who doesn't work here. "We met" also makes a tick, though, and the map shows that once it's returned.
+
+## What's checked on every call
+
+A swap is refused if the furthest apart would no longer come first. No change is saved if it gives someone two seats in a round, lets a new sign-up undo a withdrawal, passes a changed preview off as the old one, or breaks any other of the rules in src/state.stet.
+
+## What's only tested
+
+- The tests play scenes that open the page and read back what it shows. They're the only check on what the page draws, on days and time zones, and on keeping the record of who works here.
+- They show that a good preview, swap or reseating goes through, that reseated guests sit as previewed, and that ties are settled as NOTES.md says.
+- They compare random runs with plain models, for what ticks and answers add up to, which round a link belongs to, swaps, seats, and who is mailed.
+- They check what each mail says, which held-up mail replaces which, and that earlier releases' data and waiting mail still work.
+- They check the rest of who can see what, such as unreturned ticks and who said "We didn't", by playing scenes with and without the secret.
+- test/large_office.py runs a round for 251 people on the built server. slow/large_map.py times a map of 1,001, and is run by hand.
 
 To check a change, run `stet prove --thorough`, and then `stet test --thorough --scripts`. Those need Node 22.15 or later, Python 3.9 or later, and Chromium.
 
-## What's proved, and what's tested
+## Known limits
 
-The proofs take Stet's store and sign-in on trust, and say nothing of a call that panics. They go by the app's own record of who works here. That inviting, joining and disabling keep that record right is only tested.
+Size:
+- It's meant for up to 1,000 people. A preview for that many takes about 2 s, while other changes wait, and one for 2,000 is refused after 10 s. Their map takes up to about 3 s to open.
+- A large office slows down with age. After three years of weekly rounds for 1,000, a preview took 5 to 8 s. With 50 home screens left open it took 17 s, and some calls got a 503.
+- One IP address can ask for only 600 join codes an hour. If a large office shares an address, invite people under Accounts instead.
 
-**Proved of the map:**
-- Two people are acquainted just when both work here and each has ticked the other. The pairing and the map get every such acquaintance, both ways round, and no other.
-- Ticking or unticking someone changes that tick and no other. "We met" ticks that partner alone, and "We didn't" never adds a tick. It takes the tick back, unless that's also on record as given by hand or for another lunch. Keeping that record is only tested.
-- The steps between two people are those of their shortest chain, and "no chain" means that there's none. The chain that the map traces is a real one, and as short as any.
-- Everyone is in exactly one cluster, and two people share one just when there's a chain between them. That holds at each round of the replay, but which round a link belongs to is only tested.
-- At each round of the replay, just those who are alone are gray, and people in one cluster share a color. Two clusters share one only if there are more than eight of two or more. A cluster that joins no other keeps its color in the next round, unless it was sharing it. That the page draws those colors, and says when they repeat, is only tested.
-- "Find a colleague" offers eight at most. If what's typed is a colleague's whole address, the first has that address. The rest of the order, and that the field searches everyone else and shows the answer, are only tested.
+Mail:
+- A mail is given up after three days of trying, and organizers aren't told.
+- While the relay is down, news of one round can replace another's cancellation, so someone may still expect that lunch.
+- Someone who is enabled again isn't told what they missed, even if their round was called off.
+- Mail and a lunch's card give no year, so a mistyped year is easy to miss.
 
-**Proved of a round,** from the saved ticks and sign-ups to the saved lunches:
-- A new preview gives everyone who has signed up exactly one lunch, and nobody else any.
-- Each pair is as far apart as any two who were left, so those with no chain come first. Settling ties is only tested.
-- At most one person is left over. A new preview seats them with a pair whose nearer guest is furthest from them. That isn't checked again, so after a swap or a change to the map they may be published with a nearer pair.
-- Publish saves the preview, the day and the meeting point that the organizer agreed to. It does so only if nobody in it has withdrawn, nobody else has signed up, and the pairs are still right on the map. A preview that meets those is never called out of date. That Preview and Publish then go through is only tested.
-- Withdrawing, or being taken off, works until the round is published, and removes that sign-up and no other.
-- Someone's partners are just the others at their table. A lunch has met, is missed or is broken up just as NOTES.md says.
-- News that someone has left, or is back, is queued only for the others at their table who are still in the office, and only before its day is over. That it's sent, to the right mailbox and with the right words, is only tested.
-- For a mail that says that lunch is off, the meeting points that are looked up are just those where its reader has a seat on the given day. That it's the right day, and that the mail then gives them, are only tested.
+Rounds:
+- Some pairs can't be split by any swap, since the furthest apart always come first.
+- "Preview again" forgets every swap without asking, even another organizer's. After a withdrawal or a late sign-up, it's the only way on.
+- The odd one out's seat isn't checked again when a round is published, so they may sit with someone whom they've come to know since the preview.
+- A stranded guest can be sent to a lunch that both hosts say didn't happen, if a disabled third still has a seat there.
+- Organizers don't see who said what about a lunch, but can sometimes work it out from the outcome, as by dropping out one of three.
 
-**Proved of a swap:**
-- The two take each other's seats, and everyone else keeps theirs. So the preview has the same people, each with one seat.
-- It works only on the preview that the organizer saw, while that can be published and the round's day isn't over.
-- It changes no sign-up, tick or round. A refused swap changes nothing.
-- Afterward the steps are right, and the furthest apart still come first. That's checked on every call, and a swap that fails the check is refused.
-- The rest is only tested: a good swap goes through, tied tables stay in order, two people at one table are refused, and nobody is mailed.
-
-**Proved of dropping out and reseating:**
-- Dropping out works for just those in the round, until its day is over, whatever anyone has answered. It frees that seat and no other, and changes no tick. Calling off leaves nobody a seat.
-- A reseating is published only from the preview that the organizer agreed to. That has to move just those who are stranded now, and nobody in it may have dropped out. It's also refused if anyone in it was disabled meanwhile, even briefly, but noticing that is only tested.
-- That preview's new tables are furthest first on the map, and the odd one out is with the furthest pair. A single guest joins a table where just two are still coming, and whose lunch is waiting. Of those tables, it's one whose nearer guest is furthest, and the steps are right.
-- A reseating leaves a seat for everyone who had one, unless they're disabled.
-- Settling ties, that a good reseating goes through, and that its guests then sit as previewed, are only tested.
-
-**Proved whatever request is sent,** though not of data that another release saved:
-- Only an organizer makes a preview, swaps people in one, or publishes a round. A round is published before its day is over, with the pairs of its saved preview. Its day, meeting point and first tables never change afterward, and its seats don't once the day is over.
-- A seat is given up only by its guest or an organizer. A new one is given only by an organizer, to someone who is stranded, so never to anyone who has no seat in that round.
-- A round is published only if everyone in it still has the sign-up that they were previewed with.
-- Nobody ticks, signs up or answers in someone else's name.
-- A published round's sign-ups never change, and nobody signs up once the day is over.
-- Someone who has left is taken off the open round, and can't sign up.
-- People answer only about those who have a seat at their table, and not before the day.
-
-**Proved of what's hidden.** An employee's screens read from five queries, which src/privacy.stet lists. What those send, even in a refusal, doesn't depend on:
-- Which colleagues have signed up, only how many.
-- A preview of a round or a reseating, or any swap in one.
-- What two other people have answered about each other. But "We met" also makes a tick, and once that's returned the map shows the link and its round.
-- The address of someone who is only invited, or has left.
-
-It's also proved that a guest's card doesn't depend on a table where they have no seat, unless they dropped out of it. That the rest of the app hides other tables is only tested. So is what the reply to a change gives away.
-
-**Checked at each change,** which isn't saved if it breaks one of these:
-- Signing up again makes a new sign-up, so it can't undo a withdrawal from a preview.
-- A round's preview that changes counts as a new one, so agreeing to the old one can't publish it.
-- Nobody has two seats in a round, and no table has more than three.
-- A new employee's address has no "+" tag, unless they're the admin from the server's settings.
-- The address that's saved to show for someone is the one that they sign in with. The list of colleagues is proved to send that one.
-- Only one round is open, and only an organizer changes someone else's record.
-- Whatever publishes a round, everyone who signed up has exactly one lunch, and the pairs are furthest first on the map as it is then. That last check is proved to pass just the right pairs.
-
-**Only tested:**
-- The rest of who can see what. src/access.tests plays scenes with and without a secret, and compares what the routes send to outsiders. It has the secrets above, unreturned ticks, and which partner said "We didn't". The compiler also limits which functions can open the private ticks and answers.
-- What a run of ticks and answers adds up to. src/ticks.tests draws two people's histories, and checks from each whether they've ticked each other, and in which round the map links them.
-- What a run of swaps adds up to. src/swapping.tests draws maps and swaps, and compares the tables and the refusals with a model. It also makes a swap by touch, at a phone's size in Chromium.
-- Who is mailed when a lunch is lost. src/lost_lunches.tests draws runs of sign-ups, withdrawals, take-offs, leavers and returns, with the relay up or down, and compares everyone's mail with a model.
-- Who is mailed when seats change. src/seating.tests does the same for drop-outs, leavers and reseatings, and checks everyone's seat too.
-- What a mail says when a lunch is off. src/other_seats.tests draws runs of rounds on two days, with the relay down for some of them, and compares each such mail with a model of its reader's seats.
-- That a round from an earlier release, and its held-up letters, work like any other.
-- When a day begins and ends in the office's time zone, the rest of the mail, how the queries present the saved lunches, and all that the page draws. The map's names are measured in Chromium, for 15 people on a phone. src/long_text.tests measures each signed-in screen there too, with every field as long as it may be.
-- Size: test/large_office.py runs a round for 251 people on the built server, with a swap, and then reseats it and calls it off. Measured by hand, a preview takes about 0.25 s for 500 people and 2 s for 1,000, and other changes wait for it. A swap takes about 1 s for 1,000. Reseating 500 stranded guests takes under a second for each step. A preview for 2,000 is refused after 10 s.
-- The map's size: site/src/placement.tests draws offices of 1,001, and checks that their islands are apart. slow/large_map.py times them in Chromium, and the gate doesn't run it. On a wide screen or a phone, the map opens in about 0.3 s if they know nobody, or just their teams of five. A wide screen then redraws in about 0.1 s when someone joins or two confirm each other. Measured by hand, it opens in about 3 s once their teams have joined into one island.
+The page:
+- A name that begins with a right-to-left override, U+202E, shows its address reversed in the swap's pickers.
+- The map's query can fail with a 500, in place of a 401, if its caller is being disabled at that moment. The server carries on.
+- A long name in the map's drawing stays on one line, so it can overlap its neighbors' names or be cut off at the edge.
+- A round's results show addresses, but can't be searched by them.
 
 ## Reading the code
 
-NOTES.md has the rules.
+NOTES.md has the rules, and AGENTS.md has advice on changing the code.
 
 | Where | What |
 |-|-|
 | src/state.stet, rules.stet, access.stet | What's saved, how it may change, and who may see it |
 | share/network.stet, src/pairing.stet | Chains and pairs, on plain numbers. src/matching.stet applies them to the office |
-| src/swapping.stet | Swapping two people in a preview |
+| src/previews.stet, reseatings.stet | Previewing and publishing a round, and a reseating. proposals.stet has what they share, and swapping.stet swaps two people |
 | src/seating.stet | Who sits where once a round is published |
+| src/lunch_mail.stet, src/letters/ | Who is mailed. The folder has the words, which held-up letter replaces which, sending, and an upgrade |
 | src/privacy.stet | The proofs about what's hidden |
 | share/proofs/, src/proofs/, site/src/proofs/ | Lemmas, which you needn't read to know what's claimed |
-| The rest of src/ | The queries and mutations, a file for each job, and the mail |
-| site/src/ | The screens. placement.stet lays out the map, coloring.stet colors it, and map_drawing.stet draws it |
+| The rest of src/ | The other queries and mutations, with a file for each job |
+| src/office.tests, mailbox.tests | The helpers with which tests set up an office and read its mail |
+| site/src/ | The screens. For the map, replay.stet says who knew whom at each round, placement.stet lays it out, coloring.stet colors it, and map_drawing.stet draws it |
 
 The page uses Stet's look, data tables, zoomable frame, combobox, dialogs, menus, toasts and tooltips. Colleagues are ticked with checkboxes and not a MultiSelect, since people need to look through everyone and see where each tick stands. A team is free text with the browser's own suggestions, since the combobox's field for a draft only takes listed options. A swap's two people are picked in comboboxes and not dragged with extra/sortable, which moves one row and doesn't trade two, and they may be on different pages of the table. The screens have addresses, so they're links and not tabs.
 

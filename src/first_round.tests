@@ -10,8 +10,8 @@ fn join(name: Str) -> BrowserTab {
   tab
 }
 
-fn tick(tab: BrowserTab, names: [Str]) {
-  tab.click("Colleagues")
+fn sign_up_and_tick(tab: BrowserTab, names: [Str]) {
+  for target in ["Count me in", "Colleagues"] { tab.click(target) }
   for name in names { tab.click("I know {name} ({name}@example.com)") }
 }
 
@@ -21,19 +21,16 @@ test "the README's example runs as shown" with scenarios, test_tabs {
     admin = signed_in("admin").open_tab("/")
     for target in ["Accounts", "Change olga@example.com", "Make organizer"] { admin.click(target) }
 
-    tick(ann, ["bo"])
-    tick(bo, ["ann", "cy"])
-    tick(cy, ["bo", "di"])
-    tick(di, ["cy"])
-
     olga.reload()
     olga.click("Rounds")
     olga.type("Day", "2027-03-01")
     olga.type("When and where to meet", "12:30 in the lobby")
     olga.click("Open sign-ups")
-    for guest in [ann, bo, cy, di] {
-      for target in ["Lunch", "Count me in"] { guest.click(target) }
-    }
+    wait(15s)
+    sign_up_and_tick(ann, ["bo"])
+    sign_up_and_tick(bo, ["ann", "cy"])
+    sign_up_and_tick(cy, ["bo", "di"])
+    sign_up_and_tick(di, ["cy"])
 
     wait(15s)
     olga.click("Preview pairs")
@@ -41,9 +38,8 @@ test "the README's example runs as shown" with scenarios, test_tabs {
     expect olga.texts(css(".distance")) == ["3 steps apart", "Already acquainted"]
     for target in ["Publish round", "Publish"] { olga.click(target) }
 
-    wait(15s)
-    ann.click("We met: di")
-    di.click("We met: ann")
+    for target in ["Lunch", "We met: ann"] { di.click(target) }
+    for target in ["Lunch", "We met: di"] { ann.click(target) }
     ann.click("Map")
     expect ann.texts(css(".stats dd")) == ["3", "3", "4", "1"]
     expect ann.count(css(".bridge.fresh")) == 1
