@@ -155,8 +155,11 @@ test "neither a swap nor Publish goes through on a preview from before another s
 
 test "when a swap races another, or the publishing, exactly one of them succeeds" {
   play(() => {
-    Eight { olga, ann, bo, cy, ed, .. } = preview_eight(first: 6)
-    (pia, is_publishing) = (hire("pia", :organizer), each(false, true))
+    // With fewer people than `preview_eight` hires, there's time to try more orders.
+    (olga, pia) = (hire("olga", :organizer), hire("pia", :organizer))
+    (ann, bo, cy, ed) = (hire("ann"), hire("bo"), hire("cy"), hire("ed"))
+    _ = olga.preview(open_round(olga, [ann, bo, cy, ed], day: 4))
+    is_publishing = each(false, true)
     rival = if is_publishing { pia.publishing() } else { pia.swapping(bo, cy) }
     racers = [(olga.client, olga.swapping(bo, ed)), (pia.client, rival)]
     simulate(only: [], () => {
